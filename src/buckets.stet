@@ -63,10 +63,12 @@ fn level_for(due: Time, hand: Time) -> Level {
 fn is_same_turn(level: Level, a: Time, b: Time) -> Bool { a / level.turn == b / level.turn }
 
 // The hand can skip any distance short of a reminder's bucket, and the reminder needn't move.
-pub proof fn skipping_moves_nothing(due: Time, bucket: Bucket, hand: Time, later: Time) {
-  require bucket_for(due, hand) == bucket, hand <= later < opens_at(bucket, hand)
-
-  claim bucket_for(due, later) == bucket
+pub proof fn skipping_moves_nothing(hand: Time, later: Time) {
+  claim every due: Time {
+    if bucket_for(due, hand) is some(bucket) and hand <= later < opens_at(bucket, hand) {
+      bucket_for(due, later) == bucket
+    }
+  }
 }
 
 // A pour moves each reminder to a finer level or the ready queue, so it never goes round in
