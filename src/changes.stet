@@ -1,0 +1,34 @@
+// The changes that a caller can ask for, and when each is refused.
+import ./reminder { Reminder, Time }
+
+pub type Change = schedule(Reminder) | acknowledge(Reminder) | cancel(id: u64)
+
+pub table Refusal | message: LogLine {
+  not_scheduled   | "isn't scheduled"
+  other_time      | "is scheduled for another time"
+  not_due         | "isn't due yet"
+}
+
+pub fn Change.id(self) -> u64 {
+  match self {
+    :schedule(review) | :acknowledge(review) => review.id
+    :cancel(id) => id
+  }
+}
+
+// `scheduled` is the time that the reminder has now, if it has one.
+pub fn Change.refusal(self, scheduled: Time?, clock: Time) -> Refusal? {
+  claim if self is :schedule(_) { result is none }
+  claim if self is :cancel(_) { (result is none) == (scheduled is not none) }
+  claim if self is :acknowledge(review) {
+    (result is none) == (scheduled == review.due and review.due <= clock)
+  }
+
+  // No acknowledgement, however late or mistaken, costs a learner a review that's still to come.
+  claim if self is :acknowledge(_) and scheduled is some(due) and due > clock { result is not none }
+
+  if self is :schedule(_) { return none }
+  due = scheduled else return :not_scheduled
+  :acknowledge(review) = self else return none
+  if review.due != due { :other_time } else if due > clock { :not_due } else { none }
+}

@@ -1,0 +1,157 @@
+import random
+import system { FakeDisk }
+import ./buckets { bucket_count }
+import ./chain { Chain }
+import ./reminder { max_time }
+
+with Fs, Disk, FileInfo, FileControl = FakeDisk.new()
+
+const small = Tuning { cells_per_page: 4, cached_pages: 16, pages_per_commit: 12 }
+const hour = 3600
+const day = 24 * hour
+
+fn review(id: Int, due: Time) -> Reminder { Reminder { id: u64(id), due } }
+
+fn new_store(folder: Path, clock: Time) -> Store {
+  create(folder, clock)
+  open(folder, small)
+}
+
+fn Store.schedule_all(edit self, reviews: [Reminder]) {
+  for each_review in reviews { expect @apply(:schedule(each_review)) is none }
+}
+
+test "a review is due from its exact second until it's acknowledged" {
+  var store = new_store("store", 0)
+  store.schedule_all([review(1, day + 30)])
+  expect store.advance(day + 29) and store.due() == []
+  expect store.apply(:acknowledge(review(1, day + 30))) == :not_due
+  expect store.advance(day + 30) and store.due() == [review(1, day + 30)]
+  expect store.advance(900 * day) and store.due() == [review(1, day + 30)]
+  expect store.apply(:acknowledge(review(1, day + 30))) is none and store.due() == []
+  expect store.apply(:acknowledge(review(1, day + 30))) == :not_scheduled
+}
+
+test "a late acknowledgement leaves a rescheduled review alone" {
+  var store = new_store("store", 100)
+  store.schedule_all([review(1, 50), review(1, 90)])
+  expect store.apply(:acknowledge(review(1, 50))) == :other_time
+  expect store.due() == [review(1, 90)]
+}
+
+test "a review that's moved at any step of a pour is delivered once, at its new time" {
+  var store = new_store("store", 0)
+  store.schedule_all(List.filled_by(9, id => review(id, day + hour + 60)))
+  _ = store.advance(2 * day, max_steps: each(0..14))
+
+  moved = review(each(0, 8), each(5, day + hour + 60, day + 2 * hour, 3 * day))
+  store.schedule_all([review(Int(moved.id), 9 * day), moved])
+  expected: List<Reminder> = if moved.due <= 2 * day { [moved] } else { [] }
+  expect store.due().filter(listed => listed.id == moved.id) == expected
+  expect store.advance(10 * day) and store.due().filter(listed => listed.id == moved.id) == [moved]
+}
+
+test "eight thousand years pass in a few steps" {
+  var store = new_store("store", 0)
+  last = Reminder { id: u64.max_value(), due: max_time }
+  store.schedule_all([last, review(0, 0)])
+  expect store.advance(max_time, max_steps: 13) and store.due() == [review(0, 0), last]
+}
+
+test "the clock never goes back, and a store is only created once" {
+  expect with_store("store", (edit store) => store.clock()) fails StoreError.missing
+  create("store", 100)
+  expect create("store", 5) fails StoreError.exists
+  expect with_store("store", (edit store) => store.advance(99)) fails StoreError.clock_is_later(100)
+}
+
+test "the header has room for the largest counts in every bucket" {
+  full = Chain { head: u32.max_value(), size: 1 << 56, withdrawals: 1 << 56 }
+  growth = bytes.encode((full.head, full.size, full.withdrawals)).size * (bucket_count + 1)
+  expect bytes.encode(new_store("store", 0).root).size + growth + 500 < pager.first_page * 4096
+}
+
+// Up to two seconds, minutes, hours, days, months, years or centuries.
+fn random_span(edit rng: random.Rng) -> Int {
+  scales = [1, 60, hour, day, 30 * day, 365 * day, 36_500 * day]
+  rng.below(2 * scales[rng.below(scales.size)])
+}
+
+// Mostly ahead of the clock, and often at the very start or end of a bucket.
+fn random_time(edit rng: random.Rng, clock: Time) -> Time {
+  span = random_span(edit rng)
+  time = if rng.below(6) == 0 { clock - span } else { clock + span }
+  rounding = [1, 1, 60, hour, day][rng.below(5)]
+  (time / rounding * rounding - rng.below(2)).clamp(0, max_time)
+}
+
+test "one large jump gives the same due list as many small ones" (seed: u64, start: Time) {
+  var rng = random.new(seed), jumper = new_store("a", start), stepper = new_store("b", start)
+  reviews = List.filled_by(60, _ => review(rng.below(45), random_time(edit rng, start)))
+  jumper.schedule_all(reviews)
+  stepper.schedule_all(reviews)
+
+  end = max(start, random_time(edit rng, start))
+  stops = reviews.map(listed => listed.due + rng.below(3) - 1).filter(time => start <= time < end)
+  for stop in stops.sorted() + [end] { expect stepper.advance(stop) }
+  expect jumper.advance(end) and jumper.due() == stepper.due()
+}
+
+// The spec, with no wheel.
+type Model { clock: Time, times: Map<u64, Time> = Map() }
+
+fn Model.due(self) -> List<Reminder> {
+  all = @times.map((id, due) => Reminder { id, due })
+  all.filter(listed => listed.due <= @clock).sorted_by(listed => (listed.due, listed.id))
+}
+
+fn take_random_step(edit store: Store, edit model: Model, edit rng: random.Rng) {
+  id = u64(rng.below(30))
+  var time = random_time(edit rng, model.clock)
+
+  // Reminders that share a time make chains of several pages.
+  if rng.below(2) == 0 and rng.choice(model.times.values()) is some(taken) { time = taken }
+  match rng.below(16) {
+    0 => expect (store.apply(:cancel(id)) is none) == (model.times.swap_remove(id) is not none)
+    1 | 2 => {
+      delivered = Reminder {
+        id,
+        due: if rng.below(4) > 0 { model.times.get(id) else 0 } else { time },
+      }
+
+      is_due = model.due().has(delivered)
+      expect (store.apply(:acknowledge(delivered)) is none) == is_due
+      if is_due { _ = model.times.swap_remove(id) }
+    }
+    3 | 4 => {
+      model.clock = max(model.clock, time)
+      _ = store.advance(model.clock, max_steps: rng.below(6))
+    }
+    5 => {
+      limit = rng.below(40)
+      expect store.due(limit) == model.due().first_items(limit)
+    }
+    else => {
+      expect store.apply(:schedule(Reminder { id, due: time })) is none
+      model.times[id] = time
+    }
+  }
+
+  expect store.scheduled_time(id) == model.times.get(id)
+}
+
+test "the store agrees with a plain map" (seed: u64, start: Time) {
+  var rng = random.new(seed), model = Model { clock: start }
+  create("store", start)
+  for _ in 0..8 {
+    with_store(
+      "store",
+      small,
+      (edit store) => for _ in 0..20 { take_random_step(edit store, edit model, edit rng) },
+    )
+  }
+
+  var store = open("store", small)
+  model.clock = max_time
+  expect store.advance(max_time) and store.due() == model.due()
+}
