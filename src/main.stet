@@ -20,6 +20,7 @@ type Command =
   | due(DueOptions)                             // list the due reviews, oldest first
   | ack(id: u64, time: TimeOperand)             // acknowledge a review that `due` listed
   | show(id: u64)                               // print a reminder's time
+  | check                                       // read the whole store, and report any damage
 
 data AdvanceOptions {
   steps: Size?,  // stop pouring after this many steps
@@ -61,6 +62,7 @@ fn run(folder: Path, command: Command) -> u8 {
         else return report_refusal(id, :not_scheduled)
       print_reviews([Reminder { id, due }])
     }
+    :check => print_census(with_store(folder, (edit opened) => opened.audit()))
   }
 
   exit_done
@@ -73,6 +75,12 @@ fn apply(folder: Path, change: Change) -> u8 {
 
 fn print_reviews(reviews: [Reminder]) {
   io.with_stdout(add => for review in reviews { add("{review.id} {format_time(review.due)}\n") })
+}
+
+fn print_census(census: store.Census) {
+  Console.print("reminders: {census.reminders}, each with one live entry")
+  Console.print("dead entries: {census.dead_entries}")
+  Console.print("free pages: {census.free_pages}")
 }
 
 fn report_refusal(id: u64, refusal: Refusal) -> u8 {

@@ -1,5 +1,5 @@
 // These tests run the real main on a simulated machine.
-import server/scenarios { CommandResult, run_command, start_command }
+import server/scenarios { CommandResult, read_file_bytes, run_command, start_command, write_file }
 
 // Runs a command that has to succeed, and returns what it printed.
 fn wheel(command: Str, input: Str = "") -> Text {
@@ -49,6 +49,19 @@ test "each refusal has its message and exit code" with scenarios {
     expect run_command("store advance 1799400600000").exit_code == 2
     expect run_command("store schedule -1 5").exit_code == 2
     expect run_command("other due") == failure(3, "that folder has no store; `init` creates one")
+  })
+}
+
+test "check counts entries, and reports damage" with scenarios {
+  with_three_reminders(() => {
+    expect wheel("schedule 2 2029-06-02T12:00:00Z") == ""
+    expect wheel("check")
+      == "reminders: 3, each with one live entry\ndead entries: 1\nfree pages: 0\n"
+
+    var saved = read_file_bytes("store/pages") else panic("the store has its file")
+    saved[6 * 4096 + 20] ^= 1
+    write_file("store/pages", saved)
+    expect run_command("store check") == failure(3, "the store is damaged: page 6 is unreadable")
   })
 }
 

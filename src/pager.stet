@@ -50,6 +50,8 @@ pub fn Pager.root(self) -> List<u8>? { @header.root }
 
 pub fn Pager.page_count(self) -> PageNumber { @header.page_count }
 
+pub fn Pager.first_free(self) -> PageNumber? { @header.first_free }
+
 pub fn wrong_page(number: PageNumber) -> Damaged {
   Damaged { problem: "page {number} doesn't belong where it's linked" }
 }

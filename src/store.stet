@@ -5,13 +5,16 @@
 // sorted, and stays there until it's withdrawn.
 //
 // The state is whole after each change and each step of a pour, so a commit can follow any of them.
+part audit
+
 import bytes { Bytes }
 import io
-import ./buckets { bucket_for }
+import ./buckets { Bucket, bucket_for }
+import ./chain { Chain }
 import ./changes { Change, Refusal }
 import ./damage { Damaged }
-import ./page { Entry }
-import ./pager { Pager, Tuning }
+import ./page { Entry, PageNumber, SortKey }
+import ./pager { Pager, Tuning, wrong_page }
 import ./reminder { Reminder, Time }
 import ./tree { Tree, id_key }
 import ./wheel { Wheel }

@@ -1,7 +1,5 @@
 import random
 import system { FakeDisk }
-import ./buckets { bucket_count }
-import ./chain { Chain }
 import ./reminder { max_time }
 
 with Fs, Disk, FileInfo, FileControl = FakeDisk.new()
@@ -46,6 +44,7 @@ test "a review that's moved at any step of a pour is delivered once, at its new 
 
   moved = review(each(0, 8), each(5, day + hour + 60, day + 2 * hour, 3 * day))
   store.schedule_all([review(Int(moved.id), 9 * day), moved])
+  expect store.audit().reminders == 9
   expected: List<Reminder> = if moved.due <= 2 * day { [moved] } else { [] }
   expect store.due().filter(listed => listed.id == moved.id) == expected
   expect store.advance(10 * day) and store.due().filter(listed => listed.id == moved.id) == [moved]
@@ -67,8 +66,33 @@ test "the clock never goes back, and a store is only created once" {
 
 test "the header has room for the largest counts in every bucket" {
   full = Chain { head: u32.max_value(), size: 1 << 56, withdrawals: 1 << 56 }
-  growth = bytes.encode((full.head, full.size, full.withdrawals)).size * (bucket_count + 1)
+  growth = bytes.encode((full.head, full.size, full.withdrawals)).size * (buckets.bucket_count + 1)
   expect bytes.encode(new_store("store", 0).root).size + growth + 500 < pager.first_page * 4096
+}
+
+table Slip  | problem: Str {
+  duplicate | "a reminder has two live entries"
+  unfiled   | "a reminder has no live entry"
+  early     | "an entry is ready too soon"
+  uncounted | "a chain has dead entries that weren't counted"
+  leak      | "a page is neither used nor free"
+}
+
+test "the audit notices each kind of slip" {
+  var store = new_store("store", 0)
+  store.schedule_all([review(1, day)])
+  entry = try store.live_entry(1)
+  slip = each(Slip.all)
+  match slip {
+    :duplicate => store.file(entry)
+    :unfiled => _ = store.root.directory.put(edit store.pages, Entry { ..entry, id: 2 })
+    :early => _ = store.root.ready.put(edit store.pages, entry)
+    :uncounted => _ = store.root.directory.remove(edit store.pages, id_key(1))
+    :leak => _ = store.pages.allocate(:leaf([]))
+  }
+
+  problem = "{store.audit()}" catch Damaged(found) { found.problem.unquoted() }
+  expect problem == slip.problem
 }
 
 // Up to two seconds, minutes, hours, days, months, years or centuries.
@@ -149,6 +173,8 @@ test "the store agrees with a plain map" (seed: u64, start: Time) {
       small,
       (edit store) => for _ in 0..20 { take_random_step(edit store, edit model, edit rng) },
     )
+
+    expect with_store("store", small, (edit store) => store.audit()).reminders == model.times.size
   }
 
   var store = open("store", small)
