@@ -8,6 +8,8 @@ pub data Chain { head: PageNumber? = none, size: Size = 0, withdrawals: Size = 0
 
 pub fn Chain.is_empty(self) -> Bool { @head is none }
 
+pub fn Chain.is_mostly_dead(self) -> Bool { @withdrawals > @size / 2 }
+
 pub fn Chain.push(edit self, edit pages: Pager, entry: Entry) {
   capacity = pages.tuning.cells_per_page
   if @head is some(head) and pages.read_page(head).cell_count() < capacity {

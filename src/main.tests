@@ -54,9 +54,10 @@ test "each refusal has its message and exit code" with scenarios {
 
 test "check counts entries, and reports damage" with scenarios {
   with_three_reminders(() => {
+    expect wheel("schedule 4 2029-06-01T12:00:00Z") == ""
     expect wheel("schedule 2 2029-06-02T12:00:00Z") == ""
     expect wheel("check")
-      == "reminders: 3, each with one live entry\ndead entries: 1\nfree pages: 0\n"
+      == "reminders: 4, each with one live entry\ndead entries: 1\nfree pages: 0\n"
 
     var saved = read_file_bytes("store/pages") else panic("the store has its file")
     saved[6 * 4096 + 20] ^= 1

@@ -85,6 +85,8 @@ pub fn Store.apply(edit self, change: Change) -> Refusal? {
     :acknowledge(_) | :cancel(_) => @unschedule(change.id())
   }
 
+  // Each change pays for one step of any pour, so a sweep ends even if the clock stands still.
+  @pour_page()
   @commit_if_large()
   none
 }

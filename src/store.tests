@@ -50,6 +50,15 @@ test "a review that's moved at any step of a pour is delivered once, at its new 
   expect store.advance(10 * day) and store.due().filter(listed => listed.id == moved.id) == [moved]
 }
 
+test "endless rescheduling doesn't grow the file" {
+  var store = new_store("store", 0)
+  for round in 0..100 {
+    store.schedule_all(List.filled_by(20, id => review(id, (1000 + round % 3 * 400) * day)))
+  }
+
+  expect store.audit().reminders == 20 and store.pages.page_count() < 40
+}
+
 test "eight thousand years pass in a few steps" {
   var store = new_store("store", 0)
   last = Reminder { id: u64.max_value(), due: max_time }

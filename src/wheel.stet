@@ -51,10 +51,16 @@ pub fn Wheel.file(edit self, edit pages: Pager, entry: Entry) -> Bool {
   true
 }
 
-// Counts a dead entry against both of the chains that it could be in.
+// Counts a dead entry against both of the chains that it could be in. A bucket that's mostly dead
+// is swept, so that it doesn't grow for years. That's an early pour, which puts the live entries
+// back.
 pub fn Wheel.count_withdrawal(edit self, due: Time) {
   @pouring.withdrawals += 1
-  if bucket_for(due, @hand) is some(bucket) { @chains[bucket].withdrawals += 1 }
+  bucket = bucket_for(due, @hand) else return
+  @chains[bucket].withdrawals += 1
+  if @pouring.is_empty() and @chains[bucket].is_mostly_dead() {
+    @pouring = replace(edit @chains[bucket], Chain {})
+  }
 }
 
 // Skips the hand to the next bucket that has entries, and starts to pour it. If the clock comes
