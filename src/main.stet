@@ -4,7 +4,7 @@
 // another.
 import cli
 import io
-import ./changes { Change, Refusal }
+import ./changes { BadLine, Change, Refusal }
 import ./damage { Damaged }
 import ./reminder { Reminder, Time, format_time }
 import ./store { StoreError, with_store }
@@ -13,14 +13,15 @@ import ./store { StoreError, with_store }
 data Options { folder: cli.File, command: Command }
 
 type Command =
-  | init(time: TimeOperand)                     // create a store, with its clock at TIME
-  | schedule(id: u64, time: TimeOperand)        // add a reminder, or move it
-  | cancel(id: u64)                             // remove a reminder, due or not
+  | init(time: TimeOperand)  // create a store, with its clock at TIME
+  | schedule(id: u64, time: TimeOperand)  // add a reminder, or move it
+  | cancel(id: u64)  // remove a reminder, due or not
   | advance(time: TimeOperand, AdvanceOptions)  // move the clock forward
-  | due(DueOptions)                             // list the due reviews, oldest first
-  | ack(id: u64, time: TimeOperand)             // acknowledge a review that `due` listed
-  | show(id: u64)                               // print a reminder's time
-  | check                                       // read the whole store, and report any damage
+  | due(DueOptions)  // list the due reviews, oldest first
+  | ack(id: u64, time: TimeOperand)  // acknowledge a review that `due` listed
+  | batch  // run the schedule, cancel and ack lines on standard input
+  | show(id: u64)  // print a reminder's time
+  | check  // read the whole store, and report any damage
 
 data AdvanceOptions {
   steps: Size?,  // stop pouring after this many steps
@@ -43,6 +44,7 @@ TimeOperand is Shown, FromText {
 
 const exit_done: u8 = 0
 const exit_refused: u8 = 1
+const exit_bad_input: u8 = 2
 const exit_storage_failed: u8 = 3
 
 fn run(folder: Path, command: Command) -> u8 {
@@ -51,6 +53,7 @@ fn run(folder: Path, command: Command) -> u8 {
     :schedule(id, time) => return apply(folder, :schedule(Reminder { id, due: time.seconds }))
     :cancel(id) => return apply(folder, :cancel(id))
     :ack(id, time) => return apply(folder, :acknowledge(Reminder { id, due: time.seconds }))
+    :batch => return run_batch(folder)
     :advance(time, options) => {
       is_caught_up =
         with_store(folder, (edit opened) => opened.advance(time.seconds, options.steps))
@@ -71,6 +74,18 @@ fn run(folder: Path, command: Command) -> u8 {
 fn apply(folder: Path, change: Change) -> u8 {
   refusal = with_store(folder, (edit opened) => opened.apply(change)) else return exit_done
   report_refusal(change.id(), refusal)
+}
+
+// Nothing is changed unless every line can be read.
+fn run_batch(folder: Path) -> u8 {
+  batch = changes.parse_batch(io.read_stdin())
+  refusals = with_store(folder, (edit opened) => opened.apply_all(batch))
+  for (position, refusal) in refusals {
+    id = batch[position].id()
+    io.print_error("wheel: line {position + 1}: reminder {id} {refusal.message}")
+  }
+
+  if refusals.is_empty() { exit_done } else { exit_refused }
 }
 
 fn print_reviews(reviews: [Reminder]) {
@@ -101,6 +116,7 @@ fn main() -> u8 {
   options = cli.read<Options>("wheel") catch e { return cli.report(e) }
   run(options.folder.path(), options.command) catch failure {
     match failure {
+      BadLine(bad) => io.report(exit_bad_input, "wheel: line {bad.number}: {bad.problem}")
       StoreError(error) => report_store_error(error)
       Damaged(found) =>
         io.report(exit_storage_failed, "wheel: the store is damaged: {found.problem}")

@@ -52,6 +52,30 @@ test "each refusal has its message and exit code" with scenarios {
   })
 }
 
+test "a batch makes its changes in order, and reports those that were refused" with scenarios {
+  with_three_reminders(() => {
+    lines = "cancel 9\nschedule 7 60\r\nack {wheel("due")}schedule 1 120\nack 2 5\nschedule 7 180\n"
+    expect run_command("store batch", lines) == CommandResult {
+      exit_code: 1,
+      stderr: "wheel: line 1: reminder 9 isn't scheduled\n"
+        + "wheel: line 5: reminder 2 is scheduled for another time\n",
+    }
+
+    expect wheel("due") == "1 1970-01-01T00:02:00Z\n7 1970-01-01T00:03:00Z\n"
+  })
+}
+
+test "a batch that's empty, malformed or cut short changes nothing" with scenarios {
+  with_three_reminders(() => {
+    expect wheel("batch", "") == ""
+    expect run_command("store batch", "cancel 1\nschedule 5 soon\n")
+      == failure(2, "line 2: expected schedule ID TIME, ack ID TIME or cancel ID")
+    expect run_command("store batch", "cancel 1\nschedule 5 17994")
+      == failure(2, "line 2: expected a newline at the end")
+    expect wheel("due") == "1 2027-01-08T08:00:00Z\n"
+  })
+}
+
 test "check counts entries, and reports damage" with scenarios {
   with_three_reminders(() => {
     expect wheel("schedule 4 2029-06-01T12:00:00Z") == ""

@@ -91,6 +91,21 @@ pub fn Store.apply(edit self, change: Change) -> Refusal? {
   none
 }
 
+// Gives the same results as `apply` on each change in turn, and returns the positions of those that
+// were refused. It goes in order of id, so that each page of the directory is only written once.
+pub fn Store.apply_all(edit self, batch: [Change]) -> List<(Int, Refusal)> {
+  var order = List.filled_by(batch.size, position => (batch[position].id(), position))
+  order.sort()
+
+  var refusals = List<(Int, Refusal)>()
+  for (_, position) in order {
+    if @apply(batch[position]) is some(refusal) { refusals.push((position, refusal)) }
+  }
+
+  refusals.sort_by_int(((position, _)) => position)
+  refusals
+}
+
 fn Store.schedule(edit self, review: Reminder) {
   entry = Entry { id: review.id, due: review.due, stamp: @root.next_stamp }
   @root.next_stamp += 1

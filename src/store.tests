@@ -130,6 +130,22 @@ test "one large jump gives the same due list as many small ones" (seed: u64, sta
   expect jumper.advance(end) and jumper.due() == stepper.due()
 }
 
+test "a batch acts as its changes would, one at a time" (seed: u64) {
+  var rng = random.new(seed), batched = new_store("a", day), single = new_store("b", day)
+  batch = List.filled_by(60, _ => {
+    named = review(rng.below(12), rng.below(3) * day)
+    [Change.schedule(named), :acknowledge(named), :cancel(named.id)][rng.below(3)]
+  })
+
+  var refusals = List<(Int, Refusal)>()
+  for position, change in batch {
+    if single.apply(change) is some(refusal) { refusals.push((position, refusal)) }
+  }
+
+  expect batched.apply_all(batch) == refusals
+  expect batched.advance(max_time) and single.advance(max_time) and batched.due() == single.due()
+}
+
 // The spec, with no wheel.
 type Model { clock: Time, times: Map<u64, Time> = Map() }
 
