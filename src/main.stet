@@ -4,6 +4,7 @@
 // another.
 import cli
 import io
+import ./buckets { Level }
 import ./changes { BadLine, Change, Refusal }
 import ./damage { Damaged }
 import ./reminder { Reminder, Time, format_time }
@@ -21,6 +22,7 @@ type Command =
   | ack(id: u64, time: TimeOperand)  // acknowledge a review that `due` listed
   | batch  // run the schedule, cancel and ack lines on standard input
   | show(id: u64)  // print a reminder's time
+  | status  // print the clock, and how many entries each level has
   | check  // read the whole store, and report any damage
 
 data AdvanceOptions {
@@ -65,6 +67,7 @@ fn run(folder: Path, command: Command) -> u8 {
         else return report_refusal(id, :not_scheduled)
       print_reviews([Reminder { id, due }])
     }
+    :status => print_status(with_store(folder, (edit opened) => opened.status()))
     :check => print_census(with_store(folder, (edit opened) => opened.audit()))
   }
 
@@ -90,6 +93,17 @@ fn run_batch(folder: Path) -> u8 {
 
 fn print_reviews(reviews: [Reminder]) {
   io.with_stdout(add => for review in reviews { add("{review.id} {format_time(review.due)}\n") })
+}
+
+fn print_status(status: store.Status) {
+  Console.print("clock: {format_time(status.wheel.clock)}")
+  Console.print("hand: {format_time(status.wheel.hand)}")
+  Console.print("reminders: {status.reminders}")
+  Console.print("entries in the ready queue: {status.ready}")
+  Console.print("entries being poured: {status.wheel.pouring.size}")
+  for level in Level.all {
+    Console.print("entries in {level.name} buckets: {status.wheel.entries_at(level)}")
+  }
 }
 
 fn print_census(census: store.Census) {

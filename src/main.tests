@@ -76,6 +76,26 @@ test "a batch that's empty, malformed or cut short changes nothing" with scenari
   })
 }
 
+test "status shows a pour that's under way" with scenarios {
+  with_three_reminders(() => {
+    expect wheel("advance 2027-01-09T00:00:00Z --steps 1") == "more to pour\n"
+    expect wheel("status") == """
+      clock: 2027-01-09T00:00:00Z
+      hand: 2027-01-08T09:10:00Z
+      reminders: 3
+      entries in the ready queue: 1
+      entries being poured: 1
+      entries in minute buckets: 0
+      entries in hour buckets: 0
+      entries in day buckets: 0
+      entries in month buckets: 0
+      entries in year buckets: 1
+      entries in century buckets: 0
+
+      """
+  })
+}
+
 test "check counts entries, and reports damage" with scenarios {
   with_three_reminders(() => {
     expect wheel("schedule 4 2029-06-01T12:00:00Z") == ""

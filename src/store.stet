@@ -27,6 +27,8 @@ Root is Bytes { is_saved = true }
 
 pub type Store { pages: Pager, root: Root }
 
+pub data Status { wheel: Wheel, reminders: Size, ready: Size }
+
 pub fn create(folder: Path, clock: Time) {
   var pages = pager.open(folder, create: true, tuning: Tuning {})
   if pages.root() is not none { fail StoreError.exists }
@@ -70,6 +72,10 @@ fn Store.commit_if_large(edit self) {
 }
 
 pub fn Store.clock(self) -> Time { @root.wheel.clock }
+
+pub fn Store.status(self) -> Status {
+  Status { wheel: @root.wheel, reminders: @root.directory.size, ready: @root.ready.size }
+}
 
 pub fn Store.scheduled_time(edit self, id: u64) -> Time? { @live_entry(id)?.due }
 

@@ -1,6 +1,6 @@
 // The buckets' chains, the clock, and the hand that follows the clock from bucket to bucket.
 import bytes { Bytes }
-import ./buckets { Bucket, bucket_count, bucket_for, opens_at }
+import ./buckets { Level, bucket_count, bucket_for, opens_at }
 import ./chain { Chain }
 import ./page { Entry }
 import ./pager { Pager }
@@ -42,6 +42,16 @@ pub fn Wheel.is_caught_up(self) -> Bool {
   }
 
   @hand == @clock and @pouring.is_empty()
+}
+
+// This counts dead entries too.
+pub fn Wheel.entries_at(self, level: Level) -> Int {
+  var entries = 0
+  for bucket in 0..bucket_count {
+    if buckets.level_of(bucket) == level { entries += @chains[bucket].size }
+  }
+
+  entries
 }
 
 // Adds the entry to its bucket, or returns false if it belongs in the ready queue.
