@@ -1,5 +1,9 @@
 // These tests run the real main on a simulated machine.
-import server/scenarios { CommandResult, read_file_bytes, run_command, start_command, write_file }
+import tasks
+import server/scenarios {
+  CommandResult, check_all_or_nothing, check_concurrent, read_file_bytes, run_command,
+  start_command, write_file,
+}
 
 // Runs a command that has to succeed, and returns what it printed.
 fn wheel(command: Str, input: Str = "") -> Text {
@@ -115,5 +119,48 @@ test "a reader that goes away ends the tool with 141" with scenarios {
     process = start_command("store due")
     process.close_output()
     expect process.wait_for_exit(1m) == 141
+  })
+}
+
+table Action | command: Str  | input: Str = "" {
+  advance    | "store advance 2030-01-01T00:00:00Z"
+  start_pour | "store advance 2031-01-01T00:00:00Z --steps 3"
+  reschedule | "store schedule 2 2027-01-08T07:00:00Z"
+  ack        | "store ack 1 2027-01-08T08:00:00Z"
+  batch      | "store batch" | "schedule 1 1900000000\nschedule 4 60\n"
+  list       | "store due"
+}
+
+const state_readers: List<Text> = ["store due", "store show 1", "store show 2", "store check"]
+
+test "a command happens completely or not at all, whatever fails" with scenarios {
+  action = each(Action.advance, :reschedule, :ack, :batch)
+  with_three_reminders(() => check_all_or_nothing(action.command, action.input, state_readers))
+}
+
+test "an interrupted init can be run again" with scenarios {
+  scenarios.run(main, autostart: false, () => {
+    check_all_or_nothing("store init 60", reads: ["store status"])
+  })
+}
+
+test "two commands at once act as if one ran after the other" (first: Action, second: Action)
+    with scenarios {
+  with_three_reminders(
+    () => check_concurrent(
+      first.command,
+      second.command,
+      state_readers,
+      first_input: first.input,
+      second_input: second.input,
+    )
+  )
+}
+
+test "of several workers who acknowledge one review, exactly one succeeds" with scenarios {
+  with_three_reminders(() => {
+    exit_codes =
+      simulate(only: [], () => tasks.map_index(3, _ => run_command(Action.ack.command).exit_code))
+    expect exit_codes.sorted() == [0, 1, 1] and wheel("due") == ""
   })
 }

@@ -43,7 +43,7 @@ pub fn create(folder: Path, clock: Time) {
 pub fn with_store<T: Owned, E>(
   folder: Path,
   tuning: Tuning = Tuning {},
-  work: fn(edit Store) -> T fails E,
+  work: fn(edit Store) -> T fails E | io.Error,
 ) -> T {
   var store = open(folder, tuning)
   answer = work(edit store)

@@ -16,7 +16,10 @@ fn new_store(folder: Path, clock: Time) -> Store {
 }
 
 fn Store.schedule_all(edit self, reviews: [Reminder]) {
-  for each_review in reviews { expect @apply(:schedule(each_review)) is none }
+  for wanted in reviews {
+    refusal = @apply(:schedule(wanted))
+    expect refusal is none
+  }
 }
 
 test "a review is due from its exact second until it's acknowledged" {
@@ -205,4 +208,54 @@ test "the store agrees with a plain map" (seed: u64, start: Time) {
   var store = open("store", small)
   model.clock = max_time
   expect store.advance(max_time) and store.due() == model.due()
+}
+
+type Mishap = kill | power_cut | disk_error
+
+// Runs `work`, which may be interrupted at any change to the disk. Returns whether it finished.
+fn with_mishap<E>(edit rng: random.Rng, work: fn(edit Store) fails E | io.Error) -> Bool {
+  mishap = Mishap.all[rng.below(3)]
+  delay = rng.below(100)
+  if mishap is :power_cut { Disk.power_loss_after = delay }
+  if mishap is :disk_error { Fs.failing_changes = [delay] }
+
+  // To the files, a kill is as if every change from then on failed, including any cleanup.
+  if mishap is :kill { Fs.failing_changes = [delay] + [0].repeat(20) }
+
+  var is_done = true
+  with_store("store", small, work) catch io.Error(_) { is_done = false }
+  Fs.failing_changes = []
+  if mishap is :power_cut { Disk.restart(rng.below(1000)) }
+  is_done
+}
+
+// The commits are small, so the mishaps come in the middle of pours, sweeps and batches.
+test "no reminder is lost or doubled by kills, power cuts or disk errors" (seed: u64) {
+  var rng = random.new(seed), model = Model { clock: 0 }
+  create("store", 0)
+  for _ in 0..10 {
+    first_id = rng.below(15)
+    moves = List.filled_by(15, i => review(first_id + i, model.clock + rng.below(3 * day)))
+    now: Time = model.clock + rng.below(2 * day)
+    max_steps = rng.below(30)
+    is_done = with_mishap(edit rng, (edit store) => {
+      _ = store.advance(now, max_steps)
+      store.schedule_all(moves)
+    })
+
+    _ = with_mishap(edit rng, (edit store) => { _ = store.advance(store.clock(), max_steps: 1) })
+
+    var store = open("store", small)
+    expect store.clock() == now or (not is_done and store.clock() == model.clock)
+    model.clock = store.clock()
+    for moved in moves {
+      if is_done or store.scheduled_time(moved.id) == moved.due {
+        model.times[moved.id] = moved.due
+      }
+    }
+
+    for id, due in model.times { expect store.scheduled_time(id) == due }
+    expect store.audit().reminders == model.times.size
+    if rng.below(3) == 0 { expect store.due() == model.due() }
+  }
 }
