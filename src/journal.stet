@@ -56,6 +56,9 @@ fn JournaledFile.apply(self, commit: Commit) {
 fn JournaledFile.recover(self) {
   saved = io.read(@journal) catch io.Error { reason: :missing, .. } { return }
   commit = decode_commit(saved) else fail Damaged { problem: "the journal is unreadable" }
+  if @pages.size() < commit.old_size {
+    fail Damaged { problem: "the journal is for a longer file" }
+  }
 
   // Its writer may have been killed before the journal's name was durable.
   io.sync_parent(@journal)

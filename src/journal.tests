@@ -59,3 +59,9 @@ test "a damaged journal is reported, and kept" {
   expect contents() fails Damaged { .. }
   expect io.exists("store/journal")
 }
+
+test "a journal isn't applied to a file that has been cut short" {
+  first_commit()
+  io.save("store/journal", damage.seal(bytes.encode(Commit { old_size: 6000, writes: [] }), 0))
+  expect contents() fails Damaged { .. }
+}

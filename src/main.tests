@@ -114,6 +114,20 @@ test "check counts entries, and reports damage" with scenarios {
   })
 }
 
+test "a damaged file never gives a wrong list" with scenarios {
+  with_three_reminders(() => {
+    _ = wheel("advance 2030-01-01T00:00:00Z --steps 0")
+    var saved = read_file_bytes("store/pages") else panic("the store has its file")
+    position = each(0, 5, 6, 7) * 4096 + each(1, 4, 8, 22)
+    if each(true, false) { saved[position] ^= 1 } else { saved.truncate(position) }
+    write_file("store/pages", saved)
+
+    outcome = run_command("store due")
+    expect outcome.exit_code == 3 and outcome.stdout == ""
+    expect outcome.stderr.starts_with("wheel: the store is damaged")
+  })
+}
+
 test "a reader that goes away ends the tool with 141" with scenarios {
   with_three_reminders(() => {
     process = start_command("store due")
