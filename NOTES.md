@@ -16,3 +16,20 @@
 5. Due reviews are listed oldest first.
 6. A late acknowledgement never removes a review that has been moved to another time.
 7. What a command reported as done survives a kill or a power cut.
+
+## Other rules
+- A review is due at its exact second. Reviews with the same time are listed in order of id.
+- A reminder may be scheduled in the past, and is then due at once.
+- Scheduling a reminder for the time that it has, or advancing to the clock's own time, succeeds.
+- A second `ack` or `cancel` is refused, so only one of several workers sees its `ack` succeed.
+- Only `init` creates a store, so a mistyped folder never looks like one with nothing due.
+- A batch with a malformed or blank line, or without its last newline, changes nothing.
+- A refused line of a batch is reported, the other lines still take effect, and the exit code is 1.
+- A large batch that's interrupted may be partly done. Running it again finishes it, though the
+  `ack` and `cancel` lines that were already done are then refused.
+- A command that's killed, or fails with a disk error, may still have taken effect.
+- Every command needs to be able to write to the folder, since it finishes any interrupted commit
+  first. If the disk filled during that commit, every command fails until there's room.
+- The counts of entries in `status` include dead ones. Its count of reminders is exact.
+- The file `pages` reuses its free space, but never shrinks. To back up a store, copy its whole
+  folder while no command is running.
