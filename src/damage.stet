@@ -21,5 +21,9 @@ pub fn unseal(sealed: [u8], seed: u32) -> [u8]? {
   if sealed.le32(0) == checksum(payload, seed) { payload } else { none }
 }
 
-// The bits are flipped so that a run of zeros doesn't pass for an empty payload with the seed 0.
-fn checksum(payload: [u8], seed: u32) -> u32 { ~crc.crc32c(seed, payload) }
+// This covers the length too, or runs of zeros of different lengths could have the same checksum.
+fn checksum(payload: [u8], seed: u32) -> u32 {
+  of_seed = crc.crc32c(0, seed.le_bytes())
+  with_length = crc.crc32c(of_seed, u32(payload.size).le_bytes())
+  crc.crc32c(with_length, payload)
+}

@@ -10,3 +10,9 @@ test "a seal opens only if it's whole and in its place" (payload: List<u8>, seed
 }
 
 expect unseal([0; 16], 0) is none
+
+test "a damaged length is noticed, even if the payload is all zeros" {
+  var sealed = seal([0; 16], u32.max_value())
+  sealed[4] = 0
+  expect unseal(sealed, u32.max_value()) is none
+}
