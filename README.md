@@ -65,6 +65,7 @@ With five million reminders, with random ids and spread over three years, one ma
 ## What's proved
 
 - The engine's due list never has a time later than the clock. Setting the clock never lowers it.
+  That the list is complete is only tested.
 - The rule for acknowledgements accepts one exactly when it names the reminder's time, and that
   time has come. Looking that time up is only tested.
 - The bucket that's chosen for a reminder opens no later than it's due. When it opens, the

@@ -35,6 +35,7 @@ pub fn JournaledFile.read(self, offset: Size, size: Size) -> List<u8> {
 // After a failure, the file has to be opened again, which may still finish the commit.
 pub fn JournaledFile.commit(self, take writes: List<Write>) {
   claim before io.File.write_at(_, _, _) { io.save returned _ }
+  claim before io.remove(_, _) { io.File.sync returned _ }
   claim if succeeds { io.File.sync returned _ }
 
   commit = Commit { old_size: @pages.size(), writes }

@@ -36,6 +36,8 @@ pub fn Wheel.set_clock(edit self, now: Time) -> Bool {
 }
 
 pub fn Wheel.is_caught_up(self) -> Bool {
+  claim result == (@hand == @clock and @pouring.is_empty())
+
   // Once it has caught up, nothing that's due belongs in a bucket.
   claim every due: Time {
     if result and due <= @clock { bucket_for(due, @hand) is none }
