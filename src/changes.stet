@@ -16,38 +16,6 @@ pub fn Change.id(self) -> u64 {
   }
 }
 
-pub data BadLine { number: Int, problem: LogLine }
-
-// Reads a change from each line. The last one needs its newline too, since a line that was cut
-// short could name another reminder, or an earlier time.
-pub fn parse_batch(input: [u8]) -> List<Change> {
-  var batch = List<Change>(), unread = input
-  while not unread.is_empty() {
-    number = batch.size + 1
-    (line, some(rest)) = unread.cut('\n')
-      else fail BadLine { number, problem: "expected a newline at the end" }
-    change = parse_line(line)
-      else fail BadLine { number, problem: "expected schedule ID TIME, ack ID TIME or cancel ID" }
-    batch.push(change)
-    unread = rest
-  }
-
-  batch
-}
-
-fn parse_line(line: [u8]) -> Change? {
-  match (try line.utf8()).words().list() {
-    ["schedule", id, time] => :schedule(try parse_reminder(id, time))
-    ["ack", id, time] => :acknowledge(try parse_reminder(id, time))
-    ["cancel", id] => :cancel(try id.to_u64())
-    else => none
-  }
-}
-
-fn parse_reminder(id: Str, time: Str) -> Reminder? {
-  Reminder { id: try id.to_u64(), due: try reminder.parse_time(time) }
-}
-
 // `scheduled` is the time that the reminder has now, if it has one.
 pub fn Change.refusal(self, scheduled: Time?, clock: Time) -> Refusal? {
   claim if self is :schedule(_) { result is none }

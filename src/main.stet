@@ -5,8 +5,9 @@
 import cli
 import io
 import ./buckets { Level }
-import ./changes { BadLine, Change, Refusal }
+import ./changes { Change, Refusal }
 import ./damage { Damaged }
+import ./lines { BadLine, Printer }
 import ./reminder { Reminder, Time, format_time }
 import ./store { StoreError, with_store }
 
@@ -81,7 +82,8 @@ fn apply(folder: Path, change: Change) -> u8 {
 
 // Nothing is changed unless every line can be read.
 fn run_batch(folder: Path) -> u8 {
-  batch = changes.parse_batch(io.read_stdin())
+  var batch = List<Change>()
+  lines.read_batch(change => batch.push(change))
   refusals = with_store(folder, (edit opened) => opened.apply_all(batch))
   for (position, refusal) in refusals {
     id = batch[position].id()
@@ -92,7 +94,11 @@ fn run_batch(folder: Path) -> u8 {
 }
 
 fn print_reviews(reviews: [Reminder]) {
-  io.with_stdout(add => for review in reviews { add("{review.id} {format_time(review.due)}\n") })
+  io.with_stdout(write => {
+    var printer = Printer()
+    for review in reviews { printer.add(review, write) }
+    printer.flush(write)
+  })
 }
 
 fn print_status(status: store.Status) {
