@@ -9,7 +9,7 @@ import ./changes { Change, Refusal }
 import ./damage { Damaged }
 import ./lines { BadLine, Printer }
 import ./reminder { Reminder, Time, format_time }
-import ./store { StoreError, with_store }
+import ./v1/store { StoreError, with_store }
 
 // Keeps review reminders in a folder. A TIME is like 2027-01-08T09:30:00Z, or seconds since 1970.
 data Options { folder: cli.File, command: Command }

@@ -9,13 +9,13 @@ part audit
 
 import bytes { Bytes }
 import io
-import ./buckets { Bucket, bucket_for }
+import ../buckets { Bucket, bucket_for }
 import ./chain { Chain }
-import ./changes { Change, Refusal }
-import ./damage { Damaged }
+import ../changes { Change, Refusal }
+import ../damage { Damaged }
 import ./page { Entry, PageNumber, SortKey }
 import ./pager { Pager, Tuning, wrong_page }
-import ./reminder { Reminder, Time }
+import ../reminder { Reminder, Time }
 import ./tree { Tree, id_key }
 import ./wheel { Wheel }
 

@@ -1,6 +1,6 @@
 import random
 import system { FakeDisk }
-import ./reminder { max_time }
+import ../reminder { max_time }
 
 with Fs, Disk, FileInfo, FileControl = FakeDisk.new()
 

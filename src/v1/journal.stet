@@ -4,7 +4,7 @@
 // them in the file `pages`, and removes the journal. Whoever finds a journal finishes its commit.
 import bytes { Bytes }
 import io
-import ./damage { Damaged }
+import ../damage { Damaged }
 
 pub data Write { offset: Size, contents: List<u8> }
 

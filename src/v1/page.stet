@@ -1,8 +1,8 @@
 // The kinds of page, and their bytes.
 //
 // A page is a byte for its kind, the number of the next page or 0, and then cells of three words.
-import ./damage
-import ./reminder { Reminder, Time }
+import ../damage
+import ../reminder { Reminder, Time }
 
 pub const page_size = 4096
 const heading_size = 5

@@ -3,7 +3,7 @@
 // Changes stay in memory until a commit, which also saves the caller's root record in the header.
 import bytes { Bytes }
 import io
-import ./damage { Damaged }
+import ../damage { Damaged }
 import ./journal { JournaledFile, Write }
 import ./page { Page, PageNumber, page_size }
 

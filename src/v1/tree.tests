@@ -1,6 +1,6 @@
 import random
 import system { FakeDisk }
-import ./damage { Damaged }
+import ../damage { Damaged }
 import ./pager { Tuning }
 
 with Fs, Disk, FileInfo, FileControl = FakeDisk.new()

@@ -1,10 +1,10 @@
 // The buckets' chains, the clock, and the hand that follows the clock from bucket to bucket.
 import bytes { Bytes }
-import ./buckets { Level, bucket_count, bucket_for, opens_at }
+import ../buckets { Level, bucket_count, bucket_for, opens_at }
 import ./chain { Chain }
 import ./page { Entry }
 import ./pager { Pager }
-import ./reminder { Time }
+import ../reminder { Time }
 
 // A chain leaves its bucket to be poured, and is then `pouring` until its last page has gone.
 pub type Wheel {
