@@ -8,16 +8,25 @@ pub const seal_size = 8
 
 // The seed says where the bytes belong, so that they're refused if they turn up elsewhere.
 pub fn seal(payload: [u8], seed: u32) -> List<u8> {
-  var sealed = List<u8>()
-  sealed.put_le32(checksum(payload, seed))
-  sealed.put_le32(u32(payload.size))
-  sealed.extend(payload)
+  var sealed = concat([[u8(0); seal_size], payload])
+  seal_in_place(edit sealed, seed)
   sealed
 }
 
+// The payload is all that follows the room for the seal.
+pub fn seal_in_place(edit sealed: [u8], seed: u32) {
+  require sealed.size >= seal_size
+
+  sealed.store_le32(0, checksum(sealed[seal_size..], seed))
+  sealed.store_le32(4, u32(sealed.size - seal_size))
+}
+
+// The size that a seal gives for itself and its payload.
+pub fn sealed_size(sealed: [u8]) -> Size? { seal_size + Int(try sealed.le32(4)) }
+
 // Returns the payload, or none if it's damaged. Any bytes after it are ignored.
 pub fn unseal(sealed: [u8], seed: u32) -> [u8]? {
-  payload = try sealed.slice(seal_size, seal_size + Int(try sealed.le32(4)))
+  payload = try sealed.slice(seal_size, try sealed_size(sealed))
   if sealed.le32(0) == checksum(payload, seed) { payload } else { none }
 }
 

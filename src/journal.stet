@@ -1,0 +1,243 @@
+// A file of checksummed pages, with a journal that makes each commit happen completely or not at
+// all.
+//
+// The caller only writes to pages that the latest commit doesn't use, so nothing is written twice.
+// The journal is two slots at the start of the file. A commit records the caller's new root in one
+// slot, and syncs. It then replaces the previous commit, in the other slot, with a note that it's
+// done. Whoever finds no such note finishes the latest commit that's whole.
+import bytes { Bytes }
+import io
+import ./damage { Damaged, seal_size }
+
+pub const page_size = 4096
+pub const payload_size = page_size - seal_size
+
+const slot_pages = 8
+pub const slot_size = slot_pages * page_size
+pub const first_page = 2 * slot_pages
+
+// Neighboring pages are read and written together, up to these counts.
+pub const max_pages_read = 16
+const max_pages_written = 64
+
+// A commit of up to this many pages shares one sync with them.
+pub const max_small_commit = 64
+
+pub type PageNumber = u32
+
+data WrittenPage { number: PageNumber, checksum: u32 }
+
+// The commit only counts if its `unsynced` pages reached the disk too.
+data Commit { number: Size, page_count: PageNumber, unsynced: List<WrittenPage>, root: List<u8> }
+
+type Slot = commit(Commit) | done(number: Size)
+
+Slot is Bytes { is_saved = true }
+
+// Copies of `count` pages that are next to each other in the file.
+type Buffer { first: PageNumber = 0, count: Size = 0, contents: List<u8> = [] }
+
+fn Buffer.has(self, number: PageNumber) -> Bool { @first <= number < @first + @count }
+
+// A new file has the name `draft` until its first commit.
+type Naming { draft: Path, final: Path }
+
+// The caller has to keep other processes away. After a failure, the file has to be opened again.
+pub type JournaledFile {
+  file: io.File,
+  latest: Commit,
+  pub readonly page_count: PageNumber,
+  naming: Naming? = none,
+  written: List<WrittenPage> = [],
+  is_large_commit: Bool = false,
+  incoming: Buffer = Buffer {},
+  outgoing: Buffer = Buffer {},
+}
+
+// The file appears with its first commit, and replaces any that's there.
+pub fn create(folder: Path) -> JournaledFile {
+  naming = Naming { draft: "{folder}/pages.new", final: "{folder}/pages" }
+  io.remove(naming.draft, durable: false)
+  file = io.create_new(naming.draft, replacing: naming.final)
+  file.write_at(0, List.filled(2 * slot_size, u8(0)))
+
+  latest = Commit { number: 0, page_count: first_page, unsynced: [], root: [] }
+  JournaledFile { file, latest, page_count: first_page, naming }
+}
+
+// Returns none if the file has no commit that can be read.
+pub fn open(folder: Path) -> JournaledFile? {
+  file = io.open_to_write("{folder}/pages", create: false)
+  latest = match (read_slot(file, 0), read_slot(file, 1)) {
+    (some(:commit(commit)), some(:done(number))) | (some(:done(number)), some(:commit(commit)))
+      if commit.number == number => commit
+    (first, second) => try recover(folder, file, [first, second])
+  }
+
+  page_count = latest.page_count
+  JournaledFile { file, latest, page_count }
+}
+
+fn offset_of(number: PageNumber) -> Size { Int(number) * page_size }
+
+// Commits take the slots in turn.
+fn slot_page(turn: Size) -> PageNumber {
+  if turn % 2 == 0 { 0 } else { slot_pages }
+}
+
+// This differs from every page's seed, and from that of the first format's header.
+fn slot_seed(turn: Size) -> u32 { slot_page(turn) + 1 }
+
+fn read_slot(file: io.File, turn: Size) -> Slot? {
+  offset = offset_of(slot_page(turn))
+  size = try damage.sealed_size(try file.read_exact(offset, seal_size))
+  if size > slot_size { return none }
+  sealed = try file.read_exact(offset, size)
+  bytes.try_decode<Slot>(try damage.unseal(sealed, slot_seed(turn)))
+}
+
+fn write_slot(file: io.File, turn: Size, slot: Slot) {
+  sealed = damage.seal(bytes.encode(slot), slot_seed(turn))
+  if sealed.size > slot_size { panic("the root record fits in a slot") }
+  file.write_at(offset_of(slot_page(turn)), sealed)
+}
+
+fn save_commit(file: io.File, commit: Commit) {
+  tested claim before io.File.sync(_) { write_slot returned _ }
+  tested claim if succeeds { io.File.sync returned _ }
+
+  write_slot(file, commit.number, :commit(commit))
+  file.sync()
+}
+
+// If a power cut loses this note, the commit is just finished again.
+fn mark_done(file: io.File, commit: Commit) {
+  write_slot(file, commit.number + 1, :done(commit.number))
+}
+
+fn recover(folder: Path, file: io.File, slots: [Slot?]) -> Commit? {
+  commits = slots.filter_map(slot => if slot is some(:commit(commit)) { commit } else { none })
+  for commit in commits.sorted_by(commit => -commit.number) {
+    pages = commit.unsynced.filter_map(written => read_written(file, written))
+    if pages.size < commit.unsynced.size { continue }
+
+    // What a failed sync has lost still reads back, and is only saved if it's written again.
+    for i, written in commit.unsynced { file.write_at(offset_of(written.number), pages[i]) }
+    save_commit(file, commit)
+    io.sync_parent("{folder}/pages")
+
+    // This sync wipes out any torn commit, which a later one's writes might otherwise complete.
+    mark_done(file, commit)
+    file.sync()
+    return commit
+  }
+
+  none
+}
+
+fn read_written(file: io.File, written: WrittenPage) -> List<u8>? {
+  sealed = try file.read_exact(offset_of(written.number), page_size)
+  _ = try damage.unseal(sealed, written.number)
+  if sealed.le32(0) == written.checksum { sealed } else { none }
+}
+
+// The root record of the latest commit.
+pub fn JournaledFile.root(self) -> [u8] { @latest.root }
+
+// `wanted` is how many pages the caller expects to read in a row, beginning with this one.
+pub fn JournaledFile.read_page(edit self, number: PageNumber, wanted: Size = 1) -> edit [u8]
+    fails Damaged | io.Error {
+  if not @incoming.has(number) { @read_ahead(number, wanted.clamp(1, max_pages_read)) }
+  if not @incoming.has(number) { fail unreadable_page(number) }
+
+  start = offset_of(number - @incoming.first)
+  size = damage.unseal(@incoming.contents[start..start + page_size], number)?.size
+    else fail unreadable_page(number)
+  @incoming.contents[start + seal_size..start + seal_size + size]
+}
+
+pub fn unreadable_page(number: PageNumber) -> Damaged {
+  Damaged { problem: "page {number} is unreadable" }
+}
+
+fn JournaledFile.read_ahead(edit self, first: PageNumber, count: Size) {
+  if @outgoing.has(first) or first <= @outgoing.first < first + count { @flush() }
+
+  size = count * page_size
+  @incoming.contents.grow_to(size, 0)
+  @incoming.first = first
+  @incoming.count = @file.read_at(offset_of(first), edit @incoming.contents[..size]) / page_size
+}
+
+// `fill` gets `payload_size` bytes, and returns how many of them it has used.
+pub fn JournaledFile.write_page(edit self, number: PageNumber, fill: fn(edit [u8]) -> Size) {
+  if not @has_changes() { @check_size() }
+  if @incoming.has(number) { @incoming.count = 0 }
+  if number != @outgoing.first + @outgoing.count or @outgoing.count == max_pages_written {
+    @flush()
+    @outgoing.first = number
+  }
+
+  start = @outgoing.count * page_size
+  @outgoing.count += 1
+  @outgoing.contents.grow_to(start + page_size, 0)
+  edit sealed = @outgoing.contents[start..start + page_size]
+  size = fill(edit sealed[seal_size..])
+  damage.seal_in_place(edit sealed[..seal_size + size], number)
+  checksum = sealed.load_le32(0)
+
+  // Recovery can't save a block that was new to the file, so that's synced before the commit.
+  if @written.size == max_small_commit or @has_grown() { @is_large_commit = true }
+  if not @is_large_commit { @written.push(WrittenPage { number, checksum }) }
+}
+
+fn JournaledFile.has_changes(self) -> Bool { @is_large_commit or not @written.is_empty() }
+
+fn JournaledFile.check_size(self) {
+  (size, expected) = (@file.size(), offset_of(@latest.page_count))
+  if size < expected { fail Damaged { problem: "the file has been cut short" } }
+
+  // After a failed sync, the blocks that a commit added can't be saved until they're cut off.
+  if size > expected { @file.resize(expected) }
+}
+
+fn JournaledFile.flush(edit self) {
+  if @outgoing.count == 0 { return }
+  @file.write_at(offset_of(@outgoing.first), @outgoing.contents[..@outgoing.count * page_size])
+  @outgoing.count = 0
+}
+
+// Adds a page to the file. It has to be written before the next commit.
+pub fn JournaledFile.add_page(edit self) -> PageNumber {
+  @page_count += 1
+  @page_count - 1
+}
+
+pub fn JournaledFile.has_grown(self) -> Bool { @page_count > @latest.page_count }
+
+// The next commit won't use this page, so the one after it may overwrite it.
+pub fn JournaledFile.forget_page(edit self, number: PageNumber) {
+  if not @is_large_commit { @written.retain(written => written.number != number) }
+}
+
+pub fn JournaledFile.commit(edit self, take root: List<u8>) {
+  tested claim before mark_done(_, _) { save_commit returned _ }
+  tested claim if succeeds { save_commit returned _ }
+
+  @flush()
+  if @is_large_commit {
+    @file.sync()
+    @written.clear()
+    @is_large_commit = false
+  }
+
+  unsynced = @written.take()
+  @latest = Commit { number: @latest.number + 1, page_count: @page_count, unsynced, root }
+  save_commit(@file, @latest)
+  if @naming.take() is some(naming) {
+    io.rename(naming.draft, naming.final)
+    @file = io.open_to_write(naming.final, create: false)
+  }
+
+  mark_done(@file, @latest)
+}

@@ -1,0 +1,144 @@
+import system { FakeDisk }
+
+with Fs, Disk, FileInfo, FileControl = FakeDisk.new()
+
+fn opened() -> JournaledFile {
+  open("store") else fail Damaged { problem: "there's no commit" }
+}
+
+// The root lists the pages, and each is filled with the letter.
+fn JournaledFile.commit_letter(edit self, letter: u8, numbers: List<u8>) {
+  for number in numbers {
+    if number == @page_count { _ = @add_page() }
+    @write_page(number, (edit payload) => {
+      payload[..1000].fill(letter)
+      1000
+    })
+  }
+
+  @commit(numbers)
+}
+
+// A letter for each page that the root lists.
+fn contents() -> Text {
+  var file = opened(), letters = ""
+  for number in copy file.root() { letters.push_char(Char(file.read_page(number)[0])) }
+  letters
+}
+
+// Page 16 is in use, and 17 and 18 are free.
+fn first_commits() {
+  io.make_folders("store")
+  var file = create("store")
+  file.commit_letter('x', [16, 17, 18])
+  file.commit([])
+  file.commit_letter('a', [16])
+}
+
+// A commit that grows the file syncs its pages first.
+table Next | pages: List<u8> {
+  small    | [17, 18]
+  growing  | [18, 19]
+}
+
+fn try_commit(letter: u8, pages: List<u8>) -> Bool {
+  {
+    var file = opened()
+    file.commit_letter(letter, pages)
+  } catch io.Error(_) {
+    return false
+  }
+
+  true
+}
+
+test "a commit is read back, and a small one takes a single sync" {
+  first_commits()
+  changes = Disk.changes_tried
+  expect try_commit('b', Next.small.pages) and contents() == "bb"
+  expect Disk.changes_tried - changes == ["pages", "commit", "sync", "note"].size
+  expect io.list_names("store") == ["pages"]
+}
+
+test "a page reads back before its commit, even if it was read ahead" {
+  first_commits()
+  var file = opened()
+  _ = file.read_page(16, wanted: 3)
+  file.write_page(17, (edit _) => 5)
+  expect file.read_page(16, wanted: 3).size == 1000 and file.read_page(17).size == 5
+}
+
+test "a power cut leaves all of a commit or none, even with another during recovery" {
+  first_commits()
+  seed = each(0..4)
+  Disk.power_loss_after = each(0..7)
+  is_done = try_commit('b', each(Next.all).pages)
+  Disk.restart(seed)
+
+  Disk.power_loss_after = each(0..9)
+  _ = contents() catch _ {}
+  Disk.restart(seed + 1)
+
+  found = contents()
+  expect found == "bb" or (found == "a" and not is_done)
+}
+
+test "what is read after a disk error survives a power cut, and so does the next commit" {
+  first_commits()
+  next = each(Next.all)
+  Fs.failing_changes = [each(0..7)]
+  is_done = try_commit('b', next.pages)
+  Fs.failing_changes = []
+
+  var found = contents()
+  expect found == "bb" or (found == "a" and not is_done)
+  if found == "a" and each(true, false) {
+    expect try_commit('c', next.pages)
+    found = "cc"
+  }
+
+  Disk.restart(each(0..4))
+  expect contents() == found
+}
+
+test "a commit doesn't depend on a page that it wrote and then gave up" {
+  first_commits()
+  var file = opened()
+  file.write_page(18, (edit _) => 5)
+  file.forget_page(18)
+  file.commit_letter('b', [17])
+
+  Disk.power_loss_after = each(1..4)
+  expect not try_commit('c', [16, 18])
+  Disk.restart(each(0..30))
+  expect contents() is "b" | "cc"
+}
+
+test "a damaged commit is never taken for one that was interrupted" {
+  first_commits()
+  var saved = io.read("store/pages")
+  saved[slot_size + each(1, 4, 7, 20)] ^= 1
+  io.save("store/pages", saved)
+  expect open("store") is none and io.read("store/pages") == saved
+}
+
+test "a damaged note is written again" {
+  first_commits()
+  whole = io.read("store/pages")
+  io.open_to_write("store/pages").write_at(each(1, 4, 7, 9), "?")
+  expect contents() == "a" and io.read("store/pages") == whole
+}
+
+test "nothing is written to a file that has been cut short" {
+  first_commits()
+  io.open_to_write("store/pages").resize(offset_of(18))
+  expect try_commit('b', [17]) fails Damaged { .. }
+}
+
+test "a page that was written in another's place is refused" {
+  first_commits()
+  var saved = io.read("store/pages")
+  saved.copy_items(offset_of(17), offset_of(16), page_size)
+  io.save("store/pages", saved)
+  expect contents() fails Damaged { .. }
+}
