@@ -1,0 +1,128 @@
+// The kinds of page, and their bytes.
+//
+// A page is a byte for its kind, a link to other pages, and then cells. Each `encode` returns the
+// size that it has used, and each `decode` returns none if the bytes aren't a page of its kind.
+import ./journal { PageNumber, payload_size }
+import ./reminder { Reminder, Time, max_time }
+
+const heading_size = 9
+const entry_size = 13
+const child_size = entry_size + 4
+const extent_size = 8
+
+pub const max_entries = (payload_size - heading_size) / entry_size
+pub const max_children = (payload_size - heading_size) / child_size
+
+// The directory gives this as the time of a reminder that was removed.
+pub const no_time = max_time + 1
+
+pub type TimeOrNone = Int where 0 <= it <= no_time
+
+pub data Entry { id: u64, due: TimeOrNone }
+
+pub fn Entry.of(review: Reminder) -> Entry { Entry { id: review.id, due: review.due } }
+
+// `count` pages that are next to each other in the file.
+pub data Extent { first: PageNumber = 0, count: u32 = 0 }
+
+pub fn Extent.end(self) -> PageNumber { @first + @count }
+
+// A subtree, and the first entry in it.
+pub data Child { low: Entry, page: PageNumber }
+
+pub data FreePage { extents: List<Extent>, next: PageNumber? }
+
+pub table Kind | letter: u8 {
+  link         | 'C'
+  leaf         | 'L'
+  branch       | 'B'
+  free         | 'F'
+}
+
+pub fn encode_entries(edit payload: [u8], kind: Kind, link: Extent, entries: [Entry]) -> Size {
+  encode_heading(edit payload, kind, link)
+  edit cells = payload[heading_size..heading_size + entries.size * entry_size]
+  for i, entry in entries { store_entry(edit cells, i * entry_size, entry) }
+  heading_size + entries.size * entry_size
+}
+
+// Adds the page's entries to the list, and returns its link.
+pub fn decode_entries(payload: [u8], kind: Kind, edit entries: List<Entry>) -> Extent? {
+  cells = try cells_of(payload, kind, entry_size)
+  (start, count) = (entries.size, cells.size / entry_size)
+  entries.grow_by(count, Entry { id: 0, due: 0 })
+  edit added = entries[start..start + count]
+  for i in 0..count { added[i] = try load_entry(cells, i * entry_size) }
+  load_extent(payload, 1)
+}
+
+pub fn encode_branch(edit payload: [u8], children: [Child]) -> Size {
+  encode_heading(edit payload, :branch, Extent {})
+  for i, child in children {
+    at = heading_size + i * child_size
+    store_entry(edit payload, at, child.low)
+    payload.store_le32(at + entry_size, child.page)
+  }
+
+  heading_size + children.size * child_size
+}
+
+pub fn decode_branch(payload: [u8]) -> List<Child>? {
+  cells = try cells_of(payload, :branch, child_size)
+  var children = List<Child>()
+  children.reserve(cells.size / child_size)
+  for cell in cells.chunks(child_size) {
+    children.push(Child { low: try load_entry(cell, 0), page: cell.load_le32(entry_size) })
+  }
+
+  if children.is_empty() { none } else { children }
+}
+
+pub fn encode_free(edit payload: [u8], contents: FreePage) -> Size {
+  link = if contents.next is some(first) { Extent { first, count: 1 } } else { Extent {} }
+  encode_heading(edit payload, :free, link)
+  for i, extent in contents.extents {
+    store_extent(edit payload, heading_size + i * extent_size, extent)
+  }
+
+  heading_size + contents.extents.size * extent_size
+}
+
+pub fn decode_free(payload: [u8]) -> FreePage? {
+  cells = try cells_of(payload, :free, extent_size)
+  link = load_extent(payload, 1)
+  FreePage {
+    extents: cells.chunks(extent_size).map(cell => load_extent(cell, 0)),
+    next: if link.count > 0 { link.first } else { none },
+  }
+}
+
+fn encode_heading(edit payload: [u8], kind: Kind, link: Extent) {
+  payload[0] = kind.letter
+  store_extent(edit payload, 1, link)
+}
+
+inline fn cells_of(payload: [u8], kind: Kind, cell_size: Size) -> [u8]? {
+  cells = try payload.slice(heading_size, payload.size)
+  if payload[0] == kind.letter and cells.size % cell_size == 0 { cells } else { none }
+}
+
+// The time takes five bytes, and the id overwrites the rest of its word.
+inline fn store_entry(edit payload: [u8], at: Int, entry: Entry) {
+  payload.store_le64(at, u64(entry.due))
+  payload.store_le64(at + 5, entry.id)
+}
+
+inline fn load_entry(payload: [u8], at: Int) -> Entry? {
+  due = try TimeOrNone.of(payload.load_le64(at) & 0xff_ffff_ffff)
+  Entry { id: payload.load_le64(at + 5), due }
+}
+
+fn store_extent(edit payload: [u8], at: Int, extent: Extent) {
+  payload.store_le32(at, extent.first)
+  payload.store_le32(at + 4, extent.count)
+}
+
+fn load_extent(payload: [u8], at: Int) -> Extent {
+  Extent { first: payload.load_le32(at), count: payload.load_le32(at + 4) }
+}
