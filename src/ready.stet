@@ -1,0 +1,92 @@
+// Changes the ready queue, which is a tree in order of time and then of id.
+import ./page { Entry }
+import ./pager { Pager }
+import ./tree { Builder, Node, Tree, Walk }
+
+pub inline fn is_before(a: Entry, b: Entry) -> Bool { a.due < b.due + Int(a.id < b.id) }
+
+// Goes through the queue once, so the entries that it's given mustn't decrease. Only the pages that
+// they fall in are written again. `leaf[..at]` has been kept or removed.
+pub type Editor {
+  walk: Walk,
+  builder: Builder,
+  size: Size,
+  leaf: List<Entry> = [],
+  at: Size = 0,
+  leaves_in_row: Size = 0,
+}
+
+pub fn Editor.new(pages: Pager, queue: Tree) -> Editor {
+  Editor { walk: queue.walk(), builder: Builder(pages), size: queue.size }
+}
+
+// Returns false if the entry isn't there.
+pub inline fn Editor.remove(edit self, edit pages: Pager, entry: Entry) -> Bool {
+  if not @is_at(entry) {
+    @seek(edit pages, entry)
+    if not @is_at(entry) { return false }
+  }
+
+  @at += 1
+  @size -= 1
+  true
+}
+
+inline fn Editor.is_at(self, entry: Entry) -> Bool { @at < @leaf.size and @leaf[@at] == entry }
+
+pub fn Editor.insert_all(edit self, edit pages: Pager, entries: [Entry]) {
+  @size += entries.size
+  for i, entry in entries {
+    @seek(edit pages, entry)
+    if @at == @leaf.size and @walk.ahead.is_empty() {
+      return @builder.add(edit pages, entries[i..])
+    }
+
+    @builder.add(edit pages, [entry])
+  }
+}
+
+pub fn Editor.finish(take self, edit pages: Pager) -> Tree {
+  @keep_until(edit pages, @leaf.size)
+  while @walk.ahead.pop() is some(node) {
+    @pass(edit pages, node)
+    @keep_until(edit pages, @leaf.size)
+  }
+
+  size = @size
+  Tree { root: (take @builder).finish(edit pages), size }
+}
+
+// Keeps all that's before the entry.
+fn Editor.seek(edit self, edit pages: Pager, entry: Entry) {
+  while @is_ahead(entry) and @walk.ahead.pop() is some(node) {
+    @keep_until(edit pages, @leaf.size)
+    if @is_ahead(entry) { @pass(edit pages, node) } else { @open(edit pages, node) }
+  }
+
+  @keep_until(edit pages, @at + @leaf[@at..].partition_point(other => is_before(other, entry)))
+}
+
+fn Editor.is_ahead(self, entry: Entry) -> Bool {
+  @walk.ahead.last() is some(next) and not is_before(entry, next.low)
+}
+
+fn Editor.keep_until(edit self, edit pages: Pager, end: Size) {
+  @builder.add(edit pages, @leaf[@at..end])
+  @at = end
+}
+
+fn Editor.pass(edit self, edit pages: Pager, node: Node) {
+  @leaves_in_row = 0
+  if not @builder.add_subtree(edit pages, node) { @open(edit pages, node) }
+}
+
+fn Editor.open(edit self, edit pages: Pager, node: Node) {
+  pages.free(node.page)
+  if node.height > 0 { return @walk.enter(edit pages, node) }
+
+  @leaf.clear()
+  @at = 0
+  @leaves_in_row += 1
+  node.read_leaf(edit pages, @walk.pages_in_row(node, 1 + @leaves_in_row / 4), edit @leaf)
+}

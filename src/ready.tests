@@ -1,0 +1,90 @@
+import random
+import system { FakeDisk }
+import ./damage { Damaged }
+import ./journal { PageNumber }
+import ./page { Child }
+import ./pager { Tuning }
+
+with Fs, Disk, FileInfo, FileControl = FakeDisk.new()
+
+fn small_pages() -> Pager { pager.create(".", Tuning { cells_per_page: 4 }) }
+
+// Also checks that the queue has every page that isn't free.
+fn entries_of(edit pages: Pager, queue: Tree) -> List<Entry> {
+  var walk = queue.walk(), entries = List<Entry>(), visited = List<PageNumber>()
+  walk.fill(edit pages, edit entries, queue.size + 1, edit visited)
+  expect entries.size == queue.size and visited.size == pages_in_use(edit pages)
+  entries
+}
+
+fn pages_in_use(edit pages: Pager) -> Int {
+  free = pages.free_space().sum(extent => Int(extent.count))
+  pages.page_count() - journal.first_page - free
+}
+
+fn inserted(edit pages: Pager, queue: Tree, entries: [Entry]) -> Tree {
+  var editor = Editor(pages, queue)
+  editor.insert_all(edit pages, entries)
+  editor.finish(edit pages)
+}
+
+fn in_order(entries: [Entry]) -> List<Entry> { entries.sorted_by(entry => (entry.due, entry.id)) }
+
+test "a queue agrees with a set as it grows and shrinks" (seed: u64) {
+  var pages = small_pages(), rng = random.new(seed), model = Set<Entry>(), queue = Tree {}
+  for inserts_in_ten in [9, 1, 7, 2] {
+    for _ in 0..8 {
+      count = [1, 3, 20, 150][rng.below(4)]
+      entries = List.filled_by(count, _ => Entry { id: u64(rng.below(50)), due: rng.below(2) })
+      if rng.below(10) < inserts_in_ten {
+        added = Set.of(entries).difference(model)
+        queue = inserted(edit pages, queue, in_order(added.keys()))
+        model.add_all(added)
+      } else {
+        var editor = Editor(pages, queue)
+        for entry in in_order(entries) {
+          expect editor.remove(edit pages, entry) == model.swap_remove(entry)
+        }
+
+        queue = editor.finish(edit pages)
+      }
+
+      expect entries_of(edit pages, queue) == in_order(model.keys())
+      expect pages_in_use(edit pages) <= queue.size
+    }
+
+    pages.commit([])
+  }
+}
+
+test "entries in order fill their pages, and an emptied queue gives them all back" {
+  var pages = small_pages()
+  entries = List.filled_by(64, due => Entry { id: 0, due })
+  var queue = inserted(edit pages, Tree {}, entries)
+  expect pages_in_use(edit pages) == 16 + 4 + 1
+  for entry in entries {
+    var editor = Editor(pages, queue)
+    expect editor.remove(edit pages, entry)
+    queue = editor.finish(edit pages)
+  }
+
+  expect queue == Tree {} and pages_in_use(edit pages) == 0
+}
+
+test "one removal only writes the pages on its path" {
+  var pages = small_pages()
+  queue = inserted(edit pages, Tree {}, List.filled_by(64, due => Entry { id: 0, due }))
+  var editor = Editor(pages, queue)
+  before = pages.page_count()
+  expect editor.remove(edit pages, Entry { id: 0, due: each(0, 30, 63) })
+  expect editor.finish(edit pages).size == 63 and pages.page_count() == before + 3
+}
+
+test "pages that are linked in a circle are damage" {
+  var pages = small_pages()
+  child = Child { low: Entry { id: 0, due: 0 }, page: journal.first_page }
+  number = pages.add_page((edit payload) => page.encode_branch(edit payload, [child]))
+  queue = Tree { root: Node { low: child.low, page: number, height: 3 }, size: 1 }
+  expect entries_of(edit pages, queue) fails Damaged { .. }
+  expect inserted(edit pages, queue, [Entry { id: 1, due: 0 }]) fails Damaged { .. }
+}

@@ -1,0 +1,163 @@
+// A B+ tree of sorted entries. It's built from left to right, out of entries and whole subtrees of
+// an older tree.
+import ./page { Child, Entry, Extent }
+import ./pager { Pager }
+import ./journal { PageNumber }
+
+// A leaf's height is 0.
+pub data Node { low: Entry, page: PageNumber, height: u8 }
+
+pub data Tree { root: Node? = none, size: Size = 0 }
+
+pub fn Node.children(self, edit pages: Pager) -> List<Child> {
+  pages.read_page(@page, 1, page.decode_branch)
+}
+
+pub fn Node.below(self, child: Child) -> Node {
+  Node { low: child.low, page: child.page, height: @height - 1 }
+}
+
+// Adds the leaf's entries to the list. `wanted` is how many pages the caller expects to read in a
+// row.
+pub fn Node.read_leaf(self, edit pages: Pager, wanted: Size, edit entries: List<Entry>) {
+  start = entries.size
+  _ = pages.read_page(@page, wanted, payload => page.decode_entries(payload, :leaf, edit entries))
+  if entries.get(start) != @low { fail pager.wrong_page(@page) }
+}
+
+// The subtrees that a walk hasn't reached, with the next one last.
+pub data Walk { ahead: List<Node> }
+
+pub fn Tree.walk(self) -> Walk {
+  if @root is some(root) { Walk { ahead: [root] } } else { Walk { ahead: [] } }
+}
+
+pub fn Walk.enter(edit self, edit pages: Pager, branch: Node) {
+  children = branch.children(edit pages)
+  if children[0].low != branch.low { fail pager.wrong_page(branch.page) }
+  for child in reverse children { @ahead.push(branch.below(child)) }
+}
+
+// Adds whole leaves to `entries`, until it has `size` of them or the tree ends. The pages that were
+// read are added to `visited`.
+pub fn Walk.fill(
+  edit self,
+  edit pages: Pager,
+  edit entries: List<Entry>,
+  size: Size,
+  edit visited: List<PageNumber>,
+) {
+  while entries.size < size and @ahead.pop() is some(node) {
+    visited.push(node.page)
+    if node.height > 0 {
+      @enter(edit pages, node)
+    } else {
+      leaves = (size - entries.size).ceil_div(pages.tuning.cells_per_page)
+      node.read_leaf(edit pages, @pages_in_row(node, leaves), edit entries)
+    }
+  }
+}
+
+// How many pages, up to `most`, are in a row in the file, of the leaf and those that follow it.
+pub fn Walk.pages_in_row(self, leaf: Node, most: Size) -> Size {
+  var count: Size = 1
+  for next in reverse @ahead.last_items(min(most, journal.max_pages_read) - 1) {
+    if next.page != leaf.page + count { break }
+    count += 1
+  }
+
+  count
+}
+
+// What hasn't been written yet: the last entries, and at each height, the nodes without a parent.
+pub type Builder { entries: List<Entry>, levels: List<List<Child>>, leaf_capacity: Size }
+
+pub fn Builder.new(pages: Pager) -> Builder {
+  Builder { entries: [], levels: [], leaf_capacity: pages.tuning.cells_per_page }
+}
+
+fn Builder.branch_capacity(self) -> Size { min(@leaf_capacity, page.max_children) }
+
+// This holds back a page's worth, so that the last page needn't be nearly empty.
+pub fn Builder.add(edit self, edit pages: Pager, entries: [Entry]) {
+  var rest = entries
+  while @entries.size + rest.size >= 2 * @leaf_capacity {
+    taken = max(@leaf_capacity - @entries.size, 0)
+    if @entries.is_empty() {
+      @add_child(0, write_leaf(edit pages, rest[..taken]))
+    } else {
+      @entries.extend(rest[..taken])
+      @add_child(0, write_leaf(edit pages, @entries[..@leaf_capacity]))
+      @entries.remove_range(0, @leaf_capacity)
+    }
+
+    rest = rest[taken..]
+  }
+
+  @entries.extend(rest)
+}
+
+// Returns false if that would leave a page less than half full. The caller then adds the node's
+// parts instead, which join that page.
+pub fn Builder.add_subtree(edit self, edit pages: Pager, node: Node) -> Bool {
+  if is_sparse(@entries.size, @leaf_capacity) { return false }
+  @write_leaves(edit pages)
+  for height in 0..Int(node.height) {
+    if height >= @levels.size { break }
+    if is_sparse(@levels[height].size, @branch_capacity()) { return false }
+    @write_branches(edit pages, height)
+  }
+
+  @add_child(node.height, Child { low: node.low, page: node.page })
+  true
+}
+
+fn is_sparse(cells: Size, capacity: Size) -> Bool { 0 < cells < capacity / 2 }
+
+// Returns the root.
+pub fn Builder.finish(take self, edit pages: Pager) -> Node? {
+  @write_leaves(edit pages)
+  var height = 0
+  while height < @levels.size {
+    if height == @levels.size - 1 and @levels[height] is [root] {
+      return Node { low: root.low, page: root.page, height: u8(height) }
+    }
+
+    @write_branches(edit pages, height)
+    height += 1
+  }
+
+  none
+}
+
+fn Builder.add_child(edit self, height: Size, child: Child) {
+  @levels.grow_to(height + 1, [])
+  @levels[height].push(child)
+}
+
+fn write_leaf(edit pages: Pager, entries: [Entry]) -> Child {
+  number =
+    pages.add_page((edit payload) => page.encode_entries(edit payload, :leaf, Extent {}, entries))
+  Child { low: entries[0], page: number }
+}
+
+fn Builder.write_leaves(edit self, edit pages: Pager) {
+  for (start, end) in even_shares(@entries.size, @leaf_capacity) {
+    @add_child(0, write_leaf(edit pages, @entries[start..end]))
+  }
+
+  @entries.clear()
+}
+
+fn Builder.write_branches(edit self, edit pages: Pager, height: Size) {
+  children = @levels[height].take()
+  for (start, end) in even_shares(children.size, @branch_capacity()) {
+    number = pages.add_page((edit payload) => page.encode_branch(edit payload, children[start..end]))
+    @add_child(height + 1, Child { low: children[start].low, page: number })
+  }
+}
+
+fn even_shares(cells: Size, capacity: Size) -> List<(Size, Size)> {
+  count = cells.ceil_div(capacity)
+  List.filled_by(count, i => (cells * i / count, cells * (i + 1) / count))
+}
