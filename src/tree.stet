@@ -1,13 +1,16 @@
 // A B+ tree of sorted entries. It's built from left to right, out of entries and whole subtrees of
 // an older tree.
+import ./damage { Damaged }
+import ./journal { PageNumber }
 import ./page { Child, Entry, Extent }
 import ./pager { Pager }
-import ./journal { PageNumber }
 
 // A leaf's height is 0.
 pub data Node { low: Entry, page: PageNumber, height: u8 }
 
 pub data Tree { root: Node? = none, size: Size = 0 }
+
+pub fn out_of_order() -> Damaged { Damaged { problem: "a tree is out of order" } }
 
 pub fn Node.children(self, edit pages: Pager) -> List<Child> {
   pages.read_page(@page, 1, page.decode_branch)
