@@ -10,6 +10,7 @@ import ./page { Extent }
 // Tests make these small, so that a few reminders need deep trees, long chains and many commits.
 pub data Tuning {
   cells_per_page: Size = page.max_entries,
+  entries_per_step: Size = 170,
   pages_per_commit: Size = 2048,
   extents_in_header: Size = 128,
   unmerged_runs: Size = 32,

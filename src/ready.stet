@@ -1,9 +1,30 @@
 // Changes the ready queue, which is a tree in order of time and then of id.
 import ./page { Entry }
 import ./pager { Pager }
+import ./sorter { Sorter }
 import ./tree { Builder, Node, Tree, Walk }
 
 pub inline fn is_before(a: Entry, b: Entry) -> Bool { a.due < b.due + Int(a.id < b.id) }
+
+// An entry's rank has its time's distance from the earliest, and below that the top of its id.
+pub fn sort(edit sorter: Sorter<Entry>, edit entries: List<Entry>) {
+  first = entries.first() else return
+  var earliest = first.due, latest = first.due, id_bits: u64 = 1
+  for entry in entries {
+    earliest = min(earliest, entry.due)
+    latest = max(latest, entry.due)
+    id_bits |= entry.id
+  }
+
+  time_bits = max(u64(latest - earliest).bit_width(), 1)
+  id_shift = id_bits.leading_zeros()
+  sorter.sort(
+    edit entries,
+    entry => (u64(entry.due - earliest) << (64 - time_bits))
+      | ((entry.id << id_shift) >> time_bits),
+    (a, b) => is_before(a, b),
+  )
+}
 
 // Goes through the queue once, so the entries that it's given mustn't decrease. Only the pages that
 // they fall in are written again. `leaf[..at]` has been kept or removed.

@@ -25,7 +25,12 @@ pub inline fn Sorter.group<T: Plain>(
   largest
 }
 
-fn scatter<T: Plain>(items: [T], edit grouped: [T], edit ends: [u32], group_of: fn(T) -> Int) -> Size {
+fn scatter<T: Plain>(
+  items: [T],
+  edit grouped: [T],
+  edit ends: [u32],
+  group_of: fn(T) -> Int,
+) -> Size {
   for item in items { ends[group_of(item)] += 1 }
 
   var start: u32 = 0, largest: u32 = 0

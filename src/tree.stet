@@ -12,6 +12,8 @@ pub data Tree { root: Node? = none, size: Size = 0 }
 
 pub fn out_of_order() -> Damaged { Damaged { problem: "a tree is out of order" } }
 
+pub fn wrong_size() -> Damaged { Damaged { problem: "a tree's size is wrong" } }
+
 pub fn Node.children(self, edit pages: Pager) -> List<Child> {
   pages.read_page(@page, 1, page.decode_branch)
 }
@@ -155,7 +157,8 @@ fn Builder.write_leaves(edit self, edit pages: Pager) {
 fn Builder.write_branches(edit self, edit pages: Pager, height: Size) {
   children = @levels[height].take()
   for (start, end) in even_shares(children.size, @branch_capacity()) {
-    number = pages.add_page((edit payload) => page.encode_branch(edit payload, children[start..end]))
+    number =
+      pages.add_page((edit payload) => page.encode_branch(edit payload, children[start..end]))
     @add_child(height + 1, Child { low: children[start].low, page: number })
   }
 }

@@ -1,0 +1,110 @@
+// Moves the hand, and pours the buckets that it opens.
+part of store
+
+// Sets the clock, and pours the buckets that it has reached. Returns false if it stopped at
+// `max_steps` with more to pour.
+pub fn Store.advance(edit self, now: Time, max_steps: Size? = none) -> Bool {
+  if not @wheel.set_clock(now) { fail StoreError.clock_is_later(@clock()) }
+  @catch_up(max_steps)
+  @wheel.is_caught_up()
+}
+
+// Each step moves the hand once, or pours a few entries.
+fn Store.catch_up(edit self, max_steps: Size?) {
+  tested claim @wheel.clock == old @wheel.clock
+  tested claim if succeeds and max_steps is none { @wheel.is_caught_up() }
+
+  var steps: Size = 0
+  while not @wheel.is_caught_up() and max_steps != steps {
+    if @wheel.pouring.is_empty() {
+      hand = @wheel.hand
+      if @wheel.turn() is some(bucket) { @start_pouring(bucket, hand) }
+      steps += 1
+    } else {
+      steps += @pour(max_steps.map(most => most - steps))
+    }
+  }
+
+  @queue_arrivals()
+}
+
+// Each change pays for one step of any pour, so that ends even if the clock stands still. A sweep
+// has been paid for already, by the changes that left so many dead entries.
+fn Store.tidy(edit self, changes_made: Size) {
+  var steps: Size = 0
+  while steps < changes_made and not @wheel.pouring.is_empty() {
+    steps += @pour(changes_made - steps)
+  }
+
+  while @wheel.pouring.is_empty() and @wheel.start_sweep() is some(bucket) {
+    @start_pouring(bucket, @wheel.hand)
+    while not @wheel.pouring.is_empty() { _ = @pour(none) }
+  }
+
+  @queue_arrivals()
+}
+
+fn Store.start_pouring(edit self, bucket: Bucket, hand: Time) {
+  @entries.start_pouring(edit @pages, bucket, hand)
+  if @wheel.pouring.withdrawals > 0 { @withdrawals.start_pouring(edit @pages, bucket, hand) }
+}
+
+// The ready queue takes several minutes at once, up to about this many pages.
+const arrival_pages = 48
+
+// Takes as many steps as belong in one commit, and returns their number. The first step of a chain
+// has its odd entries.
+fn Store.pour(edit self, max_steps: Int?) -> Size {
+  Tuning { entries_per_step, cells_per_page, pages_per_commit, .. } = @pages.tuning
+  steps_left = @wheel.pouring.size.ceil_div(entries_per_step)
+  steps = min(min(steps_left, pages_per_commit), max_steps else steps_left)
+  size_left = (steps_left - steps) * entries_per_step
+
+  @load_dead()
+  var poured = @poured.take()
+  while @wheel.pouring.size > size_left {
+    @entries.pop(edit @pages, @wheel.pouring.size - size_left, edit poured)
+    @wheel.pouring.size -= poured.size
+    if @dead.size > 0 { poured.retain(entry => not @dead.remove_one(entry)) }
+    @file_all(poured)
+  }
+
+  @poured = poured
+  @wheel.pouring.withdrawals = @dead.size
+  if size_left == 0 and @dead.size > 0 { fail no_live_entry() }
+
+  if size_left == 0 and @arrivals.size >= arrival_pages * cells_per_page { @queue_arrivals() }
+  if @pages.should_commit() or @arrivals.size >= pages_per_commit * cells_per_page { @commit() }
+  steps
+}
+
+fn no_live_entry() -> Damaged { Damaged { problem: "a reminder has no live entry" } }
+
+fn Store.load_dead(edit self) {
+  count = @wheel.pouring.withdrawals
+  if @dead.size == 0 and count > 0 { @dead = Bag(count) }
+  while @dead.size < count {
+    @withdrawals.pop(edit @pages, count - @dead.size, edit @poured)
+    for entry in @poured { @dead.add(entry) }
+  }
+}
+
+fn Store.file_all(edit self, entries: [Entry]) {
+  for entry in entries {
+    if @wheel.file(entry.due) is some(bucket) {
+      @entries.push(edit @pages, bucket, entry)
+    } else {
+      @arrivals.push(entry)
+    }
+  }
+}
+
+fn Store.queue_arrivals(edit self) {
+  if @arrivals.is_empty() { return }
+
+  ready.sort(edit @sorter, edit @arrivals)
+  var editor = Editor(@pages, @ready)
+  editor.insert_all(edit @pages, @arrivals)
+  @ready = editor.finish(edit @pages)
+  @arrivals.clear()
+}

@@ -1,0 +1,177 @@
+// The storage engine.
+//
+// The directory gives each reminder's time. Its entry waits in a chain, and is poured into finer
+// buckets until its minute comes. It then joins the ready queue, which is sorted, and stays there
+// until it's withdrawn.
+//
+// To find an entry in a chain would take a search. So one that's withdrawn is left there, dead, and
+// a copy goes in that bucket's chain of withdrawals. A pour drops one entry for each of those, and
+// never needs the directory.
+//
+// The state is whole after each batch and each step of a pour, so a commit can follow any of them.
+part applying, audit, pouring
+
+import bytes { Bytes }
+import io
+import ./bag { Bag }
+import ./batch { Batch, Line, Section }
+import ./buckets { Bucket, bucket_for }
+import ./chains { Chains, Heads }
+import ./changes { Change, Refusal }
+import ./damage { Damaged }
+import ./directory { Directory, id_of, key_of }
+import ./journal { PageNumber }
+import ./page { Entry, Extent, TimeOrNone, no_time }
+import ./pager { Pager, Tuning, wrong_page }
+import ./ready { Editor, is_before }
+import ./reminder { Reminder, Time }
+import ./sorter { Sorter }
+import ./tree { Builder, Tree }
+import ./wheel { Chain, Wheel }
+
+pub type StoreError = missing | exists | clock_is_later(clock: Time)
+
+data Root { wheel: Wheel, entries: Heads, withdrawals: Heads, directory: Directory, ready: Tree }
+
+Root is Bytes { is_saved = true }
+
+// `arrivals` are on their way to the ready queue, and every public method leaves it empty. `dead`
+// has withdrawals of the chain that's being poured, which have been taken out of their own chain.
+pub type Store {
+  pages: Pager,
+  lock: io.Lock,
+  wheel: Wheel,
+  entries: Chains,
+  withdrawals: Chains,
+  directory: Directory,
+  ready: Tree,
+  arrivals: List<Entry> = [],
+  dead: Bag = Bag(0),
+  sorter: Sorter<Entry> = Sorter.new<Entry>(),
+  poured: List<Entry> = [],
+}
+
+pub data Status { wheel: Wheel, reminders: Size, ready: Size }
+
+fn Store.new(take pages: Pager, take lock: io.Lock, take root: Root) -> Store {
+  entries = Chains(pages, take root.entries)
+  withdrawals = Chains(pages, take root.withdrawals)
+  directory = take root.directory
+  Store { pages, lock, wheel: root.wheel, entries, withdrawals, directory, ready: root.ready }
+}
+
+// It replaces the folder's store when it's committed.
+fn empty_store(folder: Path, take lock: io.Lock, clock: Time) -> Store {
+  root = Root {
+    wheel: Wheel(clock),
+    entries: Heads {},
+    withdrawals: Heads {},
+    directory: Directory {},
+    ready: Tree {},
+  }
+
+  Store(pager.create(folder, Tuning {}), lock, root)
+}
+
+pub fn create(folder: Path, clock: Time) {
+  io.make_folders(folder)
+  lock = io.lock("{folder}/")
+  if has_file(folder) {
+    // A damaged store is reported as that.
+    _existing = open_locked(folder, lock, Tuning {})
+    fail StoreError.exists
+  }
+
+  var store = empty_store(folder, lock, clock)
+  store.commit()
+}
+
+fn has_file(folder: Path) -> Bool { io.exists("{folder}/pages") }
+
+// Runs `work` with the store locked, and makes its changes durable. Long work is also committed
+// along the way. `work` mustn't carry on after a failure of the disk, which can interrupt a step.
+pub fn with_store<T: Owned, E>(
+  folder: Path,
+  tuning: Tuning = Tuning {},
+  work: fn(edit Store) -> T fails E | io.Error,
+) -> T {
+  var store = open(folder, tuning)
+  answer = work(edit store)
+  store.commit()
+  answer
+}
+
+fn open(folder: Path, tuning: Tuning) -> Store {
+  open_locked(folder, io.lock("{folder}/"), tuning) catch io.Error { reason: :missing, .. } {
+    fail StoreError.missing
+  }
+}
+
+fn open_locked(folder: Path, take lock: io.Lock, tuning: Tuning) -> Store {
+  pages = pager.open(folder, tuning) else fail Damaged { problem: "the header is unreadable" }
+  root = bytes.try_decode<Root>(pages.root())
+    else fail Damaged { problem: "the root is unreadable" }
+  Store(pages, lock, root)
+}
+
+fn Store.commit(edit self) {
+  @queue_arrivals()
+  if @dead.size > 0 {
+    replace(edit @dead, Bag(0)).each(entry => @withdrawals.push(edit @pages, none, entry))
+  }
+
+  @entries.save(edit @pages, @wheel.hand)
+  @withdrawals.save(edit @pages, @wheel.hand)
+  root = Root {
+    wheel: @wheel,
+    entries: @entries.heads,
+    withdrawals: @withdrawals.heads,
+    directory: @directory,
+    ready: @ready,
+  }
+
+  @pages.commit(bytes.encode(root))
+}
+
+pub fn Store.clock(self) -> Time { @wheel.clock }
+
+pub fn Store.status(self) -> Status {
+  Status { wheel: @wheel, reminders: @directory.size, ready: @ready.size }
+}
+
+pub fn Store.scheduled_time(edit self, id: u64) -> Time? {
+  var query = [Entry { id: key_of(id), due: no_time }]
+  @directory.look_up(edit @pages, edit query)
+  Time.of(query[0].due)
+}
+
+// A long list is read this many entries at a time.
+const entries_per_read = 4096
+
+// Finishes any pour, and returns the due reviews in order of time and then of id.
+pub fn Store.due(edit self, limit: Size? = none) -> List<Reminder> {
+  // No review is delivered early, whatever the pages hold.
+  tested claim if succeeds {
+    every review in result { review.due <= old @wheel.clock }
+  }
+
+  @catch_up(none)
+  clock = @clock()
+  most = min(limit else @ready.size, @ready.size)
+  var reviews = List<Reminder>(), entries = List<Entry>(), visited = List<PageNumber>()
+  var walk = @ready.walk()
+  reviews.reserve_exact(most)
+  while reviews.size < most {
+    wanted = min(most - reviews.size, min(1 + reviews.size / 4, entries_per_read))
+    entries.clear()
+    walk.fill(edit @pages, edit entries, wanted, edit visited)
+    if entries.is_empty() { fail tree.wrong_size() }
+
+    for entry in entries.first_items(most - reviews.size) {
+      if entry.due > clock { return reviews }
+      reviews.push(Reminder { id: entry.id, due: entry.due })
+    }
+  }
+
+  reviews
+}

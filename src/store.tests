@@ -1,0 +1,348 @@
+import random
+import system { FakeDisk }
+import ./reminder { max_time }
+
+with Fs, Disk, FileInfo, FileControl = FakeDisk.new()
+
+const small = Tuning {
+  cells_per_page: 4,
+  entries_per_step: 4,
+  pages_per_commit: 6,
+  extents_in_header: 4,
+  unmerged_runs: 3,
+}
+
+const hour = 3600
+const day = 24 * hour
+
+fn review(id: Int, due: Time) -> Reminder { Reminder { id: u64(id), due } }
+
+fn new_store(folder: Path, clock: Time) -> Store {
+  create(folder, clock)
+  open(folder, small)
+}
+
+fn batch_of(given: [Change]) -> Batch {
+  var packed = Batch(block_size: 8, section_size: 32)
+  for change in given { packed.add(change) }
+  packed
+}
+
+fn Store.schedule_all(edit self, reviews: [Reminder]) {
+  for wanted in reviews {
+    refusal = @apply(:schedule(wanted))
+    expect refusal is none
+    if @pages.should_commit() { @commit() }
+  }
+}
+
+test "a review is due from its exact second until it's acknowledged" {
+  var store = new_store("store", 0)
+  store.schedule_all([review(1, day + 30)])
+  expect store.advance(day + 29) and store.due() == []
+  expect store.apply(:acknowledge(review(1, day + 30))) == :not_due
+  expect store.advance(day + 30) and store.due() == [review(1, day + 30)]
+  expect store.advance(900 * day) and store.due() == [review(1, day + 30)]
+  expect store.apply(:acknowledge(review(1, day + 30))) is none and store.due() == []
+  expect store.apply(:acknowledge(review(1, day + 30))) == :not_scheduled
+}
+
+test "a late acknowledgement leaves a rescheduled review alone" {
+  var store = new_store("store", 100)
+  store.schedule_all([review(1, 50), review(1, 90)])
+  expect store.apply(:acknowledge(review(1, 50))) == :other_time
+  expect store.due() == [review(1, 90)]
+}
+
+test "a review that's moved at any step of a pour is delivered once, at its new time" {
+  var store = new_store("store", 0)
+  store.schedule_all(List.filled_by(9, id => review(id, day + hour + 60)))
+  _ = store.advance(2 * day, max_steps: each(0..14))
+
+  moved = review(each(0, 8), each(5, day + hour + 60, day + 2 * hour, 3 * day))
+  store.schedule_all([review(Int(moved.id), 9 * day), moved])
+  expect store.audit().reminders == 9
+  expected: List<Reminder> = if moved.due <= 2 * day { [moved] } else { [] }
+  expect store.due().filter(listed => listed.id == moved.id) == expected
+  expect store.advance(10 * day) and store.due().filter(listed => listed.id == moved.id) == [moved]
+}
+
+test "endless rescheduling doesn't grow the file" {
+  var store = new_store("store", 0)
+  for round in 0..100 {
+    store.schedule_all(List.filled_by(20, id => review(id, (1000 + round % 3 * 400) * day)))
+  }
+
+  expect store.audit().reminders == 20 and store.pages.page_count() < 70
+}
+
+test "eight thousand years pass in a few steps" {
+  var store = new_store("store", 0)
+  last = Reminder { id: u64.max_value(), due: max_time }
+  store.schedule_all([last, review(0, 0)])
+  expect store.advance(max_time, max_steps: 13) and store.due() == [review(0, 0), last]
+}
+
+test "the clock never goes back, and a store is only created once" {
+  expect with_store("store", (edit store) => store.clock()) fails StoreError.missing
+  create("store", 100)
+  expect create("store", 5) fails StoreError.exists
+  expect with_store("store", (edit store) => store.advance(99)) fails StoreError.clock_is_later(100)
+}
+
+test "a slot has room for the largest counts in every bucket" {
+  (most, last_page) = (Size.largest(), u32.max_value())
+  extent = Extent { first: last_page, count: last_page }
+  heads = Heads { extents: List.filled(buckets.bucket_count + 3, extent), inbox_sizes: [most; 2] }
+  low = Entry { id: u64.max_value(), due: no_time }
+  full = Tree { root: tree.Node { low, page: last_page, height: 255 }, size: most }
+  runs = Directory { runs: List.filled(220, full), size: most }
+  root = Root {
+    wheel: Wheel(max_time),
+    entries: heads,
+    withdrawals: heads,
+    directory: runs,
+    ready: full,
+  }
+
+  counts = bytes.encode((most, most)).size * (buckets.bucket_count + 1)
+  listed_pages = Tuning {}.extents_in_header + journal.max_small_commit
+  lists = bytes.encode((last_page, last_page)).size * listed_pages
+  expect bytes.encode(root).size + counts + lists + 500 < journal.slot_size
+}
+
+table Slip   | problem: Str {
+  duplicate  | "a reminder has two live entries"
+  unfiled    | "a reminder has no live entry"
+  unmoved    | "a reminder has no live entry"
+  withdrawn  | "a reminder has no live entry"
+  early      | "an entry is ready too soon"
+  stale      | "a dead entry is ready"
+  misfiled   | "an entry is in the wrong bucket"
+  miscounted | "a chain's size is wrong"
+  uncounted  | "a chain has dead entries that weren't counted"
+  leak       | "a page is neither used nor free"
+}
+
+fn Store.add_to_directory(edit self, id: u64, due: TimeOrNone) {
+  var builder = Builder(@pages)
+  builder.add(edit @pages, [Entry { id: key_of(id), due }])
+  run = Tree { root: builder.finish(edit @pages), size: 1 }
+  @directory.size += Int(due != no_time) - Int(@scheduled_time(id) is not none)
+  @directory.add_run(edit @pages, run)
+}
+
+test "the audit notices each kind of slip" {
+  var store = new_store("store", 0)
+  store.schedule_all([review(1, day)])
+  entry = Entry { id: 1, due: day }
+  slip = each(Slip.all)
+  match slip {
+    :duplicate => store.file_all([entry])
+    :unfiled => store.add_to_directory(2, day)
+    :unmoved => store.add_to_directory(1, day + 1)
+    :withdrawn => store.leave_dead(entry)
+    :early => store.arrivals.push(entry)
+    :stale => store.file_all([Entry { id: 1, due: 0 }])
+    :misfiled => store.entries.push(edit store.pages, 5, entry)
+    :miscounted => _ = store.wheel.file(day)
+    :uncounted => store.add_to_directory(1, no_time)
+    :leak => _ = store.pages.add_page((edit _) => 0)
+  }
+
+  problem = "{store.audit()}" catch Damaged(found) { found.problem.unquoted() }
+  expect problem == slip.problem
+}
+
+// Up to two seconds, minutes, hours, days, months, years or centuries.
+fn random_span(edit rng: random.Rng) -> Int {
+  scales = [1, 60, hour, day, 30 * day, 365 * day, 36_500 * day]
+  rng.below(2 * scales[rng.below(scales.size)])
+}
+
+// Mostly ahead of the clock, and often at the very start or end of a bucket.
+fn random_time(edit rng: random.Rng, clock: Time) -> Time {
+  span = random_span(edit rng)
+  time = if rng.below(6) == 0 { clock - span } else { clock + span }
+  rounding = [1, 1, 60, hour, day][rng.below(5)]
+  (time / rounding * rounding - rng.below(2)).clamp(0, max_time)
+}
+
+test "one large jump gives the same due list as many small ones" (seed: u64, start: Time) {
+  var rng = random.new(seed), jumper = new_store("a", start), stepper = new_store("b", start)
+  reviews = List.filled_by(60, _ => review(rng.below(45), random_time(edit rng, start)))
+  jumper.schedule_all(reviews)
+  stepper.schedule_all(reviews)
+
+  end = max(start, random_time(edit rng, start))
+  stops = reviews.map(listed => listed.due + rng.below(3) - 1).filter(time => start <= time < end)
+  for stop in stops.sorted() + [end] { expect stepper.advance(stop) }
+  expect jumper.advance(end) and jumper.due() == stepper.due()
+}
+
+test "a batch acts as its changes would, one at a time" (seed: u64) {
+  var rng = random.new(seed), batched = new_store("a", day), single = new_store("b", day)
+  given = List.filled_by(60, _ => {
+    named = review(rng.below(12), rng.below(3) * day)
+    [Change.schedule(named), :acknowledge(named), :cancel(named.id)][rng.below(3)]
+  })
+
+  var refusals = List<(Int, Refusal)>()
+  for position, change in given {
+    if single.apply(change) is some(refusal) { refusals.push((position, refusal)) }
+  }
+
+  expect batched.apply_all(batch_of(given)) == refusals
+  expect batched.advance(max_time) and single.advance(max_time) and batched.due() == single.due()
+}
+
+// The spec, with no wheel.
+type Model { clock: Time, times: Map<u64, Time> = Map() }
+
+fn Model.due(self) -> List<Reminder> {
+  all = @times.map((id, due) => Reminder { id, due })
+  all.filter(listed => listed.due <= @clock).sorted_by(listed => (listed.due, listed.id))
+}
+
+fn Model.apply_all(edit self, given: [Change]) -> List<(Int, Refusal)> {
+  var refusals = List<(Int, Refusal)>()
+  for position, change in given {
+    match (change, @times.get(change.id())) {
+      (:schedule(wanted), _) => @times[wanted.id] = wanted.due
+      (_, none) => refusals.push((position, :not_scheduled))
+      (:acknowledge(named), some(due)) if named.due != due => refusals.push((position, :other_time))
+      (:acknowledge(named), _) if named.due > @clock => refusals.push((position, :not_due))
+      else => _ = @times.swap_remove(change.id())
+    }
+  }
+
+  refusals
+}
+
+// Acknowledges most of the due list in order, with changes to the same reminders in among that.
+fn random_batch(model: Model, edit rng: random.Rng) -> List<Change> {
+  var given = model.due().filter(_ => rng.below(4) > 0).map(listed => Change.acknowledge(listed))
+  for _ in 0..rng.below(40) {
+    id = u64(rng.below(30))
+    time = random_time(edit rng, model.clock)
+    named = Reminder { id, due: if rng.below(3) == 0 { model.times.get(id) else 0 } else { time } }
+    options = [Change.schedule(named), :schedule(named), :acknowledge(named), :cancel(id)]
+    change = options[rng.below(4)]
+    given.insert(rng.below(given.size + 1), change)
+  }
+
+  given
+}
+
+fn take_random_step(edit store: Store, edit model: Model, edit rng: random.Rng) {
+  id = u64(rng.below(30))
+  var time = random_time(edit rng, model.clock)
+
+  // Reminders that share a time make chains of several pages.
+  if rng.below(2) == 0 and rng.choice(model.times.values()) is some(taken) { time = taken }
+  match rng.below(16) {
+    0 => expect (store.apply(:cancel(id)) is none) == (model.times.swap_remove(id) is not none)
+    1 | 2 => {
+      delivered = Reminder {
+        id,
+        due: if rng.below(4) > 0 { model.times.get(id) else 0 } else { time },
+      }
+
+      is_due = model.due().has(delivered)
+      expect (store.apply(:acknowledge(delivered)) is none) == is_due
+      if is_due { _ = model.times.swap_remove(id) }
+    }
+    3 | 4 => {
+      model.clock = max(model.clock, time)
+      _ = store.advance(model.clock, max_steps: rng.below(6))
+    }
+    5 => {
+      limit = rng.below(40)
+      expect store.due(limit) == model.due().first_items(limit)
+    }
+    6 | 7 => {
+      given = random_batch(model, edit rng)
+      expected = model.apply_all(given)
+      expect store.apply_all(batch_of(given)) == expected
+    }
+    else => {
+      expect store.apply(:schedule(Reminder { id, due: time })) is none
+      model.times[id] = time
+    }
+  }
+
+  expect store.scheduled_time(id) == model.times.get(id)
+}
+
+test "the store agrees with a plain map" (seed: u64, start: Time) {
+  var rng = random.new(seed), model = Model { clock: start }
+  create("store", start)
+  for _ in 0..8 {
+    with_store(
+      "store",
+      small,
+      (edit store) => for _ in 0..20 { take_random_step(edit store, edit model, edit rng) },
+    )
+
+    expect with_store("store", small, (edit store) => store.audit()).reminders == model.times.size
+  }
+
+  var store = open("store", small)
+  model.clock = max_time
+  expect store.advance(max_time) and store.due() == model.due()
+}
+
+type Mishap = kill | power_cut | disk_error
+
+// Runs `work`, which may be interrupted at any change to the disk. Returns whether it finished.
+fn with_mishap<E>(edit rng: random.Rng, work: fn(edit Store) fails E | io.Error) -> Bool {
+  mishap = Mishap.all[rng.below(3)]
+  delay = rng.below([10, 100][rng.below(2)])
+  if mishap is :power_cut { Disk.power_loss_after = delay }
+  if mishap is :disk_error { Fs.failing_changes = [delay] }
+
+  // To the files, a kill is as if every change from then on failed, including any cleanup.
+  if mishap is :kill { Fs.failing_changes = [delay] + [0].repeat(20) }
+
+  var is_done = true
+  with_store("store", small, work) catch io.Error(_) { is_done = false }
+  Fs.failing_changes = []
+  if mishap is :power_cut { Disk.restart(rng.below(1000)) }
+  is_done
+}
+
+// The commits are small, so the mishaps come in the middle of pours, sweeps and batches.
+test "no reminder is lost or doubled by kills, power cuts or disk errors" (seed: u64) {
+  var rng = random.new(seed), model = Model { clock: 0 }
+  create("store", 0)
+  for _ in 0..10 {
+    first_id = rng.below(15)
+    moves = List.filled_by(15, i => review(first_id + i, model.clock + rng.below(3 * day)))
+    now: Time = model.clock + rng.below(2 * day)
+    max_steps = rng.below(30)
+    is_batch = rng.below(2) == 0
+    is_done = with_mishap(edit rng, (edit store) => {
+      _ = store.advance(now, max_steps)
+      if is_batch {
+        _ = store.apply_all(batch_of(moves.map(moved => Change.schedule(moved))))
+      } else {
+        store.schedule_all(moves)
+      }
+    })
+
+    _ = with_mishap(edit rng, (edit store) => { _ = store.advance(store.clock(), max_steps: 1) })
+
+    var store = open("store", small)
+    expect store.clock() == now or (not is_done and store.clock() == model.clock)
+    model.clock = store.clock()
+    for moved in moves {
+      if is_done or store.scheduled_time(moved.id) == moved.due {
+        model.times[moved.id] = moved.due
+      }
+    }
+
+    for id, due in model.times { expect store.scheduled_time(id) == due }
+    expect store.audit().reminders == model.times.size
+    if rng.below(3) == 0 { expect store.due() == model.due() }
+  }
+}
