@@ -1,13 +1,15 @@
 // Makes a batch's changes, a range of the directory at a time.
 part of store
 
+pub data Refused { position: Size, id: u64, reason: Refusal }
+
 // What a section has done so far. The lists at the end are scratch space for one range.
 type Progress {
   first_position: Size,
   run: Builder,
   run_size: Size = 0,
   departures: List<Entry> = [],
-  refusals: List<(Int, Refusal)> = [],
+  refusals: List<Refused> = [],
   looked_up: List<Entry> = [],
   new_times: List<Entry> = [],
   new_entries: List<Entry> = [],
@@ -19,22 +21,21 @@ pub fn Store.apply(edit self, change: Change) -> Refusal? {
 
   var single = Batch()
   single.add(change)
-  @apply_all(single).first().map(((_, refusal)) => refusal)
+  @apply_all(single).first().map(refused => refused.reason)
 }
 
-// Gives the same results as making each change in turn, and returns the positions of those that
-// were refused.
-pub fn Store.apply_all(edit self, take given: Batch) -> List<(Int, Refusal)> {
+// Gives the same results as making each change in turn, and returns those that were refused.
+pub fn Store.apply_all(edit self, take given: Batch) -> List<Refused> {
   size = given.size
-  var refusals = List<(Int, Refusal)>()
+  var refusals = List<Refused>()
   for section in take given.into_sections() { refusals.append(@apply_section(section)) }
 
   @tidy(size - refusals.size)
-  refusals.sort_with((a, b) => a.0 < b.0)
+  refusals.sort_with((a, b) => a.position < b.position)
   refusals
 }
 
-fn Store.apply_section(edit self, take section: Section) -> List<(Int, Refusal)> {
+fn Store.apply_section(edit self, take section: Section) -> List<Refused> {
   @dequeue_acknowledged(edit section)
 
   var progress = Progress { first_position: section.first_position, run: Builder(@pages) }
@@ -111,8 +112,9 @@ fn Store.decide(edit self, lines: [Line], edit progress: Progress) {
     var last = first
     for line in lines[start..group.end] {
       change = line.change()
-      if change.refusal(Time.of(last), clock) is some(refusal) {
-        progress.refusals.push((progress.first_position + line.position(), refusal))
+      if change.refusal(Time.of(last), clock) is some(reason) {
+        position = progress.first_position + line.position()
+        progress.refusals.push(Refused { position, id: id_of(key), reason })
       } else {
         last = if change is :schedule(review) { review.due } else { no_time }
       }

@@ -28,9 +28,14 @@ pub type PageNumber = u32
 data WrittenPage { number: PageNumber, checksum: u32 }
 
 // The commit only counts if its `unsynced` pages reached the disk too.
-data Commit { number: Size, page_count: PageNumber, unsynced: List<WrittenPage>, root: List<u8> }
+data CommitRecord {
+  number: Size,
+  page_count: PageNumber,
+  unsynced: List<WrittenPage>,
+  root: List<u8>,
+}
 
-type Slot = commit(Commit) | done(number: Size)
+type Slot = commit(CommitRecord) | done(number: Size)
 
 Slot is Bytes { is_saved = true }
 
@@ -45,7 +50,7 @@ type Naming { draft: Path, final: Path }
 // The caller has to keep other processes away. After a failure, the file has to be opened again.
 pub type JournaledFile {
   file: io.File,
-  latest: Commit,
+  latest: CommitRecord,
   pub readonly page_count: PageNumber,
   naming: Naming? = none,
   written: List<WrittenPage> = [],
@@ -61,7 +66,7 @@ pub fn create(folder: Path) -> JournaledFile {
   file = io.create_new(naming.draft, replacing: naming.final)
   file.write_at(0, List.filled(2 * slot_size, u8(0)))
 
-  latest = Commit { number: 0, page_count: first_page, unsynced: [], root: [] }
+  latest = CommitRecord { number: 0, page_count: first_page, unsynced: [], root: [] }
   JournaledFile { file, latest, page_count: first_page, naming }
 }
 
@@ -102,7 +107,7 @@ fn write_slot(file: io.File, turn: Size, slot: Slot) {
   file.write_at(offset_of(slot_page(turn)), sealed)
 }
 
-fn save_commit(file: io.File, commit: Commit) {
+fn save_commit(file: io.File, commit: CommitRecord) {
   tested claim before io.File.sync(_) { write_slot returned _ }
   tested claim if succeeds { io.File.sync returned _ }
 
@@ -111,11 +116,11 @@ fn save_commit(file: io.File, commit: Commit) {
 }
 
 // If a power cut loses this note, the commit is just finished again.
-fn mark_done(file: io.File, commit: Commit) {
+fn mark_done(file: io.File, commit: CommitRecord) {
   write_slot(file, commit.number + 1, :done(commit.number))
 }
 
-fn recover(folder: Path, file: io.File, slots: [Slot?]) -> Commit? {
+fn recover(folder: Path, file: io.File, slots: [Slot?]) -> CommitRecord? {
   commits = slots.filter_map(slot => if slot is some(:commit(commit)) { commit } else { none })
   for commit in commits.sorted_by(commit => -commit.number) {
     pages = commit.unsynced.filter_map(written => read_written(file, written))
@@ -232,7 +237,7 @@ pub fn JournaledFile.commit(edit self, take root: List<u8>) {
   }
 
   unsynced = @written.take()
-  @latest = Commit { number: @latest.number + 1, page_count: @page_count, unsynced, root }
+  @latest = CommitRecord { number: @latest.number + 1, page_count: @page_count, unsynced, root }
   save_commit(@file, @latest)
   if @naming.take() is some(naming) {
     io.rename(naming.draft, naming.final)

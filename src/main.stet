@@ -4,12 +4,13 @@
 // another.
 import cli
 import io
+import ./batch { Batch }
 import ./buckets { Level }
 import ./changes { Change, Refusal }
 import ./damage { Damaged }
 import ./lines { BadLine, Printer }
 import ./reminder { Reminder, Time, format_time }
-import ./v1/store { StoreError, with_store }
+import ./store { StoreError, with_store }
 
 // Keeps review reminders in a folder. A TIME is like 2027-01-08T09:30:00Z, or seconds since 1970.
 data Options { folder: cli.File, command: Command }
@@ -82,12 +83,12 @@ fn apply(folder: Path, change: Change) -> u8 {
 
 // Nothing is changed unless every line can be read.
 fn run_batch(folder: Path) -> u8 {
-  var batch = List<Change>()
-  lines.read_batch(change => batch.push(change))
-  refusals = with_store(folder, (edit opened) => opened.apply_all(batch))
-  for (position, refusal) in refusals {
-    id = batch[position].id()
-    io.print_error("wheel: line {position + 1}: reminder {id} {refusal.message}")
+  var given = Batch()
+  lines.read_batch(change => given.add(change))
+  refusals = with_store(folder, (edit opened) => opened.apply_all(replace(edit given, Batch())))
+  for refused in refusals {
+    line = refused.position + 1
+    io.print_error("wheel: line {line}: reminder {refused.id} {refused.reason.message}")
   }
 
   if refusals.is_empty() { exit_done } else { exit_refused }

@@ -105,12 +105,12 @@ test "check counts entries, and reports damage" with scenarios {
     expect wheel("schedule 4 2029-06-01T12:00:00Z") == ""
     expect wheel("schedule 2 2029-06-02T12:00:00Z") == ""
     expect wheel("check")
-      == "reminders: 4, each with one live entry\ndead entries: 1\nfree pages: 0\n"
+      == "reminders: 4, each with one live entry\ndead entries: 1\nfree pages: 3\n"
 
     var saved = read_file_bytes("store/pages") else panic("the store has its file")
-    saved[6 * 4096 + 20] ^= 1
+    saved[16 * 4096 + 20] ^= 1
     write_file("store/pages", saved)
-    expect run_command("store check") == failure(3, "the store is damaged: page 6 is unreadable")
+    expect run_command("store check") == failure(3, "the store is damaged: page 16 is unreadable")
   })
 }
 
@@ -118,7 +118,9 @@ test "a damaged file never gives a wrong list" with scenarios {
   with_three_reminders(() => {
     _ = wheel("advance 2030-01-01T00:00:00Z --steps 0")
     var saved = read_file_bytes("store/pages") else panic("the store has its file")
-    position = each(0, 5, 6, 7) * 4096 + each(1, 4, 8, 22)
+
+    // These pages have the latest commit, the ready queue, and the two inboxes.
+    position = each(8, 17, 20, 21) * 4096 + each(1, 4, 8, 22)
     if each(true, false) { saved[position] ^= 1 } else { saved.truncate(position) }
     write_file("store/pages", saved)
 
@@ -176,5 +178,72 @@ test "of several workers who acknowledge one review, exactly one succeeds" with 
     exit_codes =
       simulate(only: [], () => tasks.map_index(3, _ => run_command(Action.ack.command).exit_code))
     expect exit_codes.sorted() == [0, 1, 1] and wheel("due") == ""
+  })
+}
+
+// The first release wrote this store. Its clock is at 8000, with a pour under way and some entries
+// dead. It was interrupted halfway through the commit that scheduled reminder 200.
+const old_pages = embed "first_format_sample/pages"
+const old_journal = embed "first_format_sample/journal"
+
+fn with_old_store(scene: fn()) {
+  scenarios.run(main, autostart: false, () => {
+    write_file("store/pages", old_pages)
+    write_file("store/journal", old_journal)
+    scene()
+  })
+}
+
+fn old_due_list(clock: Time) -> Text {
+  var times =
+    Map.of(List.filled_by(200, id => id), id => (id, [30, 7200, 7300, 40_000_000][id % 4]))
+  _ = times.swap_remove(3)
+  times[7] = 7250
+  times[200] = 100
+  due = times.map((id, time) => (time, id)).filter(((time, _)) => time <= clock).sorted()
+  due.map(((time, id)) => "{id} {format_time(time)}\n").join("")
+}
+
+test "a store of the first format opens, with its clock and all its reminders" with scenarios {
+  with_old_store(() => {
+    expect run_command("store init 0") == failure(1, "that folder already has a store")
+    expect wheel("status").starts_with("clock: 1970-01-01T02:13:20Z\nhand: 1970-01-01T02:00:00Z\n")
+    expect wheel("due") == old_due_list(8000)
+    expect wheel("check").starts_with("reminders: 200, each with one live entry\n")
+    expect wheel("advance 40000000") == "caught up\n" and wheel("due") == old_due_list(40_000_000)
+  })
+}
+
+test "converting it loses nothing, whatever fails" with scenarios {
+  with_old_store(() => check_all_or_nothing("store schedule 1 5", reads: ["store due"]))
+}
+
+table OldDamage | problem: Str {
+  journal       | "the journal is unreadable"
+  size          | "the journal is for a longer file"
+  directory     | "page 4 is unreadable"
+}
+
+test "damage to it is reported, every time" with scenarios {
+  with_old_store(() => {
+    kind = each(OldDamage.all)
+    match kind {
+      :journal => write_file("store/journal", "nonsense")
+      :size => write_file("store/pages", old_pages[..20_000])
+      :directory =>
+        write_file("store/pages", concat([old_pages[..16_400], "?", old_pages[16_401..]]))
+    }
+
+    for command in ["due", "init 0", "due"] {
+      expect run_command("store {command}") == failure(3, "the store is damaged: {kind.problem}")
+    }
+  })
+}
+
+test "the empty file that an interrupted init used to leave isn't a store" with scenarios {
+  scenarios.run(main, autostart: false, () => {
+    write_file("store/pages", "")
+    expect run_command("store due") == failure(3, "that folder has no store; `init` creates one")
+    expect wheel("init 0") == "" and wheel("due") == ""
   })
 }

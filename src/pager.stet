@@ -17,27 +17,27 @@ pub data Tuning {
 } where 4 <= cells_per_page <= page.max_entries
 
 // The largest free extent comes last. If there are many, the small ones go in a list of pages.
-data Header { free: List<Extent>, more_free: PageNumber?, root: List<u8> }
+data PagerHeader { free: List<Extent>, more_free: PageNumber?, root: List<u8> }
 
-Header is Bytes { is_saved = true }
+PagerHeader is Bytes { is_saved = true }
 
 pub type Pager {
   pub readonly tuning: Tuning,
   file: JournaledFile,
-  header: Header,
+  header: PagerHeader,
   freed: List<Extent> = [],
   pages_written: Size = 0,
 }
 
 pub fn create(folder: Path, tuning: Tuning) -> Pager {
-  header = Header { free: [], more_free: none, root: [] }
+  header = PagerHeader { free: [], more_free: none, root: [] }
   Pager { tuning, file: journal.create(folder), header }
 }
 
 // Returns none if the file has no commit that can be read.
 pub fn open(folder: Path, tuning: Tuning) -> Pager? {
   file = try journal.open(folder)
-  header = bytes.try_decode<Header>(file.root())
+  header = bytes.try_decode<PagerHeader>(file.root())
     else fail Damaged { problem: "the header is unreadable" }
   Pager { tuning, file, header }
 }

@@ -20,6 +20,7 @@ import ./chains { Chains, Heads }
 import ./changes { Change, Refusal }
 import ./damage { Damaged }
 import ./directory { Directory, id_of, key_of }
+import ./first_format
 import ./journal { PageNumber }
 import ./page { Entry, Extent, TimeOrNone, no_time }
 import ./pager { Pager, Tuning, wrong_page }
@@ -27,20 +28,26 @@ import ./ready { Editor, is_before }
 import ./reminder { Reminder, Time }
 import ./sorter { Sorter }
 import ./tree { Builder, Tree }
-import ./wheel { Chain, Wheel }
+import ./wheel { Chain, TimingWheel }
 
 pub type StoreError = missing | exists | clock_is_later(clock: Time)
 
-data Root { wheel: Wheel, entries: Heads, withdrawals: Heads, directory: Directory, ready: Tree }
+data RootRecord {
+  wheel: TimingWheel,
+  entries: Heads,
+  withdrawals: Heads,
+  directory: Directory,
+  ready: Tree,
+}
 
-Root is Bytes { is_saved = true }
+RootRecord is Bytes { is_saved = true }
 
 // `arrivals` are on their way to the ready queue, and every public method leaves it empty. `dead`
 // has withdrawals of the chain that's being poured, which have been taken out of their own chain.
 pub type Store {
   pages: Pager,
   lock: io.Lock,
-  wheel: Wheel,
+  wheel: TimingWheel,
   entries: Chains,
   withdrawals: Chains,
   directory: Directory,
@@ -51,42 +58,41 @@ pub type Store {
   poured: List<Entry> = [],
 }
 
-pub data Status { wheel: Wheel, reminders: Size, ready: Size }
+pub data Status { wheel: TimingWheel, reminders: Size, ready: Size }
 
-fn Store.new(take pages: Pager, take lock: io.Lock, take root: Root) -> Store {
+fn Store.new(take pages: Pager, take lock: io.Lock, take root: RootRecord) -> Store {
   entries = Chains(pages, take root.entries)
   withdrawals = Chains(pages, take root.withdrawals)
   directory = take root.directory
   Store { pages, lock, wheel: root.wheel, entries, withdrawals, directory, ready: root.ready }
 }
 
-// It replaces the folder's store when it's committed.
-fn empty_store(folder: Path, take lock: io.Lock, clock: Time) -> Store {
-  root = Root {
-    wheel: Wheel(clock),
+// It replaces the folder's store at its first commit.
+fn empty_store(folder: Path, take lock: io.Lock, tuning: Tuning, clock: Time) -> Store {
+  root = RootRecord {
+    wheel: TimingWheel(clock),
     entries: Heads {},
     withdrawals: Heads {},
     directory: Directory {},
     ready: Tree {},
   }
 
-  Store(pager.create(folder, Tuning {}), lock, root)
+  Store(pager.create(folder, tuning), lock, root)
 }
 
 pub fn create(folder: Path, clock: Time) {
   io.make_folders(folder)
   lock = io.lock("{folder}/")
-  if has_file(folder) {
-    // A damaged store is reported as that.
-    _existing = open_locked(folder, lock, Tuning {})
-    fail StoreError.exists
-  }
+  if has_store(folder) { fail StoreError.exists }
 
-  var store = empty_store(folder, lock, clock)
+  var store = empty_store(folder, lock, Tuning {}, clock)
   store.commit()
 }
 
-fn has_file(folder: Path) -> Bool { io.exists("{folder}/pages") }
+fn has_store(folder: Path) -> Bool {
+  if not io.exists("{folder}/pages") { return false }
+  journal.open(folder) is not none or first_format.read_store(folder, _ => {}) is not none
+}
 
 // Runs `work` with the store locked, and makes its changes durable. Long work is also committed
 // along the way. `work` mustn't carry on after a failure of the disk, which can interrupt a step.
@@ -108,10 +114,23 @@ fn open(folder: Path, tuning: Tuning) -> Store {
 }
 
 fn open_locked(folder: Path, take lock: io.Lock, tuning: Tuning) -> Store {
-  pages = pager.open(folder, tuning) else fail Damaged { problem: "the header is unreadable" }
-  root = bytes.try_decode<Root>(pages.root())
+  pages = pager.open(folder, tuning) else return convert(folder, lock, tuning)
+  root = bytes.try_decode<RootRecord>(pages.root())
     else fail Damaged { problem: "the root is unreadable" }
   Store(pages, lock, root)
+}
+
+// Replaces a store of the first format, in one commit.
+fn convert(folder: Path, take lock: io.Lock, tuning: Tuning) -> Store {
+  var all = Batch()
+  times = first_format.read_store(folder, review => all.add(:schedule(review)))
+    else fail StoreError.missing
+
+  var store = empty_store(folder, lock, tuning, times.hand)
+  _ = store.advance(times.clock, max_steps: 0)
+  _ = store.apply_all(all)
+  store.commit()
+  store
 }
 
 fn Store.commit(edit self) {
@@ -122,7 +141,7 @@ fn Store.commit(edit self) {
 
   @entries.save(edit @pages, @wheel.hand)
   @withdrawals.save(edit @pages, @wheel.hand)
-  root = Root {
+  root = RootRecord {
     wheel: @wheel,
     entries: @entries.heads,
     withdrawals: @withdrawals.heads,

@@ -97,8 +97,8 @@ test "a slot has room for the largest counts in every bucket" {
   low = Entry { id: u64.max_value(), due: no_time }
   full = Tree { root: tree.Node { low, page: last_page, height: 255 }, size: most }
   runs = Directory { runs: List.filled(220, full), size: most }
-  root = Root {
-    wheel: Wheel(max_time),
+  root = RootRecord {
+    wheel: TimingWheel(max_time),
     entries: heads,
     withdrawals: heads,
     directory: runs,
@@ -180,6 +180,17 @@ test "one large jump gives the same due list as many small ones" (seed: u64, sta
   expect jumper.advance(end) and jumper.due() == stepper.due()
 }
 
+fn apply_in_turn<E>(given: [Change], apply: fn(Change) -> Refusal? fails E) -> List<Refused> {
+  var refusals = List<Refused>()
+  for position, change in given {
+    if apply(change) is some(reason) {
+      refusals.push(Refused { position, id: change.id(), reason })
+    }
+  }
+
+  refusals
+}
+
 test "a batch acts as its changes would, one at a time" (seed: u64) {
   var rng = random.new(seed), batched = new_store("a", day), single = new_store("b", day)
   given = List.filled_by(60, _ => {
@@ -187,11 +198,7 @@ test "a batch acts as its changes would, one at a time" (seed: u64) {
     [Change.schedule(named), :acknowledge(named), :cancel(named.id)][rng.below(3)]
   })
 
-  var refusals = List<(Int, Refusal)>()
-  for position, change in given {
-    if single.apply(change) is some(refusal) { refusals.push((position, refusal)) }
-  }
-
+  refusals = apply_in_turn(given, change => single.apply(change))
   expect batched.apply_all(batch_of(given)) == refusals
   expect batched.advance(max_time) and single.advance(max_time) and batched.due() == single.due()
 }
@@ -204,19 +211,16 @@ fn Model.due(self) -> List<Reminder> {
   all.filter(listed => listed.due <= @clock).sorted_by(listed => (listed.due, listed.id))
 }
 
-fn Model.apply_all(edit self, given: [Change]) -> List<(Int, Refusal)> {
-  var refusals = List<(Int, Refusal)>()
-  for position, change in given {
-    match (change, @times.get(change.id())) {
-      (:schedule(wanted), _) => @times[wanted.id] = wanted.due
-      (_, none) => refusals.push((position, :not_scheduled))
-      (:acknowledge(named), some(due)) if named.due != due => refusals.push((position, :other_time))
-      (:acknowledge(named), _) if named.due > @clock => refusals.push((position, :not_due))
-      else => _ = @times.swap_remove(change.id())
-    }
+fn Model.apply(edit self, change: Change) -> Refusal? {
+  match (change, @times.get(change.id())) {
+    (:schedule(wanted), _) => @times[wanted.id] = wanted.due
+    (_, none) => return :not_scheduled
+    (:acknowledge(named), some(due)) if named.due != due => return :other_time
+    (:acknowledge(named), _) if named.due > @clock => return :not_due
+    else => _ = @times.swap_remove(change.id())
   }
 
-  refusals
+  none
 }
 
 // Acknowledges most of the due list in order, with changes to the same reminders in among that.
@@ -262,7 +266,7 @@ fn take_random_step(edit store: Store, edit model: Model, edit rng: random.Rng) 
     }
     6 | 7 => {
       given = random_batch(model, edit rng)
-      expected = model.apply_all(given)
+      expected = apply_in_turn(given, change => model.apply(change))
       expect store.apply_all(batch_of(given)) == expected
     }
     else => {

@@ -12,7 +12,7 @@ pub fn Chain.is_empty(self) -> Bool { @size == 0 }
 fn Chain.is_mostly_dead(self) -> Bool { @withdrawals > @size / 2 }
 
 // A chain leaves its bucket to be poured, and is then `pouring` until its last page has gone.
-pub type Wheel {
+pub type TimingWheel {
   pub readonly clock: Time,
   pub readonly hand: Time,
   pub readonly chains: [Chain; bucket_count],
@@ -24,14 +24,14 @@ pub type Wheel {
     @chains[bucket].is_empty() or @hand < opens_at(bucket, @hand)
   }
 
-pub Wheel is Bytes
+pub TimingWheel is Bytes
 
-pub fn Wheel.new(clock: Time) -> Wheel {
-  Wheel { clock, hand: clock, chains: [Chain {}; bucket_count], pouring: Chain {} }
+pub fn TimingWheel.new(clock: Time) -> TimingWheel {
+  TimingWheel { clock, hand: clock, chains: [Chain {}; bucket_count], pouring: Chain {} }
 }
 
 // Returns false for a time before the clock's.
-pub fn Wheel.set_clock(edit self, now: Time) -> Bool {
+pub fn TimingWheel.set_clock(edit self, now: Time) -> Bool {
   claim result == (now >= old @clock)
   claim @clock == max(now, old @clock)
 
@@ -40,7 +40,7 @@ pub fn Wheel.set_clock(edit self, now: Time) -> Bool {
   true
 }
 
-pub fn Wheel.is_caught_up(self) -> Bool {
+pub fn TimingWheel.is_caught_up(self) -> Bool {
   claim result == (@hand == @clock and @pouring.is_empty())
 
   // Once it has caught up, nothing that's due belongs in a bucket.
@@ -52,7 +52,7 @@ pub fn Wheel.is_caught_up(self) -> Bool {
 }
 
 // This counts dead entries too.
-pub fn Wheel.entries_at(self, level: Level) -> Int {
+pub fn TimingWheel.entries_at(self, level: Level) -> Int {
   var entries = 0
   for bucket in 0..bucket_count {
     if buckets.level_of(bucket) == level { entries += @chains[bucket].size }
@@ -62,7 +62,7 @@ pub fn Wheel.entries_at(self, level: Level) -> Int {
 }
 
 // Counts a new entry, and returns its bucket, or none if it belongs in the ready queue.
-pub inline fn Wheel.file(edit self, due: Time) -> Bucket? {
+pub inline fn TimingWheel.file(edit self, due: Time) -> Bucket? {
   claim result == bucket_for(due, @hand)
 
   bucket = try bucket_for(due, @hand)
@@ -72,7 +72,7 @@ pub inline fn Wheel.file(edit self, due: Time) -> Bucket? {
 
 // Counts a dead entry against the bucket that has it, or will once the pour ends. Returns none if
 // it belongs in no bucket, and so has to be in the chain that's being poured.
-pub fn Wheel.count_withdrawal(edit self, due: Time) -> Bucket? {
+pub fn TimingWheel.count_withdrawal(edit self, due: Time) -> Bucket? {
   bucket = bucket_for(due, @hand)
   if bucket is some(number) { @chains[number].withdrawals += 1 } else { @pouring.withdrawals += 1 }
   bucket
@@ -80,7 +80,7 @@ pub fn Wheel.count_withdrawal(edit self, due: Time) -> Bucket? {
 
 // A bucket that's mostly dead is swept, so that it doesn't grow for years. That's an early pour,
 // which puts the live entries back. Returns the bucket, if there is one.
-pub fn Wheel.start_sweep(edit self) -> Bucket? {
+pub fn TimingWheel.start_sweep(edit self) -> Bucket? {
   require @pouring.is_empty()
 
   bucket = try @chains.find_where(chain => chain.is_mostly_dead())
@@ -90,7 +90,7 @@ pub fn Wheel.start_sweep(edit self) -> Bucket? {
 
 // Skips the hand to the next bucket that has entries, and starts to pour it. If the clock comes
 // first, the hand stops there, and this returns none.
-pub fn Wheel.turn(edit self) -> Bucket? {
+pub fn TimingWheel.turn(edit self) -> Bucket? {
   require @pouring.is_empty()
 
   claim @clock == old @clock

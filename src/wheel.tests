@@ -1,5 +1,5 @@
 test "the hand skips empty buckets, and stops at the clock" {
-  var wheel = Wheel(30)
+  var wheel = TimingWheel(30)
   expect wheel.file(59) is none
   filed = [200_000, 7300, 130].map(due => wheel.file(due))
   expect wheel.set_clock(100_000) and not wheel.set_clock(99_999)
@@ -15,7 +15,7 @@ test "the hand skips empty buckets, and stops at the clock" {
 }
 
 test "a bucket is swept once most of its entries are dead" {
-  var wheel = Wheel(0)
+  var wheel = TimingWheel(0)
   for _ in 0..4 { _ = wheel.file(3600) }
   for _ in 0..2 { _ = wheel.count_withdrawal(3600) }
   expect wheel.start_sweep() is none

@@ -1,261 +1,0 @@
-import random
-import system { FakeDisk }
-import ../reminder { max_time }
-
-with Fs, Disk, FileInfo, FileControl = FakeDisk.new()
-
-const small = Tuning { cells_per_page: 4, cached_pages: 16, pages_per_commit: 12 }
-const hour = 3600
-const day = 24 * hour
-
-fn review(id: Int, due: Time) -> Reminder { Reminder { id: u64(id), due } }
-
-fn new_store(folder: Path, clock: Time) -> Store {
-  create(folder, clock)
-  open(folder, small)
-}
-
-fn Store.schedule_all(edit self, reviews: [Reminder]) {
-  for wanted in reviews {
-    refusal = @apply(:schedule(wanted))
-    expect refusal is none
-  }
-}
-
-test "a review is due from its exact second until it's acknowledged" {
-  var store = new_store("store", 0)
-  store.schedule_all([review(1, day + 30)])
-  expect store.advance(day + 29) and store.due() == []
-  expect store.apply(:acknowledge(review(1, day + 30))) == :not_due
-  expect store.advance(day + 30) and store.due() == [review(1, day + 30)]
-  expect store.advance(900 * day) and store.due() == [review(1, day + 30)]
-  expect store.apply(:acknowledge(review(1, day + 30))) is none and store.due() == []
-  expect store.apply(:acknowledge(review(1, day + 30))) == :not_scheduled
-}
-
-test "a late acknowledgement leaves a rescheduled review alone" {
-  var store = new_store("store", 100)
-  store.schedule_all([review(1, 50), review(1, 90)])
-  expect store.apply(:acknowledge(review(1, 50))) == :other_time
-  expect store.due() == [review(1, 90)]
-}
-
-test "a review that's moved at any step of a pour is delivered once, at its new time" {
-  var store = new_store("store", 0)
-  store.schedule_all(List.filled_by(9, id => review(id, day + hour + 60)))
-  _ = store.advance(2 * day, max_steps: each(0..14))
-
-  moved = review(each(0, 8), each(5, day + hour + 60, day + 2 * hour, 3 * day))
-  store.schedule_all([review(Int(moved.id), 9 * day), moved])
-  expect store.audit().reminders == 9
-  expected: List<Reminder> = if moved.due <= 2 * day { [moved] } else { [] }
-  expect store.due().filter(listed => listed.id == moved.id) == expected
-  expect store.advance(10 * day) and store.due().filter(listed => listed.id == moved.id) == [moved]
-}
-
-test "endless rescheduling doesn't grow the file" {
-  var store = new_store("store", 0)
-  for round in 0..100 {
-    store.schedule_all(List.filled_by(20, id => review(id, (1000 + round % 3 * 400) * day)))
-  }
-
-  expect store.audit().reminders == 20 and store.pages.page_count() < 40
-}
-
-test "eight thousand years pass in a few steps" {
-  var store = new_store("store", 0)
-  last = Reminder { id: u64.max_value(), due: max_time }
-  store.schedule_all([last, review(0, 0)])
-  expect store.advance(max_time, max_steps: 13) and store.due() == [review(0, 0), last]
-}
-
-test "the clock never goes back, and a store is only created once" {
-  expect with_store("store", (edit store) => store.clock()) fails StoreError.missing
-  create("store", 100)
-  expect create("store", 5) fails StoreError.exists
-  expect with_store("store", (edit store) => store.advance(99)) fails StoreError.clock_is_later(100)
-}
-
-test "the header has room for the largest counts in every bucket" {
-  full = Chain { head: u32.max_value(), size: 1 << 56, withdrawals: 1 << 56 }
-  growth = bytes.encode((full.head, full.size, full.withdrawals)).size * (buckets.bucket_count + 1)
-  expect bytes.encode(new_store("store", 0).root).size + growth + 500 < pager.first_page * 4096
-}
-
-table Slip  | problem: Str {
-  duplicate | "a reminder has two live entries"
-  unfiled   | "a reminder has no live entry"
-  early     | "an entry is ready too soon"
-  uncounted | "a chain has dead entries that weren't counted"
-  leak      | "a page is neither used nor free"
-}
-
-test "the audit notices each kind of slip" {
-  var store = new_store("store", 0)
-  store.schedule_all([review(1, day)])
-  entry = try store.live_entry(1)
-  slip = each(Slip.all)
-  match slip {
-    :duplicate => store.file(entry)
-    :unfiled => _ = store.root.directory.put(edit store.pages, Entry { ..entry, id: 2 })
-    :early => _ = store.root.ready.put(edit store.pages, entry)
-    :uncounted => _ = store.root.directory.remove(edit store.pages, id_key(1))
-    :leak => _ = store.pages.allocate(:leaf([]))
-  }
-
-  problem = "{store.audit()}" catch Damaged(found) { found.problem.unquoted() }
-  expect problem == slip.problem
-}
-
-// Up to two seconds, minutes, hours, days, months, years or centuries.
-fn random_span(edit rng: random.Rng) -> Int {
-  scales = [1, 60, hour, day, 30 * day, 365 * day, 36_500 * day]
-  rng.below(2 * scales[rng.below(scales.size)])
-}
-
-// Mostly ahead of the clock, and often at the very start or end of a bucket.
-fn random_time(edit rng: random.Rng, clock: Time) -> Time {
-  span = random_span(edit rng)
-  time = if rng.below(6) == 0 { clock - span } else { clock + span }
-  rounding = [1, 1, 60, hour, day][rng.below(5)]
-  (time / rounding * rounding - rng.below(2)).clamp(0, max_time)
-}
-
-test "one large jump gives the same due list as many small ones" (seed: u64, start: Time) {
-  var rng = random.new(seed), jumper = new_store("a", start), stepper = new_store("b", start)
-  reviews = List.filled_by(60, _ => review(rng.below(45), random_time(edit rng, start)))
-  jumper.schedule_all(reviews)
-  stepper.schedule_all(reviews)
-
-  end = max(start, random_time(edit rng, start))
-  stops = reviews.map(listed => listed.due + rng.below(3) - 1).filter(time => start <= time < end)
-  for stop in stops.sorted() + [end] { expect stepper.advance(stop) }
-  expect jumper.advance(end) and jumper.due() == stepper.due()
-}
-
-test "a batch acts as its changes would, one at a time" (seed: u64) {
-  var rng = random.new(seed), batched = new_store("a", day), single = new_store("b", day)
-  batch = List.filled_by(60, _ => {
-    named = review(rng.below(12), rng.below(3) * day)
-    [Change.schedule(named), :acknowledge(named), :cancel(named.id)][rng.below(3)]
-  })
-
-  var refusals = List<(Int, Refusal)>()
-  for position, change in batch {
-    if single.apply(change) is some(refusal) { refusals.push((position, refusal)) }
-  }
-
-  expect batched.apply_all(batch) == refusals
-  expect batched.advance(max_time) and single.advance(max_time) and batched.due() == single.due()
-}
-
-// The spec, with no wheel.
-type Model { clock: Time, times: Map<u64, Time> = Map() }
-
-fn Model.due(self) -> List<Reminder> {
-  all = @times.map((id, due) => Reminder { id, due })
-  all.filter(listed => listed.due <= @clock).sorted_by(listed => (listed.due, listed.id))
-}
-
-fn take_random_step(edit store: Store, edit model: Model, edit rng: random.Rng) {
-  id = u64(rng.below(30))
-  var time = random_time(edit rng, model.clock)
-
-  // Reminders that share a time make chains of several pages.
-  if rng.below(2) == 0 and rng.choice(model.times.values()) is some(taken) { time = taken }
-  match rng.below(16) {
-    0 => expect (store.apply(:cancel(id)) is none) == (model.times.swap_remove(id) is not none)
-    1 | 2 => {
-      delivered = Reminder {
-        id,
-        due: if rng.below(4) > 0 { model.times.get(id) else 0 } else { time },
-      }
-
-      is_due = model.due().has(delivered)
-      expect (store.apply(:acknowledge(delivered)) is none) == is_due
-      if is_due { _ = model.times.swap_remove(id) }
-    }
-    3 | 4 => {
-      model.clock = max(model.clock, time)
-      _ = store.advance(model.clock, max_steps: rng.below(6))
-    }
-    5 => {
-      limit = rng.below(40)
-      expect store.due(limit) == model.due().first_items(limit)
-    }
-    else => {
-      expect store.apply(:schedule(Reminder { id, due: time })) is none
-      model.times[id] = time
-    }
-  }
-
-  expect store.scheduled_time(id) == model.times.get(id)
-}
-
-test "the store agrees with a plain map" (seed: u64, start: Time) {
-  var rng = random.new(seed), model = Model { clock: start }
-  create("store", start)
-  for _ in 0..8 {
-    with_store(
-      "store",
-      small,
-      (edit store) => for _ in 0..20 { take_random_step(edit store, edit model, edit rng) },
-    )
-
-    expect with_store("store", small, (edit store) => store.audit()).reminders == model.times.size
-  }
-
-  var store = open("store", small)
-  model.clock = max_time
-  expect store.advance(max_time) and store.due() == model.due()
-}
-
-type Mishap = kill | power_cut | disk_error
-
-// Runs `work`, which may be interrupted at any change to the disk. Returns whether it finished.
-fn with_mishap<E>(edit rng: random.Rng, work: fn(edit Store) fails E | io.Error) -> Bool {
-  mishap = Mishap.all[rng.below(3)]
-  delay = rng.below(100)
-  if mishap is :power_cut { Disk.power_loss_after = delay }
-  if mishap is :disk_error { Fs.failing_changes = [delay] }
-
-  // To the files, a kill is as if every change from then on failed, including any cleanup.
-  if mishap is :kill { Fs.failing_changes = [delay] + [0].repeat(20) }
-
-  var is_done = true
-  with_store("store", small, work) catch io.Error(_) { is_done = false }
-  Fs.failing_changes = []
-  if mishap is :power_cut { Disk.restart(rng.below(1000)) }
-  is_done
-}
-
-// The commits are small, so the mishaps come in the middle of pours, sweeps and batches.
-test "no reminder is lost or doubled by kills, power cuts or disk errors" (seed: u64) {
-  var rng = random.new(seed), model = Model { clock: 0 }
-  create("store", 0)
-  for _ in 0..10 {
-    first_id = rng.below(15)
-    moves = List.filled_by(15, i => review(first_id + i, model.clock + rng.below(3 * day)))
-    now: Time = model.clock + rng.below(2 * day)
-    max_steps = rng.below(30)
-    is_done = with_mishap(edit rng, (edit store) => {
-      _ = store.advance(now, max_steps)
-      store.schedule_all(moves)
-    })
-
-    _ = with_mishap(edit rng, (edit store) => { _ = store.advance(store.clock(), max_steps: 1) })
-
-    var store = open("store", small)
-    expect store.clock() == now or (not is_done and store.clock() == model.clock)
-    model.clock = store.clock()
-    for moved in moves {
-      if is_done or store.scheduled_time(moved.id) == moved.due {
-        model.times[moved.id] = moved.due
-      }
-    }
-
-    for id, due in model.times { expect store.scheduled_time(id) == due }
-    expect store.audit().reminders == model.times.size
-    if rng.below(3) == 0 { expect store.due() == model.due() }
-  }
-}
