@@ -6,7 +6,7 @@
 // buckets have their own inbox, since they open so often.
 import ./buckets { Bucket, Level, bucket_count, bucket_for }
 import ./damage { Damaged }
-import ./journal { PageNumber, max_pages_read }
+import ./journal { PageNumber, max_pages_at_once }
 import ./page { Entry, Extent }
 import ./pager { Pager }
 import ./reminder { Time }
@@ -63,7 +63,7 @@ fn Chains.write(edit self, edit pages: Pager, chain: Size, count: Size) {
   for entries in @unsaved[chain][..count].chunks(pages.tuning.cells_per_page) {
     number =
       pages.add_page((edit payload) => page.encode_entries(edit payload, :link, head, entries))
-    if number == head.end() and head.count < max_pages_read {
+    if number == head.end() and head.count < max_pages_at_once {
       head.count += 1
     } else {
       head = Extent { first: number, count: 1 }
@@ -88,7 +88,7 @@ fn read_extent(edit pages: Pager, extent: Extent, edit entries: List<Entry>) -> 
 }
 
 // Frees up to `most` pages at the head, and keeps their entries as unsaved ones.
-fn Chains.load(edit self, edit pages: Pager, chain: Size, most: u32 = max_pages_read) {
+fn Chains.load(edit self, edit pages: Pager, chain: Size, most: u32 = max_pages_at_once) {
   count = min(most, @heads.extents[chain].count)
   extent = Extent { first: @heads.extents[chain].end() - count, count }
   @unsaved[chain].reserve(count * pages.tuning.cells_per_page)

@@ -57,7 +57,7 @@ fn search(
 }
 
 fn pages_in_row(children: [Child]) -> Size {
-  most = min(children.size, journal.max_pages_read)
+  most = min(children.size, journal.max_pages_at_once)
   var count: Size = 1
   while count < most and children[count].page == children[0].page + count { count += 1 }
   count

@@ -16,9 +16,9 @@ const slot_pages = 8
 pub const slot_size = slot_pages * page_size
 pub const first_page = 2 * slot_pages
 
-// Neighboring pages are read and written together, up to these counts.
-pub const max_pages_read = 16
-const max_pages_written = 64
+// Neighboring pages are read and written together, up to this many. Longer writes are no quicker,
+// and leave Linux with larger units of cache, which slow the small commits that reuse them.
+pub const max_pages_at_once = 16
 
 // A commit of up to this many pages shares one sync with them.
 pub const max_small_commit = 64
@@ -152,7 +152,7 @@ pub fn JournaledFile.root(self) -> [u8] { @latest.root }
 // `wanted` is how many pages the caller expects to read in a row, beginning with this one.
 pub fn JournaledFile.read_page(edit self, number: PageNumber, wanted: Size = 1) -> edit [u8]
     fails Damaged | io.Error {
-  if not @incoming.has(number) { @read_ahead(number, wanted.clamp(1, max_pages_read)) }
+  if not @incoming.has(number) { @read_ahead(number, wanted.clamp(1, max_pages_at_once)) }
   if not @incoming.has(number) { fail unreadable_page(number) }
 
   start = offset_of(number - @incoming.first)
@@ -178,7 +178,7 @@ fn JournaledFile.read_ahead(edit self, first: PageNumber, count: Size) {
 pub fn JournaledFile.write_page(edit self, number: PageNumber, fill: fn(edit [u8]) -> Size) {
   if not @has_changes() { @check_size() }
   if @incoming.has(number) { @incoming.count = 0 }
-  if number != @outgoing.first + @outgoing.count or @outgoing.count == max_pages_written {
+  if number != @outgoing.first + @outgoing.count or @outgoing.count == max_pages_at_once {
     @flush()
     @outgoing.first = number
   }

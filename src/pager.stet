@@ -131,9 +131,15 @@ pub fn Pager.free_space(edit self) -> List<Extent> {
   @header.free + @freed + extents + numbers.map(first => Extent { first, count: 1 })
 }
 
-// A commit that grows the file needs a second sync. So it adds a little extra, for the next ones.
+// A commit that grows the file needs a second sync, so it adds a little extra for the next ones. So
+// does one that finds only a few scraps free, since those would be written one by one.
 fn Pager.add_spare_pages(edit self) {
-  for _ in 0..min(@page_count() / 64, 256) {
+  spare = min(@page_count() / 64, 256)
+  free = @header.free.sum(extent => Int(extent.count))
+  has_only_scraps = (@header.free.last()?.count else 0) < spare / 16 and free < 4 * spare
+  if not (@file.has_grown() or (has_only_scraps and @header.more_free is none)) { return }
+
+  for _ in 0..spare {
     number = @file.add_page()
     @file.write_page(number, (edit _) => 0)
     @free(number)
@@ -168,7 +174,7 @@ pub fn Pager.should_commit(self) -> Bool { @pages_written >= @tuning.pages_per_c
 pub fn Pager.commit(edit self, take root: List<u8>) {
   if @pages_written == 0 and @freed.is_empty() and @header.root == root { return }
 
-  if @file.has_grown() { @add_spare_pages() }
+  @add_spare_pages()
   @save_free_space()
   @header.root = root
   @file.commit(bytes.encode(@header))

@@ -66,7 +66,7 @@ pub fn Walk.fill(
 // How many pages, up to `most`, are in a row in the file, of the leaf and those that follow it.
 pub fn Walk.pages_in_row(self, leaf: Node, most: Size) -> Size {
   var count: Size = 1
-  for next in reverse @ahead.last_items(min(most, journal.max_pages_read) - 1) {
+  for next in reverse @ahead.last_items(min(most, journal.max_pages_at_once) - 1) {
     if next.page != leaf.page + count { break }
     count += 1
   }
