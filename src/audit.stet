@@ -17,7 +17,7 @@ pub fn Store.audit(edit self) -> Census {
   census
 }
 
-fn hash_sum(entries: [Entry], seed: u64) -> u64 {
+simd fn hash_sum(entries: [Entry], seed: u64) -> u64 {
   var sum: u64 = 0
   for entry in entries { sum +%= mix(mix(entry.id ^ seed) +% u64(entry.due)) }
   sum
@@ -154,13 +154,19 @@ fn survey_chains(
   var sizes = List.filled(buckets.bucket_count + 1, 0)
   surveyed.scan(edit pages, (owner, extent, entries) => {
     uses.add_extent(extent)
-    for entry in entries {
-      due = Time.of(entry.due) else fail chains.wrong_bucket()
-      home = bucket_for(due, hand)
-      if not owner.may_hold(home) { fail chains.wrong_bucket() }
-      sizes[
-        if owner is not :pouring and home is some(bucket) { bucket } else { buckets.bucket_count }
-      ] += 1
+    if owner is :bucket(bucket) {
+      // A bucket covers one stretch of time.
+      (earliest, latest) = page.time_range(entries)
+      if [earliest, latest].any(due => home_of(due, hand) != bucket) { fail chains.wrong_bucket() }
+      sizes[bucket] += entries.size
+    } else if owner is :inbox(inbox) {
+      for entry in entries {
+        bucket = home_of(entry.due, hand) else fail chains.wrong_bucket()
+        if chains.inbox_of(bucket) != inbox { fail chains.wrong_bucket() }
+        sizes[bucket] += 1
+      }
+    } else {
+      sizes[buckets.bucket_count] += entries.size
     }
 
     visit(owner, entries)
@@ -168,3 +174,5 @@ fn survey_chains(
 
   sizes
 }
+
+fn home_of(due: TimeOrNone, hand: Time) -> Bucket? { bucket_for(try Time.of(due), hand) }

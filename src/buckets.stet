@@ -62,6 +62,46 @@ fn level_for(due: Time, hand: Time) -> Level {
 
 fn is_same_turn(level: Level, a: Time, b: Time) -> Bool { a / level.turn == b / level.turn }
 
+// Where each level's current turn starts. This is a quicker way to ask `bucket_for` about many
+// times, with no branch that depends on the level.
+pub type Dial { pub readonly hand: Time, next_minute: Int, starts: [Time; 6] }
+  claim @next_minute == @hand / 60 * 60 + 60
+  claim @starts == turn_starts(@hand)
+
+inline fn turn_starts(hand: Time) -> [Time; 6] {
+  [
+    turn_start(:minute, hand),
+    turn_start(:hour, hand),
+    turn_start(:day, hand),
+    turn_start(:month, hand),
+    turn_start(:year, hand),
+    0,
+  ]
+}
+
+inline fn turn_start(level: Level, hand: Time) -> Time { hand / level.turn * level.turn }
+
+pub fn Dial.new(hand: Time) -> Dial {
+  Dial { hand, next_minute: hand / 60 * 60 + 60, starts: turn_starts(hand) }
+}
+
+pub inline fn Dial.bucket_for(self, due: Time) -> Bucket? {
+  tested claim result == bucket_for(due, @hand)
+
+  if due < @next_minute { return none }
+  index = @is_past(:minute, due)
+    + @is_past(:hour, due)
+    + @is_past(:day, due)
+    + @is_past(:month, due)
+    + @is_past(:year, due)
+  level = Level.all[index]
+  level.first_bucket + (due - @starts[index]) / level.span
+}
+
+inline fn Dial.is_past(self, level: Level, due: Time) -> Int {
+  Int(due >= @starts[Int(level)] + level.turn)
+}
+
 // The hand can skip any distance short of a reminder's bucket, and the reminder needn't move.
 pub proof fn skipping_moves_nothing(hand: Time, later: Time) {
   claim every due: Time {

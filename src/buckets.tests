@@ -23,3 +23,10 @@ test "each level's buckets fill one bucket of the next" {
 
   expect first == bucket_count and span > max_time
 }
+
+test "a dial agrees with bucket_for at the edges of the buckets" (hand: Time, bucket: Bucket) {
+  opening = opens_at(bucket, hand)
+  for time in [opening - 1, opening, opening + level_of(bucket).turn, hand, max_time] {
+    if Time.of(time) is some(due) { expect Dial(hand).bucket_for(due) == bucket_for(due, hand) }
+  }
+}

@@ -18,7 +18,7 @@ pub table Inbox | max_pages: Size | own_page_share: Size {
   coarser       | 256             | 2
 }
 
-fn inbox_of(bucket: Bucket) -> Inbox {
+pub fn inbox_of(bucket: Bucket) -> Inbox {
   if bucket < Level.hour.first_bucket { :minutes } else { :coarser }
 }
 
@@ -98,12 +98,13 @@ fn Chains.load(edit self, edit pages: Pager, chain: Size, most: u32 = max_pages_
 
 fn Chains.unpack(edit self, edit pages: Pager, inbox: Inbox, hand: Time) {
   chain = Int(inbox)
+  dial = buckets.Dial(hand)
   var entries = List<Entry>()
   while @heads.inbox_sizes[chain] > 0 {
     @pop_from(edit pages, chain, @heads.inbox_sizes[chain], edit entries)
     @heads.inbox_sizes[chain] -= entries.size
     for entry in entries {
-      bucket = bucket_for(entry.due, hand) else fail wrong_bucket()
+      bucket = dial.bucket_for(entry.due) else fail wrong_bucket()
       @push(edit pages, bucket, entry)
     }
   }
@@ -180,14 +181,6 @@ fn Chains.save_inbox(edit self, edit pages: Pager, chain: Size) {
 }
 
 pub type Owner = inbox(Inbox) | pouring | bucket(Bucket)
-
-pub fn Owner.may_hold(self, bucket: Bucket?) -> Bool {
-  match self {
-    :inbox(inbox) => bucket is some(number) and inbox_of(number) == inbox
-    :pouring => true
-    :bucket(own) => bucket == own
-  }
-}
 
 // Passes on each saved extent, with its entries. `visit` has to fail if it's given a page twice.
 pub fn Chains.scan<E>(self, edit pages: Pager, visit: fn(Owner, Extent, [Entry]) fails E) {

@@ -1,5 +1,6 @@
 import random
 import system { FakeDisk }
+import ./buckets { bucket_for }
 import ./pager { Tuning }
 
 with Fs, Disk, FileInfo, FileControl = FakeDisk.new()

@@ -22,6 +22,17 @@ pub data Entry { id: u64, due: TimeOrNone }
 
 pub fn Entry.of(review: Reminder) -> Entry { Entry { id: review.id, due: review.due } }
 
+// The earliest time and the latest.
+pub fn time_range(entries: [Entry]) -> (TimeOrNone, TimeOrNone) {
+  var earliest: TimeOrNone = no_time, latest: TimeOrNone = 0
+  for entry in entries {
+    earliest = min(earliest, entry.due)
+    latest = max(latest, entry.due)
+  }
+
+  (earliest, latest)
+}
+
 // `count` pages that are next to each other in the file.
 pub data Extent { first: PageNumber = 0, count: u32 = 0 }
 

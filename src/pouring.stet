@@ -89,14 +89,10 @@ fn Store.load_dead(edit self) {
   }
 }
 
-fn Store.file_all(edit self, entries: [Entry]) {
-  for entry in entries {
-    if @wheel.file(entry.due) is some(bucket) {
-      @entries.push(edit @pages, bucket, entry)
-    } else {
-      @arrivals.push(entry)
-    }
-  }
+simd fn Store.file_all(edit self, entries: [Entry]) {
+  @wheel.file(entries, (bucket, entry) => {
+    if bucket is none { @arrivals.push(entry) } else { @entries.push(edit @pages, bucket, entry) }
+  })
 }
 
 fn Store.queue_arrivals(edit self) {

@@ -8,14 +8,11 @@ pub inline fn is_before(a: Entry, b: Entry) -> Bool { a.due < b.due + Int(a.id <
 
 // An entry's rank has its time's distance from the earliest, and below that the top of its id.
 pub fn sort(edit sorter: Sorter<Entry>, edit entries: List<Entry>) {
-  first = entries.first() else return
-  var earliest = first.due, latest = first.due, id_bits: u64 = 1
-  for entry in entries {
-    earliest = min(earliest, entry.due)
-    latest = max(latest, entry.due)
-    id_bits |= entry.id
-  }
+  if entries.is_empty() { return }
 
+  var id_bits: u64 = 1
+  for entry in entries { id_bits |= entry.id }
+  (earliest, latest) = page.time_range(entries)
   time_bits = max(u64(latest - earliest).bit_width(), 1)
   id_shift = id_bits.leading_zeros()
   sorter.sort(

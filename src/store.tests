@@ -145,7 +145,7 @@ test "the audit notices each kind of slip" {
     :early => store.arrivals.push(entry)
     :stale => store.file_all([Entry { id: 1, due: 0 }])
     :misfiled => store.entries.push(edit store.pages, 5, entry)
-    :miscounted => _ = store.wheel.file(day)
+    :miscounted => store.wheel.file([entry], (_, _) => {})
     :uncounted => store.add_to_directory(1, no_time)
     :leak => _ = store.pages.add_page((edit _) => 0)
   }

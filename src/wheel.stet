@@ -1,6 +1,7 @@
 // The clock, the hand that follows it from bucket to bucket, and how much each bucket's chain has.
 import bytes { Bytes }
-import ./buckets { Bucket, Level, bucket_count, bucket_for, opens_at }
+import ./buckets { Bucket, Dial, Level, bucket_count, bucket_for, opens_at }
+import ./page { Entry }
 import ./reminder { Time }
 
 // When a reminder is withdrawn, by moving or removing it, its entry stays in the chain as a dead
@@ -61,13 +62,17 @@ pub fn TimingWheel.entries_at(self, level: Level) -> Int {
   entries
 }
 
-// Counts a new entry, and returns its bucket, or none if it belongs in the ready queue.
-pub inline fn TimingWheel.file(edit self, due: Time) -> Bucket? {
-  claim result == bucket_for(due, @hand)
-
-  bucket = try bucket_for(due, @hand)
-  @chains[bucket].size += 1
-  bucket
+// Counts new entries, and passes each on with its bucket, or none if it belongs in the ready queue.
+pub inline fn TimingWheel.file<E>(edit self, entries: [Entry], put: fn(Bucket?, Entry) fails E) {
+  dial = Dial(@hand)
+  for entry in entries {
+    if dial.bucket_for(entry.due) is some(bucket) {
+      @chains[bucket].size += 1
+      put(bucket, entry)
+    } else {
+      put(none, entry)
+    }
+  }
 }
 
 // Counts a dead entry against the bucket that has it, or will once the pour ends. Returns none if
