@@ -5,7 +5,6 @@ pub data Refused { position: Size, id: u64, reason: Refusal }
 
 // What a section has done so far. The lists at the end are scratch space for one range.
 type Progress {
-  first_position: Size,
   run: Builder,
   run_size: Size = 0,
   departures: List<Entry> = [],
@@ -38,10 +37,10 @@ pub fn Store.apply_all(edit self, take given: Batch) -> List<Refused> {
 fn Store.apply_section(edit self, take section: Section) -> List<Refused> {
   @dequeue_acknowledged(edit section)
 
-  var progress = Progress { first_position: section.first_position, run: Builder(@pages) }
+  var progress = Progress { run: Builder(@pages) }
   section.each_range(lines => {
     @look_up_unmatched(lines, edit progress.looked_up)
-    @decide(lines, edit progress)
+    @decide(section, lines, edit progress)
     progress.run.add(edit @pages, progress.new_times)
     progress.run_size += progress.new_times.size
     @file_all(progress.new_entries)
@@ -59,7 +58,7 @@ fn Store.apply_section(edit self, take section: Section) -> List<Refused> {
 // need for the directory. If the acknowledgement is refused after all, `decide` files a new entry.
 fn Store.dequeue_acknowledged(edit self, edit section: Section) {
   var editor = Editor(@pages, @ready), latest = Entry { id: 0, due: 0 }
-  section.match_acks(review => {
+  section.prepare(review => {
     entry = Entry.of(review)
     if is_before(entry, latest) or entry.due > @wheel.clock { return false }
     latest = entry
@@ -69,71 +68,101 @@ fn Store.dequeue_acknowledged(edit self, edit section: Section) {
   @ready = editor.finish(edit @pages)
 }
 
-// The lines for one reminder are `start..end`. `matched` is the time of its matched ack, if any.
-data Group { end: Size, matched: TimeOrNone }
-
-inline fn group_at(lines: [Line], start: Size) -> Group {
-  var end = start, matched: TimeOrNone = no_time
-  loop {
-    if lines[end].is_matched_ack() { matched = lines[end].reminder().due }
-    end += 1
-    if end == lines.size or lines[end].key != lines[start].key { return Group { end, matched } }
-  }
-}
-
+// Looks up each reminder whose first line has no matched acknowledgement.
 fn Store.look_up_unmatched(edit self, lines: [Line], edit found: List<Entry>) {
   found.clear()
-  var start: Size = 0
-  while start < lines.size {
-    group = group_at(lines, start)
-    if group.matched == no_time { found.push(Entry { id: lines[start].key, due: no_time }) }
-    start = group.end
+  for i, line in lines {
+    if line.has_matched_ack() or (i > 0 and lines[i - 1].key == line.key) { continue }
+    found.push(Entry { id: line.key, due: no_time })
   }
 
   @directory.look_up(edit @pages, edit found)
 }
 
-// Works out each reminder's last time, and withdraws the entries that are out of date.
-fn Store.decide(edit self, lines: [Line], edit progress: Progress) {
+// Works out each reminder's new time and entry, and withdraws those that are out of date.
+fn Store.decide(edit self, section: Section, lines: [Line], edit progress: Progress) {
   progress.new_times.clear()
+  progress.new_times.reserve(lines.size)
   progress.new_entries.clear()
-  clock = @clock()
+  progress.new_entries.reserve(lines.size)
   var start: Size = 0, looked_up: Size = 0
-  while start < lines.size {
-    group = group_at(lines, start)
-    key = lines[start].key
-    var first = group.matched, filed: TimeOrNone = no_time
-    if first == no_time {
-      first = progress.looked_up[looked_up].due
-      filed = first
-      looked_up += 1
+  loop {
+    (count, added) = decide_usual(
+      lines[start..],
+      progress.looked_up[looked_up..],
+      edit progress.new_times,
+      edit progress.new_entries,
+    )
+    @directory.size += added
+    looked_up += added
+    start += count
+    line = lines.get(start) else return
+
+    end = start
+      + (lines[start..].find_where(other => other.key != line.key) else lines.size - start)
+    first = if line.has_matched_ack() {
+      section.ack_time(line)
+    } else {
+      progress.looked_up[looked_up].due
     }
 
-    var last = first
-    for line in lines[start..group.end] {
-      change = line.change()
+    @decide_reminder(section, lines[start..end], first, edit progress)
+    looked_up += Int(not line.has_matched_ack())
+    start = end
+  }
+}
+
+// Goes on for as long as each reminder has just one line, which either is its first schedule or
+// follows a match. Returns how many there were, and how many of them were new.
+fn decide_usual(
+  lines: [Line],
+  looked_up: [Entry],
+  edit new_times: List<Entry>,
+  edit new_entries: List<Entry>,
+) -> (Size, Size) {
+  var added: Size = 0
+  for i, line in lines {
+    if i + 1 < lines.size and lines[i + 1].key == line.key { return (i, added) }
+    if not line.schedules_after_match() {
+      if not line.only_schedules() or looked_up[added].due != no_time { return (i, added) }
+      added += 1
+    }
+
+    new_times.push(Entry { id: line.key, due: line.last_time() })
+    new_entries.push(Entry { id: id_of(line.key), due: line.last_time() })
+  }
+
+  (lines.size, added)
+}
+
+// The lines are all of those for one reminder, whose time before the batch was `first`.
+fn Store.decide_reminder(
+  edit self,
+  section: Section,
+  lines: [Line],
+  first: TimeOrNone,
+  edit progress: Progress,
+) {
+  (key, id, clock) = (lines[0].key, id_of(lines[0].key), @clock())
+  var last = first, filed = first
+  for line in lines {
+    if line.has_matched_ack() { filed = no_time }
+    section.each_change(line, change => {
       if change.refusal(Time.of(last), clock) is some(reason) {
-        position = progress.first_position + line.position()
-        progress.refusals.push(Refused { position, id: id_of(key), reason })
+        progress.refusals.push(Refused { position: section.position(line), id, reason })
       } else {
         last = if change is :schedule(review) { review.due } else { no_time }
       }
-    }
-
-    if last != first { progress.new_times.push(Entry { id: key, due: last }) }
-    if last != filed {
-      if filed != no_time {
-        @withdraw(Entry { id: id_of(key), due: filed }, edit progress)
-      }
-
-      if last != no_time {
-        progress.new_entries.push(Entry { id: id_of(key), due: last })
-      }
-    }
-
-    @directory.size += Int(last != no_time) - Int(first != no_time)
-    start = group.end
+    })
   }
+
+  if last != first { progress.new_times.push(Entry { id: key, due: last }) }
+  if last != filed {
+    if filed != no_time { @withdraw(Entry { id, due: filed }, edit progress) }
+    if last != no_time { progress.new_entries.push(Entry { id, due: last }) }
+  }
+
+  @directory.size += Int(last != no_time) - Int(first != no_time)
 }
 
 fn Store.withdraw(edit self, entry: Entry, edit progress: Progress) {

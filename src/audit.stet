@@ -17,7 +17,7 @@ pub fn Store.audit(edit self) -> Census {
   census
 }
 
-simd fn hash_sum(entries: [Entry], seed: u64) -> u64 {
+fn hash_sum(entries: [Entry], seed: u64) -> u64 {
   var sum: u64 = 0
   for entry in entries { sum +%= mix(mix(entry.id ^ seed) +% u64(entry.due)) }
   sum

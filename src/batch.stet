@@ -1,131 +1,216 @@
-// A batch of changes, packed into 16 bytes each, and the order in which they're made.
+// A batch of changes, packed tightly, and the order in which they're made.
 import ./changes { Change }
 import ./directory { id_of, key_of }
 import ./reminder { Reminder, Time }
 import ./sorter { Sorter }
 
-// From the top, `details` has the line's position in its section, its kind, and its time.
+// One change, or an acknowledgement and the `schedule` for the same reminder that comes right after
+// it. From the top, `details` has its position in its section, its flags, and the last time that it
+// names. With no flags, it's a cancellation.
 pub data Line { key: u64, details: u64 }
 
-const time_bits = 38
-const position_shift = time_bits + 2
-const lines_per_section = 1 << (64 - position_shift)
+const time_mask: u64 = (1 << 38) - 1
+const ack_flag: u64 = 1 << 38
+const matched_flag: u64 = 1 << 39
+const schedule_flag: u64 = 1 << 40
+const all_flags = ack_flag | matched_flag | schedule_flag
+const position_shift = 41
+const changes_per_section = 1 << (64 - position_shift)
 
-const schedule_kind: u64 = 0
-const cancel_kind: u64 = 1
-const ack_kind: u64 = 2
-const matched_ack_kind: u64 = 3
+inline fn Line.flags(self) -> u64 { @details & all_flags }
 
-inline fn Line.of(change: Change, position: Size) -> Line {
-  (kind, due) = match change {
-    :schedule(review) => (schedule_kind, u64(review.due))
-    :acknowledge(review) => (ack_kind, u64(review.due))
-    :cancel(_) => (cancel_kind, u64(0))
+inline fn Line.position(self) -> Size { Int(@details >> position_shift) }
+
+pub inline fn Line.last_time(self) -> Time { Int(@details & time_mask) }
+
+pub inline fn Line.has_matched_ack(self) -> Bool { @details & matched_flag != 0 }
+
+pub inline fn Line.only_schedules(self) -> Bool { @flags() == schedule_flag }
+
+pub inline fn Line.schedules_after_match(self) -> Bool { @flags() == all_flags }
+
+// A large batch's lines are grouped by the top byte of their keys, a block at a time.
+const group_count = 256
+const group_shift = 56
+
+// A line that only schedules is never refused, so it needs no position. Nor does it need the byte
+// that its group gives, so the top of its time goes there.
+const short_line_size = 12
+
+// A block that only schedules has `short_lines`, and any other has `lines`. A line that both
+// acknowledges and schedules has its first time in `ack_times`, at half its position in the block.
+type Block {
+  lines: List<Line> = [],
+  ack_times: List<Time> = [],
+  short_lines: List<u8> = [],
+  group_ends: List<u32> = [],
+}
+
+fn Block.group(edit self, edit sorter: Sorter<Line>) {
+  _ = sorter.group(edit @lines, group_count, line => Int(line.key >> group_shift))
+  @group_ends = copy sorter.group_ends()
+}
+
+fn shorten(lines: [Line]) -> List<u8> {
+  var short_lines = List.filled(lines.size * short_line_size, u8(0))
+  for i, line in lines {
+    edit short = short_lines.chunk(i, short_line_size)
+    short.store_le64(0, (line.key <<% 8) | ((line.details & time_mask) >> 32))
+    short.store_le32(8, u32.wrap(line.details))
   }
 
-  details = (u64(position) << position_shift) | (kind << time_bits) | due
-  Line { key: key_of(change.id()), details }
+  short_lines
 }
 
-inline fn Line.kind(self) -> u64 { (@details >> time_bits) & 3 }
+fn Block.copy_group(self, group: Size, edit into: List<Line>) {
+  (start, end) = (Int(@group_ends.get(group - 1) else 0), Int(@group_ends[group]))
+  if @short_lines.is_empty() { return into.extend(@lines[start..end]) }
 
-pub inline fn Line.position(self) -> Size { Int(@details >> position_shift) }
-
-pub inline fn Line.reminder(self) -> Reminder {
-  Reminder { id: id_of(@key), due: Int(@details & ((1 << time_bits) - 1)) }
+  into.grow_by(end - start, Line { key: 0, details: 0 })
+  for i, edit line in into.last_items(end - start) {
+    short = @short_lines.chunk(start + i, short_line_size)
+    line.key = (u64(group) << group_shift) | (short.load_le64(0) >> 8)
+    line.details = schedule_flag | (u64(short[0]) << 32) | short.load_le32(8)
+  }
 }
 
-pub inline fn Line.is_matched_ack(self) -> Bool { @kind() == matched_ack_kind }
-
-pub inline fn Line.change(self) -> Change {
-  if @kind() == schedule_kind { return :schedule(@reminder()) }
-  if @kind() == cancel_kind { :cancel(id_of(@key)) } else { :acknowledge(@reminder()) }
-}
-
-// A section has as many lines as a position can count. They're kept in blocks that fit in the
-// processor's cache.
-pub type Section { pub readonly first_position: Size, blocks: List<List<Line>> }
+// A section has as many changes as a position can count.
+pub type Section { first_position: Size, block_bits: Size, blocks: List<Block> }
 
 pub type Batch {
   block_size: Size,
   section_size: Size,
   pub readonly size: Size = 0,
   sections: List<Section> = [],
-  newest: List<Line> = [],
+  newest: Block = Block {},
+  newest_start: Size = 0,
+  sorter: Sorter<Line> = Sorter.new<Line>(),
 }
 
-// Tests pass small sizes, which have to be powers of two.
-pub fn Batch.new(block_size: Size = 1 << 15, section_size: Size = lines_per_section) -> Batch {
+// A block fits in the processor's cache. Tests pass smaller sizes.
+pub fn Batch.new(block_size: Size = 1 << 15, section_size: Size = changes_per_section) -> Batch {
   require block_size.is_power_of_two(), section_size.is_power_of_two()
-  require block_size <= section_size <= lines_per_section
+  require block_size <= section_size <= changes_per_section
 
   Batch { block_size, section_size }
 }
 
 pub inline fn Batch.add(edit self, change: Change) {
-  if @newest.size == @block_size {
-    @end_block()
-    @newest.reserve_exact(@block_size)
-  }
+  if @size - @newest_start == @block_size { @end_block() }
 
-  @newest.push(Line.of(change, @size & (@section_size - 1)))
-  @size += 1
-}
-
-fn Batch.end_block(edit self) {
-  first_position = @size - @newest.size
-  if first_position % @section_size == 0 { @sections.push(Section { first_position, blocks: [] }) }
-
-  @sections[first_position / @section_size].blocks.push(@newest.take())
-}
-
-pub fn Batch.into_sections(take self) -> List<Section> {
-  if not @newest.is_empty() { @end_block() }
-  take @sections
-}
-
-// Asks about each acknowledgement in turn, and marks those that match.
-pub fn Section.match_acks<E>(edit self, matches: fn(Reminder) -> Bool fails E) {
-  for edit block in @blocks {
-    for edit line in block {
-      if line.kind() == ack_kind and matches(line.reminder()) {
-        line.details |= matched_ack_kind << time_bits
+  key = key_of(change.id())
+  position = u64(@size & (@section_size - 1)) << position_shift
+  edit lines = @newest.lines
+  match change {
+    :cancel(_) => lines.push(Line { key, details: position })
+    :acknowledge(review) => lines.push(Line { key, details: position | ack_flag | u64(review.due) })
+    :schedule(review) => {
+      details = schedule_flag | u64(review.due)
+      if edit lines.last() is some(last) and last.key == key and last.flags() == ack_flag {
+        @newest.ack_times.grow_to((@size - 1 - @newest_start) / 2, 0)
+        @newest.ack_times.push(last.last_time())
+        last.details = (last.details & ~time_mask) | details
+      } else {
+        lines.push(Line { key, details: position | details })
       }
     }
   }
+
+  @size += 1
 }
 
-const max_range_bits = 8
+// The newest block keeps its lists, and the section gets copies that have no room to spare.
+fn Batch.end_block(edit self) {
+  if @newest.lines.all(line => line.only_schedules()) {
+    @newest.group(edit @sorter)
+    @push_block(Block {
+      short_lines: shorten(@newest.lines),
+      group_ends: @newest.group_ends.take(),
+    })
+  } else {
+    @push_block(copy @newest)
+  }
 
-// Passes on the lines a range of keys at a time, in order of key and then of position.
-pub fn Section.each_range<E>(take self, visit: fn([Line]) fails E) {
+  @newest.lines.clear()
+  @newest.ack_times.clear()
+}
+
+fn Batch.push_block(edit self, take block: Block) {
+  if @newest_start % @section_size == 0 {
+    block_bits = @block_size.trailing_zeros()
+    @sections.push(Section { first_position: @newest_start, block_bits, blocks: [] })
+  }
+
+  @sections[@newest_start / @section_size].blocks.push(block)
+  @newest_start = @size
+}
+
+pub fn Batch.into_sections(take self) -> List<Section> {
+  if @size > @newest_start { @push_block(replace(edit @newest, Block {})) }
+  take @sections
+}
+
+inline fn Block.ack_time(self, line: Line, block_bits: Size) -> Time {
+  if line.details & schedule_flag == 0 { return line.last_time() }
+  @ack_times[(line.position() & ((1 << block_bits) - 1)) / 2]
+}
+
+// The line has to have an acknowledgement.
+pub fn Section.ack_time(self, line: Line) -> Time {
+  @blocks[line.position() >> @block_bits].ack_time(line, @block_bits)
+}
+
+// The position in the batch of the line's acknowledgement or cancellation.
+pub fn Section.position(self, line: Line) -> Size { @first_position + line.position() }
+
+pub inline fn Section.each_change(self, line: Line, visit: fn(Change)) {
+  id = id_of(line.key)
+  if line.flags() == 0 { visit(:cancel(id)) }
+  if line.details & ack_flag != 0 { visit(:acknowledge(Reminder { id, due: @ack_time(line) })) }
+  if line.details & schedule_flag != 0 { visit(:schedule(Reminder { id, due: line.last_time() })) }
+}
+
+// Asks about each acknowledgement in turn, and marks those that match. It then gets the lines ready
+// for `each_range`.
+pub fn Section.prepare<E>(edit self, matches: fn(Reminder) -> Bool fails E) {
   var sorter = Sorter.new<Line>()
-  if @blocks.size == 1 {
-    sort_lines(edit sorter, edit @blocks[0], 0)
-    return visit(@blocks[0])
-  }
-
-  bits = min(u64(@blocks.size).bit_width(), max_range_bits)
-  var ends = List<List<u32>>()
+  is_small = @is_small()
   for edit block in @blocks {
-    _ = sorter.group(edit block, 1 << bits, line => Int(line.key >> (64 - bits)))
-    ends.push(copy sorter.group_ends())
-  }
-
-  var lines = List<Line>()
-  for range in 0..1 << bits {
-    lines.clear()
-    for i, block in @blocks {
-      start = if range == 0 { 0 } else { ends[i][range - 1] }
-      lines.extend(block[start..ends[i][range]])
+    for i in 0..block.lines.size {
+      line = block.lines[i]
+      if line.details & ack_flag == 0 { continue }
+      if matches(Reminder { id: id_of(line.key), due: block.ack_time(line, @block_bits) }) {
+        block.lines[i].details |= matched_flag
+      }
     }
 
-    sort_lines(edit sorter, edit lines, bits)
+    if is_small {
+      sort_lines(edit sorter, edit block.lines, 0)
+    } else if block.short_lines.is_empty() {
+      block.group(edit sorter)
+    }
+  }
+}
+
+fn Section.is_small(self) -> Bool { @blocks is [only] and only.short_lines.is_empty() }
+
+// Passes on the lines a range of keys at a time, in order of key and then of position.
+pub fn Section.each_range<E>(self, visit: fn([Line]) fails E) {
+  if @is_small() { return visit(@blocks[0].lines) }
+
+  range_bits = min(u64(@blocks.size).bit_width(), 64 - group_shift)
+  var sorter = Sorter.new<Line>(), lines = List<Line>()
+  for group in 0..group_count {
+    for block in @blocks { block.copy_group(group, edit lines) }
+    if (group + 1) % (group_count >> range_bits) != 0 { continue }
+
+    sort_lines(edit sorter, edit lines, range_bits)
     visit(lines)
+    lines.clear()
   }
 }
 
 // The lines' keys all begin with the same `shared_bits`.
-fn sort_lines(edit sorter: Sorter<Line>, edit lines: List<Line>, shared_bits: Int) {
+simd fn sort_lines(edit sorter: Sorter<Line>, edit lines: List<Line>, shared_bits: Int) {
   sorter.sort(edit lines, line => line.key <<% shared_bits, (a, b) => a.key < b.key)
 }

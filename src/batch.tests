@@ -1,34 +1,44 @@
 import random
 
-test "a change is packed without loss" (change: Change) {
-  line = Line.of(change, lines_per_section - 1)
-  expect line.change() == change and line.position() == lines_per_section - 1
-}
-
-test "each section is visited in order of key, and then of position" (seed: u64) {
-  var rng = random.new(seed), batch = Batch(block_size: [4, 128][rng.below(2)], section_size: 128)
-  ids = [2, 1000][rng.below(2)]
-  given = List.filled_by(rng.below(300), _ => {
-    review = Reminder { id: u64(rng.below(ids)), due: rng.below(4) }
-    [Change.schedule(review), :acknowledge(review), :cancel(review.id)][rng.below(3)]
-  })
-
+// Returns the changes in the order that they're made, and checks their matches and positions.
+fn visit_all(take batch: Batch, given: [Change]) -> List<Change> {
   for change in given { batch.add(change) }
-  var visited = List<Int>()
-  for section in batch.into_sections() {
-    var matched = copy section
-    matched.match_acks(review => review.due == 1)
-    matched.each_range(
+  var visited = List<Change>(), sections = batch.into_sections()
+  for edit section in sections {
+    section.prepare(review => review.due == 1)
+    section.each_range(
       lines => for line in lines {
-        position = section.first_position + line.position()
-        expect line.change() == given[position]
-        expect line.is_matched_ack()
-          == (given[position] is :acknowledge(review) and review.due == 1)
-        visited.push(position)
+        var has_match = false
+        section.each_change(line, change => {
+          expect change is :schedule(_) or change == given[section.position(line)]
+          if change is :acknowledge(review) and review.due == 1 { has_match = true }
+          visited.push(change)
+        })
+
+        expect line.has_matched_ack() == has_match
       }
     )
   }
 
+  visited
+}
+
+test "a change is packed without loss" (change: Change) {
+  given = List.filled(3, change)
+  expect visit_all(Batch(block_size: 2), given) == given
+}
+
+test "each section is visited in order of key, and then of position" (seed: u64) {
+  var rng = random.new(seed)
+  ids = [2, 1000][rng.below(2)]
+  kinds = 1 + rng.below(3)
+  given = List.filled_by(rng.below(300), _ => {
+    review = Reminder { id: u64(rng.below(ids)), due: [0, 1, 2, reminder.max_time][rng.below(4)] }
+    [Change.schedule(review), :acknowledge(review), :cancel(review.id)][rng.below(kinds)]
+  })
+
+  visited = visit_all(Batch(block_size: [4, 128][rng.below(2)], section_size: 128), given)
   positions = List.filled_by(given.size, position => position)
-  expect visited == positions.sorted_by(position => (position / 128, key_of(given[position].id())))
+  order = positions.sorted_by(position => (position / 128, key_of(given[position].id())))
+  expect visited == order.map(position => given[position])
 }

@@ -54,7 +54,7 @@ fn parse_batch<E>(read_into: fn(edit [u8]) -> Size fails E, add: fn(Change)) {
 }
 
 // Reads the lines before `end`, and returns how many have now been read in all.
-fn parse_lines(buffer: [u8], end: Size, lines_read: Int, add: fn(Change)) -> Int {
+simd fn parse_lines(buffer: [u8], end: Size, lines_read: Int, add: fn(Change)) -> Int {
   require end + line_room <= buffer.size
 
   var at: Size = 0, number = lines_read

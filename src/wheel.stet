@@ -16,10 +16,10 @@ fn Chain.is_mostly_dead(self) -> Bool { @withdrawals > @size / 2 }
 pub type TimingWheel {
   pub readonly clock: Time,
   pub readonly hand: Time,
-  pub readonly chains: [Chain; bucket_count],
+  pub readonly chains: List<Chain>,
   pub pouring: Chain,
 }
-  claim @hand <= @clock
+  claim @chains.size == bucket_count and @hand <= @clock
   // The hand never passes a bucket that has anything in it.
   claim every bucket in 0..bucket_count {
     @chains[bucket].is_empty() or @hand < opens_at(bucket, @hand)
@@ -28,7 +28,7 @@ pub type TimingWheel {
 pub TimingWheel is Bytes
 
 pub fn TimingWheel.new(clock: Time) -> TimingWheel {
-  TimingWheel { clock, hand: clock, chains: [Chain {}; bucket_count], pouring: Chain {} }
+  TimingWheel { clock, hand: clock, chains: List.filled(bucket_count, Chain {}), pouring: Chain {} }
 }
 
 // Returns false for a time before the clock's.
