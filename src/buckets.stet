@@ -86,7 +86,7 @@ pub fn Dial.new(hand: Time) -> Dial {
 }
 
 pub inline fn Dial.bucket_for(self, due: Time) -> Bucket? {
-  tested claim result == bucket_for(due, @hand)
+  claim result == bucket_for(due, @hand)
 
   if due < @next_minute { return none }
   index = @is_past(:minute, due)

@@ -108,8 +108,8 @@ fn write_slot(file: io.File, turn: Size, slot: Slot) {
 }
 
 fn save_commit(file: io.File, commit: CommitRecord) {
-  tested claim before io.File.sync(_) { write_slot returned _ }
-  tested claim if succeeds { io.File.sync returned _ }
+  claim before io.File.sync(_) { write_slot returned _ }
+  claim if succeeds { io.File.sync returned _ }
 
   write_slot(file, commit.number, :commit(commit))
   file.sync()
@@ -226,8 +226,9 @@ pub fn JournaledFile.forget_page(edit self, number: PageNumber) {
 }
 
 pub fn JournaledFile.commit(edit self, take root: List<u8>) {
-  tested claim before mark_done(_, _) { save_commit returned _ }
-  tested claim if succeeds { save_commit returned _ }
+  claim before save_commit(_, _) { JournaledFile.flush returned _ }
+  claim before mark_done(_, _) { save_commit returned _ }
+  claim if succeeds { save_commit returned _ }
 
   @flush()
   if @is_large_commit {

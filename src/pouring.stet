@@ -11,8 +11,8 @@ pub fn Store.advance(edit self, now: Time, max_steps: Size? = none) -> Bool {
 
 // Each step moves the hand once, or pours a few entries.
 fn Store.catch_up(edit self, max_steps: Size?) {
-  tested claim @wheel.clock == old @wheel.clock
-  tested claim if succeeds and max_steps is none { @wheel.is_caught_up() }
+  claim @wheel.clock == old @wheel.clock
+  claim if succeeds and max_steps is none { @wheel.is_caught_up() }
 
   var steps: Size = 0
   while not @wheel.is_caught_up() and max_steps != steps {

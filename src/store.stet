@@ -170,7 +170,7 @@ const entries_per_read = 4096
 // Finishes any pour, and returns the due reviews in order of time and then of id.
 pub fn Store.due(edit self, limit: Size? = none) -> List<Reminder> {
   // No review is delivered early, whatever the pages hold.
-  tested claim if succeeds {
+  claim if succeeds {
     every review in result { review.due <= old @wheel.clock }
   }
 
