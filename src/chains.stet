@@ -87,13 +87,19 @@ fn read_extent(edit pages: Pager, extent: Extent, edit entries: List<Entry>) -> 
   next
 }
 
+// Like `read_extent`, and frees the pages.
+fn free_extent(edit pages: Pager, extent: Extent, edit entries: List<Entry>) -> Extent {
+  next = read_extent(edit pages, extent, edit entries)
+  for number in extent.first..extent.end() { pages.free(number) }
+  next
+}
+
 // Frees up to `most` pages at the head, and keeps their entries as unsaved ones.
 fn Chains.load(edit self, edit pages: Pager, chain: Size, most: u32 = max_pages_at_once) {
   count = min(most, @heads.extents[chain].count)
   extent = Extent { first: @heads.extents[chain].end() - count, count }
   @unsaved[chain].reserve(count * pages.tuning.cells_per_page)
-  @heads.extents[chain] = read_extent(edit pages, extent, edit @unsaved[chain])
-  for number in extent.first..extent.end() { pages.free(number) }
+  @heads.extents[chain] = free_extent(edit pages, extent, edit @unsaved[chain])
 }
 
 fn Chains.unpack(edit self, edit pages: Pager, inbox: Inbox, hand: Time) {
@@ -141,6 +147,22 @@ fn Chains.pop_from(
     swap(edit unsaved, edit entries)
   } else {
     entries = unsaved.split_off(unsaved.size - most)
+  }
+}
+
+// Writes the chain that's being poured again, with just the entries to keep.
+pub fn Chains.retain_pouring(edit self, edit pages: Pager, keep: fn(Entry) -> Bool) {
+  @make_room(pouring_chain)
+  var entries = @unsaved[pouring_chain].take()
+  var next = replace(edit @heads.extents[pouring_chain], Extent {})
+  loop {
+    for entry in entries {
+      if keep(entry) { @push(edit pages, none, entry) }
+    }
+
+    if next.count == 0 { return }
+    entries.clear()
+    next = free_extent(edit pages, next, edit entries)
   }
 }
 

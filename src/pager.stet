@@ -14,6 +14,7 @@ pub data Tuning {
   pages_per_commit: Size = 2048,
   extents_in_header: Size = 128,
   unmerged_runs: Size = 32,
+  dead_in_paused_pour: Size = 8192,
 } where 4 <= cells_per_page <= page.max_entries
 
 // The largest free extent comes last. If there are many, the small ones go in a list of pages.

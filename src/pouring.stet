@@ -25,7 +25,7 @@ fn Store.catch_up(edit self, max_steps: Size?) {
     }
   }
 
-  @queue_arrivals()
+  @stop_pouring()
 }
 
 // Each change pays for one step of any pour, so that ends even if the clock stands still. A sweep
@@ -41,7 +41,21 @@ fn Store.tidy(edit self, changes_made: Size) {
     while not @wheel.pouring.is_empty() { _ = @pour(none) }
   }
 
+  @stop_pouring()
+}
+
+// Whoever resumes a pour has to read all its withdrawals. So if there are many, their entries are
+// dropped now, and the later steps stay small.
+fn Store.stop_pouring(edit self) {
   @queue_arrivals()
+  if @wheel.pouring.is_empty() { return }
+  if @wheel.pouring.withdrawals <= @pages.tuning.dead_in_paused_pour { return }
+
+  @load_dead()
+  live = @wheel.pouring.size - @dead.size
+  @entries.retain_pouring(edit @pages, entry => not @dead.remove_one(entry))
+  if @dead.size > 0 { fail no_live_entry() }
+  @wheel.pouring = Chain { size: live }
 }
 
 fn Store.start_pouring(edit self, bucket: Bucket, hand: Time) {

@@ -10,6 +10,7 @@ const small = Tuning {
   pages_per_commit: 6,
   extents_in_header: 4,
   unmerged_runs: 3,
+  dead_in_paused_pour: 1,
 }
 
 const hour = 3600
@@ -65,6 +66,26 @@ test "a review that's moved at any step of a pour is delivered once, at its new 
   expected: List<Reminder> = if moved.due <= 2 * day { [moved] } else { [] }
   expect store.due().filter(listed => listed.id == moved.id) == expected
   expect store.advance(10 * day) and store.due().filter(listed => listed.id == moved.id) == [moved]
+}
+
+test "a long chain is poured a few entries at a step" {
+  var store = new_store("store", 0)
+  store.schedule_all(List.filled_by(10, id => review(id, hour + id)))
+  for size in [10, 8, 4] {
+    expect not store.advance(hour, max_steps: 1) and store.wheel.pouring.size == size
+  }
+
+  expect store.advance(hour, max_steps: 1) and store.ready.size == 10
+}
+
+test "a pour that pauses with many dead entries drops them first" {
+  var store = new_store("store", 0)
+  reviews = List.filled_by(20, id => review(id, hour))
+  store.schedule_all(reviews)
+  for id in 0..8 { expect store.apply(:cancel(u64(id))) is none }
+
+  expect not store.advance(hour, max_steps: 2)
+  expect store.audit().dead_entries == 0 and store.due() == reviews[8..]
 }
 
 test "endless rescheduling doesn't grow the file" {
