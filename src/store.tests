@@ -360,6 +360,9 @@ test "no reminder is lost or doubled by kills, power cuts or disk errors" (seed:
     var store = open("store", small)
     expect store.clock() == now or (not is_done and store.clock() == model.clock)
     model.clock = store.clock()
+    changed = moves.filter(moved => model.times.get(moved.id) != moved.due)
+    made = changed.count(moved => store.scheduled_time(moved.id) == moved.due)
+    expect not is_batch or made == 0 or made == changed.size
     for moved in moves {
       if is_done or store.scheduled_time(moved.id) == moved.due {
         model.times[moved.id] = moved.due

@@ -51,7 +51,7 @@ wheel("batch", lines=schedule_lines(times))
 moves = random_times(rng.sample(list(times), COUNT // 10))
 move_lines = schedule_lines(moves)
 clock = START + 400 * DAY
-for seconds in [0.1, 0.2, 0.3]:
+for seconds in [0.005, 0.01, 0.02, 0.03, 0.05, 0.1, 0.2, 0.3]:
     wheel("advance", clock, seconds=seconds)
     wheel("batch", lines=move_lines, seconds=seconds)
 expect_reminders(COUNT)
