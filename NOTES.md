@@ -25,11 +25,14 @@
 - Only `init` creates a store, so a mistyped folder never looks like one with nothing due.
 - A batch with a malformed or blank line, or without its last newline, changes nothing.
 - A refused line of a batch is reported, the other lines still take effect, and the exit code is 1.
-- A large batch that's interrupted may be partly done. Running it again finishes it, though the
-  `ack` and `cancel` lines that were already done are then refused.
+- A batch that's interrupted has been done completely or not at all. If it was done, running it
+  again repeats its changes, and refuses the `ack` and `cancel` lines that no longer apply.
 - A command that's killed, or fails with a disk error, may still have taken effect.
 - Every command needs to be able to write to the folder, since it finishes any interrupted commit
-  first. If the disk filled during that commit, every command fails until there's room.
+  first. On a store of the first release, every command fails until there's room to convert it, or
+  if its directory is damaged.
 - The counts of entries in `status` include dead ones. Its count of reminders is exact.
+  When dead entries are dropped is up to the engine. So those counts, the dead entries and free
+  pages in `check`, and the steps that a pour needs may differ between releases.
 - The file `pages` reuses its free space, but never shrinks. To back up a store, copy its whole
   folder while no command is running.

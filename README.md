@@ -39,28 +39,42 @@ or damaged, or the disk failed. Commands on one store take turns.
 ## How it works
 
 - **Buckets** (src/buckets.stet) cover minutes, hours, days, months, years and centuries. Each is a
-  chain of 4 KB pages (src/chain.stet).
+  chain of 4 KB pages (src/chains.stet). Their newest few entries share pages.
 - **The hand** (src/wheel.stet) follows the clock, skipping to the next bucket that has entries.
-  That bucket is poured into finer ones, a page at a step (src/store.stet).
-- **The ready queue** is a B+ tree (src/tree.stet) in order of time. An entry joins it when its
+  That bucket is poured into finer ones, 170 entries at a step (src/pouring.stet). A long pour is
+  committed along the way, after a number of whole steps that have written about 8 MB.
+- **The ready queue** (src/ready.stet) is a B+ tree in order of time. An entry joins it when its
   minute comes, and stays until it's acknowledged.
-- **The directory** is another, in order of id, and names each reminder's live entry. So
-  rescheduling never searches a chain. The old entry is dead, and the next pour drops it. A bucket
-  that's mostly dead is poured early.
-- **The journal** (src/journal.stet) holds a commit's pages until they're safely in place. A commit
-  is a number of whole steps, which have changed up to about 8 MB (src/pager.stet).
+- **The directory** (src/directory.stet) gives each reminder's time. It's a list of sorted runs. A
+  batch adds one, and they're merged once there are many.
+- **Rescheduling** (src/applying.stet) never searches a chain. The old entry is dead, and its bucket
+  gets a withdrawal, which makes the next pour drop it. A bucket that's mostly dead is poured early.
+- **The journal** (src/journal.stet) records each commit. New pages only go in free space
+  (src/pager.stet), so nothing is written twice, and a small commit takes one sync. It relies on a
+  power cut leaving each sector with either its old bytes or its new ones.
 
-With five million reminders, with random ids and spread over three years, one machine took:
+A store that the first release wrote is converted by the first command that opens it
+(src/first_format.stet). That takes 0.4 s for five million reminders, and needs room for a second
+copy. The first release can't read it afterwards.
 
-| To | Time | Memory |
-|-|-:|-:|
-| Schedule one, or list the first few that are due | under 0.01 s | under 15 MB |
-| Load them all in a batch | 3 s | 300 MB |
-| Reschedule them all in a batch | 5 s | 280 MB |
-| Catch up after six years | 7 s | 110 MB |
-| List them all | 0.6 s | 125 MB |
-| Check the store, which was 344 MB | 12 s | 110 MB |
-| Acknowledge them all in a batch | 64 s | 300 MB |
+## Speed
+
+`slow/load.py tmp/wheel` times a school with five million reminders, with random ids and spread over
+three years. One machine took:
+
+| To | Time | Memory | In the first release |
+|-|-:|-:|-:|
+| Load them all in a batch | 0.4 s | 69 MB | 4.6 s, 308 MB |
+| `advance`, `due` and `batch` each minute for a day | 4.3 s | 5 MB | 42 s, 37 MB |
+| Reschedule 100,000 in a batch | 0.05 s | 6 MB | 0.5 s, 104 MB |
+| Catch up after 30 days | 0.2 s | 11 MB | 4.0 s, 93 MB |
+| List, acknowledge and reschedule 10,000, 20 times | 0.1 s | 3 MB | 3.9 s, 69 MB |
+| Do that for the other 2.4 million at once | 0.5 s | 66 MB | 38 s, 297 MB |
+| Check the store, which was 221 MB | 0.2 s | 2 MB | 3.5 s, 112 MB |
+
+A small command takes about a millisecond, and most of that is starting the process and its one
+sync. The program uses one core, because the runtime for threads would add more to the day's 4,320
+commands than it could save on the large ones.
 
 ## What's proved
 
@@ -72,8 +86,8 @@ With five million reminders, with random ids and spread over three years, one ma
   reminder's new place is a finer bucket or the ready queue.
 - The hand never skips a bucket that has entries, and a skip leaves every other chain in the bucket
   where it belongs. Once the hand has caught up, no due time belongs in a bucket.
-- A commit writes in place only after its journal is saved, and removes the journal only after
-  those writes are synced.
+- A commit's record is written and then synced, before the commit replaces the previous record or
+  reports success. That its pages are safe by then, and that recovery works, are only tested.
 
 ## What's only tested
 
@@ -83,8 +97,10 @@ The proofs don't follow entries through pages, trees and files. So these are tes
   same list as many small ones. Random histories are compared with a plain map.
 - Each reminder keeps exactly one live entry, and finished commands are kept, through simulated
   kills, power cuts and disk errors. test/large.py kills the real program, with two million
-  reminders. `check` verifies the live entries of any store.
+  reminders. `check` verifies the live entries of any store. It compares sums of 64-bit hashes with
+  a random seed, so there's a tiny chance that one run misses a fault.
 - Commands that overlap act as if they had run one after the other.
-- Times and batches are read and printed correctly.
+- Times and batches are read and printed correctly. The quick code is compared with plain versions.
+- A store of the first release keeps its clock and its reminders, whatever interrupts its conversion.
 
 Each page's checksum is checked at run time, whenever it's read from the file.
