@@ -97,8 +97,8 @@ The proofs don't follow entries through pages, trees and files. So these are tes
   same list as many small ones. Random histories are compared with a plain map.
 - Each reminder keeps exactly one live entry, and finished commands are kept, through simulated
   kills, power cuts and disk errors. test/large.py kills the real program, with two million
-  reminders. `check` verifies the live entries of any store. It compares sums of 64-bit hashes with
-  a random seed, so there's a tiny chance that one run misses a fault.
+  reminders. `check` verifies the live entries of any store. It compares sums of 64-bit hashes
+  with a random seed, so there's a tiny chance that one run misses a fault.
 - Commands that overlap act as if they had run one after the other.
 - Times and batches are read and printed correctly. The quick code is compared with plain versions.
 - A store of the first release keeps its clock and its reminders, whatever interrupts its conversion.
