@@ -85,7 +85,8 @@ commands than it could save on the large ones.
 - The bucket that's chosen for a reminder opens no later than it's due. When it opens, the
   reminder's new place is a finer bucket or the ready queue.
 - The hand never skips a bucket that has entries, and a skip leaves every other chain in the bucket
-  where it belongs. Once the hand has caught up, no due time belongs in a bucket.
+  where it belongs. Once the hand has caught up, no due time belongs in a bucket. This goes by the
+  wheel's count of each bucket's entries. That the counts match the chains is only tested.
 - A commit's record is written and then synced, before the commit replaces the previous record or
   reports success. That its pages are safe by then, and that recovery works, are only tested.
 
