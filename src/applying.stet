@@ -57,10 +57,21 @@ fn Store.apply_section(edit self, take section: Section) -> List<Refused> {
 // of the ready queue. It has only live entries, so a match also gives the reminder's time, with no
 // need for the directory. If the acknowledgement is refused after all, `decide` files a new entry.
 fn Store.dequeue_acknowledged(edit self, edit section: Section) {
+  // `decide_usual` accepts a match without asking the rule again. So a line only becomes one if
+  // the queue had its reminder at the time that it names, and that time has come.
+  claim before Line.mark_matched(line) {
+    last Editor.remove(_, _, entry) returned true
+      and last batch.Block.ack_time(_, line, _) returned time
+      and entry == (Entry { id: id_of(line.key), due: time })
+  }
+
+  claim before Editor.remove(_, _, entry) { entry.due <= old @wheel.clock }
+
   var editor = Editor(@pages, @ready), latest = Entry { id: 0, due: 0 }
   section.prepare(review => {
     entry = Entry.of(review)
-    if is_before(entry, latest) or entry.due > @wheel.clock { return false }
+    refusal_if_queued = Change.acknowledge(review).refusal(review.due, @wheel.clock)
+    if is_before(entry, latest) or refusal_if_queued is not none { return false }
     latest = entry
     editor.remove(edit @pages, entry)
   })

@@ -25,6 +25,8 @@ pub inline fn Line.last_time(self) -> Time { Int(@details & time_mask) }
 
 pub inline fn Line.has_matched_ack(self) -> Bool { @details & matched_flag != 0 }
 
+inline fn Line.mark_matched(edit self) { @details |= matched_flag }
+
 pub inline fn Line.only_schedules(self) -> Bool { @flags() == schedule_flag }
 
 pub inline fn Line.schedules_after_match(self) -> Bool { @flags() == all_flags }
@@ -180,7 +182,7 @@ pub fn Section.prepare<E>(edit self, matches: fn(Reminder) -> Bool fails E) {
       line = block.lines[i]
       if line.details & ack_flag == 0 { continue }
       if matches(Reminder { id: id_of(line.key), due: block.ack_time(line, @block_bits) }) {
-        block.lines[i].details |= matched_flag
+        block.lines[i].mark_matched()
       }
     }
 

@@ -69,6 +69,16 @@ test "a batch makes its changes in order, and reports those that were refused" w
   })
 }
 
+test "a batch refuses an early ack, even with a schedule right after it" with scenarios {
+  scenarios.run(main, autostart: false, () => {
+    // Its minute has come, so the entry is in the ready queue already.
+    expect wheel("init 60") == "" and wheel("schedule 1 90") == ""
+    expect run_command("store batch", "ack 1 90\nschedule 1 500\n")
+      == failure(1, "line 1: reminder 1 isn't due yet")
+    expect wheel("advance 500") == "caught up\n" and wheel("due") == "1 1970-01-01T00:08:20Z\n"
+  })
+}
+
 test "a batch that's empty, malformed or cut short changes nothing" with scenarios {
   with_three_reminders(() => {
     expect wheel("batch", "") == ""

@@ -244,9 +244,17 @@ fn Model.apply(edit self, change: Change) -> Refusal? {
   none
 }
 
-// Acknowledges most of the due list in order, with changes to the same reminders in among that.
+// Acknowledges most of the due list in order, and some reviews that are nearly due. Many get their
+// next time at once, as they usually would, and there are other changes in among those.
 fn random_batch(model: Model, edit rng: random.Rng) -> List<Change> {
-  var given = model.due().filter(_ => rng.below(4) > 0).map(listed => Change.acknowledge(listed))
+  var given = List<Change>()
+  for listed in (Model { ..model, clock: min(model.clock + 60, max_time) }).due() {
+    if rng.below(4) == 0 { continue }
+    given.push(:acknowledge(listed))
+    next = Reminder { ..listed, due: random_time(edit rng, model.clock) }
+    if rng.below(2) == 0 { given.push(:schedule(next)) }
+  }
+
   for _ in 0..rng.below(40) {
     id = u64(rng.below(30))
     time = random_time(edit rng, model.clock)
@@ -257,6 +265,29 @@ fn random_batch(model: Model, edit rng: random.Rng) -> List<Change> {
   }
 
   given
+}
+
+// With the clock at 70, these are past, now, later in the same minute, and in a bucket.
+const times_around_70: List<Time> = [69, 70, 71, 500]
+
+fn changes_around_70() -> List<Change> {
+  named = times_around_70.map(time => review(1, time))
+  named.map(one => Change.schedule(one)) + named.map(one => Change.acknowledge(one)) + [:cancel(1)]
+}
+
+test "every batch of two changes to a reminder agrees with a plain map" {
+  var store = new_store("store", 70), model = Model { clock: 70 }
+  for setup in changes_around_70().filter(change => change is not :acknowledge(_)) {
+    for first in changes_around_70() {
+      for second in changes_around_70() {
+        expect store.apply(setup) == model.apply(setup)
+        expected = apply_in_turn([first, second], change => model.apply(change))
+        expect store.apply_all(batch_of([first, second])) == expected
+        expect store.scheduled_time(1) == model.times.get(1) and store.due() == model.due()
+        expect store.audit().reminders == model.times.size
+      }
+    }
+  }
 }
 
 fn take_random_step(edit store: Store, edit model: Model, edit rng: random.Rng) {
