@@ -102,9 +102,16 @@ fn read_slot(file: io.File, turn: Size) -> Slot? {
 }
 
 fn write_slot(file: io.File, turn: Size, slot: Slot) {
+  claim if succeeds { io.File.write_at(at: offset_of(slot_page(turn))) returned _ }
+
   sealed = damage.seal(bytes.encode(slot), slot_seed(turn))
   if sealed.size > slot_size { panic("the root record fits in a slot") }
   file.write_at(offset_of(slot_page(turn)), sealed)
+}
+
+// Each write so far has been followed by a sync that succeeded.
+spec fn is_synced() -> Bool {
+  after io.File.write_at(_, _, _) returned _ { io.File.sync returned _ }
 }
 
 fn save_commit(file: io.File, commit: CommitRecord) {
@@ -176,6 +183,17 @@ fn JournaledFile.read_ahead(edit self, first: PageNumber, count: Size) {
 
 // `fill` gets `payload_size` bytes, and returns how many of them it has used.
 pub fn JournaledFile.write_page(edit self, number: PageNumber, fill: fn(edit [u8]) -> Size) {
+  // The next commit will either list this page along with the others, or sync them all first.
+  claim if succeeds and not @is_large_commit {
+    not old @is_large_commit
+      and not @has_grown()
+      and @written.last() is some(page)
+      and page.number == number
+      and @written == old @written + [page]
+  }
+
+  claim if succeeds { @outgoing.has(number) }
+
   if not @has_changes() { @check_size() }
   if @incoming.has(number) { @incoming.count = 0 }
   if number != @outgoing.first + @outgoing.count or @outgoing.count == max_pages_at_once {
@@ -207,6 +225,12 @@ fn JournaledFile.check_size(self) {
 }
 
 fn JournaledFile.flush(edit self) {
+  claim if succeeds and old @outgoing.count > 0 {
+    any io.File.write_at(_, at, contents) returned _ {
+      at == offset_of(old @outgoing.first) and contents.size == old @outgoing.count * page_size
+    }
+  }
+
   if @outgoing.count == 0 { return }
   @file.write_at(offset_of(@outgoing.first), @outgoing.contents[..@outgoing.count * page_size])
   @outgoing.count = 0
@@ -222,13 +246,37 @@ pub fn JournaledFile.has_grown(self) -> Bool { @page_count > @latest.page_count 
 
 // The next commit won't use this page, so the one after it may overwrite it.
 pub fn JournaledFile.forget_page(edit self, number: PageNumber) {
+  claim every page in old @written { page.number == number or @written.has(page) }
+
   if not @is_large_commit { @written.retain(written => written.number != number) }
 }
 
 pub fn JournaledFile.commit(edit self, take root: List<u8>) {
   claim before save_commit(_, _) { JournaledFile.flush returned _ }
-  claim before mark_done(_, _) { save_commit returned _ }
+  claim before mark_done(_, _) { save_commit returned _ and is_synced() }
   claim if succeeds { save_commit returned _ }
+
+  // A record never gets ahead of its pages. Either they've been synced, or it lists them.
+  claim before save_commit(_, record) {
+    if old @is_large_commit {
+      after JournaledFile.flush(_) returned _ { io.File.sync returned _ }
+    } else {
+      record.unsynced == old @written
+    }
+  }
+
+  claim before save_commit(_, record) {
+    record.root == root
+      and record.number == old @latest.number + 1
+      and record.page_count == old @page_count
+  }
+
+  // It only reports success once all its pages have been synced, and a new file has its name.
+  claim if succeeds {
+    @outgoing.count == 0 and after JournaledFile.flush(_) returned _ { io.File.sync returned _ }
+  }
+
+  claim if succeeds and old @naming is not none { io.rename(durable: true) returned _ }
 
   @flush()
   if @is_large_commit {

@@ -173,6 +173,13 @@ fn Pager.save_free_space(edit self) {
 pub fn Pager.should_commit(self) -> Bool { @pages_written >= @tuning.pages_per_commit }
 
 pub fn Pager.commit(edit self, take root: List<u8>) {
+  // A commit is only skipped if there's nothing to save.
+  claim if succeeds and (old @pages_written > 0 or old @header.root != root) {
+    JournaledFile.commit returned _
+  }
+
+  claim if succeeds { @header.root == root }
+
   if @pages_written == 0 and @freed.is_empty() and @header.root == root { return }
 
   @add_spare_pages()
