@@ -109,6 +109,12 @@ fn write_slot(file: io.File, turn: Size, slot: Slot) {
   file.write_at(offset_of(slot_page(turn)), sealed)
 }
 
+fn erase_slot(file: io.File, turn: Size) {
+  claim if succeeds { io.File.write_at(at: offset_of(slot_page(turn))) returned _ }
+
+  file.write_at(offset_of(slot_page(turn)), [0; seal_size])
+}
+
 // Each write so far has been followed by a sync that succeeded.
 spec fn is_synced() -> Bool {
   after io.File.write_at(_, _, _) returned _ { io.File.sync returned _ }
@@ -127,24 +133,79 @@ fn mark_done(file: io.File, commit: CommitRecord) {
   write_slot(file, commit.number + 1, :done(commit.number))
 }
 
+// A commit, and the contents of each of its `unsynced` pages.
+data WholeCommit { commit: CommitRecord, pages: List<List<u8>> }
+
 fn recover(folder: Path, file: io.File, slots: [Slot?]) -> CommitRecord? {
+  // It returns a commit that was whole, and has now been made durable.
+  claim if succeeds and result is some(commit) {
+    last read_whole returned some(whole)
+      and whole.commit == commit
+      and finish(whole: whole) returned _
+  }
+
+  // It only passes over a later commit if that one is torn.
+  claim if succeeds {
+    every slot in slots {
+      if slot is some(:commit(other)) and other.number > (result?.number else -1) {
+        read_whole(commit: other) returned none
+      }
+    }
+  }
+
   commits = slots.filter_map(slot => if slot is some(:commit(commit)) { commit } else { none })
   for commit in commits.sorted_by(commit => -commit.number) {
-    pages = commit.unsynced.filter_map(written => read_written(file, written))
-    if pages.size < commit.unsynced.size { continue }
-
-    // What a failed sync has lost still reads back, and is only saved if it's written again.
-    for i, written in commit.unsynced { file.write_at(offset_of(written.number), pages[i]) }
-    save_commit(file, commit)
-    io.sync_parent("{folder}/pages")
-
-    // This sync wipes out any torn commit, which a later one's writes might otherwise complete.
-    mark_done(file, commit)
-    file.sync()
+    whole = read_whole(file, commit) else continue
+    finish(folder, file, whole)
     return commit
   }
 
   none
+}
+
+fn finish(folder: Path, file: io.File, whole: WholeCommit) {
+  claim before save_commit(_, commit) {
+    commit == whole.commit and every i, written in commit.unsynced {
+      whole.pages.get(i) is some(page)
+        and io.File.write_at(_, offset_of(written.number), page[..]) returned _
+    }
+  }
+
+  claim before erase_slot(_, turn) {
+    turn % 2 != whole.commit.number % 2 and save_commit returned _
+  }
+
+  // Whoever finds the note skips recovery, so it comes after all else is durable.
+  claim before mark_done(_, _) {
+    erase_slot returned _ and io.sync_parent returned _ and is_synced()
+  }
+
+  claim if succeeds { mark_done returned _ }
+
+  // What a failed sync has lost still reads back, and is only saved if it's written again.
+  commit = whole.commit
+  for i, written in commit.unsynced { file.write_at(offset_of(written.number), whole.pages[i]) }
+  save_commit(file, commit)
+  io.sync_parent("{folder}/pages")
+
+  // This wipes out any torn commit, which a later one's writes might otherwise complete.
+  erase_slot(file, commit.number + 1)
+  file.sync()
+  mark_done(file, commit)
+}
+
+// Returns none if the commit is torn.
+fn read_whole(file: io.File, commit: CommitRecord) -> WholeCommit? {
+  claim if succeeds { (result is none) == (read_written returned none) }
+  claim if succeeds and result is some(whole) {
+    whole.commit == commit
+      and whole.pages.size == commit.unsynced.size
+      and every i, written in commit.unsynced { whole.pages[i].le32(0) == written.checksum }
+  }
+
+  var pages = List<List<u8>>()
+  for written in commit.unsynced { pages.push(try read_written(file, written)) }
+  WholeCommit { commit, pages }
 }
 
 fn read_written(file: io.File, written: WrittenPage) -> List<u8>? {

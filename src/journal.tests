@@ -6,8 +6,7 @@ fn opened() -> JournaledFile {
   open("store") else fail Damaged { problem: "there's no commit" }
 }
 
-// The root lists the pages, and each is filled with the letter.
-fn JournaledFile.commit_letter(edit self, letter: u8, numbers: List<u8>) {
+fn JournaledFile.write_letter(edit self, letter: u8, numbers: [u8]) {
   for number in numbers {
     if number == @page_count { _ = @add_page() }
     @write_page(number, (edit payload) => {
@@ -15,7 +14,11 @@ fn JournaledFile.commit_letter(edit self, letter: u8, numbers: List<u8>) {
       1000
     })
   }
+}
 
+// The root lists the pages, and each is filled with the letter.
+fn JournaledFile.commit_letter(edit self, letter: u8, numbers: List<u8>) {
+  @write_letter(letter, numbers)
   @commit(numbers)
 }
 
@@ -112,6 +115,38 @@ test "a commit doesn't depend on a page that it wrote and then gave up" {
   expect not try_commit('c', [16, 18])
   Disk.restart(each(0..30))
   expect contents() is "b" | "cc"
+}
+
+// A power cut saved the record of a commit of "bb", but not its pages.
+fn leave_torn_commit() {
+  first_commits()
+  before = io.read("store/pages")
+  expect try_commit('b', Next.small.pages)
+  io.save("store/pages", concat([io.read("store/pages")[..slot_size], before[slot_size..]]))
+}
+
+// Recovery makes fewer changes to the disk than this.
+const recovery_changes = 9
+
+test "the tests can interrupt recovery at its last change" {
+  leave_torn_commit()
+  changes = Disk.changes_tried
+  expect contents() == "a" and Disk.changes_tried - changes < recovery_changes
+}
+
+test "a torn commit that recovery passed over never comes back" {
+  leave_torn_commit()
+  Fs.failing_changes = [each(0..=recovery_changes)]
+  _ = contents() catch io.Error(_) {}
+  Fs.failing_changes = []
+  expect contents() == "a"
+
+  // The same command is run again, and gets as far as writing the same pages.
+  var file = opened()
+  file.write_letter('b', Next.small.pages)
+  file.flush()
+  Disk.restart(each(0..30))
+  expect contents() == "a"
 }
 
 test "a damaged commit is never taken for one that was interrupted" {
