@@ -29,10 +29,11 @@
   again repeats its changes, and refuses the `ack` and `cancel` lines that no longer apply.
 - A command that's killed, or fails with a disk error, may still have taken effect.
 - Every command needs to be able to write to the folder, since it finishes any interrupted commit
-  first. On a store of the first release, every command fails until there's room to convert it, or
-  if its directory is damaged.
+  first. That takes up to 300 KB for the file `recovery`, and every command fails until there's
+  room. So it does on a store of the first release until there's room to convert it, or if that
+  store's directory is damaged.
 - The counts of entries in `status` include dead ones. Its count of reminders is exact.
   When dead entries are dropped is up to the engine. So those counts, the dead entries and free
   pages in `check`, and the steps that a pour needs may differ between releases.
 - The file `pages` reuses its free space, but never shrinks. To back up a store, copy its whole
-  folder while no command is running.
+  folder while no command is running. To restore one, replace the whole folder.

@@ -50,8 +50,9 @@ or damaged, or the disk failed. Commands on one store take turns.
 - **Rescheduling** (src/applying.stet) never searches a chain. The old entry is dead, and its bucket
   gets a withdrawal, which makes the next pour drop it. A bucket that's mostly dead is poured early.
 - **The journal** (src/journal.stet) records each commit. New pages only go in free space
-  (src/pager.stet), so nothing is written twice, and a small commit takes one sync. It relies on a
-  power cut leaving each sector with either its old bytes or its new ones.
+  (src/pager.stet), so nothing is written twice, and a small commit takes one sync. A power cut may
+  leave garbage in any sector that was being written. Only recovery writes over a commit that's in
+  use, and it first saves a copy, in the file `recovery`.
 
 A store that the first release wrote is converted by the first command that opens it
 (src/first_format.stet). That takes 0.4 s for five million reminders, and needs room for a second

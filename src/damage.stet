@@ -1,4 +1,5 @@
 // Noticing that the files aren't as they were written.
+import bytes { Bytes }
 import crc
 
 pub data Damaged { problem: LogLine }
@@ -28,6 +29,10 @@ pub fn sealed_size(sealed: [u8]) -> Size? { seal_size + Int(try sealed.le32(4)) 
 pub fn unseal(sealed: [u8], seed: u32) -> [u8]? {
   payload = try sealed.slice(seal_size, try sealed_size(sealed))
   if sealed.le32(0) == checksum(payload, seed) { payload } else { none }
+}
+
+pub fn decode_sealed<T: Bytes<bytes.Anywhere> + Owned>(sealed: [u8], seed: u32) -> T? {
+  bytes.try_decode<T>(try unseal(sealed, seed))
 }
 
 // This covers the length too, or runs of zeros of different lengths could have the same checksum.

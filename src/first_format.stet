@@ -41,7 +41,7 @@ pub fn read_store(folder: Path, visit: fn(Reminder)) -> Times? {
   recover(file, "{folder}/journal")
   if file.size() == 0 { return none }
 
-  header = decode_sealed<Header>(read_bytes(file, 0, header_size))
+  header = damage.decode_sealed<Header>(read_bytes(file, 0, header_size), 0)
     else fail Damaged { problem: "the header is unreadable" }
   root = bytes.try_decode<Root>(try header.root)
     else fail Damaged { problem: "the root is unreadable" }
@@ -54,7 +54,8 @@ fn recover(file: io.File, path: Path) {
   claim before io.File.write_at(_, _, _) { io.File.sync never called }
 
   saved = io.read(path) catch io.Error { reason: :missing, .. } { return }
-  commit = decode_sealed<Commit>(saved) else fail Damaged { problem: "the journal is unreadable" }
+  commit = damage.decode_sealed<Commit>(saved, 0)
+    else fail Damaged { problem: "the journal is unreadable" }
   if file.size() < commit.old_size { fail Damaged { problem: "the journal is for a longer file" } }
 
   // Its writer may have been killed before the journal's name was durable.
@@ -65,10 +66,6 @@ fn recover(file: io.File, path: Path) {
   for write in commit.writes { file.write_at(write.offset, write.contents) }
   file.sync()
   io.remove(path)
-}
-
-fn decode_sealed<T: Bytes<bytes.Anywhere> + Owned>(sealed: [u8]) -> T? {
-  bytes.try_decode<T>(try damage.unseal(sealed, 0))
 }
 
 // Returns fewer bytes if the file ends first.

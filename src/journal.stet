@@ -5,6 +5,9 @@
 // The journal is two slots at the start of the file. A commit records the caller's new root in one
 // slot, and syncs. It then replaces the previous commit, in the other slot, with a note that it's
 // done. Whoever finds no such note finishes the latest commit that's whole.
+//
+// A power cut may leave garbage in any sector that was being written. That can't harm a commit,
+// except while recovery writes it again, so recovery first saves a copy in a file of its own.
 import bytes { Bytes }
 import io
 import ./damage { Damaged, seal_size }
@@ -63,6 +66,7 @@ pub type JournaledFile {
 pub fn create(folder: Path) -> JournaledFile {
   naming = Naming { draft: "{folder}/pages.new", final: "{folder}/pages" }
   io.remove(naming.draft, durable: false)
+  io.remove(copy_path(folder))
   file = io.create_new(naming.draft, replacing: naming.final)
   file.write_at(0, List.filled(2 * slot_size, u8(0)))
 
@@ -98,7 +102,7 @@ fn read_slot(file: io.File, turn: Size) -> Slot? {
   size = try damage.sealed_size(try file.read_exact(offset, seal_size))
   if size > slot_size { return none }
   sealed = try file.read_exact(offset, size)
-  bytes.try_decode<Slot>(try damage.unseal(sealed, slot_seed(turn)))
+  damage.decode_sealed<Slot>(sealed, slot_seed(turn))
 }
 
 fn write_slot(file: io.File, turn: Size, slot: Slot) {
@@ -135,16 +139,36 @@ fn mark_done(file: io.File, commit: CommitRecord) {
 
 // A commit, and the contents of each of its `unsynced` pages.
 data WholeCommit { commit: CommitRecord, pages: List<List<u8>> }
+  where pages.size == commit.unsynced.size
+
+WholeCommit is Bytes { is_saved = true }
+
+fn copy_path(folder: Path) -> Path { "{folder}/recovery" }
+
+fn save_copy(folder: Path, whole: WholeCommit) {
+  claim if succeeds { io.save(path: copy_path(folder), durable: true) returned _ }
+
+  io.save(copy_path(folder), damage.seal(bytes.encode(whole), 0))
+}
+
+// Returns none unless a recovery was interrupted.
+fn read_copy(folder: Path) -> WholeCommit? {
+  saved = io.read(copy_path(folder)) catch io.Error { reason: :missing, .. } { return none }
+  damage.decode_sealed<WholeCommit>(saved, 0)
+    else fail Damaged { problem: "the recovery file is unreadable" }
+}
 
 fn recover(folder: Path, file: io.File, slots: [Slot?]) -> CommitRecord? {
-  // It returns a commit that was whole, and has now been made durable.
-  claim if succeeds and result is some(commit) {
-    last read_whole returned some(whole)
-      and whole.commit == commit
-      and finish(whole: whole) returned _
+  // It only finishes a commit that's whole, and only returns one that it has finished.
+  claim before finish(_, _, whole) {
+    read_whole returned some(whole) or read_copy returned some(whole)
   }
 
-  // It only passes over a later commit if that one is torn.
+  claim if succeeds and result is some(commit) {
+    last finish(_, _, whole) returned _ and whole.commit == commit
+  }
+
+  // It only passes over a later commit if that one is torn, and never over the copy.
   claim if succeeds {
     every slot in slots {
       if slot is some(:commit(other)) and other.number > (result?.number else -1) {
@@ -153,17 +177,27 @@ fn recover(folder: Path, file: io.File, slots: [Slot?]) -> CommitRecord? {
     }
   }
 
-  commits = slots.filter_map(slot => if slot is some(:commit(commit)) { commit } else { none })
-  for commit in commits.sorted_by(commit => -commit.number) {
-    whole = read_whole(file, commit) else continue
-    finish(folder, file, whole)
-    return commit
+  claim if succeeds {
+    last read_copy returned copied and (copied?.commit.number else -1) <= (result?.number else -1)
   }
 
-  none
+  var latest = read_copy(folder)
+  for slot in slots {
+    some(:commit(commit)) = slot else continue
+    if latest is some(found) and found.commit.number >= commit.number { continue }
+    if read_whole(file, commit) is some(later) { latest = later }
+  }
+
+  whole = try latest
+  finish(folder, file, whole)
+  whole.commit
 }
 
 fn finish(folder: Path, file: io.File, whole: WholeCommit) {
+  // The copy is there from before anything is overwritten until all of it has been synced.
+  claim before io.File.write_at(_, _, _) { save_copy(folder, whole) returned _ }
+  claim before io.remove(_, _) { erase_slot returned _ and is_synced() }
+
   claim before save_commit(_, commit) {
     commit == whole.commit and every i, written in commit.unsynced {
       whole.pages.get(i) is some(page)
@@ -177,20 +211,24 @@ fn finish(folder: Path, file: io.File, whole: WholeCommit) {
 
   // Whoever finds the note skips recovery, so it comes after all else is durable.
   claim before mark_done(_, _) {
-    erase_slot returned _ and io.sync_parent returned _ and is_synced()
+    io.sync_parent returned _ and io.remove(copy_path(folder), true) returned _ and is_synced()
   }
 
   claim if succeeds { mark_done returned _ }
+
+  // The file's name comes first, or the copy could be left beside the file that this one replaced.
+  io.sync_parent("{folder}/pages")
+  save_copy(folder, whole)
 
   // What a failed sync has lost still reads back, and is only saved if it's written again.
   commit = whole.commit
   for i, written in commit.unsynced { file.write_at(offset_of(written.number), whole.pages[i]) }
   save_commit(file, commit)
-  io.sync_parent("{folder}/pages")
 
   // This wipes out any torn commit, which a later one's writes might otherwise complete.
   erase_slot(file, commit.number + 1)
   file.sync()
+  io.remove(copy_path(folder))
   mark_done(file, commit)
 }
 

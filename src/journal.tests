@@ -2,6 +2,9 @@ import system { FakeDisk }
 
 with Fs, Disk, FileInfo, FileControl = FakeDisk.new()
 
+// Recovery makes fewer changes to the disk than this.
+const recovery_changes = 17
+
 fn opened() -> JournaledFile {
   open("store") else fail Damaged { problem: "there's no commit" }
 }
@@ -71,16 +74,20 @@ test "a page reads back before its commit, even if it was read ahead" {
   expect file.read_page(16, wanted: 3).size == 1000 and file.read_page(17).size == 5
 }
 
+fn cut_power_in_recovery(changes: Int, seed: Int) {
+  Disk.power_loss_after = changes
+  _ = contents() catch io.Error(_) {}
+  Disk.restart(seed)
+}
+
 test "a power cut leaves all of a commit or none, even with another during recovery" {
   first_commits()
-  seed = each(0..4)
+  Disk.garbles_torn_writes = each(false, true)
+  seed = each(0..8)
   Disk.power_loss_after = each(0..7)
   is_done = try_commit('b', each(Next.all).pages)
   Disk.restart(seed)
-
-  Disk.power_loss_after = each(0..9)
-  _ = contents() catch _ {}
-  Disk.restart(seed + 1)
+  cut_power_in_recovery(each(0..recovery_changes), seed + 1)
 
   found = contents()
   expect found == "bb" or (found == "a" and not is_done)
@@ -125,9 +132,6 @@ fn leave_torn_commit() {
   io.save("store/pages", concat([io.read("store/pages")[..slot_size], before[slot_size..]]))
 }
 
-// Recovery makes fewer changes to the disk than this.
-const recovery_changes = 9
-
 test "the tests can interrupt recovery at its last change" {
   leave_torn_commit()
   changes = Disk.changes_tried
@@ -147,6 +151,57 @@ test "a torn commit that recovery passed over never comes back" {
   file.flush()
   Disk.restart(each(0..30))
   expect contents() == "a"
+}
+
+// A commit of "bb" was reported as done, but a power cut lost its note. So "a" is still whole too.
+fn lose_note(next: Next) {
+  first_commits()
+  previous = io.read("store/pages")[slot_size..2 * slot_size].list()
+  expect try_commit('b', next.pages)
+  file = io.open_to_write("store/pages")
+  file.write_at(slot_size, previous)
+  file.sync()
+}
+
+test "a finished commit survives the garbage that power cuts leave during its recovery" {
+  lose_note(each(Next.all))
+  Disk.garbles_torn_writes = true
+  seed = each(0..40)
+  cut_power_in_recovery(each(0..recovery_changes), seed)
+  cut_power_in_recovery(seed % recovery_changes, seed + 1)
+  expect contents() == "bb" and io.list_names("store") == ["pages"]
+}
+
+test "recovery waits until there's room for its copy" {
+  lose_note(:small)
+  room = Fs.free_bytes
+  Fs.free_bytes = 0
+  expect contents() fails io.Error { reason: :full, .. }
+  Fs.free_bytes = room
+  expect contents() == "bb"
+}
+
+fn leave_copy() {
+  lose_note(:small)
+  for changes in 0..recovery_changes {
+    if not io.exists("store/recovery") { cut_power_in_recovery(changes, 0) }
+  }
+
+  expect io.exists("store/recovery")
+}
+
+test "a damaged copy is reported" {
+  leave_copy()
+  io.open_to_write("store/recovery").write_at(100, "?")
+  expect contents() fails Damaged { .. }
+}
+
+test "a new file isn't recovered from the copy of an old one" {
+  leave_copy()
+  var file = create("store")
+  file.commit_letter('n', [16])
+  erase_slot(file.file, file.latest.number + 1)
+  expect contents() == "n"
 }
 
 test "a damaged commit is never taken for one that was interrupted" {
