@@ -154,13 +154,14 @@ table Action | command: Str  | input: Str = "" {
   reschedule | "store schedule 2 2027-01-08T07:00:00Z"
   ack        | "store ack 1 2027-01-08T08:00:00Z"
   batch      | "store batch" | "schedule 1 1900000000\nschedule 4 60\n"
+  review     | "store batch" | "ack 1 2027-01-08T08:00:00Z\nschedule 1 1900000000\ncancel 2\n"
   list       | "store due"
 }
 
 const state_readers: List<Text> = ["store due", "store show 1", "store show 2", "store check"]
 
 test "a command happens completely or not at all, whatever fails" with scenarios {
-  action = each(Action.advance, :reschedule, :ack, :batch)
+  action = each(Action.advance, :reschedule, :ack, :batch, :review)
   with_three_reminders(() => check_all_or_nothing(action.command, action.input, state_readers))
 }
 

@@ -354,6 +354,17 @@ type Mishap = kill | power_cut | disk_error
 fn with_mishap<E>(edit rng: random.Rng, work: fn(edit Store) fails E | io.Error) -> Bool {
   mishap = Mishap.all[rng.below(3)]
   delay = rng.below([10, 100][rng.below(2)])
+  with_mishap_after(delay, mishap, edit rng, work)
+}
+
+// The mishap comes after `delay` changes to the disk.
+fn with_mishap_after<E>(
+  delay: Int,
+  mishap: Mishap,
+  edit rng: random.Rng,
+  work: fn(edit Store) fails E | io.Error,
+) -> Bool {
+  Disk.garbles_torn_writes = rng.below(2) == 0
   if mishap is :power_cut { Disk.power_loss_after = delay }
   if mishap is :disk_error { Fs.failing_changes = [delay] }
 
@@ -404,4 +415,84 @@ test "no reminder is lost or doubled by kills, power cuts or disk errors" (seed:
     expect store.audit().reminders == model.times.size
     if rng.below(3) == 0 { expect store.due() == model.due() }
   }
+}
+
+// The random tests only use ids below 30.
+fn Store.times(edit self) -> Map<u64, Time> {
+  var times = Map<u64, Time>()
+  for id in u64(0)..30 {
+    if @scheduled_time(id) is some(due) { times[id] = due }
+  }
+
+  times
+}
+
+fn saved_due_list() -> List<Reminder> { with_store("store", small, (edit store) => store.due()) }
+
+// Runs the batch again and again, each time with a later mishap, until it has taken effect.
+fn push_through_mishaps(given: [Change], edit model: Model, edit rng: random.Rng) {
+  before = copy model.times
+  refusals = apply_in_turn(given, change => model.apply(change))
+  var delay = 0
+  loop {
+    is_done = with_mishap_after(delay, Mishap.all[rng.below(3)], edit rng, (edit store) => {
+      refused = store.apply_all(batch_of(given))
+      expect refused == refusals
+    })
+
+    _ = with_mishap(edit rng, (edit _) => {})
+    var store = open("store", small)
+    found = store.times()
+    expect store.audit().reminders == found.size
+    if found == model.times { return }
+
+    expect found == before and not is_done
+    delay += 1 + rng.below(3)
+  }
+}
+
+test "an interrupted batch with acks and cancels is all or nothing, even in a pour" (seed: u64) {
+  set_time_limit(120s)
+  var rng = random.new(seed), model = Model { clock: 0 }
+  create("store", 0)
+  for _ in 0..4 {
+    crowd = List.filled_by(20, _ => review(rng.below(30), model.clock + rng.below(2 * day)))
+    push_through_mishaps(crowd.map(wanted => Change.schedule(wanted)), edit model, edit rng)
+
+    // The batch carries on with the pour that this leaves, which can take several commits.
+    model.clock += rng.below(2 * day)
+    _ = with_store("store", small, (edit store) => store.advance(model.clock, rng.below(8)))
+    push_through_mishaps(random_batch(model, edit rng), edit model, edit rng)
+
+    Disk.restart(rng.below(1000))
+    expect with_store("store", small, (edit store) => store.times()) == model.times
+  }
+
+  expect saved_due_list() == model.due()
+}
+
+const sector_size = 512
+
+test "garbage in any one sector gives the right list, or a report of damage" {
+  var rng = random.new(1), store = new_store("store", 0)
+  reviews = List.filled_by(12, id => review(id, id * id * hour))
+  store.schedule_all(reviews)
+  expect store.apply(:cancel(11)) is none and not store.advance(9 * day, max_steps: 3)
+  store.commit()
+  _ = take store
+
+  whole = io.read("store/pages")
+  var reports = 0
+  for at in 0..whole.size by sector_size {
+    garbage = List.filled_by(sector_size, _ => u8(rng.below(256)))
+    io.save("store/pages", concat([whole[..at], garbage, whole[at + sector_size..]]))
+    listed = saved_due_list() catch Damaged(_) {
+      reports += 1
+      continue
+    }
+
+    expect listed == reviews[..11]
+  }
+
+  expect 0 < reports <= whole.size / journal.page_size
 }
