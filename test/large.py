@@ -2,6 +2,9 @@
 """Runs two million reminders through the built program, killing it during pours and batches."""
 import os
 import random
+import re
+import shutil
+import signal
 import subprocess
 import time
 
@@ -13,15 +16,44 @@ SPANS = [3600, DAY, 30 * DAY, 365 * DAY, 1000 * DAY]
 rng = random.Random(1)
 
 
-def wheel(*arguments, lines="", seconds=None):
-    """Returns the command's output. If it's still running after `seconds`, it gets SIGKILL."""
-    command = WHEEL + [str(argument) for argument in arguments]
-    try:
-        return subprocess.run(
-            command, input=lines, text=True, stdout=subprocess.PIPE, check=True, timeout=seconds
-        ).stdout
-    except subprocess.TimeoutExpired:
-        print("killed", *arguments)
+def command_line(arguments):
+    return WHEEL + [str(argument) for argument in arguments]
+
+
+def wheel(*arguments, lines="", exit_code=0):
+    outcome = subprocess.run(
+        command_line(arguments), input=lines, text=True, capture_output=True, timeout=120
+    )
+    assert outcome.returncode == exit_code, (arguments, outcome.returncode, outcome.stderr[:500])
+    return outcome.stdout
+
+
+def kill_while_writing(seconds, *arguments, input_path=os.devnull):
+    """Sends SIGKILL that long after the command's first write. Returns False if it ended first."""
+    os.utime("store/pages", (0, 0))
+    with open(input_path) as lines, subprocess.Popen(
+        command_line(arguments), stdin=lines, stdout=subprocess.DEVNULL
+    ) as process:
+        while os.path.getmtime("store/pages") == 0 and process.poll() is None:
+            pass
+        time.sleep(seconds)
+        process.kill()
+    assert process.returncode in (0, -signal.SIGKILL)
+    return process.returncode != 0
+
+
+def longer_and_longer():
+    return (0.001 * (1.5**step - 1) for step in range(30))
+
+
+def until_kills_land(attempt):
+    """On a busy machine the kills can come too late, so this starts again from a copy."""
+    shutil.copyfile("store/pages", "backup")
+    for _ in range(10):
+        if attempt() >= 2:
+            return
+        shutil.copyfile("backup", "store/pages")
+    raise AssertionError(f"too few kills landed in {attempt.__name__}")
 
 
 def random_times(ids):
@@ -32,40 +64,84 @@ def schedule_lines(times):
     return "".join(f"schedule {id} {due}\n" for id, due in times.items())
 
 
+def format_time(seconds):
+    return time.strftime("%Y-%m-%dT%H:%M:%SZ", time.gmtime(seconds))
+
+
 def due_list(times, clock):
     reviews = sorted((due, id) for id, due in times.items() if due <= clock)
-    return "".join(
-        f"{id} {time.strftime('%Y-%m-%dT%H:%M:%SZ', time.gmtime(due))}\n" for due, id in reviews
-    )
+    return "".join(f"{id} {format_time(due)}\n" for due, id in reviews)
 
 
-def expect_reminders(count):
-    assert wheel("check").startswith(f"reminders: {count}, each with one live entry\n")
+def checked_count():
+    return int(re.match(r"reminders: (\d+), each with one live entry\n", wheel("check"))[1])
+
+
+def expect_time(id, due):
+    if due is None:
+        wheel("show", id, exit_code=1)
+    else:
+        assert wheel("show", id) == f"{id} {format_time(due)}\n"
 
 
 times = random_times(rng.getrandbits(64) for _ in range(COUNT))
 wheel("init", START)
 wheel("batch", lines=schedule_lines(times))
 
-# Reschedule in the middle of a catch-up, and kill both.
-moves = random_times(rng.sample(list(times), COUNT // 10))
-move_lines = schedule_lines(moves)
 clock = START + 400 * DAY
-for seconds in [0.005, 0.01, 0.02, 0.03, 0.05, 0.1, 0.2, 0.3]:
-    wheel("advance", clock, seconds=seconds)
-    wheel("batch", lines=move_lines, seconds=seconds)
-expect_reminders(COUNT)
 
-wheel("batch", lines=move_lines)
-times.update(moves)
-expected = due_list(times, clock)
+
+def kill_catch_up():
+    """Returns how many kills came between two commits of the pour, which it leaves unfinished."""
+    landed = 0
+    for seconds in longer_and_longer():
+        if landed == 2 or not kill_while_writing(seconds, "advance", clock):
+            break
+        assert checked_count() == COUNT
+        status = dict(line.split(": ") for line in wheel("status").splitlines())
+        landed += status["clock"] == format_time(clock) != status["hand"]
+    return landed
+
+
+until_kills_land(kill_catch_up)
+
+# In the middle of that pour, a batch moves some reminders, acknowledges some and cancels some.
+chosen = rng.sample(list(times), COUNT // 5)
+moves = random_times(chosen[::2])
+changed = dict(times)
+with open("batch", "w") as batch:
+    for id in chosen:
+        if times[id] <= clock and rng.random() < 0.5:
+            batch.write(f"ack {id} {changed.pop(id)}\n")
+        if id in moves:
+            batch.write(f"schedule {id} {moves[id]}\n")
+            changed[id] = moves[id]
+        elif changed.pop(id, None):
+            batch.write(f"cancel {id}\n")
+
+
+def kill_batch():
+    """Runs the batch until it has taken effect, and returns how many kills came before that."""
+    for landed, seconds in enumerate(longer_and_longer()):
+        was_killed = kill_while_writing(seconds, "batch", input_path="batch")
+        expected = {COUNT: times, len(changed): changed}[checked_count()]
+        for id in chosen[::5001]:
+            expect_time(id, expected.get(id))
+        if expected is changed:
+            return landed
+        assert was_killed
+    raise AssertionError("the batch never finished")
+
+
+until_kills_land(kill_batch)
+expected = due_list(changed, clock)
 assert wheel("due") == expected
 
 # A listing that nobody has finished reading doesn't keep its reader from acknowledging.
 with subprocess.Popen(WHEEL + ["due"], stdout=subprocess.PIPE, text=True) as listing:
     first = [listing.stdout.readline() for _ in range(50_000)]
-    assert wheel("batch", lines="".join(f"ack {line}" for line in first), seconds=120) == ""
+    assert wheel("batch", lines="".join(f"ack {line}" for line in first)) == ""
     rest = listing.stdout.read()
 assert listing.returncode == 0 and "".join(first) + rest == expected
 assert wheel("due") == rest
-expect_reminders(COUNT - len(first))
+assert checked_count() == len(changed) - len(first)
