@@ -4,7 +4,48 @@ import ./pager { Pager }
 import ./sorter { Sorter }
 import ./tree { Builder, Node, Tree, Walk }
 
-pub inline fn is_before(a: Entry, b: Entry) -> Bool { a.due < b.due + Int(a.id < b.id) }
+pub inline fn is_before(a: Entry, b: Entry) -> Bool {
+  claim result == ((a.due, a.id) < (b.due, b.id))
+
+  a.due < b.due + Int(a.id < b.id)
+}
+
+pub spec fn is_in_order(entries: [Entry]) -> Bool {
+  every j in 0..entries.size {
+    every i in 0..j { not is_before(entries[j], entries[i]) }
+  }
+}
+
+pub spec fn due_part(queue: [Entry], clock: Int) -> [Entry] {
+  queue.filter(entry => entry.due <= clock)
+}
+
+// In a queue that's in order, what's due comes before all that isn't.
+pub proof fn due_part_comes_first(queue: [Entry], clock: Int) {
+  about due_part(queue, clock)
+
+  require is_in_order(queue)
+
+  claim due_part(queue, clock).is_prefix_of(queue)
+  claim every i, entry in queue { (entry.due <= clock) == (i < due_part(queue, clock).size) }
+
+  if queue.last() is some(newest) {
+    due_part_comes_first(queue[..queue.size - 1], clock)
+    prove queue == queue[..queue.size - 1] + [newest]
+  }
+}
+
+// A due list depends only on which entries are due, and not on the jumps that brought them there.
+pub proof fn arrival_order_is_ignored(a: [Entry], b: [Entry], clock: Int) {
+  require is_in_order(a), is_in_order(b)
+  require every entry: Entry { entry.due > clock or a.count_of(entry) == b.count_of(entry) }
+
+  claim due_part(a, clock) == due_part(b, clock)
+
+  prove is_permutation(due_part(a, clock), due_part(b, clock))
+
+  permutation_sorted(due_part(a, clock), due_part(b, clock), (x, y) => is_before(x, y))
+}
 
 // An entry's rank has its time's distance from the earliest, and below that the top of its id.
 pub fn sort(edit sorter: Sorter<Entry>, edit entries: List<Entry>) {

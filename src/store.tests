@@ -175,6 +175,14 @@ test "the audit notices each kind of slip" {
   expect problem == slip.problem
 }
 
+test "a queue that's out of order, or has a review twice, is reported and not listed" {
+  var store = new_store("store", 100), builder = Builder(store.pages)
+  second = each(Entry { id: 2, due: 5 }, Entry { id: 1, due: 5 }, Entry { id: 3, due: 4 })
+  builder.add(edit store.pages, [Entry { id: 2, due: 5 }, second])
+  store.ready = Tree { root: builder.finish(edit store.pages), size: 2 }
+  expect store.due() fails Damaged { .. }
+}
+
 // Up to two seconds, minutes, hours, days, months, years or centuries.
 fn random_span(edit rng: random.Rng) -> Int {
   scales = [1, 60, hour, day, 30 * day, 365 * day, 36_500 * day]

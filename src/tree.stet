@@ -30,8 +30,9 @@ pub fn Node.read_leaf(self, edit pages: Pager, wanted: Size, edit entries: List<
   if entries.get(start) != @low { fail pager.wrong_page(@page) }
 }
 
-// The subtrees that a walk hasn't reached, with the next one last.
-pub data Walk { ahead: List<Node> }
+// The subtrees that a walk hasn't reached, with the next one last, and what `fill` has given so
+// far.
+pub data Walk { ahead: List<Node>, given: ProofOnly<List<Entry>> = proof_only([]) }
 
 pub fn Tree.walk(self) -> Walk {
   if @root is some(root) { Walk { ahead: [root] } } else { Walk { ahead: [] } }
@@ -52,6 +53,10 @@ pub fn Walk.fill(
   size: Size,
   edit visited: List<PageNumber>,
 ) {
+  claim if succeeds {
+    (old entries).is_prefix_of(entries) and @given == old @given + entries[old entries.size..]
+  }
+
   while entries.size < size and @ahead.pop() is some(node) {
     visited.push(node.page)
     if node.height > 0 {
@@ -61,6 +66,8 @@ pub fn Walk.fill(
       node.read_leaf(edit pages, @pages_in_row(node, leaves), edit entries)
     }
   }
+
+  @given = proof_only(@given + entries[old entries.size..])
 }
 
 // How many pages, up to `most`, are in a row in the file, of the leaf and those that follow it.
