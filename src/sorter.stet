@@ -31,19 +31,71 @@ fn scatter<T: Plain>(
   edit ends: [u32],
   group_of: fn(T) -> Int,
 ) -> Size {
-  for item in items { ends[group_of(item)] += 1 }
+  proved require grouped.size == items.size, every end in ends { end == 0 }
 
-  var start: u32 = 0, largest: u32 = 0
-  for edit end in ends {
-    count = replace(edit end, start)
-    start += count
-    largest = max(largest, count)
+  claim is_permutation(grouped, items)
+
+  spec var groups = List<Int>()
+  for done, item in items {
+    invariant groups.size == done and every i in 0..done { groups[i] == group_of(items[i]) }
+    invariant every group, count in ends { count == groups.count_of(group) }
+
+    chosen = group_of(item)
+    ends[chosen] += 1
+    spec groups = groups + [chosen]
   }
 
-  for item in items {
+  largest = turn_counts_into_starts(edit ends)
+
+  // Each group has an empty place for each of its items that's still to come.
+  spec var placed: List<T?> = items.map(_ => none)
+  for done, item in items {
+    invariant placed.size == items.size and placed.count_of(none) == items.size - done
+    invariant every sought: T { placed.count_of(sought) == items[..done].count_of(sought) }
+    invariant every i, place in placed { place is none or identical(place, some(grouped[i])) }
+    invariant every later in 0..ends.size {
+      every group in 0..later { ends[group] + groups[done..].count_of(group) <= ends[later] }
+    }
+
+    invariant every group, next in ends {
+      every i, place in placed {
+        place is none or not next <= i < next + groups[done..].count_of(group)
+      }
+    }
+
     edit end = ends[group_of(item)]
     grouped[end] = item
+    prove groups[done..] == [group_of(item)] + groups[done + 1..]
+    prove placed[end] is none
+    spec placed = placed.with_item_at(end, item)
     end += 1
+  }
+
+  prove identical(placed, grouped.map(item => some(item)))
+  prove every sought: T {
+    grouped.map(item => some(item)).count_of(sought) == grouped.count_of(sought)
+  }
+
+  largest
+}
+
+// Returns the largest count.
+inline fn turn_counts_into_starts(edit counts: [u32]) -> u32 {
+  claim every later in 0..counts.size {
+    every group in 0..later { counts[group] + (old counts)[group] <= counts[later] }
+  }
+
+  var start: u32 = 0, largest: u32 = 0
+  for done, edit slot in counts {
+    invariant every group in done..counts.size { counts[group] == (old counts)[group] }
+    invariant every group in 0..done { counts[group] + (old counts)[group] <= start }
+    invariant every later in 0..done {
+      every group in 0..later { counts[group] + (old counts)[group] <= counts[later] }
+    }
+
+    count = replace(edit slot, start)
+    start += count
+    largest = max(largest, count)
   }
 
   largest
@@ -63,6 +115,8 @@ pub inline fn Sorter.sort<T: Plain>(
   rank: fn(T) -> u64,
   is_before: fn(T, T) -> Bool,
 ) {
+  claim is_permutation(items, old items) and is_in_order(items, is_before)
+
   if items.size <= max_inserted_group { return insertion_sort(edit items, is_before) }
 
   bits = min(u64(items.size).bit_width(), 20)
@@ -70,6 +124,8 @@ pub inline fn Sorter.sort<T: Plain>(
   if largest > max_inserted_group {
     var start: u32 = 0
     for end in @ends {
+      invariant is_permutation(items, old items)
+
       if end - start > max_inserted_group { items[start..end].sort_with(is_before) }
       start = end
     }
@@ -78,13 +134,31 @@ pub inline fn Sorter.sort<T: Plain>(
   insertion_sort(edit items, is_before)
 }
 
+spec fn is_in_order<T: Exact>(items: [T], is_before: fn(T, T) -> Bool) -> Bool {
+  every j in 0..items.size {
+    every i in 0..j { not is_before(items[j], items[i]) }
+  }
+}
+
 fn insertion_sort<T: Plain>(edit items: [T], is_before: fn(T, T) -> Bool) {
+  claim is_permutation(items, old items) and is_in_order(items, is_before)
+
   for i in 1..items.size {
+    invariant is_permutation(items, old items) and is_in_order(items.first_items(i), is_before)
+
     if not is_before(items[i], items[i - 1]) { continue }
 
     item = items[i]
     var at = i
     while at > 0 and is_before(item, items[at - 1]) {
+      invariant is_permutation(items.with_item_at(at, item), old items)
+      invariant every later in at + 1..=i { is_before(item, items[later]) }
+      invariant every later in 0..=i {
+        every earlier in 0..later {
+          earlier == at or later == at or not is_before(items[later], items[earlier])
+        }
+      }
+
       items[at] = items[at - 1]
       at -= 1
     }
