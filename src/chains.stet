@@ -7,6 +7,7 @@
 import ./buckets { Bucket, Level, bucket_count, bucket_for }
 import ./damage { Damaged }
 import ./journal { PageNumber, max_pages_at_once }
+import ./ledger { Ledger }
 import ./page { Entry, Extent }
 import ./pager { Pager }
 import ./reminder { Time }
@@ -31,7 +32,21 @@ const first_bucket_chain = 3
 pub data Heads { extents: List<Extent> = [], inbox_sizes: [Size; 2] = [0; 2] }
 
 // `unsaved` has the entries that each chain hasn't put in pages yet, up to `max_unsaved` each.
-pub type Chains { pub readonly heads: Heads, unsaved: List<List<Entry>>, max_unsaved: Size }
+pub type Chains {
+  pub readonly heads: Heads,
+  unsaved: List<List<Entry>>,
+  max_unsaved: Size,
+  in_pages: ProofOnly<Ledger> = proof_only(Ledger {}),
+}
+
+// How many copies of the entry all the chains have.
+pub spec fn Chains.count_of(self, entry: Entry) -> Int {
+  @in_pages.count_of(entry) + @unsaved.sum(entries => entries.count_of(entry))
+}
+
+spec fn Chains.has_entries_of(self, other: Chains) -> Bool {
+  every entry: Entry { @count_of(entry) == other.count_of(entry) }
+}
 
 // This many pages' entries take just under 64 KB in memory.
 const unsaved_pages = 13
@@ -46,6 +61,12 @@ pub fn wrong_size() -> Damaged { Damaged { problem: "a chain's size is wrong" } 
 
 // With no bucket, the entry joins the chain that's being poured.
 pub inline fn Chains.push(edit self, edit pages: Pager, bucket: Bucket?, entry: Entry) {
+  claim if succeeds {
+    every other: Entry {
+      @count_of(other) == (old self).count_of(other) + Int(other == entry)
+    }
+  }
+
   chain = if bucket is some(number) { first_bucket_chain + number } else { pouring_chain }
   if chain >= @unsaved.size { @make_room(chain) }
   @unsaved[chain].push(entry)
@@ -53,16 +74,30 @@ pub inline fn Chains.push(edit self, edit pages: Pager, bucket: Bucket?, entry: 
 }
 
 fn Chains.make_room(edit self, chain: Size) {
+  claim @has_entries_of(old self)
+
   @unsaved.grow_to(chain + 1, [])
   @heads.extents.grow_to(chain + 1, Extent {})
 }
 
 // Puts the first `count` unsaved entries in pages.
 fn Chains.write(edit self, edit pages: Pager, chain: Size, count: Size) {
+  claim if succeeds { @has_entries_of(old self) }
+  claim if succeeds {
+    @unsaved == (old @unsaved).with_item_at(chain, (old @unsaved)[chain][count..])
+  }
+
   edit head = @heads.extents[chain]
-  for entries in @unsaved[chain][..count].chunks(pages.tuning.cells_per_page) {
+  all = @unsaved[chain][..count]
+  var written: Size = 0
+  while written < count {
+    invariant @in_pages == (old @in_pages).plus(all[..written])
+
+    entries = all[written..].first_items(pages.tuning.cells_per_page)
+    written += entries.size
     number =
       pages.add_page((edit payload) => page.encode_entries(edit payload, :link, head, entries))
+    @in_pages = proof_only(@in_pages.plus(entries))
     if number == head.end() and head.count < max_pages_at_once {
       head.count += 1
     } else {
@@ -75,6 +110,8 @@ fn Chains.write(edit self, edit pages: Pager, chain: Size, count: Size) {
 
 // Adds the pages' entries to the list, and returns the next extent in the chain.
 fn read_extent(edit pages: Pager, extent: Extent, edit entries: List<Entry>) -> Extent {
+  claim (old entries).is_prefix_of(entries)
+
   var next = Extent {}
   for number in extent.first..extent.end() {
     link = pages.read_page(number, extent.end() - number, payload => {
@@ -96,20 +133,32 @@ fn free_extent(edit pages: Pager, extent: Extent, edit entries: List<Entry>) -> 
 
 // Frees up to `most` pages at the head, and keeps their entries as unsaved ones.
 fn Chains.load(edit self, edit pages: Pager, chain: Size, most: u32 = max_pages_at_once) {
+  claim if succeeds { @has_entries_of(old self) }
+
   count = min(most, @heads.extents[chain].count)
   extent = Extent { first: @heads.extents[chain].end() - count, count }
   @unsaved[chain].reserve(count * pages.tuning.cells_per_page)
+  spec start = @unsaved[chain].size
   @heads.extents[chain] = free_extent(edit pages, extent, edit @unsaved[chain])
+  @in_pages = proof_only(@in_pages.minus(@unsaved[chain][start..]))
 }
 
 fn Chains.unpack(edit self, edit pages: Pager, inbox: Inbox, hand: Time) {
+  claim if succeeds { @has_entries_of(old self) }
+
   chain = Int(inbox)
   dial = buckets.Dial(hand)
   var entries = List<Entry>()
   while @heads.inbox_sizes[chain] > 0 {
+    invariant @has_entries_of(old self)
+
     @pop_from(edit pages, chain, @heads.inbox_sizes[chain], edit entries)
     @heads.inbox_sizes[chain] -= entries.size
-    for entry in entries {
+    for done, entry in entries {
+      invariant every other: Entry {
+        @count_of(other) + entries[done..].count_of(other) == (old self).count_of(other)
+      }
+
       bucket = dial.bucket_for(entry.due) else fail wrong_bucket()
       @push(edit pages, bucket, entry)
     }
@@ -118,6 +167,8 @@ fn Chains.unpack(edit self, edit pages: Pager, inbox: Inbox, hand: Time) {
 
 // Makes the bucket's chain the one that's being poured. `hand` is from before the bucket opened.
 pub fn Chains.start_pouring(edit self, edit pages: Pager, bucket: Bucket, hand: Time) {
+  claim if succeeds { @has_entries_of(old self) }
+
   chain = first_bucket_chain + bucket
   @make_room(chain)
   @unpack(edit pages, inbox_of(bucket), hand)
@@ -127,6 +178,12 @@ pub fn Chains.start_pouring(edit self, edit pages: Pager, bucket: Bucket, hand: 
 
 // Replaces `entries` with some that leave the chain that's being poured: from 1 to `most` of them.
 pub fn Chains.pop(edit self, edit pages: Pager, most: Size, edit entries: List<Entry>) {
+  claim if succeeds {
+    every entry: Entry {
+      @count_of(entry) + entries.count_of(entry) == (old self).count_of(entry)
+    }
+  }
+
   @make_room(pouring_chain)
   @pop_from(edit pages, pouring_chain, most, edit entries)
 }
@@ -138,6 +195,12 @@ fn Chains.pop_from(
   most: Size,
   edit entries: List<Entry>,
 ) {
+  claim if succeeds {
+    every entry: Entry {
+      @count_of(entry) + entries.count_of(entry) == (old self).count_of(entry)
+    }
+  }
+
   if @unsaved[chain].is_empty() { @load(edit pages, chain) }
   edit unsaved = @unsaved[chain]
   if unsaved.is_empty() { fail wrong_size() }
@@ -163,11 +226,18 @@ pub fn Chains.retain_pouring(edit self, edit pages: Pager, keep: fn(Entry) -> Bo
     if next.count == 0 { return }
     entries.clear()
     next = free_extent(edit pages, next, edit entries)
+    @in_pages = proof_only(@in_pages.minus(entries))
   }
+}
+
+pub spec fn Chains.is_saved(self) -> Bool {
+  every entries in @unsaved { entries.is_empty() }
 }
 
 // Puts every unsaved entry in a page.
 pub fn Chains.save(edit self, edit pages: Pager, hand: Time) {
+  claim if succeeds { @has_entries_of(old self) and @is_saved() }
+
   if @unsaved.is_empty() { return }
 
   per_page = pages.tuning.cells_per_page
@@ -178,6 +248,10 @@ pub fn Chains.save(edit self, edit pages: Pager, hand: Time) {
   }
 
   for chain in first_bucket_chain..@unsaved.size {
+    invariant every i, entries in @unsaved {
+      entries.is_empty() or not first_bucket_chain <= i < chain
+    }
+
     size = @unsaved[chain].size
     if size == 0 { continue }
     inbox = inbox_of(chain - first_bucket_chain)
@@ -190,10 +264,18 @@ pub fn Chains.save(edit self, edit pages: Pager, hand: Time) {
   }
 
   @write(edit pages, pouring_chain, @unsaved[pouring_chain].size)
-  for inbox in Inbox.all { @save_inbox(edit pages, Int(inbox)) }
+  for chain in 0..Inbox.all.size {
+    invariant every i, entries in @unsaved { entries.is_empty() or chain <= i < pouring_chain }
+
+    @save_inbox(edit pages, chain)
+  }
 }
 
 fn Chains.save_inbox(edit self, edit pages: Pager, chain: Size) {
+  claim if succeeds {
+    @has_entries_of(old self) and @unsaved == (old @unsaved).with_item_at(chain, [])
+  }
+
   added = @unsaved[chain].size
   @heads.inbox_sizes[chain] += added
 
