@@ -4,6 +4,7 @@
 // A small batch has a few entries for each of many buckets, and a page for each would be slow. So
 // those share the pages of an inbox, until it's large or one of its buckets opens. The minute
 // buckets have their own inbox, since they open so often.
+import ./bag { Bag }
 import ./buckets { Bucket, Level, bucket_count, bucket_for }
 import ./damage { Damaged }
 import ./journal { PageNumber, max_pages_at_once }
@@ -213,16 +214,42 @@ fn Chains.pop_from(
   }
 }
 
-// Writes the chain that's being poured again, with just the entries to keep.
-pub fn Chains.retain_pouring(edit self, edit pages: Pager, keep: fn(Entry) -> Bool) {
+pub fn Chains.extend_pouring(edit self, edit pages: Pager, entries: [Entry]) {
+  claim if succeeds {
+    every entry: Entry {
+      @count_of(entry) == (old self).count_of(entry) + entries.count_of(entry)
+    }
+  }
+
+  for done, entry in entries {
+    invariant every other: Entry {
+      @count_of(other) == (old self).count_of(other) + entries[..done].count_of(other)
+    }
+
+    @push(edit pages, none, entry)
+  }
+}
+
+// Writes the chain that's being poured again, without the dead entries, which leave the bag too.
+pub fn Chains.drop_from_pouring(edit self, edit pages: Pager, edit dead: Bag) {
+  claim if succeeds {
+    every entry: Entry {
+      @count_of(entry) - dead.count_of(entry)
+        == (old self).count_of(entry) - (old dead).count_of(entry)
+    }
+  }
+
   @make_room(pouring_chain)
   var entries = @unsaved[pouring_chain].take()
   var next = replace(edit @heads.extents[pouring_chain], Extent {})
   loop {
-    for entry in entries {
-      if keep(entry) { @push(edit pages, none, entry) }
+    invariant every entry: Entry {
+      @count_of(entry) + entries.count_of(entry) - dead.count_of(entry)
+        == (old self).count_of(entry) - (old dead).count_of(entry)
     }
 
+    dead.cancel_out(edit entries)
+    @extend_pouring(edit pages, entries)
     if next.count == 0 { return }
     entries.clear()
     next = free_extent(edit pages, next, edit entries)

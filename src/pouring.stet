@@ -53,7 +53,7 @@ fn Store.stop_pouring(edit self) {
 
   @load_dead()
   live = @wheel.pouring.size - @dead.size
-  @entries.retain_pouring(edit @pages, entry => not @dead.remove_one(entry))
+  @entries.drop_from_pouring(edit @pages, edit @dead)
   if @dead.size > 0 { fail no_live_entry() }
   @wheel.pouring = Chain { size: live }
 }
@@ -79,7 +79,7 @@ fn Store.pour(edit self, max_steps: Int?) -> Size {
   while @wheel.pouring.size > size_left {
     @entries.pop(edit @pages, @wheel.pouring.size - size_left, edit poured)
     @wheel.pouring.size -= poured.size
-    if @dead.size > 0 { poured.retain(entry => not @dead.remove_one(entry)) }
+    @dead.cancel_out(edit poured)
     @file_all(poured)
   }
 

@@ -136,7 +136,7 @@ fn convert(folder: Path, take lock: io.Lock, tuning: Tuning) -> Store {
 fn Store.commit(edit self) {
   @queue_arrivals()
   if @dead.size > 0 {
-    replace(edit @dead, Bag(0)).each(entry => @withdrawals.push(edit @pages, none, entry))
+    @withdrawals.extend_pouring(edit @pages, replace(edit @dead, Bag(0)).list())
   }
 
   @entries.save(edit @pages, @wheel.hand)
