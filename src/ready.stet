@@ -1,4 +1,5 @@
 // Changes the ready queue, which is a tree in order of time and then of id.
+import ./ledger { Ledger }
 import ./page { Entry }
 import ./pager { Pager }
 import ./sorter { Sorter }
@@ -75,6 +76,19 @@ pub type Editor {
   leaf: List<Entry> = [],
   at: Size = 0,
   leaves_in_row: Size = 0,
+  opened: ProofOnly<List<Entry>> = proof_only([]),
+}
+  claim @at <= @leaf.size
+
+// How the queue has changed: the entries for its new leaves, less those of the leaves they replace.
+pub spec fn Editor.changes(self) -> Ledger {
+  Ledger { added: @builder.given() + @leaf[@at..], removed: @opened }
+}
+
+spec fn Editor.has_entries_of(self, other: Editor) -> Bool {
+  every entry: Entry {
+    @changes().count_of(entry) == other.changes().count_of(entry)
+  }
 }
 
 pub fn Editor.new(pages: Pager, queue: Tree) -> Editor {
@@ -83,6 +97,13 @@ pub fn Editor.new(pages: Pager, queue: Tree) -> Editor {
 
 // Returns false if the entry isn't there.
 pub inline fn Editor.remove(edit self, edit pages: Pager, entry: Entry) -> Bool {
+  claim if succeeds {
+    every other: Entry {
+      @changes().count_of(other)
+        == (old self).changes().count_of(other) - Int(result and other == entry)
+    }
+  }
+
   if not @is_at(entry) {
     @seek(edit pages, entry)
     if not @is_at(entry) { return false }
@@ -96,8 +117,19 @@ pub inline fn Editor.remove(edit self, edit pages: Pager, entry: Entry) -> Bool 
 inline fn Editor.is_at(self, entry: Entry) -> Bool { @at < @leaf.size and @leaf[@at] == entry }
 
 pub fn Editor.insert_all(edit self, edit pages: Pager, entries: [Entry]) {
+  claim if succeeds {
+    every entry: Entry {
+      @changes().count_of(entry) == (old self).changes().count_of(entry) + entries.count_of(entry)
+    }
+  }
+
   @size += entries.size
   for i, entry in entries {
+    invariant every other: Entry {
+      @changes().count_of(other)
+        == (old self).changes().count_of(other) + entries[..i].count_of(other)
+    }
+
     @seek(edit pages, entry)
     if @at == @leaf.size and @walk.ahead.is_empty() {
       return @builder.add(edit pages, entries[i..])
@@ -108,18 +140,30 @@ pub fn Editor.insert_all(edit self, edit pages: Pager, entries: [Entry]) {
 }
 
 pub fn Editor.finish(take self, edit pages: Pager) -> Tree {
+  claim if succeeds { Builder.finish returned _ }
+  claim before Builder.finish(_, _) { Editor.keep_rest returned _ }
+
+  @keep_rest(edit pages)
+  size = @size
+  Tree { root: (take @builder).finish(edit pages), size }
+}
+
+fn Editor.keep_rest(edit self, edit pages: Pager) {
+  claim if succeeds {
+    @has_entries_of(old self) and @at == @leaf.size and @walk.ahead.is_empty()
+  }
+
   @keep_until(edit pages, @leaf.size)
   while @walk.ahead.pop() is some(node) {
     @pass(edit pages, node)
     @keep_until(edit pages, @leaf.size)
   }
-
-  size = @size
-  Tree { root: (take @builder).finish(edit pages), size }
 }
 
 // Keeps all that's before the entry.
 fn Editor.seek(edit self, edit pages: Pager, entry: Entry) {
+  claim if succeeds { @has_entries_of(old self) }
+
   while @is_ahead(entry) and @walk.ahead.pop() is some(node) {
     @keep_until(edit pages, @leaf.size)
     if @is_ahead(entry) { @pass(edit pages, node) } else { @open(edit pages, node) }
@@ -133,16 +177,26 @@ fn Editor.is_ahead(self, entry: Entry) -> Bool {
 }
 
 fn Editor.keep_until(edit self, edit pages: Pager, end: Size) {
+  claim if succeeds { @has_entries_of(old self) }
+
   @builder.add(edit pages, @leaf[@at..end])
   @at = end
 }
 
 fn Editor.pass(edit self, edit pages: Pager, node: Node) {
+  proved require @at == @leaf.size
+
+  claim if succeeds { @has_entries_of(old self) }
+
   @leaves_in_row = 0
   if not @builder.add_subtree(edit pages, node) { @open(edit pages, node) }
 }
 
 fn Editor.open(edit self, edit pages: Pager, node: Node) {
+  proved require @at == @leaf.size
+
+  claim if succeeds { @has_entries_of(old self) }
+
   pages.free(node.page)
   if node.height > 0 { return @walk.enter(edit pages, node) }
 
@@ -150,4 +204,5 @@ fn Editor.open(edit self, edit pages: Pager, node: Node) {
   @at = 0
   @leaves_in_row += 1
   node.read_leaf(edit pages, @walk.pages_in_row(node, 1 + @leaves_in_row / 4), edit @leaf)
+  @opened = proof_only(@opened + @leaf)
 }

@@ -82,7 +82,15 @@ pub fn Walk.pages_in_row(self, leaf: Node, most: Size) -> Size {
 }
 
 // What hasn't been written yet: the last entries, and at each height, the nodes without a parent.
-pub type Builder { entries: List<Entry>, levels: List<List<Child>>, leaf_capacity: Size }
+pub type Builder {
+  entries: List<Entry>,
+  levels: List<List<Child>>,
+  leaf_capacity: Size,
+  in_leaves: ProofOnly<List<Entry>> = proof_only([]),
+}
+
+// The entries that it has put in new leaves, and those that it still has to.
+pub spec fn Builder.given(self) -> [Entry] { @in_leaves + @entries }
 
 pub fn Builder.new(pages: Pager) -> Builder {
   Builder { entries: [], levels: [], leaf_capacity: pages.tuning.cells_per_page }
@@ -92,14 +100,18 @@ fn Builder.branch_capacity(self) -> Size { min(@leaf_capacity, page.max_children
 
 // This holds back a page's worth, so that the last page needn't be nearly empty.
 pub fn Builder.add(edit self, edit pages: Pager, entries: [Entry]) {
+  claim if succeeds { @given() == (old self).given() + entries }
+
   var rest = entries
   while @entries.size + rest.size >= 2 * @leaf_capacity {
+    invariant @given() + rest == (old self).given() + entries
+
     taken = max(@leaf_capacity - @entries.size, 0)
     if @entries.is_empty() {
-      @add_child(0, write_leaf(edit pages, rest[..taken]))
+      @add_child(0, write_leaf(edit pages, rest[..taken], edit @in_leaves))
     } else {
       @entries.extend(rest[..taken])
-      @add_child(0, write_leaf(edit pages, @entries[..@leaf_capacity]))
+      @add_child(0, write_leaf(edit pages, @entries[..@leaf_capacity], edit @in_leaves))
       @entries.remove_range(0, @leaf_capacity)
     }
 
@@ -112,6 +124,8 @@ pub fn Builder.add(edit self, edit pages: Pager, entries: [Entry]) {
 // Returns false if that would leave a page less than half full. The caller then adds the node's
 // parts instead, which join that page.
 pub fn Builder.add_subtree(edit self, edit pages: Pager, node: Node) -> Bool {
+  claim if succeeds { @given() == (old self).given() }
+
   if is_sparse(@entries.size, @leaf_capacity) { return false }
   @write_leaves(edit pages)
   for height in 0..Int(node.height) {
@@ -128,6 +142,8 @@ fn is_sparse(cells: Size, capacity: Size) -> Bool { 0 < cells < capacity / 2 }
 
 // Returns the root.
 pub fn Builder.finish(take self, edit pages: Pager) -> Node? {
+  claim if succeeds { Builder.write_leaves returned _ }
+
   @write_leaves(edit pages)
   var height = 0
   while height < @levels.size {
@@ -147,15 +163,26 @@ fn Builder.add_child(edit self, height: Size, child: Child) {
   @levels[height].push(child)
 }
 
-fn write_leaf(edit pages: Pager, entries: [Entry]) -> Child {
+fn write_leaf(
+  edit pages: Pager,
+  entries: [Entry],
+  edit in_leaves: ProofOnly<List<Entry>>,
+) -> Child {
   number =
     pages.add_page((edit payload) => page.encode_entries(edit payload, :leaf, Extent {}, entries))
+  in_leaves = proof_only(in_leaves + entries)
   Child { low: entries[0], page: number }
 }
 
 fn Builder.write_leaves(edit self, edit pages: Pager) {
-  for (start, end) in even_shares(@entries.size, @leaf_capacity) {
-    @add_child(0, write_leaf(edit pages, @entries[start..end]))
+  claim if succeeds { @in_leaves == (old self).given() and @entries.is_empty() }
+
+  shares = even_shares(@entries.size, @leaf_capacity)
+  for i, (start, end) in shares {
+    invariant @in_leaves
+      == old @in_leaves + @entries.first_items(shares.get(i)?.0 else @entries.size)
+
+    @add_child(0, write_leaf(edit pages, @entries[start..end], edit @in_leaves))
   }
 
   @entries.clear()
@@ -171,6 +198,10 @@ fn Builder.write_branches(edit self, edit pages: Pager, height: Size) {
 }
 
 fn even_shares(cells: Size, capacity: Size) -> List<(Size, Size)> {
+  // Each share begins where the one before it ends, and together they have every cell.
+  claim (result.first()?.0 else cells) == 0
+  claim every i, share in result { share.1 == (result.get(i + 1)?.0 else cells) }
+
   count = cells.ceil_div(capacity)
   List.filled_by(count, i => (cells * i / count, cells * (i + 1) / count))
 }
