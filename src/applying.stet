@@ -76,7 +76,7 @@ fn Store.dequeue_acknowledged(edit self, edit section: Section) {
     editor.remove(edit @pages, entry)
   })
 
-  @ready = editor.finish(edit @pages)
+  @finish_editing(editor)
 }
 
 // Looks up each reminder whose first line has no matched acknowledgement.
@@ -200,5 +200,5 @@ fn Store.dequeue(edit self, edit departures: List<Entry>) {
     @leave_dead(entry)
   }
 
-  @ready = editor.finish(edit @pages)
+  @finish_editing(editor)
 }

@@ -37,6 +37,20 @@ pub fn Bag.add(edit self, entry: Entry) {
   @size += 1
 }
 
+pub fn Bag.add_all(edit self, entries: [Entry]) {
+  claim every entry: Entry {
+    @count_of(entry) == (old self).count_of(entry) + entries.count_of(entry)
+  }
+
+  for done, entry in entries {
+    invariant every other: Entry {
+      @count_of(other) == (old self).count_of(other) + entries[..done].count_of(other)
+    }
+
+    @add(entry)
+  }
+}
+
 // Returns false if the entry isn't there.
 pub inline fn Bag.remove_one(edit self, entry: Entry) -> Bool {
   claim result == ((old self).count_of(entry) > 0)

@@ -18,3 +18,5 @@ pub spec fn Ledger.plus(self, entries: [Entry]) -> Ledger {
 pub spec fn Ledger.minus(self, entries: [Entry]) -> Ledger {
   Ledger { ..self, removed: @removed + entries }
 }
+
+pub spec fn Ledger.joined(self, other: Ledger) -> Ledger { @plus(other.added).minus(other.removed) }

@@ -4,6 +4,18 @@ part of store
 // Sets the clock, and pours the buckets that it has reached. Returns false if it stopped at
 // `max_steps` with more to pour.
 pub fn Store.advance(edit self, now: Time, max_steps: Size? = none) -> Bool {
+  claim (fails StoreError) == (now < old @clock())
+  claim if fails StoreError { @wheel == old @wheel and Store.catch_up never called }
+  claim if succeeds { @clock() == now and @arrivals.is_empty() }
+
+  // Unless it's told to stop, a jump of any length ends with the hand at the clock.
+  claim if succeeds { result == (@wheel.hand == now and @wheel.pouring.is_empty()) }
+  claim if succeeds and max_steps is none { result }
+
+  // Pouring loses and doubles nothing, by the end or at any commit that a kill could leave.
+  claim if succeeds { @has_reminders_of(old self) }
+  claim before Store.commit(saved) { saved.has_reminders_of(old self) }
+
   if not @wheel.set_clock(now) { fail StoreError.clock_is_later(@clock()) }
   @catch_up(max_steps)
   @wheel.is_caught_up()
@@ -13,6 +25,8 @@ pub fn Store.advance(edit self, now: Time, max_steps: Size? = none) -> Bool {
 fn Store.catch_up(edit self, max_steps: Size?) {
   claim @wheel.clock == old @wheel.clock
   claim if succeeds and max_steps is none { @wheel.is_caught_up() }
+  claim if succeeds { @has_reminders_of(old self) }
+  claim before Store.commit(saved) { saved.has_reminders_of(old self) }
 
   var steps: Size = 0
   while not @wheel.is_caught_up() and max_steps != steps {
@@ -31,6 +45,9 @@ fn Store.catch_up(edit self, max_steps: Size?) {
 // Each change pays for one step of any pour, so that ends even if the clock stands still. A sweep
 // has been paid for already, by the changes that left so many dead entries.
 fn Store.tidy(edit self, changes_made: Size) {
+  claim if succeeds { @has_reminders_of(old self) }
+  claim before Store.commit(saved) { saved.has_reminders_of(old self) }
+
   var steps: Size = 0
   while steps < changes_made and not @wheel.pouring.is_empty() {
     steps += @pour(changes_made - steps)
@@ -47,6 +64,8 @@ fn Store.tidy(edit self, changes_made: Size) {
 // Whoever resumes a pour has to read all its withdrawals. So if there are many, their entries are
 // dropped now, and the later steps stay small.
 fn Store.stop_pouring(edit self) {
+  claim if succeeds { @has_reminders_of(old self) }
+
   @queue_arrivals()
   if @wheel.pouring.is_empty() { return }
   if @wheel.pouring.withdrawals <= @pages.tuning.dead_in_paused_pour { return }
@@ -59,6 +78,8 @@ fn Store.stop_pouring(edit self) {
 }
 
 fn Store.start_pouring(edit self, bucket: Bucket, hand: Time) {
+  claim if succeeds { @has_reminders_of(old self) }
+
   @entries.start_pouring(edit @pages, bucket, hand)
   if @wheel.pouring.withdrawals > 0 { @withdrawals.start_pouring(edit @pages, bucket, hand) }
 }
@@ -69,6 +90,9 @@ const arrival_pages = 48
 // Takes as many steps as belong in one commit, and returns their number. The first step of a chain
 // has its odd entries.
 fn Store.pour(edit self, max_steps: Int?) -> Size {
+  claim if succeeds { @has_reminders_of(old self) }
+  claim before Store.commit(saved) { saved.has_reminders_of(old self) }
+
   Tuning { entries_per_step, cells_per_page, pages_per_commit, .. } = @pages.tuning
   steps_left = @wheel.pouring.size.ceil_div(entries_per_step)
   steps = min(min(steps_left, pages_per_commit), max_steps else steps_left)
@@ -95,26 +119,46 @@ fn Store.pour(edit self, max_steps: Int?) -> Size {
 fn no_live_entry() -> Damaged { Damaged { problem: "a reminder has no live entry" } }
 
 fn Store.load_dead(edit self) {
+  claim if succeeds { @has_reminders_of(old self) }
+
   count = @wheel.pouring.withdrawals
   if @dead.size == 0 and count > 0 { @dead = Bag(count) }
   while @dead.size < count {
     @withdrawals.pop(edit @pages, count - @dead.size, edit @poured)
-    for entry in @poured { @dead.add(entry) }
+    @dead.add_all(@poured)
   }
 }
 
 simd fn Store.file_all(edit self, entries: [Entry]) {
+  claim if succeeds {
+    every entry: Entry {
+      @live_count(entry) == (old self).live_count(entry) + entries.count_of(entry)
+    }
+  }
+
+  // An entry only waits in a chain if that's its time's bucket.
+  claim before Chains.push(_, _, bucket, entry) {
+    bucket is not none and bucket == home_of(entry.due, old @wheel.hand)
+  }
+
   @wheel.file(entries, (bucket, entry) => {
     if bucket is none { @arrivals.push(entry) } else { @entries.push(edit @pages, bucket, entry) }
   })
 }
 
 fn Store.queue_arrivals(edit self) {
+  claim if succeeds { @has_reminders_of(old self) and @arrivals.is_empty() }
+  claim before Editor.insert_all(_, _, entries) { ready.is_in_order(entries) }
+
   if @arrivals.is_empty() { return }
 
   ready.sort(edit @sorter, edit @arrivals)
+  prove every entry: Entry { @arrivals.count_of(entry) == (old @arrivals).count_of(entry) } by {
+    permutation_count_of(@arrivals, old @arrivals, entry)
+  }
+
   var editor = Editor(@pages, @ready)
   editor.insert_all(edit @pages, @arrivals)
-  @ready = editor.finish(edit @pages)
+  @finish_editing(editor)
   @arrivals.clear()
 }

@@ -22,6 +22,7 @@ import ./damage { Damaged }
 import ./directory { Directory, id_of, key_of }
 import ./first_format
 import ./journal { PageNumber }
+import ./ledger { Ledger }
 import ./page { Entry, Extent, TimeOrNone, no_time }
 import ./pager { Pager, Tuning, wrong_page }
 import ./ready { Editor, is_before }
@@ -56,6 +57,19 @@ pub type Store {
   dead: Bag = Bag(0),
   sorter: Sorter<Entry> = Sorter.new<Entry>(),
   poured: List<Entry> = [],
+  queued: ProofOnly<Ledger> = proof_only(Ledger {}),
+}
+
+// How many live copies of the entry there are, wherever they're kept. Each withdrawal cancels one.
+spec fn Store.live_count(self, entry: Entry) -> Int {
+  filed = @entries.count_of(entry) + @arrivals.count_of(entry) + @queued.count_of(entry)
+  filed - @withdrawals.count_of(entry) - @dead.count_of(entry)
+}
+
+// No live entry has been lost, doubled or changed, and the directory is as it was.
+spec fn Store.has_reminders_of(self, other: Store) -> Bool {
+  @directory == other.directory
+    and every entry: Entry { @live_count(entry) == other.live_count(entry) }
 }
 
 pub data Status { wheel: TimingWheel, reminders: Size, ready: Size }
@@ -134,6 +148,17 @@ fn convert(folder: Path, take lock: io.Lock, tuning: Tuning) -> Store {
 }
 
 fn Store.commit(edit self) {
+  claim if succeeds { @has_reminders_of(old self) }
+
+  // Nothing is left only in memory.
+  claim if succeeds {
+    @arrivals.is_empty() and @dead.size == 0 and @entries.is_saved() and @withdrawals.is_saved()
+  }
+
+  claim if succeeds {
+    last Pager.commit(_, root) returned _ and root == bytes.encode(@root_record())
+  }
+
   @queue_arrivals()
   if @dead.size > 0 {
     @withdrawals.extend_pouring(edit @pages, replace(edit @dead, Bag(0)).list())
@@ -141,15 +166,28 @@ fn Store.commit(edit self) {
 
   @entries.save(edit @pages, @wheel.hand)
   @withdrawals.save(edit @pages, @wheel.hand)
-  root = RootRecord {
+  @pages.commit(bytes.encode(@root_record()))
+}
+
+fn Store.root_record(self) -> RootRecord {
+  RootRecord {
     wheel: @wheel,
     entries: @entries.heads,
     withdrawals: @withdrawals.heads,
     directory: @directory,
     ready: @ready,
   }
+}
 
-  @pages.commit(bytes.encode(root))
+fn Store.finish_editing(edit self, take editor: Editor) {
+  claim if succeeds {
+    every entry: Entry {
+      @live_count(entry) == (old self).live_count(entry) + editor.changes().count_of(entry)
+    }
+  }
+
+  @queued = proof_only(@queued.joined(editor.changes()))
+  @ready = editor.finish(edit @pages)
 }
 
 pub fn Store.clock(self) -> Time { @wheel.clock }
@@ -207,6 +245,9 @@ pub fn Store.due(edit self, limit: Size? = none) -> List<Reminder> {
   }
 
   claim if succeeds { last Tree.walk(walked) returned _ and walked == @ready }
+
+  // What's listed stays due.
+  claim if succeeds { @has_reminders_of(old self) }
 
   @catch_up(none)
   clock = @clock()
