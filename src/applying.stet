@@ -16,6 +16,29 @@ type Progress {
 
 // Makes the change, or else changes nothing and returns the reason.
 pub fn Store.apply(edit self, change: Change) -> Refusal? {
+  // The rule is asked about the reminder's own time, and what it refuses goes no further.
+  claim before Store.apply_all(_, _) {
+    last Store.scheduled_time(_, id) returned time
+      and id == change.id()
+      and change.refusal(time, old @clock()) is none
+      and Batch.add(change: change) returned _
+  }
+
+  claim if succeeds {
+    any Store.scheduled_time(_, id) returned time {
+      id == change.id() and match change.refusal(time, old @clock()) {
+        some(refusal) => result == refusal and @has_reminders_of(old self)
+        none => last Store.apply_all returned refusals and refusals.is_empty() == (result is none)
+      }
+    }
+  }
+
+  claim if succeeds and change is :acknowledge(review) and review.due > old @clock() {
+    result is not none
+  }
+
+  claim @clock() == old @clock()
+
   if change.refusal(@scheduled_time(change.id()), @clock()) is some(refusal) { return refusal }
 
   var single = Batch()
@@ -25,9 +48,36 @@ pub fn Store.apply(edit self, change: Change) -> Refusal? {
 
 // Gives the same results as making each change in turn, and returns those that were refused.
 pub fn Store.apply_all(edit self, take given: Batch) -> List<Refused> {
+  claim @clock() == old @clock() and @wheel.hand == old @wheel.hand
+  claim if succeeds { @arrivals.is_empty() }
+
+  // Every section is applied, and there's no commit until they all have been.
+  claim if succeeds {
+    last Batch.into_sections returned sections and Store.apply_section.calls.size == sections.size
+  }
+
+  claim before Store.apply_section(_, _) { Pager.commit never called }
+
+  // Every refusal is reported, in the order of the lines.
+  claim if succeeds {
+    every Store.apply_section(_, _) returned refusals {
+      every refused in refusals { result.has(refused) }
+    }
+  }
+
+  claim if succeeds {
+    every i in 1..result.size { result[i - 1].position <= result[i].position }
+  }
+
   size = given.size
   var refusals = List<Refused>()
-  for section in take given.into_sections() { refusals.append(@apply_section(section)) }
+  for section in take given.into_sections() {
+    invariant every Store.apply_section(_, _) returned earlier {
+      every refused in earlier { refusals.has(refused) }
+    }
+
+    refusals.append(@apply_section(section))
+  }
 
   @tidy(size - refusals.size)
   refusals.sort_with((a, b) => a.position < b.position)
@@ -35,6 +85,8 @@ pub fn Store.apply_all(edit self, take given: Batch) -> List<Refused> {
 }
 
 fn Store.apply_section(edit self, take section: Section) -> List<Refused> {
+  claim never uses Pager.commit
+
   @dequeue_acknowledged(edit section)
 
   var progress = Progress { run: Builder(@pages) }

@@ -45,7 +45,7 @@ fn Store.catch_up(edit self, max_steps: Size?) {
 // Each change pays for one step of any pour, so that ends even if the clock stands still. A sweep
 // has been paid for already, by the changes that left so many dead entries.
 fn Store.tidy(edit self, changes_made: Size) {
-  claim if succeeds { @has_reminders_of(old self) }
+  claim if succeeds { @has_reminders_of(old self) and @arrivals.is_empty() }
   claim before Store.commit(saved) { saved.has_reminders_of(old self) }
 
   var steps: Size = 0
@@ -64,7 +64,7 @@ fn Store.tidy(edit self, changes_made: Size) {
 // Whoever resumes a pour has to read all its withdrawals. So if there are many, their entries are
 // dropped now, and the later steps stay small.
 fn Store.stop_pouring(edit self) {
-  claim if succeeds { @has_reminders_of(old self) }
+  claim if succeeds { @has_reminders_of(old self) and @arrivals.is_empty() }
 
   @queue_arrivals()
   if @wheel.pouring.is_empty() { return }
