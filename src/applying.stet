@@ -183,6 +183,24 @@ fn decide_usual(
   edit new_times: List<Entry>,
   edit new_entries: List<Entry>,
 ) -> (Size, Size) {
+  // Each line that it accepts is its reminder's last, and has no ack but one that was matched.
+  claim result.0 <= lines.size and every i, line in lines[..result.0] {
+    line.schedules()
+      and line.acknowledges() == line.has_matched_ack()
+      and lines.get(i + 1)?.key != line.key
+  }
+
+  // The reminders that had no match had no entry. Each now gets one, and its time in the directory.
+  claim result.1 == lines[..result.0].count(line => not line.has_matched_ack())
+  claim every i in 0..result.1 { looked_up.get(i)?.due == no_time }
+  claim new_times.size == old new_times.size + result.0
+    and new_entries.size == old new_entries.size + result.0
+  claim every i, line in lines[..result.0] {
+    new_times[old new_times.size + i] == (Entry { id: line.key, due: line.last_time() })
+      and new_entries[old new_entries.size + i]
+        == (Entry { id: id_of(line.key), due: line.last_time() })
+  }
+
   var added: Size = 0
   for i, line in lines {
     if i + 1 < lines.size and lines[i + 1].key == line.key { return (i, added) }
@@ -198,6 +216,16 @@ fn decide_usual(
   (lines.size, added)
 }
 
+spec fn time_after(lines: [Line], first: Int, clock: Int) -> Int {
+  line = lines.last() else return first
+  line.time_after(time_after(lines[..lines.size - 1], first, clock), clock)
+}
+
+// How many live copies of the entry there will be, once what has been decided is done.
+spec fn Store.planned_count(self, progress: Progress, entry: Entry) -> Int {
+  @live_count(entry) + progress.new_entries.count_of(entry) - progress.departures.count_of(entry)
+}
+
 // The lines are all of those for one reminder, whose time before the batch was `first`.
 fn Store.decide_reminder(
   edit self,
@@ -206,17 +234,41 @@ fn Store.decide_reminder(
   first: TimeOrNone,
   edit progress: Progress,
 ) {
+  require not lines.is_empty()
+
+  spec reminder_id = id_of(lines[0].key)
+  spec final = time_after(lines, first, old @clock())
+
+  // The directory gets the time that the lines would leave, one after another.
+  claim if succeeds and final == first { progress.new_times == old progress.new_times }
+  claim if succeeds and final != first {
+    progress.new_times.last() is some(new)
+      and new.id == lines[0].key
+      and new.due == final
+      and progress.new_times == old progress.new_times + [new]
+  }
+
+  // The reminder loses its old entry, unless a match has taken that, and gets one for its new time.
+  claim if succeeds {
+    every entry: Entry {
+      is_own = entry.id == reminder_id and entry.due != no_time
+      is_withdrawn = is_own and entry.due == first and not lines.any(line => line.has_matched_ack())
+      @planned_count(progress, entry)
+        == (old self).planned_count(old progress, entry)
+          + Int(is_own and entry.due == final)
+          - Int(is_withdrawn)
+    }
+  }
+
   (key, id, clock) = (lines[0].key, id_of(lines[0].key), @clock())
   var last = first, filed = first
-  for line in lines {
+  for done, line in lines {
+    invariant last == time_after(lines[..done], first, clock)
+    invariant filed
+      == if lines[..done].any(earlier => earlier.has_matched_ack()) { no_time } else { first }
+
     if line.has_matched_ack() { filed = no_time }
-    section.each_change(line, change => {
-      if change.refusal(Time.of(last), clock) is some(reason) {
-        progress.refusals.push(Refused { position: section.position(line), id, reason })
-      } else {
-        last = if change is :schedule(review) { review.due } else { no_time }
-      }
-    })
+    last = decide_line(section, line, last, clock, edit progress.refusals)
   }
 
   if last != first { progress.new_times.push(Entry { id: key, due: last }) }
@@ -228,7 +280,47 @@ fn Store.decide_reminder(
   @directory.size += Int(last != no_time) - Int(first != no_time)
 }
 
+// Returns the reminder's time after the line.
+inline fn decide_line(
+  section: Section,
+  line: Line,
+  time: TimeOrNone,
+  clock: Time,
+  edit refusals: List<Refused>,
+) -> TimeOrNone {
+  claim result == line.time_after(time, clock)
+
+  // It's refused if it cancels nothing, or its ack names another time or one that hasn't come.
+  claim (old refusals).is_prefix_of(refusals)
+  claim refusals.size
+    == old refusals.size + Int(
+      if line.acknowledges() {
+        section.ack_time(line) != time or time > clock
+      } else {
+        line.cancels() and time == no_time
+      }
+    )
+
+  var last = time
+  section.each_change(line, change => {
+    if change.refusal(Time.of(last), clock) is some(reason) {
+      refusals.push(Refused { position: section.position(line), id: change.id(), reason })
+    } else {
+      last = if change is :schedule(review) { review.due } else { no_time }
+    }
+  })
+
+  last
+}
+
 fn Store.withdraw(edit self, entry: Entry, edit progress: Progress) {
+  claim if succeeds {
+    every other: Entry {
+      @planned_count(progress, other)
+        == (old self).planned_count(old progress, other) - Int(other == entry)
+    }
+  }
+
   if bucket_for(entry.due, @wheel.hand) is none {
     progress.departures.push(entry)
   } else {
@@ -242,11 +334,22 @@ fn Store.leave_dead(edit self, entry: Entry) {
 
 // An entry that hasn't reached the ready queue is in the chain that's being poured.
 fn Store.dequeue(edit self, edit departures: List<Entry>) {
+  claim if succeeds {
+    every entry: Entry {
+      @live_count(entry) == (old self).live_count(entry) - (old departures).count_of(entry)
+    }
+  }
+
   if departures.is_empty() { return }
 
   ready.sort(edit @sorter, edit departures)
   var editor = Editor(@pages, @ready)
-  for entry in departures {
+  for done, entry in departures {
+    invariant every other: Entry {
+      @live_count(other) + editor.changes().count_of(other)
+        == (old self).live_count(other) - departures[..done].count_of(other)
+    }
+
     if editor.remove(edit @pages, entry) { continue }
     if @wheel.pouring.is_empty() { fail no_live_entry() }
     @leave_dead(entry)

@@ -1,6 +1,7 @@
 // A batch of changes, packed tightly, and the order in which they're made.
 import ./changes { Change }
 import ./directory { id_of, key_of }
+import ./page { no_time }
 import ./reminder { Reminder, Time }
 import ./sorter { Sorter }
 
@@ -30,6 +31,19 @@ inline fn Line.mark_matched(edit self) { @details |= matched_flag }
 pub inline fn Line.only_schedules(self) -> Bool { @flags() == schedule_flag }
 
 pub inline fn Line.schedules_after_match(self) -> Bool { @flags() == all_flags }
+
+pub spec fn Line.cancels(self) -> Bool { @flags() == 0 }
+
+pub spec fn Line.acknowledges(self) -> Bool { @details & ack_flag != 0 }
+
+pub spec fn Line.schedules(self) -> Bool { @details & schedule_flag != 0 }
+
+// What the line leaves a reminder's time as, if it was `time`.
+pub spec fn Line.time_after(self, time: Int, clock: Int) -> Int {
+  named = Int(@details & time_mask)
+  if @schedules() { return named }
+  if @cancels() or (@acknowledges() and named == time and time <= clock) { no_time } else { time }
+}
 
 // A large batch's lines are grouped by the top byte of their keys, a block at a time.
 const group_count = 256
@@ -98,6 +112,16 @@ pub fn Batch.new(block_size: Size = 1 << 15, section_size: Size = changes_per_se
 }
 
 pub inline fn Batch.add(edit self, change: Change) {
+  // The newest line says just what the change does, and isn't a match until the queue says so.
+  claim @newest.lines.last() is some(line)
+    and line.key == key_of(change.id())
+    and not line.has_matched_ack()
+    and match change {
+      :cancel(_) => line.cancels()
+      :acknowledge(review) => line.flags() == ack_flag and line.last_time() == review.due
+      :schedule(review) => line.schedules() and line.last_time() == review.due
+    }
+
   if @size - @newest_start == @block_size { @end_block() }
 
   key = key_of(change.id())

@@ -50,7 +50,8 @@ pub proof fn arrival_order_is_ignored(a: [Entry], b: [Entry], clock: Int) {
 
 // An entry's rank has its time's distance from the earliest, and below that the top of its id.
 pub fn sort(edit sorter: Sorter<Entry>, edit entries: List<Entry>) {
-  claim is_in_order(entries) and is_permutation(entries, old entries)
+  claim is_in_order(entries)
+  claim every entry: Entry { entries.count_of(entry) == (old entries).count_of(entry) }
 
   if entries.is_empty() { return }
 
