@@ -51,7 +51,20 @@ const exit_refused: u8 = 1
 const exit_bad_input: u8 = 2
 const exit_storage_failed: u8 = 3
 
+// There's no way to a store but these two, which lock its folder and commit before they succeed.
+claim never uses store.Store.new except [store.create, with_store]
+
 fn run(folder: Path, command: Command) -> u8 {
+  // Nothing is reported as done, and nothing is listed, until it has been committed.
+  claim if succeeds { with_store returned _ or store.create returned _ }
+  claim before Console.print(_) { with_store returned _ }
+  claim before print_reviews(_) { with_store returned _ }
+
+  // What `due` prints is the engine's list.
+  claim before print_reviews(reviews) {
+    command is not :due(_) or (last store.Store.due returned listed and listed == reviews)
+  }
+
   match command {
     :init(time) => store.create(folder, time.seconds)
     :schedule(id, time) => return apply(folder, :schedule(Reminder { id, due: time.seconds }))
@@ -77,12 +90,22 @@ fn run(folder: Path, command: Command) -> u8 {
 }
 
 fn apply(folder: Path, change: Change) -> u8 {
+  claim if succeeds {
+    last store.Store.apply(_, change) returned refusal
+      and (result == exit_done) == (refusal is none)
+  }
+
   refusal = with_store(folder, (edit opened) => opened.apply(change)) else return exit_done
   report_refusal(change.id(), refusal)
 }
 
 // Nothing is changed unless every line can be read.
 fn run_batch(folder: Path) -> u8 {
+  claim before store.Store.apply_all(_, _) { lines.read_batch returned _ }
+  claim if succeeds {
+    last store.Store.apply_all returned refused and (result == exit_done) == refused.is_empty()
+  }
+
   var given = Batch()
   lines.read_batch(change => given.add(change))
   refusals = with_store(folder, (edit opened) => opened.apply_all(replace(edit given, Batch())))

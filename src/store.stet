@@ -95,6 +95,9 @@ fn empty_store(folder: Path, take lock: io.Lock, tuning: Tuning, clock: Time) ->
 }
 
 pub fn create(folder: Path, clock: Time) {
+  claim before journal.create(_) { io.lock returned _ and has_store returned false }
+  claim if succeeds { Store.commit returned _ }
+
   io.make_folders(folder)
   lock = io.lock("{folder}/")
   if has_store(folder) { fail StoreError.exists }
@@ -115,6 +118,9 @@ pub fn with_store<T: Owned, E>(
   tuning: Tuning = Tuning {},
   work: fn(edit Store) -> T fails E | io.Error,
 ) -> T {
+  claim if succeeds { Store.commit returned _ } except [work]
+  claim before pager.open(_, _) { io.lock returned _ } except [work]
+
   var store = open(folder, tuning)
   answer = work(edit store)
   store.commit()
