@@ -11,10 +11,35 @@ import ./tree { Builder, Node, Tree, Walk }
 // The oldest run is first. `size` counts the reminders.
 pub data Directory { runs: List<Tree> = [], size: Size = 0 }
 
-// Keys are spread evenly even if the ids aren't, so their top bits are enough to divide a batch.
-pub inline fn key_of(id: u64) -> u64 { id *% 0x9e37_79b9_7f4a_7c15 }
+const key_factor: u64 = 0x9e37_79b9_7f4a_7c15
+const id_factor: u64 = 0xf1de_83e1_9937_733d
 
-pub inline fn id_of(key: u64) -> u64 { key *% 0xf1de_83e1_9937_733d }
+// Keys are spread evenly even if the ids aren't, so their top bits are enough to divide a batch.
+pub inline fn key_of(id: u64) -> u64 { id *% key_factor }
+
+pub inline fn id_of(key: u64) -> u64 { key *% id_factor }
+
+// No two reminders share a key.
+pub proof fn keys_are_reversible(id: u64) {
+  claim id_of(key_of(id)) == id
+
+  words = 1 << 64
+  wraps = id * key_factor / words
+  prove key_of(id) == id * key_factor - wraps * words
+  whole_words_wrap_away(key_of(id), id, id * (key_factor * id_factor / words) - wraps * id_factor)
+}
+
+proof fn whole_words_wrap_away(key: u64, id: u64, wraps: Int) {
+  require key * id_factor == id + wraps * (1 << 64)
+
+  claim id_of(key) == id
+}
+
+spec fn is_increasing(entries: [Entry]) -> Bool {
+  every j in 0..entries.size {
+    every i in 0..j { entries[i].id < entries[j].id }
+  }
+}
 
 // The queries are keys in increasing order, with `no_time`. Each reminder's gets its time.
 pub fn Directory.look_up(self, edit pages: Pager, edit queries: [Entry]) {
@@ -63,9 +88,30 @@ fn pages_in_row(children: [Child]) -> Size {
   count
 }
 
+spec fn is_answer(leaf: [Entry], asked: Entry, given: Entry) -> Bool {
+  (given == asked or (given.id == asked.id and leaf.has(given)))
+    and every entry in leaf { entry.id != asked.id or entry == given }
+}
+
 fn answer(leaf: [Entry], edit queries: [Entry]) {
+  // Each query gets the leaf's entry for its key, or is left alone if there's none.
+  claim if is_increasing(leaf) and is_increasing(old queries) {
+    every i, query in queries { is_answer(leaf, (old queries)[i], query) }
+  }
+
   var at: Size = 0
-  for edit query in queries {
+  for done, edit query in queries {
+    invariant every i in done..queries.size { queries[i] == (old queries)[i] }
+    invariant if is_increasing(leaf) and is_increasing(old queries) {
+      every i, asked in old queries {
+        if i < done {
+          is_answer(leaf, asked, queries[i])
+        } else {
+          every passed in leaf[..at] { passed.id < asked.id }
+        }
+      }
+    }
+
     while at < leaf.size and leaf[at].id < query.id { at += 1 }
     if at < leaf.size and leaf[at].id == query.id { query.due = leaf[at].due }
   }
@@ -171,12 +217,32 @@ fn merge_all(parts: [[Entry]], edit merged: List<Entry>) {
   )
 }
 
+// It has each key once, in order, and the newer entry if there are two.
+spec fn is_merge_of(merged: [Entry], older: [Entry], newer: [Entry]) -> Bool {
+  is_increasing(merged) and every entry: Entry {
+    merged.has(entry)
+      == (newer.has(entry) or (older.has(entry) and newer.all(other => other.id != entry.id)))
+  }
+}
+
 // The loop has no branch on the keys, since it would be mispredicted half of the time.
 fn merge(older: [Entry], newer: [Entry], edit merged: List<Entry>) {
+  claim if is_increasing(older) and is_increasing(newer) { is_merge_of(merged, older, newer) }
+
   merged.grow_to(older.size + newer.size, Entry { id: 0, due: 0 })
   var i: Size = 0, j: Size = 0, size: Size = 0
   edit out = merged[..]
   while i < older.size and j < newer.size {
+    invariant if is_increasing(older) and is_increasing(newer) {
+      is_merge_of(out[..size], older[..i], newer[..j])
+    }
+
+    invariant if is_increasing(older) and is_increasing(newer) {
+      every entry in out[..size] + older[..i] + newer[..j] {
+        (i == older.size or entry.id < older[i].id) and (j == newer.size or entry.id < newer[j].id)
+      }
+    }
+
     pair = [older[i], newer[j]]
     takes_newer = Int(pair[1].id <= pair[0].id)
     out[size] = pair[takes_newer]

@@ -50,15 +50,45 @@ pub table Kind | letter: u8 {
   free         | 'F'
 }
 
+spec fn holds_entry(cells: [u8], at: Int, entry: Entry) -> Bool {
+  0 <= at <= cells.size - entry_size
+    and little_endian(cells[at..at + 5]) == entry.due
+    and little_endian(cells[at + 5..at + entry_size]) == entry.id
+}
+
+spec fn holds_entries(payload: [u8], kind: Kind, link: Extent, entries: [Entry]) -> Bool {
+  payload.size == heading_size + entries.size * entry_size
+    and payload[0] == kind.letter
+    and little_endian(payload[1..5]) == link.first
+    and little_endian(payload[5..9]) == link.count
+    and every i, entry in entries { holds_entry(payload[heading_size..], i * entry_size, entry) }
+}
+
 pub fn encode_entries(edit payload: [u8], kind: Kind, link: Extent, entries: [Entry]) -> Size {
+  claim result <= payload.size and holds_entries(payload[..result], kind, link, entries)
+
   encode_heading(edit payload, kind, link)
   edit cells = payload[heading_size..heading_size + entries.size * entry_size]
-  for i, entry in entries { store_entry(edit cells, i * entry_size, entry) }
+  for i, entry in entries {
+    invariant every earlier in 0..i { holds_entry(cells, earlier * entry_size, entries[earlier]) }
+
+    store_entry(edit cells, i * entry_size, entry)
+  }
+
   heading_size + entries.size * entry_size
 }
 
 // Adds the page's entries to the list, and returns its link.
 pub fn decode_entries(payload: [u8], kind: Kind, edit entries: List<Entry>) -> Extent? {
+  // It reads back just what `encode_entries` wrote.
+  claim every link: Extent {
+    every written: List<Entry> {
+      if holds_entries(payload, kind, link, written) {
+        result == link and entries == old entries + written
+      }
+    }
+  }
+
   cells = try cells_of(payload, kind, entry_size)
   (start, count) = (entries.size, cells.size / entry_size)
   entries.grow_by(count, Entry { id: 0, due: 0 })
@@ -120,11 +150,17 @@ inline fn cells_of(payload: [u8], kind: Kind, cell_size: Size) -> [u8]? {
 
 // The time takes five bytes, and the id overwrites the rest of its word.
 inline fn store_entry(edit payload: [u8], at: Int, entry: Entry) {
+  claim holds_entry(payload, at, entry) and payload[..at] == (old payload)[..at]
+
   payload.store_le64(at, u64(entry.due))
   payload.store_le64(at + 5, entry.id)
 }
 
 inline fn load_entry(payload: [u8], at: Int) -> Entry? {
+  claim every entry: Entry {
+    if holds_entry(payload, at, entry) { result == entry }
+  }
+
   due = try TimeOrNone.of(payload.load_le64(at) & 0xff_ffff_ffff)
   Entry { id: payload.load_le64(at + 5), due }
 }

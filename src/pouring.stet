@@ -136,6 +136,14 @@ simd fn Store.file_all(edit self, entries: [Entry]) {
     }
   }
 
+  // The wheel counts each entry, so the hand will stop at its bucket.
+  claim if succeeds {
+    every bucket in 0..buckets.bucket_count {
+      added = entries.count(entry => home_of(entry.due, old @wheel.hand) == bucket)
+      @wheel.chains[bucket].size == (old @wheel.chains)[bucket].size + added
+    }
+  }
+
   // An entry only waits in a chain if that's its time's bucket.
   claim before Chains.push(_, _, bucket, entry) {
     bucket is not none and bucket == home_of(entry.due, old @wheel.hand)
