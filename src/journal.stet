@@ -61,6 +61,8 @@ pub type JournaledFile {
   incoming: Buffer = Buffer {},
   outgoing: Buffer = Buffer {},
 }
+  // The list has to fit in a slot.
+  claim @written.size <= max_small_commit
 
 // The file appears with its first commit, and replaces any that's there.
 pub fn create(folder: Path) -> JournaledFile {
@@ -76,6 +78,11 @@ pub fn create(folder: Path) -> JournaledFile {
 
 // Returns none if the file has no commit that can be read.
 pub fn open(folder: Path) -> JournaledFile? {
+  // It only skips recovery for a commit that has its own note.
+  claim if succeeds and result is some(opened) {
+    recover returned some(opened.latest) or read_slot returned some(Slot.done(opened.latest.number))
+  }
+
   file = io.open_to_write("{folder}/pages", create: false)
   latest = match (read_slot(file, 0), read_slot(file, 1)) {
     (some(:commit(commit)), some(:done(number))) | (some(:done(number)), some(:commit(commit)))
@@ -181,6 +188,13 @@ fn recover(folder: Path, file: io.File, slots: [Slot?]) -> CommitRecord? {
     last read_copy returned copied and (copied?.commit.number else -1) <= (result?.number else -1)
   }
 
+  // A note shows that a commit was finished, so to go back before that one would lose it.
+  claim before finish(_, _, whole) {
+    every slot in slots {
+      if slot is some(:done(number)) { number <= whole.commit.number }
+    }
+  }
+
   var latest = read_copy(folder)
   for slot in slots {
     some(:commit(commit)) = slot else continue
@@ -189,11 +203,18 @@ fn recover(folder: Path, file: io.File, slots: [Slot?]) -> CommitRecord? {
   }
 
   whole = try latest
+  if slots.any(slot => slot is some(:done(number)) and number > whole.commit.number) {
+    fail Damaged { problem: "the latest commit is missing" }
+  }
+
   finish(folder, file, whole)
   whole.commit
 }
 
 fn finish(folder: Path, file: io.File, whole: WholeCommit) {
+  // The file's name comes first, or the copy could be left beside the file that this one replaced.
+  claim before save_copy(_, _) { io.sync_parent returned _ }
+
   // The copy is there from before anything is overwritten until all of it has been synced.
   claim before io.File.write_at(_, _, _) { save_copy(folder, whole) returned _ }
   claim before io.remove(_, _) { erase_slot returned _ and is_synced() }
@@ -211,12 +232,11 @@ fn finish(folder: Path, file: io.File, whole: WholeCommit) {
 
   // Whoever finds the note skips recovery, so it comes after all else is durable.
   claim before mark_done(_, _) {
-    io.sync_parent returned _ and io.remove(copy_path(folder), true) returned _ and is_synced()
+    io.remove(copy_path(folder), true) returned _ and is_synced()
   }
 
   claim if succeeds { mark_done returned _ }
 
-  // The file's name comes first, or the copy could be left beside the file that this one replaced.
   io.sync_parent("{folder}/pages")
   save_copy(folder, whole)
 

@@ -93,6 +93,19 @@ test "a power cut leaves all of a commit or none, even with another during recov
   expect found == "bb" or (found == "a" and not is_done)
 }
 
+test "a power cut leaves all or none of a commit that has too many pages to list" {
+  first_commits()
+  many = List.filled_by(max_small_commit + 1, i => u8(17 + i))
+  expect try_commit('x', many) and try_commit('a', [16])
+
+  Disk.garbles_torn_writes = true
+  Disk.power_loss_after = each(0..11)
+  is_done = try_commit('b', many)
+  Disk.restart(each(0..8))
+  found = contents()
+  expect found == "b".repeat(many.size) or (found == "a" and not is_done)
+}
+
 test "what is read after a disk error survives a power cut, and so does the next commit" {
   first_commits()
   next = each(Next.all)
@@ -210,6 +223,14 @@ test "a damaged commit is never taken for one that was interrupted" {
   saved[slot_size + each(1, 4, 7, 20)] ^= 1
   io.save("store/pages", saved)
   expect open("store") is none and io.read("store/pages") == saved
+}
+
+test "a finished commit whose slot has gone back to older bytes is reported" {
+  first_commits()
+  older = io.read("store/pages")[slot_size..2 * slot_size].list()
+  expect try_commit('b', [17]) and try_commit('c', [18])
+  io.open_to_write("store/pages").write_at(slot_size, older)
+  expect contents() fails Damaged { .. }
 }
 
 test "a damaged note is written again" {
