@@ -118,6 +118,8 @@ fn run_batch(folder: Path) -> u8 {
 }
 
 fn print_reviews(reviews: [Reminder]) {
+  claim if succeeds { Printer.add.calls.size == reviews.size }
+
   io.with_stdout(write => {
     var printer = Printer()
     for review in reviews { printer.add(review, write) }

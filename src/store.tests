@@ -175,6 +175,19 @@ test "the audit notices each kind of slip" {
   expect problem == slip.problem
 }
 
+test "a reminder with no entry is reported when it's withdrawn, or else when its bucket is poured" {
+  var store = new_store("store", 100)
+  due = each(5, day)
+  store.schedule_all([review(1, due), review(2, due)])
+  store.add_to_directory(3, due)
+  if due == day {
+    expect store.apply(:cancel(3)) is none
+    expect store.advance(day) fails Damaged { .. }
+  } else {
+    expect store.apply(:cancel(3)) fails Damaged { .. }
+  }
+}
+
 test "a queue that's out of order, or has a review twice, is reported and not listed" {
   var store = new_store("store", 100), builder = Builder(store.pages)
   second = each(Entry { id: 2, due: 5 }, Entry { id: 1, due: 5 }, Entry { id: 3, due: 4 })
