@@ -80,6 +80,8 @@ pub fn encode_entries(edit payload: [u8], kind: Kind, link: Extent, entries: [En
 
 // Adds the page's entries to the list, and returns its link.
 pub fn decode_entries(payload: [u8], kind: Kind, edit entries: List<Entry>) -> Extent? {
+  claim (old entries).is_prefix_of(entries)
+
   // It reads back just what `encode_entries` wrote.
   claim every link: Extent {
     every written: List<Entry> {
