@@ -42,13 +42,7 @@ pub fn Bag.add_all(edit self, entries: [Entry]) {
     @count_of(entry) == (old self).count_of(entry) + entries.count_of(entry)
   }
 
-  for done, entry in entries {
-    invariant every other: Entry {
-      @count_of(other) == (old self).count_of(other) + entries[..done].count_of(other)
-    }
-
-    @add(entry)
-  }
+  for entry in entries { @add(entry) }
 }
 
 // Returns false if the entry isn't there.

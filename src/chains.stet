@@ -151,8 +151,6 @@ fn Chains.unpack(edit self, edit pages: Pager, inbox: Inbox, hand: Time) {
   dial = buckets.Dial(hand)
   var entries = List<Entry>()
   while @heads.inbox_sizes[chain] > 0 {
-    invariant @has_entries_of(old self)
-
     @pop_from(edit pages, chain, @heads.inbox_sizes[chain], edit entries)
     @heads.inbox_sizes[chain] -= entries.size
     for done, entry in entries {
@@ -221,13 +219,7 @@ pub fn Chains.extend_pouring(edit self, edit pages: Pager, entries: [Entry]) {
     }
   }
 
-  for done, entry in entries {
-    invariant every other: Entry {
-      @count_of(other) == (old self).count_of(other) + entries[..done].count_of(other)
-    }
-
-    @push(edit pages, none, entry)
-  }
+  for entry in entries { @push(edit pages, none, entry) }
 }
 
 // Writes the chain that's being poured again, without the dead entries, which leave the bag too.

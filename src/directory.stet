@@ -25,7 +25,6 @@ pub proof fn keys_are_reversible(id: u64) {
 
   words = 1 << 64
   wraps = id * key_factor / words
-  prove key_of(id) == id * key_factor - wraps * words
   whole_words_wrap_away(key_of(id), id, id * (key_factor * id_factor / words) - wraps * id_factor)
 }
 
@@ -101,7 +100,6 @@ fn answer(leaf: [Entry], edit queries: [Entry]) {
 
   var at: Size = 0
   for done, edit query in queries {
-    invariant every i in done..queries.size { queries[i] == (old queries)[i] }
     invariant if is_increasing(leaf) and is_increasing(old queries) {
       every i, asked in old queries {
         if i < done {
@@ -233,6 +231,7 @@ fn merge(older: [Entry], newer: [Entry], edit merged: List<Entry>) {
   var i: Size = 0, j: Size = 0, size: Size = 0
   edit out = merged[..]
   while i < older.size and j < newer.size {
+    // What has been taken so far is merged, and comes before all that's left.
     invariant if is_increasing(older) and is_increasing(newer) {
       is_merge_of(out[..size], older[..i], newer[..j])
     }

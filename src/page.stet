@@ -69,12 +69,7 @@ pub fn encode_entries(edit payload: [u8], kind: Kind, link: Extent, entries: [En
 
   encode_heading(edit payload, kind, link)
   edit cells = payload[heading_size..heading_size + entries.size * entry_size]
-  for i, entry in entries {
-    invariant every earlier in 0..i { holds_entry(cells, earlier * entry_size, entries[earlier]) }
-
-    store_entry(edit cells, i * entry_size, entry)
-  }
-
+  for i, entry in entries { store_entry(edit cells, i * entry_size, entry) }
   heading_size + entries.size * entry_size
 }
 

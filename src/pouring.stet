@@ -161,10 +161,6 @@ fn Store.queue_arrivals(edit self) {
   if @arrivals.is_empty() { return }
 
   ready.sort(edit @sorter, edit @arrivals)
-  prove every entry: Entry { @arrivals.count_of(entry) == (old @arrivals).count_of(entry) } by {
-    permutation_count_of(@arrivals, old @arrivals, entry)
-  }
-
   var editor = Editor(@pages, @ready)
   editor.insert_all(edit @pages, @arrivals)
   @finish_editing(editor)

@@ -30,10 +30,7 @@ pub proof fn due_part_comes_first(queue: [Entry], clock: Int) {
   claim due_part(queue, clock).is_prefix_of(queue)
   claim every i, entry in queue { (entry.due <= clock) == (i < due_part(queue, clock).size) }
 
-  if queue.last() is some(newest) {
-    due_part_comes_first(queue[..queue.size - 1], clock)
-    prove queue == queue[..queue.size - 1] + [newest]
-  }
+  if queue.last() is some(newest) { due_part_comes_first(queue[..queue.size - 1], clock) }
 }
 
 // A due list depends only on which entries are due, and not on the jumps that brought them there.
@@ -42,8 +39,6 @@ pub proof fn arrival_order_is_ignored(a: [Entry], b: [Entry], clock: Int) {
   require every entry: Entry { entry.due > clock or a.count_of(entry) == b.count_of(entry) }
 
   claim due_part(a, clock) == due_part(b, clock)
-
-  prove is_permutation(due_part(a, clock), due_part(b, clock))
 
   permutation_sorted(due_part(a, clock), due_part(b, clock), (x, y) => is_before(x, y))
 }

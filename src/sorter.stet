@@ -86,13 +86,7 @@ inline fn turn_counts_into_starts(edit counts: [u32]) -> u32 {
   }
 
   var start: u32 = 0, largest: u32 = 0
-  for done, edit slot in counts {
-    invariant every group in done..counts.size { counts[group] == (old counts)[group] }
-    invariant every group in 0..done { counts[group] + (old counts)[group] <= start }
-    invariant every later in 0..done {
-      every group in 0..later { counts[group] + (old counts)[group] <= counts[later] }
-    }
-
+  for edit slot in counts {
     count = replace(edit slot, start)
     start += count
     largest = max(largest, count)
@@ -151,13 +145,15 @@ fn insertion_sort<T: Plain>(edit items: [T], is_before: fn(T, T) -> Bool) {
     item = items[i]
     var at = i
     while at > 0 and is_before(item, items[at - 1]) {
-      invariant is_permutation(items.with_item_at(at, item), old items)
-      invariant every later in at + 1..=i { is_before(item, items[later]) }
+      // `at` is a gap for the item, and the others stay in order around it.
       invariant every later in 0..=i {
         every earlier in 0..later {
           earlier == at or later == at or not is_before(items[later], items[earlier])
         }
       }
+
+      invariant is_permutation(items.with_item_at(at, item), old items)
+      invariant every later in at + 1..=i { is_before(item, items[later]) }
 
       items[at] = items[at - 1]
       at -= 1
