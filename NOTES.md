@@ -7,6 +7,10 @@
   clock that was advanced too far by mistake stays there.
 - **What if a reminder is rescheduled between its delivery and its acknowledgement?** Here the new
   time wins. An acknowledgement names the time that was delivered, and is refused if that changed.
+- **Must rule 7 outlast a power cut and a failing disk together?** Here it needn't. A power cut can
+  lose the note that the last commit was finished. If the disk then also spoils a sector that this
+  commit had already synced, before any command has run, the commit looks interrupted and is
+  silently undone. To report that as damage would cost every command that writes a second sync.
 
 ## Rules that always hold
 1. No review is delivered before its time.

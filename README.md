@@ -79,30 +79,62 @@ commands than it could save on the large ones.
 
 ## What's proved
 
-- The engine's due list never has a time later than the clock. Setting the clock never lowers it.
-  That the list is complete is only tested.
-- The rule for acknowledgements accepts one exactly when it names the reminder's time, and that
-  time has come. Looking that time up is only tested.
-- The bucket that's chosen for a reminder opens no later than it's due. When it opens, the
-  reminder's new place is a finer bucket or the ready queue.
-- The hand never skips a bucket that has entries, and a skip leaves every other chain in the bucket
-  where it belongs. Once the hand has caught up, no due time belongs in a bucket. This goes by the
-  wheel's count of each bucket's entries. That the counts match the chains is only tested.
-- A commit's record is written and then synced, before the commit replaces the previous record or
-  reports success. That its pages are safe by then, and that recovery works, are only tested.
+The numbers are those of the rules in NOTES.md. The proofs follow entries through memory, as far as
+the pages that they're put in and taken from (src/ledger.stet). They don't follow them through the
+file, or along the links between pages.
+
+1. **Nothing is early.** The engine's due list never has a time later than the clock.
+2. **A review stays due.** `advance` refuses a time exactly when it's before the clock. `due`
+   finishes any pour, removes no live entry, and lists all that's due in the ready queue, up to the
+   limit. That takes the queue to be in order and of the size that it records, which is only tested.
+   - A new or poured entry is counted in a bucket that opens no later than it's due. When that
+     opens, the entry's new place is a finer bucket or the ready queue.
+   - The hand never skips a bucket that has entries, and a skip leaves every other chain in the
+     bucket where it belongs. Once the hand has caught up, no due time belongs in a bucket. This
+     goes by the wheel's counts. That the counts go on matching the chains is only tested.
+3. **One live entry.** Pours, sweeps and commits lose, double and change no live entry, and leave
+   the directory alone. That also holds at each commit along the way, which is what a kill leaves.
+   - Given a reminder's lines and its old time, a batch decides on the time that those lines would
+     leave one after another, with one entry for it in place of the old one. Packing and grouping
+     the lines, looking up the old times, and passing on what was decided are only tested.
+   - A page's entries decode as they were encoded. No two ids share a key in the directory, and
+     merging two of its sorted lists keeps just the newer entry for each key.
+4. **One jump or many.** Unless `--steps` stops it, a jump of any length ends with the hand at the
+   clock and the same live entries. Two sorted queues with the same due entries give the same list.
+   That both ways really bring those entries to the queue rests on the counts, so it's only tested.
+5. **Oldest first.** Each group of entries is sorted, with none lost, before it joins the queue.
+   That the queue then stays in order isn't proved. The list's order is checked on every call, and
+   `due` reports damage in place of a list that's out of order.
+6. **Acknowledgements.** The rule accepts one exactly when it names the reminder's time, and that
+   time has come. A single `ack` goes no further unless the rule accepts it. A batch only marks one
+   as needing no lookup if its time has come, and the ready queue had that very entry. It refuses
+   any other exactly when the rule does, and exits with 0 only if none was refused. That the queue
+   has only live entries, and the lookup itself, are only tested.
+7. **What's done is kept.** A command only succeeds, or prints a list, after its commit, which is
+   skipped if nothing changed. A commit leaves no entry only in memory, and its pages and record
+   are synced before it succeeds or replaces the previous record. Its pages are synced before its
+   record is written, or else the record lists their checksums.
+   - Recovery takes the latest commit that's whole, and none before one that's noted as done. It
+     saves a copy before it overwrites anything, and syncs the commit and the erasing of the other
+     slot before it drops the copy or writes its note.
+   - These proofs are about the order of the calls. That this order survives a crash is only tested.
 
 ## What's only tested
 
-The proofs don't follow entries through pages, trees and files. So these are tested:
-
-- A review stays due until it's acknowledged, the list is in order, and one large jump gives the
-  same list as many small ones. Random histories are compared with a plain map.
-- Each reminder keeps exactly one live entry, and finished commands are kept, through simulated
-  kills, power cuts and disk errors. test/large.py kills the real program, with two million
-  reminders. `check` verifies the live entries of any store. It compares sums of 64-bit hashes
-  with a random seed, so there's a tiny chance that one run misses a fault.
+- All the rules from end to end. Random histories, and every batch of two changes to a reminder
+  near the clock, are compared with a plain map.
+- Each reminder keeps exactly one live entry, a batch is all or nothing, and finished commands are
+  kept, through simulated kills, disk errors and power cuts, including those that leave garbage in
+  the sectors being written. test/large.py kills the real program in a pour and in a batch with
+  every kind of line, with two million reminders, and fails unless its kills land.
+- Garbage in any one sector of a store that was left cleanly gives the right list or a report of
+  damage. NOTES.md has the one kind of damage that can go unnoticed.
 - Commands that overlap act as if they had run one after the other.
 - Times and batches are read and printed correctly. The quick code is compared with plain versions.
 - A store of the first release keeps its clock and its reminders, whatever interrupts its conversion.
 
-Each page's checksum is checked at run time, whenever it's read from the file.
+## What's checked at run time
+
+- Each page's checksum, whenever it's read from the file, and the order of each due list.
+- `check` verifies the live entries of any store. It compares sums of 64-bit hashes with a random
+  seed, so there's a tiny chance that one run misses a fault.
