@@ -87,7 +87,7 @@ file, or along the links between pages.
 2. **A review stays due.** `advance` refuses a time exactly when it's before the clock. `due`
    finishes any pour, removes no live entry, and lists all that's due in the ready queue, up to the
    limit. That takes the queue to be in order and of the size that it records, which is only tested.
-   - A new or poured entry is counted in a bucket that opens no later than it's due. When that
+   - An entry that has to wait is counted in a bucket that opens no later than it's due. When that
      opens, the entry's new place is a finer bucket or the ready queue.
    - The hand never skips a bucket that has entries, and a skip leaves every other chain in the
      bucket where it belongs. Once the hand has caught up, no due time belongs in a bucket. This
@@ -113,11 +113,12 @@ file, or along the links between pages.
 7. **What's done is kept.** A command only succeeds, or prints a list, after its commit, which is
    skipped if nothing changed. A commit leaves no entry only in memory, and its pages and record
    are synced before it succeeds or replaces the previous record. Its pages are synced before its
-   record is written, or else the record lists their checksums.
+   record is written, or else the record lists them.
    - Recovery takes the latest commit that's whole, and none before one that's noted as done. It
      saves a copy before it overwrites anything, and syncs the commit and the erasing of the other
      slot before it drops the copy or writes its note.
-   - These proofs are about the order of the calls. That this order survives a crash is only tested.
+   - These proofs are about the order of the calls. That this order survives a crash, and that the
+     checksums tell a whole commit from a torn one, are only tested.
 
 ## What's only tested
 
@@ -131,7 +132,7 @@ file, or along the links between pages.
   damage. NOTES.md has the one kind of damage that can go unnoticed.
 - Commands that overlap act as if they had run one after the other.
 - Times and batches are read and printed correctly. The quick code is compared with plain versions.
-- A store of the first release keeps its clock and its reminders, whatever interrupts its conversion.
+- A store of the first release keeps its clock and reminders, whatever interrupts its conversion.
 
 ## What's checked at run time
 

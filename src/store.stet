@@ -118,13 +118,24 @@ pub fn with_store<T: Owned, E>(
   tuning: Tuning = Tuning {},
   work: fn(edit Store) -> T fails E | io.Error,
 ) -> T {
-  claim if succeeds { Store.commit returned _ } except [work]
+  claim if succeeds {
+    run_work returned _ and after run_work(_, _) returned _ { Store.commit returned _ }
+  } except [work]
+
   claim before pager.open(_, _) { io.lock returned _ } except [work]
 
   var store = open(folder, tuning)
-  answer = work(edit store)
+  answer = run_work(edit store, work)
   store.commit()
   answer
+}
+
+// A claim can't name the call of a parameter, but it can name this.
+inline fn run_work<T: Owned, E>(
+  edit store: Store,
+  work: fn(edit Store) -> T fails E | io.Error,
+) -> T {
+  work(edit store)
 }
 
 fn open(folder: Path, tuning: Tuning) -> Store {
