@@ -217,6 +217,20 @@ test "a new file isn't recovered from the copy of an old one" {
   expect contents() == "n"
 }
 
+test "the copy of an interrupted commit never replaces a later one that was finished" {
+  first_commits()
+  io.sync("store/pages")
+
+  // The commit stops at its sync, and then the power fails while it's being recovered.
+  Fs.failing_changes = [2]
+  expect not try_commit('b', Next.small.pages)
+  cut_power_in_recovery(each(0..recovery_changes), 0)
+
+  expect try_commit('c', [19, 20])
+  Disk.restart(0)
+  expect contents() == "cc"
+}
+
 test "a damaged commit is never taken for one that was interrupted" {
   first_commits()
   var saved = io.read("store/pages")

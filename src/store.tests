@@ -400,7 +400,7 @@ fn with_mishap_after<E>(
 }
 
 // The commits are small, so the mishaps come in the middle of pours, sweeps and batches.
-test "no reminder is lost or doubled by kills, power cuts or disk errors" (seed: u64) {
+fn expect_mishaps_to_lose_nothing(seed: u64) {
   var rng = random.new(seed), model = Model { clock: 0 }
   create("store", 0)
   for _ in 0..10 {
@@ -436,6 +436,14 @@ test "no reminder is lost or doubled by kills, power cuts or disk errors" (seed:
     expect store.audit().reminders == model.times.size
     if rng.below(3) == 0 { expect store.due() == model.due() }
   }
+}
+
+test "no reminder is lost or doubled by kills, power cuts or disk errors" (seed: u64) {
+  expect_mishaps_to_lose_nothing(seed)
+}
+
+test "nor by a history in which a power cut leaves recovery's copy behind" {
+  expect_mishaps_to_lose_nothing(17_790_434_061_790_455_018)
 }
 
 // The random tests only use ids below 30.
