@@ -83,6 +83,11 @@ pub fn open(folder: Path) -> JournaledFile? {
     recover returned some(opened.latest) or read_slot returned some(Slot.done(opened.latest.number))
   }
 
+  // No copy is left behind, to be taken for a later commit that has the same number.
+  claim if succeeds and result is not none {
+    read_copy(folder) returned none or io.remove(copy_path(folder), true) returned _
+  }
+
   file = io.open_to_write("{folder}/pages", create: false)
   latest = match (read_slot(file, 0), read_slot(file, 1)) {
     (some(:commit(commit)), some(:done(number))) | (some(:done(number)), some(:commit(commit)))

@@ -1,3 +1,4 @@
+import random
 import system { FakeDisk }
 
 with Fs, Disk, FileInfo, FileControl = FakeDisk.new()
@@ -26,10 +27,15 @@ fn JournaledFile.commit_letter(edit self, letter: u8, numbers: List<u8>) {
 }
 
 // A letter for each page that the root lists.
-fn contents() -> Text {
-  var file = opened(), letters = ""
-  for number in copy file.root() { letters.push_char(Char(file.read_page(number)[0])) }
+fn JournaledFile.letters(edit self) -> Text {
+  var letters = ""
+  for number in copy @root() { letters.push_char(Char(@read_page(number)[0])) }
   letters
+}
+
+fn contents() -> Text {
+  var file = opened()
+  file.letters()
 }
 
 // Page 16 is in use, and 17 and 18 are free.
@@ -266,4 +272,46 @@ test "a page that was written in another's place is refused" {
   saved.copy_items(offset_of(17), offset_of(16), page_size)
   io.save("store/pages", saved)
   expect contents() fails Damaged { .. }
+}
+
+// A disk error or a power cut may interrupt one of the work's first `changes`.
+fn with_mishap(changes: Int, edit rng: random.Rng, work: fn() fails Damaged | io.Error) {
+  delay = rng.below(changes)
+  is_power_cut = rng.below(2) == 0
+  if is_power_cut { Disk.power_loss_after = delay } else { Fs.failing_changes = [delay] }
+  work() catch io.Error(_) {}
+
+  Fs.failing_changes = []
+  if is_power_cut { Disk.restart([0, rng.below(1000)][rng.below(2)]) }
+  if rng.below(4) == 0 { Disk.drop_cache() }
+}
+
+// No run comes in between to tidy up, so each meets whatever the earlier ones have left.
+test "through any series of mishaps, no commit that was finished or read is undone" (seed: u64) {
+  first_commits()
+  var rng = random.new(seed), possible: List<Text> = ["a"]
+  Disk.garbles_torn_writes = rng.below(2) == 0
+  for round in 1..200 {
+    letter = u8('a') + u8(round % 26)
+    grows = rng.below(8) == 0
+    with_mishap([5, recovery_changes + 7][rng.below(2)], edit rng, () => {
+      var file = opened()
+      found = file.letters()
+      expect possible.has(found)
+
+      unused = if grows { u8(file.page_count) } else { 16 + u8(file.root()[0] == 16) }
+      possible = [found, "{Char(letter)}"]
+      file.commit_letter(letter, [unused])
+      possible = ["{Char(letter)}"]
+
+      // Given time, the system writes the note out by itself.
+      if round % 2 == 0 { file.file.sync() }
+    })
+
+    for _ in 0..rng.below(3) {
+      with_mishap(recovery_changes, edit rng, () => { _ = opened() })
+    }
+  }
+
+  expect possible.has(contents())
 }
