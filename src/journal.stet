@@ -7,7 +7,8 @@
 // done. Whoever finds no such note finishes the latest commit that's whole.
 //
 // A power cut may leave garbage in any sector that was being written. That can't harm a commit,
-// except while recovery writes it again, so recovery first saves a copy in a file of its own.
+// except while recovery writes it again, so recovery first saves a copy in a file of its own. The
+// cut may also bring back the previous commit's note, so whoever finds a copy recovers too.
 import bytes { Bytes }
 import io
 import ./damage { Damaged, seal_size }
@@ -91,7 +92,7 @@ pub fn open(folder: Path) -> JournaledFile? {
   file = io.open_to_write("{folder}/pages", create: false)
   latest = match (read_slot(file, 0), read_slot(file, 1)) {
     (some(:commit(commit)), some(:done(number))) | (some(:done(number)), some(:commit(commit)))
-      if commit.number == number => commit
+      if commit.number == number and read_copy(folder) is none => commit
     (first, second) => try recover(folder, file, [first, second])
   }
 
@@ -200,10 +201,11 @@ fn recover(folder: Path, file: io.File, slots: [Slot?]) -> CommitRecord? {
     }
   }
 
+  // A whole commit wins a tie, since an earlier release could leave another's copy with its number.
   var latest = read_copy(folder)
   for slot in slots {
     some(:commit(commit)) = slot else continue
-    if latest is some(found) and found.commit.number >= commit.number { continue }
+    if latest is some(found) and found.commit.number > commit.number { continue }
     if read_whole(file, commit) is some(later) { latest = later }
   }
 

@@ -237,6 +237,15 @@ test "the copy of an interrupted commit never replaces a later one that was fini
   expect contents() == "cc"
 }
 
+test "nor does one that an earlier release left behind" {
+  leave_copy()
+  stale = io.read("store/recovery")
+  first_commits()
+  expect try_commit('c', Next.small.pages)
+  io.save("store/recovery", stale)
+  expect contents() == "cc" and io.list_names("store") == ["pages"]
+}
+
 test "a damaged commit is never taken for one that was interrupted" {
   first_commits()
   var saved = io.read("store/pages")
