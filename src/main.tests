@@ -124,6 +124,18 @@ test "check counts entries, and reports damage" with scenarios {
   })
 }
 
+test "check reports a file that has been cut short, even in its unused part" with scenarios {
+  with_three_reminders(() => {
+    expect wheel("batch", "cancel 1\ncancel 2\ncancel 3\n") == ""
+    saved = read_file_bytes("store/pages") else panic("the store has its file")
+    write_file("store/pages", saved[..saved.size - 1])
+    for command in ["schedule 4 60", "check"] {
+      expect run_command("store {command}")
+        == failure(3, "the store is damaged: the file has been cut short")
+    }
+  })
+}
+
 test "a damaged file never gives a wrong list" with scenarios {
   with_three_reminders(() => {
     _ = wheel("advance 2030-01-01T00:00:00Z --steps 0")
