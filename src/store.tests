@@ -525,3 +525,41 @@ test "garbage in any one sector gives the right list, or a report of damage" {
 
   expect 0 < reports <= whole.size / journal.page_size
 }
+
+type Harm = garbage | older_bytes | cut_off
+
+test "whatever has happened to a page, a store that passes the audit goes on working" {
+  var store = new_store("store", 0)
+  reviews = List.filled_by(24, id => review(id, id * id * hour))
+  store.schedule_all(reviews)
+  store.commit()
+  older = io.read("store/pages")
+  expect store.apply_all(batch_of(reviews[3..].map(last => Change.cancel(last.id)))) == []
+  store.commit()
+  for due in [day, 0] {
+    store.schedule_all([review(0, due)])
+    store.commit()
+  }
+
+  _ = take store
+
+  whole = io.read("store/pages")
+  harm = each(Harm.all)
+  var passes = 0
+  for at in 0..=whole.size by journal.page_size {
+    (before, after) = (whole[..at], whole.slice(at + journal.page_size, whole.size) else [])
+    io.save("store/pages", match harm {
+      :garbage => concat([before, "?".repeat(journal.page_size), after])
+      :older_bytes => concat([before, older.slice(at, at + journal.page_size) else continue, after])
+      :cut_off => before.list()
+    })
+
+    _ = with_store("store", small, (edit opened) => opened.audit()) catch _ { continue }
+    passes += 1
+    with_store("store", small, (edit opened) => opened.schedule_all(reviews[3..]))
+    expect with_store("store", small, (edit opened) => opened.advance(max_time))
+    expect saved_due_list() == reviews
+  }
+
+  expect passes > 0
+}
