@@ -10,6 +10,7 @@ pub data Census { reminders: Size, dead_entries: Size, free_pages: Size }
 // adding up hashes of each side, with a random seed, so the store is read just once and in order.
 pub fn Store.audit(edit self) -> Census {
   @commit()
+  @pages.check_size()
   seed = Random.bytes(8).load_le64(0)
   var balance: u64 = 0
   census = @survey((entries, sign) => { balance +%= u64.wrap(sign) *% hash_sum(entries, seed) })

@@ -320,7 +320,7 @@ pub fn JournaledFile.write_page(edit self, number: PageNumber, fill: fn(edit [u8
 
   claim if succeeds { @outgoing.has(number) }
 
-  if not @has_changes() { @check_size() }
+  if not @has_changes() { @trim() }
   if @incoming.has(number) { @incoming.count = 0 }
   if number != @outgoing.first + @outgoing.count or @outgoing.count == max_pages_at_once {
     @flush()
@@ -342,12 +342,15 @@ pub fn JournaledFile.write_page(edit self, number: PageNumber, fill: fn(edit [u8
 
 fn JournaledFile.has_changes(self) -> Bool { @is_large_commit or not @written.is_empty() }
 
-fn JournaledFile.check_size(self) {
-  (size, expected) = (@file.size(), offset_of(@latest.page_count))
-  if size < expected { fail Damaged { problem: "the file has been cut short" } }
+// Fails if the file has been cut short. Returns how many bytes it has beyond the latest commit.
+pub fn JournaledFile.check_size(self) -> Size {
+  Size.of(@file.size() - offset_of(@latest.page_count))
+    else fail Damaged { problem: "the file has been cut short" }
+}
 
-  // After a failed sync, the blocks that a commit added can't be saved until they're cut off.
-  if size > expected { @file.resize(expected) }
+// After a failed sync, the blocks that a commit added can't be saved until they're cut off.
+fn JournaledFile.trim(self) {
+  if @check_size() > 0 { @file.resize(offset_of(@latest.page_count)) }
 }
 
 fn JournaledFile.flush(edit self) {

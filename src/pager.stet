@@ -48,6 +48,9 @@ pub fn Pager.root(self) -> [u8] { @header.root }
 
 pub fn Pager.page_count(self) -> PageNumber { @file.page_count }
 
+// Fails if the file has been cut short, even if it has only lost free pages.
+pub fn Pager.check_size(self) { _ = @file.check_size() }
+
 pub fn wrong_page(number: PageNumber) -> Damaged {
   Damaged { problem: "page {number} doesn't belong where it's linked" }
 }
