@@ -88,6 +88,28 @@ test "a pour that pauses with many dead entries drops them first" {
   expect store.audit().dead_entries == 0 and store.due() == reviews[8..]
 }
 
+// The reminders share a day's bucket, and `dead_percent` of them are canceled before it's poured.
+fn bytes_to_pour(count: Size, dead_percent: Size, max_steps: Size? = none) -> Int {
+  folder: Path = "./{count}"
+  var store = new_store(folder, 0), added = Batch(), canceled = Batch()
+  for id in 0..count {
+    added.add(:schedule(review(id, day + hour + id)))
+    if id * 37 % 100 < dead_percent { canceled.add(:cancel(u64(id))) }
+  }
+
+  expect store.apply_all(added) == [] and store.apply_all(canceled) == []
+  store.commit()
+
+  earlier = Disk.write_at.calls.size
+  while not store.advance(day, max_steps) { store.commit() }
+  expect store.audit().dead_entries == 0
+  Disk.write_at.calls[earlier..].sum(call => call.args.data.size)
+}
+
+test "a pour's many dead entries aren't written again at each of its commits" {
+  expect bytes_to_pour(800, dead_percent: 40) < 12 * bytes_to_pour(100, dead_percent: 40)
+}
+
 test "endless rescheduling doesn't grow the file" {
   var store = new_store("store", 0)
   for round in 0..100 {
