@@ -110,6 +110,14 @@ test "a pour's many dead entries aren't written again at each of its commits" {
   expect bytes_to_pour(800, dead_percent: 40) < 12 * bytes_to_pour(100, dead_percent: 40)
 }
 
+test "what a pour writes is in proportion to its size, however much is dead or it pauses" {
+  dead_percent = each(0, 5, 20, 35, 50, 80)
+  max_steps: Size? = each(none, 1, 15)
+  (few, many) =
+    (bytes_to_pour(400, dead_percent, max_steps), bytes_to_pour(1600, dead_percent, max_steps))
+  expect many < 6 * few
+}
+
 test "endless rescheduling doesn't grow the file" {
   var store = new_store("store", 0)
   for round in 0..100 {
