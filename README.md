@@ -42,7 +42,8 @@ or damaged, or the disk failed. Commands on one store take turns.
   chain of 4 KB pages (src/chains.stet). Their newest few entries share pages.
 - **The hand** (src/wheel.stet) follows the clock, skipping to the next bucket that has entries.
   That bucket is poured into finer ones, 170 entries at a step (src/pouring.stet). A long pour is
-  committed along the way, after a number of whole steps that have written about 8 MB.
+  committed along the way, after a number of whole steps that have written about 8 MB. If it has
+  very many dead entries, one larger commit drops them all.
 - **The ready queue** (src/ready.stet) is a B+ tree in order of time. An entry joins it when its
   minute comes, and stays until it's acknowledged.
 - **The directory** (src/directory.stet) gives each reminder's time. It's a list of sorted runs. A

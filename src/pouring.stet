@@ -61,14 +61,19 @@ fn Store.tidy(edit self, changes_made: Size) {
   @stop_pouring()
 }
 
-// Whoever resumes a pour has to read all its withdrawals. So if there are many, their entries are
-// dropped now, and the later steps stay small.
 fn Store.stop_pouring(edit self) {
   claim if succeeds { @has_reminders_of(old self) and @arrivals.is_empty() }
 
   @queue_arrivals()
-  if @wheel.pouring.is_empty() { return }
-  if @wheel.pouring.withdrawals <= @pages.tuning.dead_in_paused_pour { return }
+  @limit_dead(@pages.tuning.dead_in_paused_pour)
+}
+
+// Each commit in a pour saves all its withdrawals, and they're read again when it resumes. So if
+// there are more than `most`, their entries are dropped now, and the later steps stay small.
+fn Store.limit_dead(edit self, most: Size) {
+  claim if succeeds { @has_reminders_of(old self) and @arrivals == old @arrivals }
+
+  if @wheel.pouring.is_empty() or @wheel.pouring.withdrawals <= most { return }
 
   @load_dead()
   live = @wheel.pouring.size - @dead.size
@@ -112,7 +117,12 @@ fn Store.pour(edit self, max_steps: Int?) -> Size {
   if size_left == 0 and @dead.size > 0 { fail no_live_entry() }
 
   if size_left == 0 and @arrivals.size >= arrival_pages * cells_per_page { @queue_arrivals() }
-  if @pages.should_commit() or @arrivals.size >= pages_per_commit * cells_per_page { @commit() }
+  entries_per_commit = pages_per_commit * cells_per_page
+  if @pages.should_commit() or @arrivals.size >= entries_per_commit {
+    @limit_dead(entries_per_commit / 2)
+    @commit()
+  }
+
   steps
 }
 

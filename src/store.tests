@@ -107,7 +107,7 @@ fn bytes_to_pour(count: Size, dead_percent: Size, max_steps: Size? = none) -> In
 }
 
 test "a pour's many dead entries aren't written again at each of its commits" {
-  expect bytes_to_pour(800, dead_percent: 40) < 12 * bytes_to_pour(100, dead_percent: 40)
+  expect bytes_to_pour(3200, dead_percent: 40) < 12 * bytes_to_pour(400, dead_percent: 40)
 }
 
 test "what a pour writes is in proportion to its size, however much is dead or it pauses" {
