@@ -17,3 +17,8 @@ expect "$(wheel advance 9999-12-31T23:59:59Z)" "caught up"
 expect "$(wheel due --limit 1)" "17 2027-01-08T09:10:00Z"
 wheel ack 17 2027-01-08T09:10:00Z
 expect "$(wheel due)" "18446744073709551615 9999-12-31T23:59:59Z"
+
+# Output that a full disk has lost is reported as a disk failure, by each command that prints.
+for command in due "show 18446744073709551615" status check "advance 9999-12-31T23:59:59Z"; do
+  expect "$command: $(wheel $command >/dev/full 2>/dev/null || echo $?)" "$command: 3"
+done
