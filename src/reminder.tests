@@ -1,17 +1,18 @@
 test parse_time {
-  "0"                              => 0
-  "1799400600"                     => 1_799_400_600
-  "2027-01-08T09:30:00Z"           => 1_799_400_600
-  "2027-01-08T10:30:00+01:00"      => 1_799_400_600
-  "2027-01-08T09:30:00.000Z"       => 1_799_400_600
-  "9999-12-31T23:59:59Z"           => max_time
-  "2027-01-08T09:30:00.000000001Z" => none
-  "2027-01-08T09:30:00"            => none
-  "2027-02-30T09:30:00Z"           => none
-  "1969-12-31T23:59:59Z"           => none
-  "1799400600000"                  => none
-  "-1"                             => none
-  ""                               => none
+  "0"                               => 0
+  "1799400600"                      => 1_799_400_600
+  "2027-01-08T09:30:00Z"            => 1_799_400_600
+  "2027-01-08T10:30:00+01:00"       => 1_799_400_600
+  "2027-01-08T09:30:00.000Z"        => 1_799_400_600
+  "9999-12-31T23:59:59Z"            => max_time
+  "2027-01-08T09:30:00.000000001Z"  => none
+  "2027-01-08T09:30:00.0000000001Z" => none
+  "2027-01-08T09:30:00"             => none
+  "2027-02-30T09:30:00Z"            => none
+  "1969-12-31T23:59:59Z"            => none
+  "1799400600000"                   => none
+  "-1"                              => none
+  ""                                => none
 }
 
 expect format_time(1_799_400_600) == "2027-01-08T09:30:00Z"
