@@ -20,3 +20,10 @@ expect format_time(1_799_400_600) == "2027-01-08T09:30:00Z"
 test "a printed time reads back" (seconds: Time) {
   expect parse_time(format_time(seconds)) == seconds
 }
+
+test "a fraction of any length is accepted only if it's zero" {
+  digit = each(0..10)
+  fraction = "{"0".repeat(each(0..20))}{digit}{each("", "00")}"
+  ending = each("Z", "+00:00")
+  expect parse_time("1970-01-01T00:00:05.{fraction}{ending}") == if digit == 0 { 5 } else { none }
+}
