@@ -14,8 +14,13 @@ pub data Reminder { id: u64, due: Time }
 pub fn parse_time(text: Str) -> Time? {
   if text.parse_digits(10) is some(seconds) { return Time.of(seconds) }
   timestamp = time.Timestamp.parse(text) catch _ { return none }
-  (seconds, nanoseconds) = timestamp.to_parts()
-  if nanoseconds == 0 { Time.of(seconds) } else { none }
+  if has_fraction(text) { none } else { Time.of(timestamp.to_parts().0) }
+}
+
+// This goes by the text, since a Timestamp only keeps nine digits of a fraction.
+fn has_fraction(text: Str) -> Bool {
+  (_, some(fraction)) = text.cut('.') else return false
+  fraction.bytes.first_where(byte => byte != '0') is some(next) and next.is_digit()
 }
 
 pub fn format_time(seconds: Time) -> Text { "{time.Timestamp.of(Moment.from_seconds(seconds))}" }
