@@ -22,3 +22,7 @@ expect "$(wheel due)" "18446744073709551615 9999-12-31T23:59:59Z"
 for command in due "show 18446744073709551615" status check "advance 9999-12-31T23:59:59Z"; do
   expect "$command: $(wheel $command >/dev/full 2>/dev/null || echo $?)" "$command: 3"
 done
+
+# A malformed batch is read to its end, so that its writer doesn't meet a closed pipe.
+code=$({ seq 1000000 && touch all_written; } | wheel batch 2>/dev/null || echo $?)
+expect "$code $(ls all_written)" "2 all_written"
