@@ -11,6 +11,9 @@
   lose the note that the last commit was finished. If the disk then also spoils a sector that this
   commit had already synced, before any command has run, the commit looks interrupted and is
   silently undone. To report that as damage would cost every command that writes a second sync.
+- **Must every command notice a write that the disk lost after syncing it?** Here only `check` must.
+  A page that has gone back to older bytes still has a good checksum, so `due` can give a wrong list
+  without a report. To rule that out, each link would need its page's checksum, in a new format.
 
 ## Rules that always hold
 1. No review is delivered before its time.
@@ -23,6 +26,7 @@
 
 ## Other rules
 - A review is due at its exact second. Reviews with the same time are listed in order of id.
+- A leap second, such as 23:59:60Z on December 31, is the same time as the second after it.
 - A reminder may be scheduled in the past, and is then due at once.
 - Scheduling a reminder for the time that it has, or advancing to the clock's own time, succeeds.
 - A second `ack` or `cancel` is refused, so only one of several workers sees its `ack` succeed.
@@ -32,6 +36,7 @@
 - A batch that's interrupted has been done completely or not at all. If it was done, running it
   again repeats its changes, and refuses the `ack` and `cancel` lines that no longer apply.
 - A command that's killed, or fails with a disk error, may still have taken effect.
+- If a command's output can't be written, it exits with 3, or with 141 if its reader has gone.
 - Every command needs to be able to write to the folder, since it finishes any interrupted commit
   first. That takes up to 300 KB for the file `recovery`, and every command fails until there's
   room. So it does on a store of the first release until there's room to convert it, or if that

@@ -84,7 +84,8 @@ The numbers are those of the rules in NOTES.md. The proofs follow entries throug
 the pages that they're put in and taken from (src/ledger.stet). They don't follow them through the
 file, or along the links between pages.
 
-1. **Nothing is early.** The engine's due list never has a time later than the clock.
+1. **Nothing is early.** The engine's due list never has a time later than the clock. That the clock
+   and the times are the ones that the command was given is only tested.
 2. **A review stays due.** `advance` refuses a time exactly when it's before the clock. `due`
    finishes any pour, removes no live entry, and lists all that's due in the ready queue, up to the
    limit. That takes the queue to be in order and of the size that it records, which is only tested.
@@ -117,9 +118,10 @@ file, or along the links between pages.
    record is written, or else the record lists them.
    - Recovery takes the latest commit that's whole, and none before one that's noted as done. It
      saves a copy before it overwrites anything, and syncs the commit and the erasing of the other
-     slot before it drops the copy or writes its note.
-   - These proofs are about the order of the calls. That this order survives a crash, and that the
-     checksums tell a whole commit from a torn one, are only tested.
+     slot before it drops the copy or writes its note. A file only opens once no copy is left.
+   - These proofs are about the order of the calls. That this order survives a crash, that the
+     checksums tell a whole commit from a torn one, and that new pages and notes never overwrite
+     what the latest commit uses, are only tested.
 
 ## What's only tested
 
@@ -130,7 +132,9 @@ file, or along the links between pages.
   the sectors being written. test/large.py kills the real program in a pour and in a batch with
   every kind of line, with two million reminders, and fails unless its kills land.
 - Garbage in any one sector of a store that was left cleanly gives the right list or a report of
-  damage. NOTES.md has the one kind of damage that can go unnoticed.
+  damage. If a page has garbage or older bytes, or the file is cut short, either `check` reports it
+  or the store goes on working. NOTES.md has two kinds of damage that can go unnoticed.
+- What a pour writes is in proportion to its size, however many of its entries are dead.
 - Commands that overlap act as if they had run one after the other.
 - Times and batches are read and printed correctly. The quick code is compared with plain versions.
 - A store of the first release keeps its clock and reminders, whatever interrupts its conversion.
