@@ -57,9 +57,9 @@ claim never uses store.Store.new except [store.create, with_store]
 fn run(folder: Path, command: Command) -> u8 {
   // Nothing is reported as done, and nothing is listed, until it has been committed.
   claim if succeeds { with_store returned _ or store.create returned _ }
-  claim before print_line(_) { with_store returned _ }
+  claim before print_lines(_) { with_store returned _ }
   claim before print_reviews(_) { with_store returned _ }
-  claim never uses Console except [print_line, print_reviews]
+  claim never uses Console except [print_lines, print_reviews]
 
   // What `due` prints is the engine's list.
   claim before print_reviews(reviews) {
@@ -75,7 +75,7 @@ fn run(folder: Path, command: Command) -> u8 {
     :advance(time, options) => {
       is_caught_up =
         with_store(folder, (edit opened) => opened.advance(time.seconds, options.steps))
-      print_line(if is_caught_up { "caught up" } else { "more to pour" })
+      print_lines([if is_caught_up { "caught up" } else { "more to pour" }])
     }
     :due(options) => print_reviews(with_store(folder, (edit opened) => opened.due(options.limit)))
     :show(id) => {
@@ -128,24 +128,31 @@ fn print_reviews(reviews: [Reminder]) {
   })
 }
 
-// Unlike `Console.print`, this fails if the output is lost.
-fn print_line(line: Str) { io.with_stdout(write => write("{line}\n")) }
+// This fails if the output is lost. It's one write, so that `| head -1` can't interrupt it.
+fn print_lines(report: [Text]) { io.with_stdout(write => write(report.join("\n") + "\n")) }
 
 fn print_status(status: store.Status) {
-  print_line("clock: {format_time(status.wheel.clock)}")
-  print_line("hand: {format_time(status.wheel.hand)}")
-  print_line("reminders: {status.reminders}")
-  print_line("entries in the ready queue: {status.ready}")
-  print_line("entries being poured: {status.wheel.pouring.size}")
+  var report: List<Text> = [
+    "clock: {format_time(status.wheel.clock)}",
+    "hand: {format_time(status.wheel.hand)}",
+    "reminders: {status.reminders}",
+    "entries in the ready queue: {status.ready}",
+    "entries being poured: {status.wheel.pouring.size}",
+  ]
+
   for level in Level.all {
-    print_line("entries in {level.name} buckets: {status.wheel.entries_at(level)}")
+    report.push("entries in {level.name} buckets: {status.wheel.entries_at(level)}")
   }
+
+  print_lines(report)
 }
 
 fn print_census(census: store.Census) {
-  print_line("reminders: {census.reminders}, each with one live entry")
-  print_line("dead entries: {census.dead_entries}")
-  print_line("free pages: {census.free_pages}")
+  print_lines([
+    "reminders: {census.reminders}, each with one live entry",
+    "dead entries: {census.dead_entries}",
+    "free pages: {census.free_pages}",
+  ])
 }
 
 fn report_refusal(id: u64, refusal: Refusal) -> u8 {
