@@ -1,19 +1,7 @@
 # Notes
 
 ## Open questions
-- **What names a reminder?** The spec doesn't say. Here it's a 64-bit number that the school
-  chooses, such as the id of a learner's card. A reminder holds no text.
-- **Can the clock go back?** Here it can't, since a review that was due would stop being due. So a
-  clock that was advanced too far by mistake stays there.
-- **What if a reminder is rescheduled between its delivery and its acknowledgement?** Here the new
-  time wins. An acknowledgement names the time that was delivered, and is refused if that changed.
-- **Must rule 7 outlast a power cut and a failing disk together?** Here it needn't. A power cut can
-  lose the note that the last commit was finished. If the disk then also spoils a sector that this
-  commit had already synced, before any command has run, the commit looks interrupted and is
-  silently undone. To report that as damage would cost every command that writes a second sync.
-- **Must every command notice a write that the disk lost after syncing it?** Here only `check` must.
-  A page that has gone back to older bytes still has a good checksum, so `due` can give a wrong list
-  without a report. To rule that out, each link would need its page's checksum, in a new format.
+None.
 
 ## Rules that always hold
 1. No review is delivered before its time.
@@ -23,18 +11,44 @@
 5. Due reviews are listed oldest first.
 6. A late acknowledgement never removes a review that has been moved to another time.
 7. What a command reported as done survives a kill or a power cut.
+8. Once `take` has printed a review, nobody is handed it again while it's held, even if commands
+   overlap, are killed or lose power.
+9. A hold never loses a review. It can be taken again from the second its hold ends, after one jump
+   of the clock or many.
+10. `next`, even if killed, leaves the reminder either as it was or at NEW, with exactly one live
+    entry.
+
+A failing disk sets two limits on those rules:
+- They needn't outlast a power cut and a failing disk together. A power cut can lose the note that
+  the last commit was finished. If the disk then also spoils a sector that this commit had already
+  synced, before any command has run, the commit looks interrupted and is silently undone.
+- Only `check` must notice a write that the disk lost after syncing it. A page that has gone back to
+  older bytes still has a good checksum, so another command can give a wrong list without a report.
 
 ## Other rules
+- A reminder is named by a 64-bit number that the school chooses, and holds no text.
+- The clock can't go back, so one that was advanced too far by mistake stays there.
+- If a reminder is rescheduled between its delivery and its acknowledgement, the new time wins.
 - A review is due at its exact second. Reviews with the same time are listed in order of id.
 - A leap second, such as 23:59:60Z on December 31, is the same time as the second after it.
+- A time in a batch has no space in it, though an operand may have one in place of the T.
 - A reminder may be scheduled in the past, and is then due at once.
 - Scheduling a reminder for the time that it has, or advancing to the clock's own time, succeeds.
 - A second `ack` or `cancel` is refused, so only one of several workers sees its `ack` succeed.
+- A review is held while the clock is before its UNTIL. It's then free, at its old place in the order.
+- `take` refuses an UNTIL that isn't after the clock, even if it has nothing to hand out.
+- A `take` that's interrupted, or whose output is lost, has held all of its reviews or none.
+- `hold` and `next` are refused whenever `ack` would be, with the same message. Otherwise `hold` is
+  refused unless the review has been taken and TRY is its latest, so always for a TRY of 0.
+- `hold` takes any UNTIL, works even if the hold has run out, and doesn't change the count.
+- Anyone may use `ack`, `next`, `cancel` or `schedule` on a taken review. If that succeeds, the hold
+  and the count are forgotten, even if the reminder returns to that time in the same batch. Only a
+  `schedule` for the time that it already has keeps them.
 - Only `init` creates a store, so a mistyped folder never looks like one with nothing due.
 - A batch with a malformed or blank line, or without its last newline, changes nothing.
 - A refused line of a batch is reported, the other lines still take effect, and the exit code is 1.
 - A batch that's interrupted has been done completely or not at all. If it was done, running it
-  again repeats its changes, and refuses the `ack` and `cancel` lines that no longer apply.
+  again repeats its changes, and refuses the lines that no longer apply.
 - A command that's killed, or fails with a disk error, may still have taken effect.
 - If a command's output can't be written, it exits with 3, or with 141 if its reader has gone.
 - Every command needs to be able to write to the folder, since it finishes any interrupted commit
