@@ -216,9 +216,9 @@ fn decide_usual(
   (lines.size, added)
 }
 
-spec fn time_after(lines: [Line], first: Int, clock: Int) -> Int {
+spec fn time_after(section: Section, lines: [Line], first: Int, clock: Int) -> Int {
   line = lines.last() else return first
-  line.time_after(time_after(lines[..lines.size - 1], first, clock), clock)
+  line.time_after(section, time_after(section, lines[..lines.size - 1], first, clock), clock)
 }
 
 // How many live copies of the entry there will be, once what has been decided is done.
@@ -237,7 +237,7 @@ fn Store.decide_reminder(
   require not lines.is_empty()
 
   spec reminder_id = id_of(lines[0].key)
-  spec final = time_after(lines, first, old @clock())
+  spec final = time_after(section, lines, first, old @clock())
 
   // The directory gets the time that the lines would leave, one after another.
   claim if succeeds and final == first { progress.new_times == old progress.new_times }
@@ -263,7 +263,7 @@ fn Store.decide_reminder(
   (key, id, clock) = (lines[0].key, id_of(lines[0].key), @clock())
   var last = first, filed = first
   for done, line in lines {
-    invariant last == time_after(lines[..done], first, clock)
+    invariant last == time_after(section, lines[..done], first, clock)
     invariant filed
       == if lines[..done].any(earlier => earlier.has_matched_ack()) { no_time } else { first }
 
@@ -288,7 +288,7 @@ inline fn decide_line(
   clock: Time,
   edit refusals: List<Refused>,
 ) -> TimeOrNone {
-  claim result == line.time_after(time, clock)
+  claim result == line.time_after(section, time, clock)
 
   // It's refused if it cancels nothing, or its ack names another time or one that hasn't come.
   claim (old refusals).is_prefix_of(refusals)
@@ -306,7 +306,11 @@ inline fn decide_line(
     if change.refusal(Time.of(last), clock) is some(reason) {
       refusals.push(Refused { position: section.position(line), id: change.id(), reason })
     } else {
-      last = if change is :schedule(review) { review.due } else { no_time }
+      last = match change {
+        :schedule(review) => review.due
+        :next(_, new_time) => new_time
+        :acknowledge(_) | :cancel(_) => no_time
+      }
     }
   })
 

@@ -1,13 +1,13 @@
 // A batch of changes, packed tightly, and the order in which they're made.
 import ./changes { Change }
 import ./directory { id_of, key_of }
-import ./page { no_time }
+import ./page { TimeOrNone, no_time }
 import ./reminder { Reminder, Time }
 import ./sorter { Sorter }
 
 // One change, or an acknowledgement and the `schedule` for the same reminder that comes right after
 // it. From the top, `details` has its position in its section, its flags, and the last time that it
-// names. With no flags, it's a cancellation.
+// names. With no flags, it's a cancellation. A `next` has the same flags as those two changes.
 pub data Line { key: u64, details: u64 }
 
 const time_mask: u64 = (1 << 38) - 1
@@ -39,8 +39,9 @@ pub spec fn Line.acknowledges(self) -> Bool { @details & ack_flag != 0 }
 pub spec fn Line.schedules(self) -> Bool { @details & schedule_flag != 0 }
 
 // What the line leaves a reminder's time as, if it was `time`.
-pub spec fn Line.time_after(self, time: Int, clock: Int) -> Int {
+pub spec fn Line.time_after(self, section: Section, time: Int, clock: Int) -> Int {
   named = Int(@details & time_mask)
+  if section.next_ack_time(self) is some(due) and (due != time or time > clock) { return time }
   if @schedules() { return named }
   if @cancels() or (@acknowledges() and named == time and time <= clock) { no_time } else { time }
 }
@@ -55,9 +56,11 @@ const short_line_size = 12
 
 // A block that only schedules has `short_lines`, and any other has `lines`. A line that both
 // acknowledges and schedules has its first time in `ack_times`, at half its position in the block.
+// But a `next` has it in `next_ack_times`, at its position, and that's what tells the two apart.
 type Block {
   lines: List<Line> = [],
   ack_times: List<Time> = [],
+  next_ack_times: List<TimeOrNone> = [],
   short_lines: List<u8> = [],
   group_ends: List<u32> = [],
 }
@@ -120,6 +123,9 @@ pub inline fn Batch.add(edit self, change: Change) {
       :cancel(_) => line.cancels()
       :acknowledge(review) => line.flags() == ack_flag and line.last_time() == review.due
       :schedule(review) => line.schedules() and line.last_time() == review.due
+      :next(review, new_time) => line.flags() == ack_flag | schedule_flag
+        and line.last_time() == new_time
+        and @newest.next_ack_times.last() == review.due
     }
 
   if @size - @newest_start == @block_size { @end_block() }
@@ -140,6 +146,11 @@ pub inline fn Batch.add(edit self, change: Change) {
         lines.push(Line { key, details: position | details })
       }
     }
+    :next(review, new_time) => {
+      lines.push(Line { key, details: position | ack_flag | schedule_flag | u64(new_time) })
+      @newest.next_ack_times.grow_to(@size - @newest_start, no_time)
+      @newest.next_ack_times.push(review.due)
+    }
   }
 
   @size += 1
@@ -159,6 +170,7 @@ fn Batch.end_block(edit self) {
 
   @newest.lines.clear()
   @newest.ack_times.clear()
+  @newest.next_ack_times.clear()
 }
 
 fn Batch.push_block(edit self, take block: Block) {
@@ -176,9 +188,23 @@ pub fn Batch.into_sections(take self) -> List<Section> {
   take @sections
 }
 
+inline fn Line.position_in_block(self, block_bits: Size) -> Size {
+  @position() & ((1 << block_bits) - 1)
+}
+
+inline fn Block.next_ack_time(self, line: Line, block_bits: Size) -> Time? {
+  Time.of(try @next_ack_times.get(line.position_in_block(block_bits)))
+}
+
+// Returns none unless the line is a `next`.
+inline fn Section.next_ack_time(self, line: Line) -> Time? {
+  if line.details & ack_flag == 0 or line.details & schedule_flag == 0 { return none }
+  @blocks[line.position() >> @block_bits].next_ack_time(line, @block_bits)
+}
+
 inline fn Block.ack_time(self, line: Line, block_bits: Size) -> Time {
   if line.details & schedule_flag == 0 { return line.last_time() }
-  @ack_times[(line.position() & ((1 << block_bits) - 1)) / 2]
+  @next_ack_time(line, block_bits) else @ack_times[line.position_in_block(block_bits) / 2]
 }
 
 // The line has to have an acknowledgement.
@@ -191,6 +217,10 @@ pub fn Section.position(self, line: Line) -> Size { @first_position + line.posit
 
 pub inline fn Section.each_change(self, line: Line, visit: fn(Change)) {
   id = id_of(line.key)
+  if @next_ack_time(line) is some(due) {
+    return visit(:next(Reminder { id, due }, line.last_time()))
+  }
+
   if line.flags() == 0 { visit(:cancel(id)) }
   if line.details & ack_flag != 0 { visit(:acknowledge(Reminder { id, due: @ack_time(line) })) }
   if line.details & schedule_flag != 0 { visit(:schedule(Reminder { id, due: line.last_time() })) }

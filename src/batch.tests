@@ -11,7 +11,10 @@ fn visit_all(take batch: Batch, given: [Change]) -> List<Change> {
         var has_match = false
         section.each_change(line, change => {
           expect change is :schedule(_) or change == given[section.position(line)]
-          if change is :acknowledge(review) and review.due == 1 { has_match = true }
+          if change is :acknowledge(review) | :next(review, _) and review.due == 1 {
+            has_match = true
+          }
+
           visited.push(change)
         })
 
@@ -31,10 +34,15 @@ test "a change is packed without loss" (change: Change) {
 test "each section is visited in order of key, and then of position" (seed: u64) {
   var rng = random.new(seed)
   ids = [2, 1000][rng.below(2)]
-  kinds = 1 + rng.below(3)
+  kinds = 1 + rng.below(4)
   given = List.filled_by(rng.below(300), _ => {
     review = Reminder { id: u64(rng.below(ids)), due: [0, 1, 2, reminder.max_time][rng.below(4)] }
-    [Change.schedule(review), :acknowledge(review), :cancel(review.id)][rng.below(kinds)]
+    match rng.below(kinds) {
+      0 => Change.schedule(review)
+      1 => :acknowledge(review)
+      2 => :cancel(review.id)
+      else => :next(review, rng.below(3))
+    }
   })
 
   visited = visit_all(Batch(block_size: [4, 128][rng.below(2)], section_size: 128), given)

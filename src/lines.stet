@@ -10,7 +10,7 @@ pub data BadLine { number: Int, problem: LogLine }
 const buffer_size = 16 << 10
 
 // Reading or writing a usual line may touch this many bytes.
-const line_room = 64
+const line_room = 96
 
 // Passes on the change in each line of standard input.
 pub fn read_batch(add: fn(Change)) {
@@ -65,8 +65,7 @@ simd fn parse_lines(buffer: [u8], end: Size, lines_read: Int, add: fn(Change)) -
       at += length
     } else {
       (line, _) = buffer[at..end].cut('\n')
-      change = parse_line(line)
-        else fail BadLine { number, problem: "expected schedule ID TIME, ack ID TIME or cancel ID" }
+      change = parse_line(line) else fail BadLine { number, problem: problem_with(line) }
       add(change)
       at += line.size + 1
     }
@@ -80,7 +79,16 @@ fn parse_line(line: [u8]) -> Change? {
     ["schedule", id, time] => :schedule(try parse_reminder(id, time))
     ["ack", id, time] => :acknowledge(try parse_reminder(id, time))
     ["cancel", id] => :cancel(try id.to_u64())
+    ["next", id, time, new_time] =>
+      :next(try parse_reminder(id, time), try reminder.parse_time(new_time))
     else => none
+  }
+}
+
+fn problem_with(malformed: [u8]) -> LogLine {
+  match malformed.words().first() {
+    some("next") => "expected next ID TIME NEW"
+    else => "expected schedule ID TIME, ack ID TIME or cancel ID"
   }
 }
 
@@ -103,6 +111,10 @@ inline fn parse_usual_line(text: [u8]) -> (Change, Size)? {
     (id, length) = read_number(text[7..])
     if length == 0 { return none }
     (:cancel(id), try skip_line_ending(text, 7 + length))
+  } else if text.starts_with("next ") {
+    (review, review_end) = try parse_usual_reminder(text, 5)
+    (new_time, end) = try parse_space_and_time(text, review_end)
+    (:next(review, new_time), try skip_line_ending(text, end))
   } else {
     none
   }
@@ -115,16 +127,23 @@ inline fn skip_line_ending(text: [u8], at: Size) -> Size? {
 // Also returns where the reminder ends.
 inline fn parse_usual_reminder(text: [u8], start: Size) -> (Reminder, Size)? {
   (id, id_length) = read_number(text[start..])
-  if id_length == 0 or text[start + id_length] != ' ' { return none }
+  if id_length == 0 { return none }
 
-  at = start + id_length + 1
+  (due, end) = try parse_space_and_time(text, start + id_length)
+  (Reminder { id, due }, end)
+}
+
+inline fn parse_space_and_time(text: [u8], start: Size) -> (Time, Size)? {
+  if text[start] != ' ' { return none }
+
+  at = start + 1
   if text[at + 4] == '-' {
-    return (Reminder { id, due: try parse_utc(text[at..at + utc_size]) }, at + utc_size)
+    return (try parse_utc(text[at..at + utc_size]), at + utc_size)
   }
 
   (seconds, length) = read_number(text[at..])
   if length == 0 { return none }
-  (Reminder { id, due: try Time.of(seconds) }, at + length)
+  (try Time.of(seconds), at + length)
 }
 
 const utc_pattern = "0000-00-00T00:00:00Z"

@@ -7,8 +7,7 @@ fn plain_parse_batch(input: [u8]) -> List<Change> {
     number = batch.size + 1
     (line, some(rest)) = unread.cut('\n')
       else fail BadLine { number, problem: "expected a newline at the end" }
-    change = parse_line(line)
-      else fail BadLine { number, problem: "expected schedule ID TIME, ack ID TIME or cancel ID" }
+    change = parse_line(line) else fail BadLine { number, problem: problem_with(line) }
     batch.push(change)
     unread = rest
   }
@@ -47,13 +46,20 @@ fn random_review(edit rng: random.Rng) -> Reminder {
   Reminder { id, due: rng.below(max_time + 1) >> [0, 7, rng.below(38)][rng.below(3)] }
 }
 
+fn random_spelling(edit rng: random.Rng, time: Time) -> Text {
+  if rng.below(2) == 0 { "{time}" } else { format_time(time) }
+}
+
 fn random_line(edit rng: random.Rng) -> Text {
   review = random_review(edit rng)
-  time = if rng.below(2) == 0 { "{review.due}" } else { format_time(review.due) }
+  time = random_spelling(edit rng, review.due)
+  other = random_review(edit rng)
+  other_time = random_spelling(edit rng, other.due)
   ending = ["\n", "\n", "\r\n", " \n"][rng.below(4)]
-  match rng.below(3) {
+  match rng.below(4) {
     0 => "schedule {review.id} {time}{ending}"
     1 => "ack {review.id} {time}{ending}"
+    2 => "next {review.id} {time} {other_time}{ending}"
     else => "cancel {review.id}{ending}"
   }
 }
@@ -71,6 +77,8 @@ test "so is a line with any one byte wrong or missing" {
     "ack 7 2028-02-28T23:59:59Z\r\n",
     "ack 17 1970-12-31T20:00:00Z\n",
     "cancel 5\n",
+    "next 18446744073709551615 2028-02-28T23:59:59Z 9999-12-31T23:59:59Z\r\n",
+    "next 1 2 3\n",
   )
 
   for at in 0..line.size {
@@ -97,7 +105,12 @@ test "so are rare dates, and lines that are longer than the buffer" {
 }
 
 test "the usual lines don't need the plain parser" {
-  line = each("schedule 1 2\n", "ack 18446744073709551615 2027-01-08T09:30:00Z\r\n", "cancel 3\n")
+  line = each(
+    "schedule 1 2\n",
+    "ack 18446744073709551615 2027-01-08T09:30:00Z\r\n",
+    "cancel 3\n",
+    "next 4 2027-01-08T09:30:00Z 5\n",
+  )
   expect parse_usual_line(line.pad_end(line_room)) == (try parse_line(line), line.size)
 }
 

@@ -22,7 +22,8 @@ type Command =
   | advance(time: TimeOperand, AdvanceOptions)  // move the clock forward
   | due(DueOptions)  // list the due reviews, oldest first
   | ack(id: u64, time: TimeOperand)  // acknowledge a review that `due` listed
-  | batch  // run the schedule, cancel and ack lines on standard input
+  | next(id: u64, time: TimeOperand, new: TimeOperand)  // acknowledge it, and schedule it for NEW
+  | batch  // run the schedule, cancel, ack and next lines on standard input
   | show(id: u64)  // print a reminder's time
   | status  // print the clock, and how many entries each level has
   | check  // read the whole store, and report any damage
@@ -71,6 +72,8 @@ fn run(folder: Path, command: Command) -> u8 {
     :schedule(id, time) => return apply(folder, :schedule(Reminder { id, due: time.seconds }))
     :cancel(id) => return apply(folder, :cancel(id))
     :ack(id, time) => return apply(folder, :acknowledge(Reminder { id, due: time.seconds }))
+    :next(id, time, new) =>
+      return apply(folder, :next(Reminder { id, due: time.seconds }, new.seconds))
     :batch => return run_batch(folder)
     :advance(time, options) => {
       is_caught_up =

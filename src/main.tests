@@ -79,6 +79,23 @@ test "a batch refuses an early ack, even with a schedule right after it" with sc
   })
 }
 
+test "next acknowledges a review and schedules it again, or else does neither" with scenarios {
+  with_three_reminders(() => {
+    expect run_command("store next 9 5 60") == failure(1, "reminder 9 isn't scheduled")
+    expect run_command("store next 1 5 60")
+      == failure(1, "reminder 1 is scheduled for another time")
+    expect run_command("store batch", "next 3 2027-01-08T09:10:30Z 60\n")
+      == failure(1, "line 1: reminder 3 isn't due yet")
+    expect run_command("store batch", "cancel 1\nnext 3 60\n")
+      == failure(2, "line 2: expected next ID TIME NEW")
+    expect wheel("next 1 2027-01-08T08:00:00Z 2027-01-08T08:00:00Z") == ""
+    expect wheel("due") == "1 2027-01-08T08:00:00Z\n"
+
+    expect wheel("next 1 2027-01-08T08:00:00Z 2027-01-11T09:00:00Z") == ""
+    expect wheel("due") == "" and wheel("show 1") == "1 2027-01-11T09:00:00Z\n"
+  })
+}
+
 test "a batch that's empty, malformed or cut short changes nothing" with scenarios {
   with_three_reminders(() => {
     expect wheel("batch", "") == ""
@@ -165,6 +182,7 @@ table Action | command: Str  | input: Str = "" {
   start_pour | "store advance 2031-01-01T00:00:00Z --steps 3"
   reschedule | "store schedule 2 2027-01-08T07:00:00Z"
   ack        | "store ack 1 2027-01-08T08:00:00Z"
+  next       | "store next 1 2027-01-08T08:00:00Z 1900000000"
   batch      | "store batch" | "schedule 1 1900000000\nschedule 4 60\n"
   review     | "store batch" | "ack 1 2027-01-08T08:00:00Z\nschedule 1 1900000000\ncancel 2\n"
   list       | "store due"
@@ -173,7 +191,7 @@ table Action | command: Str  | input: Str = "" {
 const state_readers: List<Text> = ["store due", "store show 1", "store show 2", "store check"]
 
 test "a command happens completely or not at all, whatever fails" with scenarios {
-  action = each(Action.advance, :reschedule, :ack, :batch, :review)
+  action = each(Action.advance, :reschedule, :ack, :next, :batch, :review)
   with_three_reminders(() => check_all_or_nothing(action.command, action.input, state_readers))
 }
 

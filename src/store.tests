@@ -286,6 +286,10 @@ fn Model.due(self) -> List<Reminder> {
 fn Model.apply(edit self, change: Change) -> Refusal? {
   match (change, @times.get(change.id())) {
     (:schedule(wanted), _) => @times[wanted.id] = wanted.due
+    (:next(named, new_time), _) => {
+      if @apply(:acknowledge(named)) is some(refusal) { return refusal }
+      @times[named.id] = new_time
+    }
     (_, none) => return :not_scheduled
     (:acknowledge(named), some(due)) if named.due != due => return :other_time
     (:acknowledge(named), _) if named.due > @clock => return :not_due
@@ -301,8 +305,8 @@ fn random_batch(model: Model, edit rng: random.Rng) -> List<Change> {
   var given = List<Change>()
   for listed in (Model { ..model, clock: min(model.clock + 60, max_time) }).due() {
     if rng.below(4) == 0 { continue }
-    given.push(:acknowledge(listed))
     next = Reminder { ..listed, due: random_time(edit rng, model.clock) }
+    given.push(if rng.below(3) == 0 { :next(listed, next.due) } else { :acknowledge(listed) })
     if rng.below(2) == 0 { given.push(:schedule(next)) }
   }
 
@@ -310,8 +314,14 @@ fn random_batch(model: Model, edit rng: random.Rng) -> List<Change> {
     id = u64(rng.below(30))
     time = random_time(edit rng, model.clock)
     named = Reminder { id, due: if rng.below(3) == 0 { model.times.get(id) else 0 } else { time } }
-    options = [Change.schedule(named), :schedule(named), :acknowledge(named), :cancel(id)]
-    change = options[rng.below(4)]
+    options = [
+      Change.schedule(named),
+      :schedule(named),
+      :acknowledge(named),
+      :cancel(id),
+      :next(named, time),
+    ]
+    change = options[rng.below(options.size)]
     given.insert(rng.below(given.size + 1), change)
   }
 
@@ -323,12 +333,13 @@ const times_around_70: List<Time> = [69, 70, 71, 500]
 
 fn changes_around_70() -> List<Change> {
   named = times_around_70.map(time => review(1, time))
-  named.map(one => Change.schedule(one)) + named.map(one => Change.acknowledge(one)) + [:cancel(1)]
+  named.flat_map(one => [Change.schedule(one), :acknowledge(one), :next(one, 70), :next(one, 500)])
+    + [:cancel(1)]
 }
 
 test "every batch of two changes to a reminder agrees with a plain map" {
   var store = new_store("store", 70), model = Model { clock: 70 }
-  for setup in changes_around_70().filter(change => change is not :acknowledge(_)) {
+  for setup in changes_around_70().filter(change => change is :schedule(_) | :cancel(_)) {
     for first in changes_around_70() {
       for second in changes_around_70() {
         expect store.apply(setup) == model.apply(setup)
