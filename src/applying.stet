@@ -5,7 +5,7 @@ pub data Refused { position: Size, id: u64, reason: Refusal }
 
 // What a section has done so far. The lists at the end are scratch space for one range.
 type Progress {
-  run: Builder,
+  run: Builder<Entry>,
   run_size: Size = 0,
   departures: List<Entry> = [],
   refusals: List<Refused> = [],
@@ -89,7 +89,7 @@ fn Store.apply_section(edit self, take section: Section) -> List<Refused> {
 
   @dequeue_acknowledged(edit section)
 
-  var progress = Progress { run: Builder(@pages) }
+  var progress = Progress { run: Builder.new<Entry>(@pages) }
   section.each_range(lines => {
     @look_up_unmatched(lines, edit progress.looked_up)
     @decide(section, lines, edit progress)
@@ -119,7 +119,7 @@ fn Store.dequeue_acknowledged(edit self, edit section: Section) {
 
   claim before Editor.remove(_, _, entry) { entry.due <= old @wheel.clock }
 
-  var editor = Editor(@pages, @ready), latest = Entry { id: 0, due: 0 }
+  var editor = Editor.new<Entry>(@pages, @ready), latest = Entry { id: 0, due: 0 }
   section.prepare(review => {
     entry = Entry.of(review)
     refusal_if_queued = Change.acknowledge(review).refusal(review.due, @wheel.clock)
@@ -347,7 +347,7 @@ fn Store.dequeue(edit self, edit departures: List<Entry>) {
   if departures.is_empty() { return }
 
   ready.sort(edit @sorter, edit departures)
-  var editor = Editor(@pages, @ready)
+  var editor = Editor.new<Entry>(@pages, @ready)
   for done, entry in departures {
     invariant every other: Entry {
       @live_count(other) + editor.changes().count_of(other)

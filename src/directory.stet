@@ -121,7 +121,7 @@ pub fn Directory.add_run(edit self, edit pages: Pager, run: Tree) {
   @runs.push(run)
   first = @first_to_merge(pages.tuning) else return
 
-  var builder = Builder(pages), size: Size = 0
+  var builder = Builder.new<Entry>(pages), size: Size = 0
   visited = scan(edit pages, @runs.split_off(first), (edit scanned, edit entries) => {
     // A removal is only needed while an older run could have that reminder.
     if first == 0 { entries.retain(entry => entry.due != no_time) }

@@ -17,7 +17,7 @@ test "the directory agrees with a map as its runs are added and merged" (seed: u
       Entry { id, due: if rng.below(4) == 0 { no_time } else { round } }
     })
 
-    var builder = Builder(pages)
+    var builder = Builder.new<Entry>(pages)
     builder.add(edit pages, entries)
     run = Tree { root: builder.finish(edit pages), size: entries.size }
     for entry in entries { model[entry.id] = entry.due }

@@ -22,6 +22,31 @@ pub data Entry { id: u64, due: TimeOrNone }
 
 pub fn Entry.of(review: Reminder) -> Entry { Entry { id: review.id, due: review.due } }
 
+// What the leaves of a tree can hold. Cells are in the order of their entries.
+pub trait Cell: Plain + Equal {
+  const max_per_leaf: Size
+
+  entry(self) -> Entry
+  encode_leaf(edit payload: [u8], cells: [Self]) -> Size
+  decode_leaf(payload: [u8], edit cells: List<Self>) -> Extent?
+}
+
+pub spec fn entries_of<T: Cell>(cells: [T]) -> [Entry] { cells.map(cell => cell.entry()) }
+
+pub Entry is Cell {
+  max_per_leaf = max_entries
+
+  fn entry(self) -> Entry { self }
+
+  fn encode_leaf(edit payload: [u8], cells: [Entry]) -> Size {
+    encode_entries(edit payload, :leaf, Extent {}, cells)
+  }
+
+  fn decode_leaf(payload: [u8], edit cells: List<Entry>) -> Extent? {
+    decode_entries(payload, :leaf, edit cells)
+  }
+}
+
 // The earliest time and the latest.
 pub fn time_range(entries: [Entry]) -> (TimeOrNone, TimeOrNone) {
   var earliest: TimeOrNone = no_time, latest: TimeOrNone = 0

@@ -166,12 +166,12 @@ simd fn Store.file_all(edit self, entries: [Entry]) {
 
 fn Store.queue_arrivals(edit self) {
   claim if succeeds { @has_reminders_of(old self) and @arrivals.is_empty() }
-  claim before Editor.insert_all(_, _, entries) { ready.is_in_order(entries) }
+  claim before Editor<Entry>.insert_all(_, _, entries) { ready.is_in_order(entries) }
 
   if @arrivals.is_empty() { return }
 
   ready.sort(edit @sorter, edit @arrivals)
-  var editor = Editor(@pages, @ready)
+  var editor = Editor.new<Entry>(@pages, @ready)
   editor.insert_all(edit @pages, @arrivals)
   @finish_editing(editor)
   @arrivals.clear()

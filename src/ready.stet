@@ -1,6 +1,6 @@
 // Changes the ready queue, which is a tree in order of time and then of id.
 import ./ledger { Ledger }
-import ./page { Entry }
+import ./page { Cell, Entry }
 import ./pager { Pager }
 import ./sorter { Sorter }
 import ./tree { Builder, Node, Tree, Walk }
@@ -65,30 +65,33 @@ pub fn sort(edit sorter: Sorter<Entry>, edit entries: List<Entry>) {
 
 // Goes through the queue once, so the entries that it's given mustn't decrease. Only the pages that
 // they fall in are written again. `leaf[..at]` has been kept or removed.
-pub type Editor {
+pub type Editor<T: Cell> {
   walk: Walk,
-  builder: Builder,
+  builder: Builder<T>,
   size: Size,
-  leaf: List<Entry> = [],
+  leaf: List<T> = [],
   at: Size = 0,
   leaves_in_row: Size = 0,
-  opened: ProofOnly<List<Entry>> = proof_only([]),
+  opened: ProofOnly<List<T>> = proof_only([]),
 }
   claim @at <= @leaf.size
 
 // How the queue has changed: the entries for its new leaves, less those of the leaves they replace.
 pub spec fn Editor.changes(self) -> Ledger {
-  Ledger { added: @builder.given() + @leaf[@at..], removed: @opened }
+  Ledger {
+    added: page.entries_of(@builder.given() + @leaf[@at..]),
+    removed: page.entries_of(@opened),
+  }
 }
 
-spec fn Editor.has_entries_of(self, other: Editor) -> Bool {
+spec fn Editor.has_entries_of(self, other: Editor<T>) -> Bool {
   every entry: Entry {
     @changes().count_of(entry) == other.changes().count_of(entry)
   }
 }
 
-pub fn Editor.new(pages: Pager, queue: Tree) -> Editor {
-  Editor { walk: queue.walk(), builder: Builder(pages), size: queue.size }
+pub fn Editor.new<T: Cell>(pages: Pager, queue: Tree) -> Editor<T> {
+  Editor { walk: queue.walk(), builder: Builder.new<T>(pages), size: queue.size }
 }
 
 // Returns false if the entry isn't there.
@@ -110,12 +113,15 @@ pub inline fn Editor.remove(edit self, edit pages: Pager, entry: Entry) -> Bool 
   true
 }
 
-inline fn Editor.is_at(self, entry: Entry) -> Bool { @at < @leaf.size and @leaf[@at] == entry }
+inline fn Editor.is_at(self, entry: Entry) -> Bool {
+  @at < @leaf.size and @leaf[@at].entry() == entry
+}
 
-pub fn Editor.insert_all(edit self, edit pages: Pager, entries: [Entry]) {
+pub fn Editor.insert_all(edit self, edit pages: Pager, entries: [T]) {
   claim if succeeds {
     every entry: Entry {
-      @changes().count_of(entry) == (old self).changes().count_of(entry) + entries.count_of(entry)
+      @changes().count_of(entry)
+        == (old self).changes().count_of(entry) + page.entries_of(entries).count_of(entry)
     }
   }
 
@@ -123,10 +129,10 @@ pub fn Editor.insert_all(edit self, edit pages: Pager, entries: [Entry]) {
   for i, entry in entries {
     invariant every other: Entry {
       @changes().count_of(other)
-        == (old self).changes().count_of(other) + entries[..i].count_of(other)
+        == (old self).changes().count_of(other) + page.entries_of(entries[..i]).count_of(other)
     }
 
-    @seek(edit pages, entry)
+    @seek(edit pages, entry.entry())
     if @at == @leaf.size and @walk.ahead.is_empty() {
       return @builder.add(edit pages, entries[i..])
     }
@@ -165,7 +171,10 @@ fn Editor.seek(edit self, edit pages: Pager, entry: Entry) {
     if @is_ahead(entry) { @pass(edit pages, node) } else { @open(edit pages, node) }
   }
 
-  @keep_until(edit pages, @at + @leaf[@at..].partition_point(other => is_before(other, entry)))
+  @keep_until(
+    edit pages,
+    @at + @leaf[@at..].partition_point(other => is_before(other.entry(), entry)),
+  )
 }
 
 fn Editor.is_ahead(self, entry: Entry) -> Bool {

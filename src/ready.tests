@@ -23,7 +23,7 @@ fn pages_in_use(edit pages: Pager) -> Int {
 }
 
 fn inserted(edit pages: Pager, queue: Tree, entries: [Entry]) -> Tree {
-  var editor = Editor(pages, queue)
+  var editor = Editor.new<Entry>(pages, queue)
   editor.insert_all(edit pages, entries)
   editor.finish(edit pages)
 }
@@ -41,7 +41,7 @@ test "a queue agrees with a set as it grows and shrinks" (seed: u64) {
         queue = inserted(edit pages, queue, in_order(added.keys()))
         model.add_all(added)
       } else {
-        var editor = Editor(pages, queue)
+        var editor = Editor.new<Entry>(pages, queue)
         for entry in in_order(entries) {
           expect editor.remove(edit pages, entry) == model.swap_remove(entry)
         }
@@ -63,7 +63,7 @@ test "entries in order fill their pages, and an emptied queue gives them all bac
   var queue = inserted(edit pages, Tree {}, entries)
   expect pages_in_use(edit pages) == 16 + 4 + 1
   for entry in entries {
-    var editor = Editor(pages, queue)
+    var editor = Editor.new<Entry>(pages, queue)
     expect editor.remove(edit pages, entry)
     queue = editor.finish(edit pages)
   }
@@ -74,7 +74,7 @@ test "entries in order fill their pages, and an emptied queue gives them all bac
 test "one removal only writes the pages on its path" {
   var pages = small_pages()
   queue = inserted(edit pages, Tree {}, List.filled_by(64, due => Entry { id: 0, due }))
-  var editor = Editor(pages, queue)
+  var editor = Editor.new<Entry>(pages, queue)
   before = pages.page_count()
   expect editor.remove(edit pages, Entry { id: 0, due: each(0, 30, 63) })
   expect editor.finish(edit pages).size == 63 and pages.page_count() == before + 3

@@ -196,7 +196,7 @@ fn Store.root_record(self) -> RootRecord {
   }
 }
 
-fn Store.finish_editing(edit self, take editor: Editor) {
+fn Store.finish_editing(edit self, take editor: Editor<Entry>) {
   claim if succeeds {
     every entry: Entry {
       @live_count(entry) == (old self).live_count(entry) + editor.changes().count_of(entry)

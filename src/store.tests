@@ -176,7 +176,7 @@ table Slip   | problem: Str {
 }
 
 fn Store.add_to_directory(edit self, id: u64, due: TimeOrNone) {
-  var builder = Builder(@pages)
+  var builder = Builder.new<Entry>(@pages)
   builder.add(edit @pages, [Entry { id: key_of(id), due }])
   run = Tree { root: builder.finish(edit @pages), size: 1 }
   @directory.size += Int(due != no_time) - Int(@scheduled_time(id) is not none)
@@ -219,7 +219,7 @@ test "a reminder with no entry is reported when it's withdrawn, or else when its
 }
 
 test "a queue that's out of order, or has a review twice, is reported and not listed" {
-  var store = new_store("store", 100), builder = Builder(store.pages)
+  var store = new_store("store", 100), builder = Builder.new<Entry>(store.pages)
   second = each(Entry { id: 2, due: 5 }, Entry { id: 1, due: 5 }, Entry { id: 3, due: 4 })
   builder.add(edit store.pages, [Entry { id: 2, due: 5 }, second])
   store.ready = Tree { root: builder.finish(edit store.pages), size: 2 }

@@ -1,8 +1,8 @@
 // A B+ tree of sorted entries. It's built from left to right, out of entries and whole subtrees of
-// an older tree.
+// an older tree. An entry here may be any kind of cell, and the tree's owner knows which.
 import ./damage { Damaged }
 import ./journal { PageNumber }
-import ./page { Child, Entry, Extent }
+import ./page { Cell, Child, Entry, entries_of }
 import ./pager { Pager }
 
 // A leaf's height is 0.
@@ -24,10 +24,10 @@ pub fn Node.below(self, child: Child) -> Node {
 
 // Adds the leaf's entries to the list. `wanted` is how many pages the caller expects to read in a
 // row.
-pub fn Node.read_leaf(self, edit pages: Pager, wanted: Size, edit entries: List<Entry>) {
+pub fn Node.read_leaf<T: Cell>(self, edit pages: Pager, wanted: Size, edit entries: List<T>) {
   start = entries.size
-  _ = pages.read_page(@page, wanted, payload => page.decode_entries(payload, :leaf, edit entries))
-  if entries.get(start) != @low { fail pager.wrong_page(@page) }
+  _ = pages.read_page(@page, wanted, payload => T.decode_leaf(payload, edit entries))
+  if entries.get(start)?.entry() != @low { fail pager.wrong_page(@page) }
 }
 
 // The subtrees that a walk hasn't reached, with the next one last, and what `fill` has given so
@@ -46,15 +46,16 @@ pub fn Walk.enter(edit self, edit pages: Pager, branch: Node) {
 
 // Adds whole leaves to `entries`, until it has `size` of them or the tree ends. The pages that were
 // read are added to `visited`.
-pub fn Walk.fill(
+pub fn Walk.fill<T: Cell>(
   edit self,
   edit pages: Pager,
-  edit entries: List<Entry>,
+  edit entries: List<T>,
   size: Size,
   edit visited: List<PageNumber>,
 ) {
   claim if succeeds {
-    (old entries).is_prefix_of(entries) and @given == old @given + entries[old entries.size..]
+    (old entries).is_prefix_of(entries)
+      and @given == old @given + entries_of(entries[old entries.size..])
   }
 
   while entries.size < size and @ahead.pop() is some(node) {
@@ -62,12 +63,12 @@ pub fn Walk.fill(
     if node.height > 0 {
       @enter(edit pages, node)
     } else {
-      leaves = (size - entries.size).ceil_div(pages.tuning.cells_per_page)
+      leaves = (size - entries.size).ceil_div(leaf_capacity<T>(pages))
       node.read_leaf(edit pages, @pages_in_row(node, leaves), edit entries)
     }
   }
 
-  @given = proof_only(@given + entries[old entries.size..])
+  @given = proof_only(@given + entries_of(entries[old entries.size..]))
 }
 
 // How many pages, up to `most`, are in a row in the file, of the leaf and those that follow it.
@@ -82,24 +83,26 @@ pub fn Walk.pages_in_row(self, leaf: Node, most: Size) -> Size {
 }
 
 // What hasn't been written yet: the last entries, and at each height, the nodes without a parent.
-pub type Builder {
-  entries: List<Entry>,
+pub type Builder<T: Cell> {
+  entries: List<T>,
   levels: List<List<Child>>,
   leaf_capacity: Size,
-  in_leaves: ProofOnly<List<Entry>> = proof_only([]),
+  in_leaves: ProofOnly<List<T>> = proof_only([]),
 }
 
 // The entries that it has put in new leaves, and those that it still has to.
-pub spec fn Builder.given(self) -> [Entry] { @in_leaves + @entries }
+pub spec fn Builder.given(self) -> [T] { @in_leaves + @entries }
 
-pub fn Builder.new(pages: Pager) -> Builder {
-  Builder { entries: [], levels: [], leaf_capacity: pages.tuning.cells_per_page }
+pub fn Builder.new<T: Cell>(pages: Pager) -> Builder<T> {
+  Builder { entries: [], levels: [], leaf_capacity: leaf_capacity<T>(pages) }
 }
+
+fn leaf_capacity<T: Cell>(pages: Pager) -> Size { min(pages.tuning.cells_per_page, T.max_per_leaf) }
 
 fn Builder.branch_capacity(self) -> Size { min(@leaf_capacity, page.max_children) }
 
 // This holds back a page's worth, so that the last page needn't be nearly empty.
-pub fn Builder.add(edit self, edit pages: Pager, entries: [Entry]) {
+pub fn Builder.add(edit self, edit pages: Pager, entries: [T]) {
   claim if succeeds { @given() == (old self).given() + entries }
 
   var rest = entries
@@ -163,15 +166,14 @@ fn Builder.add_child(edit self, height: Size, child: Child) {
   @levels[height].push(child)
 }
 
-fn write_leaf(
+fn write_leaf<T: Cell>(
   edit pages: Pager,
-  entries: [Entry],
-  edit in_leaves: ProofOnly<List<Entry>>,
+  entries: [T],
+  edit in_leaves: ProofOnly<List<T>>,
 ) -> Child {
-  number =
-    pages.add_page((edit payload) => page.encode_entries(edit payload, :leaf, Extent {}, entries))
+  number = pages.add_page((edit payload) => T.encode_leaf(edit payload, entries))
   in_leaves = proof_only(in_leaves + entries)
-  Child { low: entries[0], page: number }
+  Child { low: entries[0].entry(), page: number }
 }
 
 fn Builder.write_leaves(edit self, edit pages: Pager) {
