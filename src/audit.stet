@@ -24,13 +24,6 @@ fn hash_sum(entries: [Entry], seed: u64) -> u64 {
   sum
 }
 
-// SplitMix64's last step.
-inline fn mix(word: u64) -> u64 {
-  once = (word ^ (word >> 30)) *% 0xbf58_476d_1ce4_e5b9
-  twice = (once ^ (once >> 27)) *% 0x94d0_49bb_1331_11eb
-  twice ^ (twice >> 31)
-}
-
 // This is slow, but can say what's wrong.
 fn Store.compare_exactly(edit self) {
   var surpluses = Map<Entry, Int>()

@@ -41,3 +41,10 @@ fn checksum(payload: [u8], seed: u32) -> u32 {
   with_length = crc.crc32c(of_seed, u32(payload.size).le_bytes())
   crc.crc32c(with_length, payload)
 }
+
+// SplitMix64's last step.
+pub inline fn mix(word: u64) -> u64 {
+  once = (word ^ (word >> 30)) *% 0xbf58_476d_1ce4_e5b9
+  twice = (once ^ (once >> 27)) *% 0x94d0_49bb_1331_11eb
+  twice ^ (twice >> 31)
+}

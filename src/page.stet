@@ -2,16 +2,23 @@
 //
 // A page is a byte for its kind, a link to other pages, and then cells. Each `encode` returns the
 // size that it has used, and each `decode` returns none if the bytes aren't a page of its kind.
+import ./damage { mix }
+import ./hold { Hold }
 import ./journal { PageNumber, payload_size }
 import ./reminder { Reminder, Time, max_time }
 
 const heading_size = 9
 const entry_size = 13
+const hold_size = 2 * entry_size
 const child_size = entry_size + 4
+const hold_child_size = child_size + 9
 const extent_size = 8
 
 pub const max_entries = (payload_size - heading_size) / entry_size
 pub const max_children = (payload_size - heading_size) / child_size
+
+// This goes for the leaves and the branches of a tree of holds.
+const max_holds = (payload_size - heading_size) / max(hold_size, hold_child_size)
 
 // The directory gives this as the time of a reminder that was removed.
 pub const no_time = max_time + 1
@@ -27,6 +34,7 @@ pub trait Cell: Plain + Equal {
   const max_per_leaf: Size
 
   entry(self) -> Entry
+  summarize(cells: [Self]) -> Summary?
   encode_leaf(edit payload: [u8], cells: [Self]) -> Size
   decode_leaf(payload: [u8], edit cells: List<Self>) -> Extent?
 }
@@ -37,6 +45,7 @@ pub Entry is Cell {
   max_per_leaf = max_entries
 
   fn entry(self) -> Entry { self }
+  fn summarize(_cells: [Entry]) -> Summary? { none }
 
   fn encode_leaf(edit payload: [u8], cells: [Entry]) -> Size {
     encode_entries(edit payload, :leaf, Extent {}, cells)
@@ -45,6 +54,42 @@ pub Entry is Cell {
   fn decode_leaf(payload: [u8], edit cells: List<Entry>) -> Extent? {
     decode_entries(payload, :leaf, edit cells)
   }
+}
+
+pub Hold is Cell {
+  max_per_leaf = max_holds
+
+  fn entry(self) -> Entry { Entry.of(@review) }
+  fn summarize(cells: [Hold]) -> Summary? { join_summaries(cells, cell => Summary.of(cell)) }
+  fn encode_leaf(edit payload: [u8], cells: [Hold]) -> Size { encode_holds(edit payload, cells) }
+  fn decode_leaf(payload: [u8], edit cells: List<Hold>) -> Extent? {
+    decode_holds(payload, edit cells)
+  }
+}
+
+// What a link says about all the holds below it. `first_end` lets a search skip them while they're
+// all held. Nothing else has a copy of them, so `checksum` is what shows that a page is out of
+// date.
+pub data Summary { first_end: Time, checksum: u32 }
+
+fn Summary.of(held: Hold) -> Summary {
+  of_review = mix(mix(held.review.id) +% u64(held.review.due))
+  Summary {
+    first_end: held.until,
+    checksum: u32.wrap(mix(mix(of_review +% held.tries) +% u64(held.until))),
+  }
+}
+
+// Returns none unless every part has a summary.
+pub inline fn join_summaries<T>(parts: [T], summary_of: fn(T) -> Summary?) -> Summary? {
+  var joined = Summary { first_end: max_time, checksum: 0 }
+  for part in parts {
+    summary = try summary_of(part)
+    joined.first_end = min(joined.first_end, summary.first_end)
+    joined.checksum +%= summary.checksum
+  }
+
+  joined
 }
 
 // The earliest time and the latest.
@@ -63,8 +108,8 @@ pub data Extent { first: PageNumber = 0, count: u32 = 0 }
 
 pub fn Extent.end(self) -> PageNumber { @first + @count }
 
-// A subtree, and the first entry in it.
-pub data Child { low: Entry, page: PageNumber }
+// A subtree, and the first entry in it. Only a tree of holds has summaries.
+pub data Child { low: Entry, page: PageNumber, summary: Summary? = none }
 
 pub data FreePage { extents: List<Extent>, next: PageNumber? }
 
@@ -73,6 +118,8 @@ pub table Kind | letter: u8 {
   leaf         | 'L'
   branch       | 'B'
   free         | 'F'
+  hold_leaf    | 'H'
+  hold_branch  | 'S'
 }
 
 spec fn holds_entry(cells: [u8], at: Int, entry: Entry) -> Bool {
@@ -119,23 +166,55 @@ pub fn decode_entries(payload: [u8], kind: Kind, edit entries: List<Entry>) -> E
   load_extent(payload, 1)
 }
 
-pub fn encode_branch(edit payload: [u8], children: [Child]) -> Size {
-  encode_heading(edit payload, :branch, Extent {})
-  for i, child in children {
-    at = heading_size + i * child_size
-    store_entry(edit payload, at, child.low)
-    payload.store_le32(at + entry_size, child.page)
+// A hold's count and end are packed like a second entry.
+fn encode_holds(edit payload: [u8], holds: [Hold]) -> Size {
+  encode_heading(edit payload, :hold_leaf, Extent {})
+  for i, held in holds {
+    at = heading_size + i * hold_size
+    store_entry(edit payload, at, Entry.of(held.review))
+    store_entry(edit payload, at + entry_size, Entry { id: held.tries, due: held.until })
   }
 
-  heading_size + children.size * child_size
+  heading_size + holds.size * hold_size
+}
+
+fn decode_holds(payload: [u8], edit holds: List<Hold>) -> Extent? {
+  cells = try cells_of(payload, :hold_leaf, hold_size)
+  for cell in cells.chunks(hold_size) {
+    (entry, rest) = (try load_entry(cell, 0), try load_entry(cell, entry_size))
+    review = Reminder { id: entry.id, due: try Time.of(entry.due) }
+    holds.push(Hold { review, tries: rest.id, until: try Time.of(rest.due) })
+  }
+
+  load_extent(payload, 1)
+}
+
+fn branch_layout(has_summaries: Bool) -> (Kind, Size) {
+  if has_summaries { (:hold_branch, hold_child_size) } else { (:branch, child_size) }
+}
+
+pub fn encode_branch(edit payload: [u8], children: [Child]) -> Size {
+  (kind, cell_size) = branch_layout(children[0].summary is not none)
+  encode_heading(edit payload, kind, Extent {})
+  for i, child in children {
+    at = heading_size + i * cell_size
+    store_entry(edit payload, at, child.low)
+    payload.store_le32(at + entry_size, child.page)
+    if child.summary is some(summary) { store_summary(edit payload, at + child_size, summary) }
+  }
+
+  heading_size + children.size * cell_size
 }
 
 pub fn decode_branch(payload: [u8]) -> List<Child>? {
-  cells = try cells_of(payload, :branch, child_size)
+  (kind, cell_size) = branch_layout(payload.first() == Kind.hold_branch.letter)
+  cells = try cells_of(payload, kind, cell_size)
   var children = List<Child>()
-  children.reserve(cells.size / child_size)
-  for cell in cells.chunks(child_size) {
-    children.push(Child { low: try load_entry(cell, 0), page: cell.load_le32(entry_size) })
+  children.reserve(cells.size / cell_size)
+  for cell in cells.chunks(cell_size) {
+    var child = Child { low: try load_entry(cell, 0), page: cell.load_le32(entry_size) }
+    if kind is :hold_branch { child.summary = try load_summary(cell, child_size) }
+    children.push(child)
   }
 
   if children.is_empty() { none } else { children }
@@ -185,6 +264,16 @@ inline fn load_entry(payload: [u8], at: Int) -> Entry? {
 
   due = try TimeOrNone.of(payload.load_le64(at) & 0xff_ffff_ffff)
   Entry { id: payload.load_le64(at + 5), due }
+}
+
+fn store_summary(edit payload: [u8], at: Int, summary: Summary) {
+  payload.store_le64(at, u64(summary.first_end))
+  payload.store_le32(at + 5, summary.checksum)
+}
+
+fn load_summary(payload: [u8], at: Int) -> Summary? {
+  first_end = try Time.of(payload.load_le64(at) & 0xff_ffff_ffff)
+  Summary { first_end, checksum: payload.load_le32(at + 5) }
 }
 
 fn store_extent(edit payload: [u8], at: Int, extent: Extent) {

@@ -20,7 +20,24 @@ test "a page of entries reads back" (link: Extent, entries: List<Entry>) {
 }
 
 test "a branch reads back" (children: List<Child>) {
-  if 0 < children.size <= max_children { expect_branch_reads_back(children) }
+  plain = children.map(child => Child { ..child, summary: none })
+  if 0 < children.size <= max_children { expect_branch_reads_back(plain) }
+}
+
+test "so does one with summaries" (children: List<(Child, Summary)>) {
+  summarized = children.map(((child, summary)) => Child { ..child, summary })
+  if 0 < children.size <= max_holds { expect_branch_reads_back(summarized) }
+}
+
+fn expect_holds_read_back(holds: [Hold]) {
+  var found = List<Hold>()
+  expect decode_holds(encoded((edit into) => encode_holds(edit into, holds)), edit found)
+    is not none
+  expect found == holds
+}
+
+test "a page of holds reads back" (holds: List<Hold>) {
+  expect_holds_read_back(holds.first_items(max_holds))
 }
 
 test "a page of free extents reads back" (contents: FreePage) {
@@ -32,6 +49,19 @@ test "a full page fits" {
   entry = Entry { id: u64.max_value(), due: no_time }
   expect_entries_read_back(Extent {}, List.filled(max_entries, entry))
   expect_branch_reads_back(List.filled(max_children, Child { low: entry, page: u32.max_value() }))
+
+  held = Hold {
+    review: Reminder { id: entry.id, due: max_time },
+    tries: u64.max_value(),
+    until: max_time,
+  }
+
+  expect_holds_read_back(List.filled(max_holds, held))
+  expect_branch_reads_back(List.filled(max_holds, Child {
+    low: entry,
+    page: 1,
+    summary: Summary.of(held),
+  }))
 }
 
 test "bytes that aren't a page of the right kind are refused" {

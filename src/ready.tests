@@ -1,9 +1,11 @@
 import random
 import system { FakeDisk }
 import ./damage { Damaged }
+import ./hold { Hold }
 import ./journal { PageNumber }
 import ./page { Child }
 import ./pager { Tuning }
+import ./reminder { Reminder }
 
 with Fs, Disk, FileInfo, FileControl = FakeDisk.new()
 
@@ -87,4 +89,30 @@ test "pages that are linked in a circle are damage" {
   queue = Tree { root: Node { low: child.low, page: number, height: 3 }, size: 1 }
   expect entries_of(edit pages, queue) fails Damaged { .. }
   expect inserted(edit pages, queue, [Entry { id: 1, due: 0 }]) fails Damaged { .. }
+}
+
+fn root_of(edit pages: Pager, holds: [Hold]) -> Node {
+  var editor = Editor.new<Hold>(pages, Tree {})
+  editor.insert_all(edit pages, holds)
+  editor.finish(edit pages).root else panic("there's a hold")
+}
+
+test "a link to another version of the same holds is damage" {
+  var pages = small_pages()
+  var holds = List.filled_by(each(3, 30), due => Hold {
+    review: Reminder { id: 0, due },
+    tries: 1,
+    until: 50,
+  })
+
+  older = root_of(edit pages, holds)
+  if each(true, false) { holds[2].tries += 1 } else { holds[2].until += 1 }
+  newer = root_of(edit pages, holds)
+
+  var walk = Walk { ahead: [newer] }, found = List<Hold>(), visited = List<PageNumber>()
+  walk.fill(edit pages, edit found, 100, edit visited)
+  expect found == holds and newer.summary?.first_end == 50
+
+  walk = Walk { ahead: [Node { ..newer, page: older.page }] }
+  expect walk.fill(edit pages, edit found, 100, edit visited) fails Damaged { .. }
 }

@@ -18,7 +18,7 @@ import ./batch { Batch, Line, Section }
 import ./buckets { Bucket, bucket_for }
 import ./chains { Chains, Heads }
 import ./changes { Change, Refusal }
-import ./damage { Damaged }
+import ./damage { Damaged, mix }
 import ./directory { Directory, id_of, key_of }
 import ./first_format
 import ./journal { PageNumber }

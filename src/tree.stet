@@ -2,11 +2,11 @@
 // an older tree. An entry here may be any kind of cell, and the tree's owner knows which.
 import ./damage { Damaged }
 import ./journal { PageNumber }
-import ./page { Cell, Child, Entry, entries_of }
+import ./page { Cell, Child, Entry, Summary, entries_of }
 import ./pager { Pager }
 
 // A leaf's height is 0.
-pub data Node { low: Entry, page: PageNumber, height: u8 }
+pub data Node { low: Entry, page: PageNumber, height: u8, summary: Summary? = none }
 
 pub data Tree { root: Node? = none, size: Size = 0 }
 
@@ -19,7 +19,14 @@ pub fn Node.children(self, edit pages: Pager) -> List<Child> {
 }
 
 pub fn Node.below(self, child: Child) -> Node {
-  Node { low: child.low, page: child.page, height: @height - 1 }
+  Node { low: child.low, page: child.page, height: @height - 1, summary: child.summary }
+}
+
+fn Node.link(self) -> Child { Child { low: @low, page: @page, summary: @summary } }
+
+fn link_to_branch(number: PageNumber, children: [Child]) -> Child {
+  summary = page.join_summaries(children, child => child.summary)
+  Child { low: children[0].low, page: number, summary }
 }
 
 // Adds the leaf's entries to the list. `wanted` is how many pages the caller expects to read in a
@@ -27,7 +34,9 @@ pub fn Node.below(self, child: Child) -> Node {
 pub fn Node.read_leaf<T: Cell>(self, edit pages: Pager, wanted: Size, edit entries: List<T>) {
   start = entries.size
   _ = pages.read_page(@page, wanted, payload => T.decode_leaf(payload, edit entries))
-  if entries.get(start)?.entry() != @low { fail pager.wrong_page(@page) }
+  if entries.get(start)?.entry() != @low or T.summarize(entries[start..]) != @summary {
+    fail pager.wrong_page(@page)
+  }
 }
 
 // The subtrees that a walk hasn't reached, with the next one last, and what `fill` has given so
@@ -40,7 +49,7 @@ pub fn Tree.walk(self) -> Walk {
 
 pub fn Walk.enter(edit self, edit pages: Pager, branch: Node) {
   children = branch.children(edit pages)
-  if children[0].low != branch.low { fail pager.wrong_page(branch.page) }
+  if link_to_branch(branch.page, children) != branch.link() { fail pager.wrong_page(branch.page) }
   for child in reverse children { @ahead.push(branch.below(child)) }
 }
 
@@ -137,7 +146,7 @@ pub fn Builder.add_subtree(edit self, edit pages: Pager, node: Node) -> Bool {
     @write_branches(edit pages, height)
   }
 
-  @add_child(node.height, Child { low: node.low, page: node.page })
+  @add_child(node.height, node.link())
   true
 }
 
@@ -151,7 +160,7 @@ pub fn Builder.finish(take self, edit pages: Pager) -> Node? {
   var height = 0
   while height < @levels.size {
     if height == @levels.size - 1 and @levels[height] is [root] {
-      return Node { low: root.low, page: root.page, height: u8(height) }
+      return Node { low: root.low, page: root.page, height: u8(height), summary: root.summary }
     }
 
     @write_branches(edit pages, height)
@@ -173,7 +182,7 @@ fn write_leaf<T: Cell>(
 ) -> Child {
   number = pages.add_page((edit payload) => T.encode_leaf(edit payload, entries))
   in_leaves = proof_only(in_leaves + entries)
-  Child { low: entries[0].entry(), page: number }
+  Child { low: entries[0].entry(), page: number, summary: T.summarize(entries) }
 }
 
 fn Builder.write_leaves(edit self, edit pages: Pager) {
@@ -195,7 +204,7 @@ fn Builder.write_branches(edit self, edit pages: Pager, height: Size) {
   for (start, end) in even_shares(children.size, @branch_capacity()) {
     number =
       pages.add_page((edit payload) => page.encode_branch(edit payload, children[start..end]))
-    @add_child(height + 1, Child { low: children[start].low, page: number })
+    @add_child(height + 1, link_to_branch(number, children[start..end]))
   }
 }
 
