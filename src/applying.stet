@@ -106,29 +106,30 @@ fn Store.apply_section(edit self, take section: Section) -> List<Refused> {
 }
 
 // Acknowledgements usually come in the order of the due list, so one pass takes their entries out
-// of the ready queue. It has only live entries, so a match also gives the reminder's time, with no
+// of its two trees. They have only live entries, so a match also gives the reminder's time, with no
 // need for the directory. If the acknowledgement is refused after all, `decide` files a new entry.
+// That loses no hold, since an earlier line must then have moved the reminder.
 fn Store.dequeue_acknowledged(edit self, edit section: Section) {
   // `decide_usual` accepts a match without asking the rule again. So a line only becomes one if
   // the queue had its reminder at the time that it names, and that time has come.
   claim before Line.mark_matched(line) {
-    last Editor.remove(_, _, entry) returned true
+    last Editors.remove(_, _, entry) returned true
       and last batch.Block.ack_time(_, line, _) returned time
       and entry == (Entry { id: id_of(line.key), due: time })
   }
 
-  claim before Editor.remove(_, _, entry) { entry.due <= old @wheel.clock }
+  claim before Editors.remove(_, _, entry) { entry.due <= old @wheel.clock }
 
-  var editor = Editor.new<Entry>(@pages, @ready), latest = Entry { id: 0, due: 0 }
+  var editors = @start_editing(), latest = Entry { id: 0, due: 0 }
   section.prepare(review => {
     entry = Entry.of(review)
     refusal_if_queued = Change.acknowledge(review).refusal(review.due, @wheel.clock)
     if is_before(entry, latest) or refusal_if_queued is not none { return false }
     latest = entry
-    editor.remove(edit @pages, entry)
+    editors.remove(edit @pages, entry)
   })
 
-  @finish_editing(editor)
+  @finish_editing(editors)
 }
 
 // Looks up each reminder whose first line has no matched acknowledgement.
@@ -261,18 +262,20 @@ fn Store.decide_reminder(
   }
 
   (key, id, clock) = (lines[0].key, id_of(lines[0].key), @clock())
-  var last = first, filed = first
+  var last = first, filed = first, keeps_hold = true
   for done, line in lines {
     invariant last == time_after(section, lines[..done], first, clock)
     invariant filed
       == if lines[..done].any(earlier => earlier.has_matched_ack()) { no_time } else { first }
 
     if line.has_matched_ack() { filed = no_time }
-    last = decide_line(section, line, last, clock, edit progress.refusals)
+    last = decide_line(section, line, last, clock, edit keeps_hold, edit progress.refusals)
   }
 
   if last != first { progress.new_times.push(Entry { id: key, due: last }) }
-  if last != filed {
+
+  // A hold is kept in its entry, so that has to be replaced even if it comes back to the same time.
+  if last != filed or (not keeps_hold and @may_be_taken(filed)) {
     if filed != no_time { @withdraw(Entry { id, due: filed }, edit progress) }
     if last != no_time { progress.new_entries.push(Entry { id, due: last }) }
   }
@@ -280,12 +283,15 @@ fn Store.decide_reminder(
   @directory.size += Int(last != no_time) - Int(first != no_time)
 }
 
-// Returns the reminder's time after the line.
+fn Store.may_be_taken(self, due: TimeOrNone) -> Bool { @taken.size > 0 and due <= @wheel.hand }
+
+// Returns the reminder's time after the line. It clears `keeps_hold` if any hold is forgotten.
 inline fn decide_line(
   section: Section,
   line: Line,
   time: TimeOrNone,
   clock: Time,
+  edit keeps_hold: Bool,
   edit refusals: List<Refused>,
 ) -> TimeOrNone {
   claim result == line.time_after(section, time, clock)
@@ -306,6 +312,7 @@ inline fn decide_line(
     if change.refusal(Time.of(last), clock) is some(reason) {
       refusals.push(Refused { position: section.position(line), id: change.id(), reason })
     } else {
+      if not change.keeps_hold(Time.of(last)) { keeps_hold = false }
       last = match change {
         :schedule(review) => review.due
         :next(_, new_time) => new_time
@@ -336,7 +343,7 @@ fn Store.leave_dead(edit self, entry: Entry) {
   @withdrawals.push(edit @pages, @wheel.count_withdrawal(entry.due), entry)
 }
 
-// An entry that hasn't reached the ready queue is in the chain that's being poured.
+// An entry that's neither ready nor taken is in the chain that's being poured.
 fn Store.dequeue(edit self, edit departures: List<Entry>) {
   claim if succeeds {
     every entry: Entry {
@@ -347,17 +354,17 @@ fn Store.dequeue(edit self, edit departures: List<Entry>) {
   if departures.is_empty() { return }
 
   ready.sort(edit @sorter, edit departures)
-  var editor = Editor.new<Entry>(@pages, @ready)
+  var editors = @start_editing()
   for done, entry in departures {
     invariant every other: Entry {
-      @live_count(other) + editor.changes().count_of(other)
+      @live_count(other) + editors.changes().count_of(other)
         == (old self).live_count(other) - departures[..done].count_of(other)
     }
 
-    if editor.remove(edit @pages, entry) { continue }
+    if editors.remove(edit @pages, entry) { continue }
     if @wheel.pouring.is_empty() { fail no_live_entry() }
     @leave_dead(entry)
   }
 
-  @finish_editing(editor)
+  @finish_editing(editors)
 }

@@ -56,7 +56,13 @@ fn PageUses.add_extent(edit self, extent: Extent) {
 fn Store.survey(edit self, count: fn([Entry], Int)) -> Census {
   var uses = PageUses { is_used: List.filled_by(@pages.page_count(), i => i < journal.first_page) }
   @survey_directory(edit uses, entries => count(entries, -1))
-  @survey_ready_queue(edit uses, entries => count(entries, 1))
+  @survey_queue<Entry>(@ready, edit uses, entries => count(entries, 1))
+  hand = @wheel.hand
+  @survey_queue<Hold>(@taken, edit uses, holds => {
+    insist(holds.all(held => held.review.due <= hand), "a review was taken too soon")
+    insist(holds.all(held => held.tries > 0), "a taken review has no count")
+    count(holds.map(held => Entry.of(held.review)), 1)
+  })
 
   var unmatched = Bag(@wheel.pouring.withdrawals)
   withdrawals = survey_chains(
@@ -111,13 +117,19 @@ fn Store.survey_directory(edit self, edit uses: PageUses, visit: fn([Entry])) {
   if size != @directory.size { fail tree.wrong_size() }
 }
 
-fn Store.survey_ready_queue(edit self, edit uses: PageUses, visit: fn([Entry])) {
-  var walk = @ready.walk(), entries = List<Entry>(), visited = List<PageNumber>()
+fn Store.survey_queue<T: page.Cell>(
+  edit self,
+  queue: Tree,
+  edit uses: PageUses,
+  visit: fn([T]) fails Damaged,
+) {
+  var walk = queue.walk(), entries = List<T>(), visited = List<PageNumber>()
   var size = 0, previous: Entry? = none
   while not walk.ahead.is_empty() {
     entries.clear()
     walk.fill(edit @pages, edit entries, entries_per_read, edit visited)
-    for entry in entries {
+    for cell in entries {
+      entry = cell.entry()
       if previous is some(lower) and not is_before(lower, entry) { fail tree.out_of_order() }
       previous = entry
     }
@@ -134,7 +146,7 @@ fn Store.survey_ready_queue(edit self, edit uses: PageUses, visit: fn([Entry])) 
   }
 
   for number in visited { uses.add(number) }
-  if size != @ready.size { fail tree.wrong_size() }
+  if size != queue.size { fail tree.wrong_size() }
 }
 
 // Returns how many entries each bucket has, and then the chain that's being poured.

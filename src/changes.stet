@@ -39,6 +39,11 @@ pub fn Change.refusal(self, scheduled: Time?, clock: Time) -> Refusal? {
   if review.due != due { :other_time } else if due > clock { :not_due } else { none }
 }
 
+// Whether a review still has its hold and its count once the change has been made.
+pub fn Change.keeps_hold(self, scheduled: Time?) -> Bool {
+  self is :schedule(review) and review.due == scheduled
+}
+
 pub proof fn refusals_match_ack(review: Reminder, new_time: Time, scheduled: Time?, clock: Time) {
   claim Change.next(review, new_time).refusal(scheduled, clock)
     == Change.acknowledge(review).refusal(scheduled, clock)

@@ -169,6 +169,10 @@ fn report_store_error(error: StoreError) -> u8 {
     :exists => io.report(exit_refused, "wheel: that folder already has a store")
     :clock_is_later(clock) =>
       io.report(exit_refused, "wheel: the clock is at {format_time(clock)}, and can't go back")
+    :until_has_come(clock) => io.report(
+      exit_refused,
+      "wheel: UNTIL has to be after the clock, which is at {format_time(clock)}",
+    )
   }
 }
 

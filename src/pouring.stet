@@ -171,8 +171,8 @@ fn Store.queue_arrivals(edit self) {
   if @arrivals.is_empty() { return }
 
   ready.sort(edit @sorter, edit @arrivals)
-  var editor = Editor.new<Entry>(@pages, @ready)
-  editor.insert_all(edit @pages, @arrivals)
-  @finish_editing(editor)
+  var editors = @start_editing()
+  editors.ready.insert_all(edit @pages, @arrivals)
+  @finish_editing(editors)
   @arrivals.clear()
 }

@@ -1,4 +1,5 @@
-// Changes the ready queue, which is a tree in order of time and then of id.
+// Changes the ready queue and the taken reviews. Each is a tree in order of time and then of id.
+import ./hold { Hold }
 import ./ledger { Ledger }
 import ./page { Cell, Entry }
 import ./pager { Pager }
@@ -210,4 +211,14 @@ fn Editor.open(edit self, edit pages: Pager, node: Node) {
   @leaves_in_row += 1
   node.read_leaf(edit pages, @walk.pages_in_row(node, 1 + @leaves_in_row / 4), edit @leaf)
   @opened = proof_only(@opened + @leaf)
+}
+
+// An entry whose minute has come may be in either tree.
+pub data Editors { ready: Editor<Entry>, taken: Editor<Hold> }
+
+pub spec fn Editors.changes(self) -> Ledger { @ready.changes().joined(@taken.changes()) }
+
+// Returns false if the entry is in neither.
+pub inline fn Editors.remove(edit self, edit pages: Pager, entry: Entry) -> Bool {
+  @ready.remove(edit pages, entry) or @taken.remove(edit pages, entry)
 }

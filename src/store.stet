@@ -2,14 +2,14 @@
 //
 // The directory gives each reminder's time. Its entry waits in a chain, and is poured into finer
 // buckets until its minute comes. It then joins the ready queue, which is sorted, and stays there
-// until it's withdrawn.
+// until it's taken or withdrawn.
 //
 // To find an entry in a chain would take a search. So one that's withdrawn is left there, dead, and
 // a copy goes in that bucket's chain of withdrawals. A pour drops one entry for each of those, and
 // never needs the directory.
 //
 // The state is whole after each batch and each step of a pour, so a commit can follow any of them.
-part applying, audit, pouring
+part applying, audit, pouring, taking
 
 import bytes { Bytes }
 import io
@@ -21,17 +21,18 @@ import ./changes { Change, Refusal }
 import ./damage { Damaged, mix }
 import ./directory { Directory, id_of, key_of }
 import ./first_format
+import ./hold { Hold }
 import ./journal { PageNumber }
 import ./ledger { Ledger }
 import ./page { Entry, Extent, TimeOrNone, no_time }
 import ./pager { Pager, Tuning, wrong_page }
-import ./ready { Editor, is_before }
-import ./reminder { Reminder, Time }
+import ./ready { Editor, Editors, is_before }
+import ./reminder { Reminder, Time, max_time }
 import ./sorter { Sorter }
 import ./tree { Builder, Tree }
 import ./wheel { Chain, TimingWheel }
 
-pub type StoreError = missing | exists | clock_is_later(clock: Time)
+pub type StoreError = missing | exists | clock_is_later(clock: Time) | until_has_come(clock: Time)
 
 data RootRecord {
   wheel: TimingWheel,
@@ -39,6 +40,7 @@ data RootRecord {
   withdrawals: Heads,
   directory: Directory,
   ready: Tree,
+  taken: Tree = Tree {},
 }
 
 RootRecord is Bytes { is_saved = true }
@@ -53,6 +55,7 @@ pub type Store {
   withdrawals: Chains,
   directory: Directory,
   ready: Tree,
+  taken: Tree,
   arrivals: List<Entry> = [],
   dead: Bag = Bag(0),
   sorter: Sorter<Entry> = Sorter.new<Entry>(),
@@ -78,7 +81,16 @@ fn Store.new(take pages: Pager, take lock: io.Lock, take root: RootRecord) -> St
   entries = Chains(pages, take root.entries)
   withdrawals = Chains(pages, take root.withdrawals)
   directory = take root.directory
-  Store { pages, lock, wheel: root.wheel, entries, withdrawals, directory, ready: root.ready }
+  Store {
+    pages,
+    lock,
+    wheel: root.wheel,
+    entries,
+    withdrawals,
+    directory,
+    ready: root.ready,
+    taken: root.taken,
+  }
 }
 
 // It replaces the folder's store at its first commit.
@@ -193,24 +205,30 @@ fn Store.root_record(self) -> RootRecord {
     withdrawals: @withdrawals.heads,
     directory: @directory,
     ready: @ready,
+    taken: @taken,
   }
 }
 
-fn Store.finish_editing(edit self, take editor: Editor<Entry>) {
+fn Store.start_editing(self) -> Editors {
+  Editors { ready: Editor.new<Entry>(@pages, @ready), taken: Editor.new<Hold>(@pages, @taken) }
+}
+
+fn Store.finish_editing(edit self, take editors: Editors) {
   claim if succeeds {
     every entry: Entry {
-      @live_count(entry) == (old self).live_count(entry) + editor.changes().count_of(entry)
+      @live_count(entry) == (old self).live_count(entry) + editors.changes().count_of(entry)
     }
   }
 
-  @queued = proof_only(@queued.joined(editor.changes()))
-  @ready = editor.finish(edit @pages)
+  @queued = proof_only(@queued.joined(editors.changes()))
+  @ready = (take editors.ready).finish(edit @pages)
+  @taken = (take editors.taken).finish(edit @pages)
 }
 
 pub fn Store.clock(self) -> Time { @wheel.clock }
 
 pub fn Store.status(self) -> Status {
-  Status { wheel: @wheel, reminders: @directory.size, ready: @ready.size }
+  Status { wheel: @wheel, reminders: @directory.size, ready: @ready.size + @taken.size }
 }
 
 pub fn Store.scheduled_time(edit self, id: u64) -> Time? {
@@ -237,6 +255,13 @@ spec fn has_read_start_of(queue: [Entry]) -> Bool {
 
 // Finishes any pour, and returns the due reviews in order of time and then of id.
 pub fn Store.due(edit self, limit: Size? = none) -> List<Reminder> {
+  untaken = @list_untaken(limit)
+  taken = @list_taken(limit).map(held => held.review)
+  if taken.is_empty() { untaken } else { merge_oldest(untaken, taken, limit, review => review) }
+}
+
+// Like `due`, but only for the reviews that have never been taken.
+fn Store.list_untaken(edit self, limit: Size?) -> List<Reminder> {
   // No review is delivered early, whatever the pages hold.
   claim if succeeds {
     every review in result { review.due <= old @wheel.clock }

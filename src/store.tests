@@ -48,6 +48,39 @@ test "a review is due from its exact second until it's acknowledged" {
   expect store.apply(:acknowledge(review(1, day + 30))) == :not_scheduled
 }
 
+test "a review is held until its exact second, and then has its old place" {
+  var store = new_store("store", 100)
+  store.schedule_all([review(1, 50), review(2, 60)])
+  expect store.hand_out(100, limit: each(0, 1)) fails StoreError.until_has_come(100)
+  expect store.hand_out(day, limit: 1) == [Hold { review: review(1, 50), tries: 1, until: day }]
+  expect store.advance(day - 1) and store.hand_out(2 * day).map(held => held.review.id) == [2]
+
+  store.schedule_all([review(3, 55), review(4, 45)])
+  expect store.advance(day)
+  expect store.hand_out(2 * day).map(held => (held.review.id, held.tries))
+    == [(4, 1), (1, 2), (3, 1)]
+  expect store.due().map(listed => listed.id) == [4, 1, 3, 2] and store.status().ready == 4
+}
+
+test "taking a review doesn't read or write the pages of those that are held" {
+  var store = new_store("store", day)
+  expect store.apply_all(batch_of(List.filled_by(2000, id => Change.schedule(review(id, id)))))
+    == []
+  for (until, limit) in [(3 * day, 900), (2 * day, 1), (3 * day, 900)] {
+    expect store.hand_out(until, limit).size == limit
+  }
+
+  expect store.advance(2 * day)
+  store.commit()
+  (reads, writes) = (Disk.read_at_yielding.calls.size, Disk.write_at.calls.size)
+  expect store.hand_out(3 * day, 2).map(held => held.review.id) == [900, 1801]
+  store.commit()
+
+  // The holds have 600 pages.
+  expect reads < Disk.read_at_yielding.calls.size < reads + 50
+  expect Disk.write_at.calls[writes..].sum(call => call.args.data.size) < 50 * journal.page_size
+}
+
 test "a late acknowledgement leaves a rescheduled review alone" {
   var store = new_store("store", 100)
   store.schedule_all([review(1, 50), review(1, 90)])
@@ -147,6 +180,7 @@ test "a slot has room for the largest counts in every bucket" {
   heads = Heads { extents: List.filled(buckets.bucket_count + 3, extent), inbox_sizes: [most; 2] }
   low = Entry { id: u64.max_value(), due: no_time }
   full = Tree { root: tree.Node { low, page: last_page, height: 255 }, size: most }
+  summary = page.Summary { first_end: max_time, checksum: last_page }
   runs = Directory { runs: List.filled(220, full), size: most }
   root = RootRecord {
     wheel: TimingWheel(max_time),
@@ -154,6 +188,7 @@ test "a slot has room for the largest counts in every bucket" {
     withdrawals: heads,
     directory: runs,
     ready: full,
+    taken: Tree { ..full, root: tree.Node { low, page: last_page, height: 255, summary } },
   }
 
   counts = bytes.encode((most, most)).size * (buckets.bucket_count + 1)
@@ -173,6 +208,10 @@ table Slip   | problem: Str {
   miscounted | "a chain's size is wrong"
   uncounted  | "a chain has dead entries that weren't counted"
   leak       | "a page is neither used nor free"
+  held_twice | "a reminder has two live entries"
+  held_stale | "a dead entry is ready"
+  held_early | "a review was taken too soon"
+  no_tries   | "a taken review has no count"
 }
 
 fn Store.add_to_directory(edit self, id: u64, due: TimeOrNone) {
@@ -181,6 +220,12 @@ fn Store.add_to_directory(edit self, id: u64, due: TimeOrNone) {
   run = Tree { root: builder.finish(edit @pages), size: 1 }
   @directory.size += Int(due != no_time) - Int(@scheduled_time(id) is not none)
   @directory.add_run(edit @pages, run)
+}
+
+fn Store.add_hold(edit self, due: Time, tries: u64) {
+  var editors = @start_editing()
+  editors.taken.insert_all(edit @pages, [Hold { review: review(2, due), tries, until: day }])
+  @finish_editing(editors)
 }
 
 test "the audit notices each kind of slip" {
@@ -199,6 +244,13 @@ test "the audit notices each kind of slip" {
     :miscounted => store.wheel.file([entry], (_, _) => {})
     :uncounted => store.add_to_directory(1, no_time)
     :leak => _ = store.pages.add_page((edit _) => 0)
+    :held_twice => {
+      store.schedule_all([review(2, 0)])
+      store.add_hold(due: 0, tries: 1)
+    }
+    :held_stale => store.add_hold(due: 0, tries: 1)
+    :held_early => store.add_hold(due: 1, tries: 1)
+    :no_tries => store.add_hold(due: 0, tries: 0)
   }
 
   problem = "{store.audit()}" catch Damaged(found) { found.problem.unquoted() }
@@ -276,15 +328,31 @@ test "a batch acts as its changes would, one at a time" (seed: u64) {
 }
 
 // The spec, with no wheel.
-type Model { clock: Time, times: Map<u64, Time> = Map() }
+type Model { clock: Time, times: Map<u64, Time> = Map(), holds: Map<u64, Hold> = Map() }
 
 fn Model.due(self) -> List<Reminder> {
   all = @times.map((id, due) => Reminder { id, due })
   all.filter(listed => listed.due <= @clock).sorted_by(listed => (listed.due, listed.id))
 }
 
+fn Model.taken(self) -> List<Hold> { @due().filter_map(listed => @holds.get(listed.id)) }
+
+fn Model.hand_out(edit self, until: Time, limit: Size? = none) -> List<Hold> {
+  var handed = List<Hold>()
+  for listed in @due() {
+    earlier: Hold? = @holds.get(listed.id)
+    if handed.size == limit or (earlier is some(held) and @clock < held.until) { continue }
+    latest = Hold { review: listed, tries: (earlier?.tries else 0) + 1, until }
+    @holds[listed.id] = latest
+    handed.push(latest)
+  }
+
+  handed
+}
+
 fn Model.apply(edit self, change: Change) -> Refusal? {
   match (change, @times.get(change.id())) {
+    (:schedule(wanted), some(due)) if wanted.due == due => return none
     (:schedule(wanted), _) => @times[wanted.id] = wanted.due
     (:next(named, new_time), _) => {
       if @apply(:acknowledge(named)) is some(refusal) { return refusal }
@@ -296,6 +364,7 @@ fn Model.apply(edit self, change: Change) -> Refusal? {
     else => _ = @times.swap_remove(change.id())
   }
 
+  _ = @holds.swap_remove(change.id())
   none
 }
 
@@ -339,27 +408,29 @@ fn changes_around_70() -> List<Change> {
 
 test "every batch of two changes to a reminder agrees with a plain map" {
   var store = new_store("store", 70), model = Model { clock: 70 }
+  is_taken = each(false, true)
   for setup in changes_around_70().filter(change => change is :schedule(_) | :cancel(_)) {
     for first in changes_around_70() {
       for second in changes_around_70() {
         expect store.apply(setup) == model.apply(setup)
+        if is_taken { expect store.hand_out(80) == model.hand_out(80) }
         expected = apply_in_turn([first, second], change => model.apply(change))
         expect store.apply_all(batch_of([first, second])) == expected
         expect store.scheduled_time(1) == model.times.get(1) and store.due() == model.due()
-        expect store.audit().reminders == model.times.size
+        expect store.audit().reminders == model.times.size and store.list_taken() == model.taken()
       }
     }
   }
 }
 
-fn take_random_step(edit store: Store, edit model: Model, edit rng: random.Rng) {
+fn take_random_step(edit store: Store, edit model: Model, edit rng: random.Rng, takes: Bool) {
   id = u64(rng.below(30))
   var time = random_time(edit rng, model.clock)
 
   // Reminders that share a time make chains of several pages.
   if rng.below(2) == 0 and rng.choice(model.times.values()) is some(taken) { time = taken }
   match rng.below(16) {
-    0 => expect (store.apply(:cancel(id)) is none) == (model.times.swap_remove(id) is not none)
+    0 => expect store.apply(:cancel(id)) == model.apply(:cancel(id))
     1 | 2 => {
       delivered = Reminder {
         id,
@@ -368,7 +439,7 @@ fn take_random_step(edit store: Store, edit model: Model, edit rng: random.Rng) 
 
       is_due = model.due().has(delivered)
       expect (store.apply(:acknowledge(delivered)) is none) == is_due
-      if is_due { _ = model.times.swap_remove(id) }
+      _ = model.apply(:acknowledge(delivered))
     }
     3 | 4 => {
       model.clock = max(model.clock, time)
@@ -383,23 +454,41 @@ fn take_random_step(edit store: Store, edit model: Model, edit rng: random.Rng) 
       expected = apply_in_turn(given, change => model.apply(change))
       expect store.apply_all(batch_of(given)) == expected
     }
+    8 | 9 if takes and model.clock < max_time => {
+      (until, limit) = (max(time, model.clock + 1), rng.below(12))
+      expect store.hand_out(until, limit) == model.hand_out(until, limit)
+    }
+    10 if takes and rng.choice(model.holds.values()) is some(held) => {
+      model.clock = max(model.clock, held.until - rng.below(2))
+      _ = store.advance(model.clock, max_steps: rng.below(6))
+    }
     else => {
       expect store.apply(:schedule(Reminder { id, due: time })) is none
-      model.times[id] = time
+      _ = model.apply(:schedule(Reminder { id, due: time }))
     }
   }
 
   expect store.scheduled_time(id) == model.times.get(id)
+  most = rng.below(40)
+  expect store.list_taken(most) == model.taken().first_items(most)
 }
 
 test "the store agrees with a plain map" (seed: u64, start: Time) {
+  expect_agreement(seed, start, takes: false)
+}
+
+test "so does one whose reviews are taken" (seed: u64, start: Time) {
+  expect_agreement(seed, start, takes: true)
+}
+
+fn expect_agreement(seed: u64, start: Time, takes: Bool) {
   var rng = random.new(seed), model = Model { clock: start }
   create("store", start)
   for _ in 0..8 {
     with_store(
       "store",
       small,
-      (edit store) => for _ in 0..20 { take_random_step(edit store, edit model, edit rng) },
+      (edit store) => for _ in 0..20 { take_random_step(edit store, edit model, edit rng, takes) },
     )
 
     expect with_store("store", small, (edit store) => store.audit()).reminders == model.times.size
