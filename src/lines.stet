@@ -1,7 +1,8 @@
-// The lines that `batch` reads and `due` prints.
+// The lines that `batch` reads, and that `due`, `take` and `taken` print.
 import io
 import ./changes { Change }
 import ./digits { non_digits, read_number, write_number }
+import ./hold { Hold }
 import ./reminder { Reminder, Time, format_time }
 
 pub data BadLine { number: Int, problem: LogLine }
@@ -197,37 +198,58 @@ inline fn days_since_1970(year: u64, month: u64, day: u64) -> u64? {
 
 inline fn leap_years_through(year: u64) -> u64 { year / 4 - year / 100 + year / 400 }
 
-// Gathers the lines of a due list. Its neighbors mostly share a minute, so that minute's text is
-// kept, as far as the seconds.
+// Neighbors in a list mostly share a minute, so that minute's text is kept, as far as the seconds.
+type TimeColumn { minute: Int = -60, minute_text: (u64, u64) = (0, 0) }
+
+// Writes a space, the time and a newline. Returns where the newline is.
+inline fn TimeColumn.write(edit self, edit line: [u8], at: Int, time: Time) -> Int {
+  if not @minute <= time < @minute + 60 { @begin_minute(time / 60 * 60) }
+
+  second = u64(time - @minute)
+  line[at] = ' '
+  line.store_le64(at + 1, @minute_text.0)
+  line.store_le64(at + 9, @minute_text.1)
+  line.store_le64(at + 17, end_of_line | ((second / 10) << 8) | ((second % 10) << 16))
+  at + 1 + utc_size
+}
+
+const end_of_line = ":00Z\n".bytes.load_le64_padded()
+
+fn TimeColumn.begin_minute(edit self, minute: Time) {
+  text = format_time(minute)
+  @minute = minute
+  @minute_text = (text.bytes.load_le64(0), text.bytes.load_le64(8))
+}
+
+// Gathers the lines of a list.
 pub type Printer {
   buffer: List<u8>,
   filled: Size = 0,
-  minute: Int = -60,
-  minute_text: (u64, u64) = (0, 0),
+  due: TimeColumn = TimeColumn {},
+  until: TimeColumn = TimeColumn {},
 }
 
 pub fn Printer.new() -> Printer { Printer { buffer: List.filled(buffer_size, u8(0)) } }
 
 pub fn Printer.add<E>(edit self, review: Reminder, write: fn([u8]) fails E) {
   if @filled + line_room > @buffer.size { @flush(write) }
-  if not @minute <= review.due < @minute + 60 { @begin_minute(review.due / 60 * 60) }
 
   edit line = @buffer[@filled..@filled + line_room]
   at = write_number(edit line, review.id)
-  second = u64(review.due - @minute)
-  line[at] = ' '
-  line.store_le64(at + 1, @minute_text.0)
-  line.store_le64(at + 9, @minute_text.1)
-  line.store_le64(at + 17, end_of_line | ((second / 10) << 8) | ((second % 10) << 16))
-  @filled += at + utc_size + 2
+  @filled += @due.write(edit line, at, review.due) + 1
 }
 
-const end_of_line = ":00Z\n".bytes.load_le64_padded()
+pub fn Printer.add_hold<E>(edit self, held: Hold, shows_until: Bool, write: fn([u8]) fails E) {
+  if @filled + line_room > @buffer.size { @flush(write) }
 
-fn Printer.begin_minute(edit self, minute: Time) {
-  text = format_time(minute)
-  @minute = minute
-  @minute_text = (text.bytes.load_le64(0), text.bytes.load_le64(8))
+  edit line = @buffer[@filled..@filled + line_room]
+  var at = write_number(edit line, held.review.id)
+  at = @due.write(edit line, at, held.review.due)
+  line[at] = ' '
+  at += 1 + write_number(edit line[at + 1..], held.tries)
+  if shows_until { at = @until.write(edit line, at, held.until) }
+  line[at] = '\n'
+  @filled += at + 1
 }
 
 pub fn Printer.flush<E>(edit self, write: fn([u8]) fails E) {

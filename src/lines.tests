@@ -128,3 +128,17 @@ test "a list is printed as plain formatting would print it" (seed: u64) {
   printer.flush(text => printed.extend(text))
   expect printed == expected.bytes
 }
+
+test "so are holds, even the longest" (holds: List<Hold>, shows_until: Bool) {
+  last = Reminder { id: u64.max_value(), due: max_time }
+  longest = Hold { review: last, tries: u64.max_value(), until: max_time }
+  var printer = Printer(), printed = List<u8>(), expected = ""
+  for held in holds + List.filled(300, longest) {
+    printer.add_hold(held, shows_until, text => printed.extend(text))
+    expected.add("{held.review.id} {format_time(held.review.due)} {held.tries}")
+    expected.add(if shows_until { " {format_time(held.until)}\n" } else { "\n" })
+  }
+
+  printer.flush(text => printed.extend(text))
+  expect printed == expected.bytes
+}

@@ -8,6 +8,7 @@ import ./batch { Batch }
 import ./buckets { Level }
 import ./changes { Change, Refusal }
 import ./damage { Damaged }
+import ./hold { Hold }
 import ./lines { BadLine, Printer }
 import ./reminder { Reminder, Time, format_time }
 import ./store { StoreError, with_store }
@@ -16,11 +17,14 @@ import ./store { StoreError, with_store }
 data Options { folder: cli.File, command: Command }
 
 type Command =
-  | init(time: TimeOperand)  // create a store, with its clock at TIME
-  | schedule(id: u64, time: TimeOperand)  // add a reminder, or move it
-  | cancel(id: u64)  // remove a reminder, due or not
+  | init(time: TimeOperand)                     // create a store, with its clock at TIME
+  | schedule(id: u64, time: TimeOperand)        // add a reminder, or move it
+  | cancel(id: u64)                             // remove a reminder, due or not
   | advance(time: TimeOperand, AdvanceOptions)  // move the clock forward
-  | due(DueOptions)  // list the due reviews, oldest first
+  | due(ListOptions)                            // list the due reviews, oldest first
+  // list the due reviews that aren't held, and hold them
+  | hand_out(until: TimeOperand, ListOptions)
+  | taken(ListOptions)  // list the due reviews that have been taken, with their holds
   | ack(id: u64, time: TimeOperand)  // acknowledge a review that `due` listed
   | next(id: u64, time: TimeOperand, new: TimeOperand)  // acknowledge it, and schedule it for NEW
   | batch  // run the schedule, cancel, ack and next lines on standard input
@@ -32,11 +36,12 @@ data AdvanceOptions {
   steps: Size?,  // stop pouring after this many steps
 }
 
-data DueOptions {
+data ListOptions {
   limit: Size?,  // list at most this many
 }
 
 Options is cli.Cli { folder as "FOLDER", command as "COMMAND" }
+Command is cli.Cli { hand_out as "take" }
 
 type TimeOperand { seconds: Time }
 
@@ -60,7 +65,8 @@ fn run(folder: Path, command: Command) -> u8 {
   claim if succeeds { with_store returned _ or store.create returned _ }
   claim before print_lines(_) { with_store returned _ }
   claim before print_reviews(_) { with_store returned _ }
-  claim never uses Console except [print_lines, print_reviews]
+  claim before print_holds(_, _) { with_store returned _ }
+  claim never uses Console except [print_lines, print_reviews, print_holds]
 
   // What `due` prints is the engine's list.
   claim before print_reviews(reviews) {
@@ -81,6 +87,14 @@ fn run(folder: Path, command: Command) -> u8 {
       print_lines([if is_caught_up { "caught up" } else { "more to pour" }])
     }
     :due(options) => print_reviews(with_store(folder, (edit opened) => opened.due(options.limit)))
+    :hand_out(until, options) => {
+      holds = with_store(folder, (edit opened) => opened.hand_out(until.seconds, options.limit))
+      print_holds(holds, shows_until: false)
+    }
+    :taken(options) => {
+      holds = with_store(folder, (edit opened) => opened.list_taken(options.limit))
+      print_holds(holds, shows_until: true)
+    }
     :show(id) => {
       due = with_store(folder, (edit opened) => opened.scheduled_time(id))
         else return report_refusal(id, :not_scheduled)
@@ -127,6 +141,16 @@ fn print_reviews(reviews: [Reminder]) {
   io.with_stdout(write => {
     var printer = Printer()
     for review in reviews { printer.add(review, write) }
+    printer.flush(write)
+  })
+}
+
+fn print_holds(holds: [Hold], shows_until: Bool) {
+  claim if succeeds { Printer.add_hold.calls.size == holds.size }
+
+  io.with_stdout(write => {
+    var printer = Printer()
+    for held in holds { printer.add_hold(held, shows_until, write) }
     printer.flush(write)
   })
 }

@@ -96,6 +96,33 @@ test "next acknowledges a review and schedules it again, or else does neither" w
   })
 }
 
+test "take hands out each due review once, until its hold ends" with scenarios {
+  with_three_reminders(() => {
+    expect wheel("advance 2027-01-09T00:00:00Z --steps 1") == "more to pour\n"
+    expect wheel("taken") == "" and wheel("take 2027-01-09T00:05:00Z --limit 0") == ""
+    expect wheel("status").contains("entries in the ready queue: 2\nentries being poured: 0\n")
+    expect wheel("take 2027-01-09T00:05:00Z --limit 1") == "1 2027-01-08T08:00:00Z 1\n"
+    expect wheel("take 2027-01-09T00:06:00Z") == "3 2027-01-08T09:10:30Z 1\n"
+    expect wheel("take 2027-01-09T00:06:00Z") == ""
+    expect run_command("store take 2027-01-09T00:00:00Z")
+      == failure(1, "UNTIL has to be after the clock, which is at 2027-01-09T00:00:00Z")
+    expect wheel("due") == "1 2027-01-08T08:00:00Z\n3 2027-01-08T09:10:30Z\n"
+
+    expect wheel("advance 2027-01-09T00:05:00Z") == "caught up\n"
+    expect wheel("taken --limit 1") == "1 2027-01-08T08:00:00Z 1 2027-01-09T00:05:00Z\n"
+    expect wheel("take 2027-01-09T00:07:00Z") == "1 2027-01-08T08:00:00Z 2\n"
+  })
+}
+
+test "a take whose reader has gone has still held its reviews" with scenarios {
+  with_three_reminders(() => {
+    process = start_command("store take 2027-01-08T09:05:00Z")
+    process.close_output()
+    expect process.wait_for_exit(1m) == 141
+    expect wheel("taken") == "1 2027-01-08T08:00:00Z 1 2027-01-08T09:05:00Z\n"
+  })
+}
+
 test "a batch that's empty, malformed or cut short changes nothing" with scenarios {
   with_three_reminders(() => {
     expect wheel("batch", "") == ""
