@@ -87,6 +87,7 @@ pub fn Store.apply_all(edit self, take given: Batch) -> List<Refused> {
 fn Store.apply_section(edit self, take section: Section) -> List<Refused> {
   claim never uses Pager.commit
 
+  @change_holds(edit section)
   @dequeue_acknowledged(edit section)
 
   var progress = Progress { run: Builder.new<Entry>(@pages) }
@@ -103,6 +104,20 @@ fn Store.apply_section(edit self, take section: Section) -> List<Refused> {
   @dequeue(edit progress.departures)
   @queue_arrivals()
   take progress.refusals
+}
+
+// No line of a batch takes a review, so a hold can only succeed if it names a try that's the latest
+// already. Those are all made now, in one pass. If `decide` refuses one after all, an earlier line
+// has forgotten that hold, so its entry is withdrawn anyway.
+fn Store.change_holds(edit self, edit section: Section) {
+  claim if succeeds { @has_reminders_of(old self) }
+
+  var editors = @start_editing()
+  section.match_holds(wanted => {
+    editors.taken.replace_if(edit @pages, wanted, latest => latest.tries == wanted.tries)
+  })
+
+  @finish_editing(editors)
 }
 
 // Acknowledgements usually come in the order of the due list, so one pass takes their entries out
@@ -297,11 +312,16 @@ inline fn decide_line(
   claim result == line.time_after(section, time, clock)
 
   // It's refused if it cancels nothing, or its ack names another time or one that hasn't come.
+  // So is a hold, and also unless its try was the latest and hasn't been forgotten.
   claim (old refusals).is_prefix_of(refusals)
   claim refusals.size
     == old refusals.size + Int(
       if line.acknowledges() {
         section.ack_time(line) != time or time > clock
+      } else if line.holds() {
+        section.hold_line(line).wanted.review.due != time
+          or time > clock
+          or not (old keeps_hold and section.hold_line(line).is_matched)
       } else {
         line.cancels() and time == no_time
       }
@@ -309,13 +329,21 @@ inline fn decide_line(
 
   var last = time
   section.each_change(line, change => {
-    if change.refusal(Time.of(last), clock) is some(reason) {
+    var refusal = change.refusal(Time.of(last), clock)
+    if refusal is none
+        and change is :hold(_)
+        and not (keeps_hold and section.hold_line(line).is_matched) {
+      refusal = :other_try
+    }
+
+    if refusal is some(reason) {
       refusals.push(Refused { position: section.position(line), id: change.id(), reason })
     } else {
       if not change.keeps_hold(Time.of(last)) { keeps_hold = false }
       last = match change {
         :schedule(review) => review.due
         :next(_, new_time) => new_time
+        :hold(_) => last
         :acknowledge(_) | :cancel(_) => no_time
       }
     }

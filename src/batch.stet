@@ -1,13 +1,16 @@
 // A batch of changes, packed tightly, and the order in which they're made.
 import ./changes { Change }
 import ./directory { id_of, key_of }
-import ./page { TimeOrNone, no_time }
+import ./hold { Hold }
+import ./page { Entry, TimeOrNone, no_time }
+import ./ready { is_before }
 import ./reminder { Reminder, Time }
 import ./sorter { Sorter }
 
 // One change, or an acknowledgement and the `schedule` for the same reminder that comes right after
 // it. From the top, `details` has its position in its section, its flags, and the last time that it
-// names. With no flags, it's a cancellation. A `next` has the same flags as those two changes.
+// names. A `next` has the same flags as those two changes. With no flags it has a number in place
+// of the time, which is 0 for a cancellation, and otherwise counts the holds in its block.
 pub data Line { key: u64, details: u64 }
 
 const time_mask: u64 = (1 << 38) - 1
@@ -32,7 +35,11 @@ pub inline fn Line.only_schedules(self) -> Bool { @flags() == schedule_flag }
 
 pub inline fn Line.schedules_after_match(self) -> Bool { @flags() == all_flags }
 
-pub spec fn Line.cancels(self) -> Bool { @flags() == 0 }
+inline fn Line.hold_number(self) -> Size { Int(@details & time_mask) }
+
+pub spec fn Line.cancels(self) -> Bool { @flags() == 0 and @hold_number() == 0 }
+
+pub spec fn Line.holds(self) -> Bool { @flags() == 0 and @hold_number() > 0 }
 
 pub spec fn Line.acknowledges(self) -> Bool { @details & ack_flag != 0 }
 
@@ -54,6 +61,8 @@ const group_shift = 56
 // that its group gives, so the top of its time goes there.
 const short_line_size = 12
 
+pub data HoldLine { wanted: Hold, is_matched: Bool = false }
+
 // A block that only schedules has `short_lines`, and any other has `lines`. A line that both
 // acknowledges and schedules has its first time in `ack_times`, at half its position in the block.
 // But a `next` has it in `next_ack_times`, at its position, and that's what tells the two apart.
@@ -61,6 +70,7 @@ type Block {
   lines: List<Line> = [],
   ack_times: List<Time> = [],
   next_ack_times: List<TimeOrNone> = [],
+  holds: List<HoldLine> = [],
   short_lines: List<u8> = [],
   group_ends: List<u32> = [],
 }
@@ -121,6 +131,8 @@ pub inline fn Batch.add(edit self, change: Change) {
     and not line.has_matched_ack()
     and match change {
       :cancel(_) => line.cancels()
+      :hold(wanted) =>
+        line.holds() and @newest.holds.get(line.hold_number() - 1) == (HoldLine { wanted })
       :acknowledge(review) => line.flags() == ack_flag and line.last_time() == review.due
       :schedule(review) => line.schedules() and line.last_time() == review.due
       :next(review, new_time) => line.flags() == ack_flag | schedule_flag
@@ -151,6 +163,10 @@ pub inline fn Batch.add(edit self, change: Change) {
       @newest.next_ack_times.grow_to(@size - @newest_start, no_time)
       @newest.next_ack_times.push(review.due)
     }
+    :hold(wanted) => {
+      @newest.holds.push(HoldLine { wanted })
+      lines.push(Line { key, details: position | u32(@newest.holds.size) })
+    }
   }
 
   @size += 1
@@ -171,6 +187,7 @@ fn Batch.end_block(edit self) {
   @newest.lines.clear()
   @newest.ack_times.clear()
   @newest.next_ack_times.clear()
+  @newest.holds.clear()
 }
 
 fn Batch.push_block(edit self, take block: Block) {
@@ -212,7 +229,12 @@ pub fn Section.ack_time(self, line: Line) -> Time {
   @blocks[line.position() >> @block_bits].ack_time(line, @block_bits)
 }
 
-// The position in the batch of the line's acknowledgement or cancellation.
+// The line has to be a hold.
+pub fn Section.hold_line(self, line: Line) -> HoldLine {
+  @blocks[line.position() >> @block_bits].holds[line.hold_number() - 1]
+}
+
+// The position in the batch of the line's first change, unless that's a `schedule`.
 pub fn Section.position(self, line: Line) -> Size { @first_position + line.position() }
 
 pub inline fn Section.each_change(self, line: Line, visit: fn(Change)) {
@@ -221,9 +243,35 @@ pub inline fn Section.each_change(self, line: Line, visit: fn(Change)) {
     return visit(:next(Reminder { id, due }, line.last_time()))
   }
 
-  if line.flags() == 0 { visit(:cancel(id)) }
+  if line.flags() == 0 {
+    visit(if line.hold_number() == 0 { :cancel(id) } else { :hold(@hold_line(line).wanted) })
+  }
+
   if line.details & ack_flag != 0 { visit(:acknowledge(Reminder { id, due: @ack_time(line) })) }
   if line.details & schedule_flag != 0 { visit(:schedule(Reminder { id, due: line.last_time() })) }
+}
+
+data HoldPlace { entry: Entry, block: u32, index: u32 }
+
+// Asks about each hold, in the order of the due list and then of the lines, and marks those that
+// match.
+pub fn Section.match_holds<E>(edit self, matches: fn(Hold) -> Bool fails E) {
+  var places = List<HoldPlace>()
+  for number, block in @blocks {
+    for index, line in block.holds {
+      places.push(HoldPlace {
+        entry: Entry.of(line.wanted.review),
+        block: u32(number),
+        index: u32(index),
+      })
+    }
+  }
+
+  places.sort_with((a, b) => is_before(a.entry, b.entry))
+  for place in places {
+    edit line = @blocks[place.block].holds[place.index]
+    line.is_matched = matches(line.wanted)
+  }
 }
 
 // Asks about each acknowledgement in turn, and marks those that match. It then gets the lines ready

@@ -5,6 +5,7 @@ fn visit_all(take batch: Batch, given: [Change]) -> List<Change> {
   for change in given { batch.add(change) }
   var visited = List<Change>(), sections = batch.into_sections()
   for edit section in sections {
+    section.match_holds(wanted => wanted.tries == 1)
     section.prepare(review => review.due == 1)
     section.each_range(
       lines => for line in lines {
@@ -13,6 +14,10 @@ fn visit_all(take batch: Batch, given: [Change]) -> List<Change> {
           expect change is :schedule(_) or change == given[section.position(line)]
           if change is :acknowledge(review) | :next(review, _) and review.due == 1 {
             has_match = true
+          }
+
+          if change is :hold(wanted) {
+            expect section.hold_line(line).is_matched == (wanted.tries == 1)
           }
 
           visited.push(change)
@@ -34,14 +39,15 @@ test "a change is packed without loss" (change: Change) {
 test "each section is visited in order of key, and then of position" (seed: u64) {
   var rng = random.new(seed)
   ids = [2, 1000][rng.below(2)]
-  kinds = 1 + rng.below(4)
+  kinds = 1 + rng.below(5)
   given = List.filled_by(rng.below(300), _ => {
     review = Reminder { id: u64(rng.below(ids)), due: [0, 1, 2, reminder.max_time][rng.below(4)] }
     match rng.below(kinds) {
       0 => Change.schedule(review)
       1 => :acknowledge(review)
       2 => :cancel(review.id)
-      else => :next(review, rng.below(3))
+      3 => :next(review, rng.below(3))
+      else => :hold(Hold { review, tries: u64(rng.below(3)), until: rng.below(9) })
     }
   })
 

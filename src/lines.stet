@@ -82,6 +82,11 @@ fn parse_line(line: [u8]) -> Change? {
     ["cancel", id] => :cancel(try id.to_u64())
     ["next", id, time, new_time] =>
       :next(try parse_reminder(id, time), try reminder.parse_time(new_time))
+    ["hold", id, time, tries, until] => :hold(Hold {
+      review: try parse_reminder(id, time),
+      tries: try tries.to_u64(),
+      until: try reminder.parse_time(until),
+    })
     else => none
   }
 }
@@ -89,6 +94,7 @@ fn parse_line(line: [u8]) -> Change? {
 fn problem_with(malformed: [u8]) -> LogLine {
   match malformed.words().first() {
     some("next") => "expected next ID TIME NEW"
+    some("hold") => "expected hold ID TIME TRY UNTIL"
     else => "expected schedule ID TIME, ack ID TIME or cancel ID"
   }
 }
@@ -116,6 +122,12 @@ inline fn parse_usual_line(text: [u8]) -> (Change, Size)? {
     (review, review_end) = try parse_usual_reminder(text, 5)
     (new_time, end) = try parse_space_and_time(text, review_end)
     (:next(review, new_time), try skip_line_ending(text, end))
+  } else if text.starts_with("hold ") {
+    (review, review_end) = try parse_usual_reminder(text, 5)
+    (tries, length) = read_number(text[review_end + 1..])
+    if text[review_end] != ' ' or length == 0 { return none }
+    (until, end) = try parse_space_and_time(text, review_end + 1 + length)
+    (:hold(Hold { review, tries, until }), try skip_line_ending(text, end))
   } else {
     none
   }

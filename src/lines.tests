@@ -56,10 +56,11 @@ fn random_line(edit rng: random.Rng) -> Text {
   other = random_review(edit rng)
   other_time = random_spelling(edit rng, other.due)
   ending = ["\n", "\n", "\r\n", " \n"][rng.below(4)]
-  match rng.below(4) {
+  match rng.below(5) {
     0 => "schedule {review.id} {time}{ending}"
     1 => "ack {review.id} {time}{ending}"
     2 => "next {review.id} {time} {other_time}{ending}"
+    3 => "hold {review.id} {time} {other.id} {other_time}{ending}"
     else => "cancel {review.id}{ending}"
   }
 }
@@ -79,6 +80,8 @@ test "so is a line with any one byte wrong or missing" {
     "cancel 5\n",
     "next 18446744073709551615 2028-02-28T23:59:59Z 9999-12-31T23:59:59Z\r\n",
     "next 1 2 3\n",
+    "hold 18446744073709551615 2028-02-28T23:59:59Z 18446744073709551615 9999-12-31T23:59:59Z\r\n",
+    "hold 1 2 3 4\n",
   )
 
   for at in 0..line.size {
@@ -110,6 +113,7 @@ test "the usual lines don't need the plain parser" {
     "ack 18446744073709551615 2027-01-08T09:30:00Z\r\n",
     "cancel 3\n",
     "next 4 2027-01-08T09:30:00Z 5\n",
+    "hold 4 5 6 2027-01-08T09:30:00Z\n",
   )
   expect parse_usual_line(line.pad_end(line_room)) == (try parse_line(line), line.size)
 }

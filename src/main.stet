@@ -17,17 +17,17 @@ import ./store { StoreError, with_store }
 data Options { folder: cli.File, command: Command }
 
 type Command =
-  | init(time: TimeOperand)                     // create a store, with its clock at TIME
-  | schedule(id: u64, time: TimeOperand)        // add a reminder, or move it
-  | cancel(id: u64)                             // remove a reminder, due or not
+  | init(time: TimeOperand)  // create a store, with its clock at TIME
+  | schedule(id: u64, time: TimeOperand)  // add a reminder, or move it
+  | cancel(id: u64)  // remove a reminder, due or not
   | advance(time: TimeOperand, AdvanceOptions)  // move the clock forward
-  | due(ListOptions)                            // list the due reviews, oldest first
-  // list the due reviews that aren't held, and hold them
-  | hand_out(until: TimeOperand, ListOptions)
+  | due(ListOptions)  // list the due reviews, oldest first
+  | hand_out(until: TimeOperand, ListOptions)  // list and hold the due reviews that aren't held
   | taken(ListOptions)  // list the due reviews that have been taken, with their holds
+  | hold(id: u64, time: TimeOperand, try: u64, until: TimeOperand)  // change when a hold ends
   | ack(id: u64, time: TimeOperand)  // acknowledge a review that `due` listed
   | next(id: u64, time: TimeOperand, new: TimeOperand)  // acknowledge it, and schedule it for NEW
-  | batch  // run the schedule, cancel, ack and next lines on standard input
+  | batch  // run the schedule, cancel, hold, ack and next lines on standard input
   | show(id: u64)  // print a reminder's time
   | status  // print the clock, and how many entries each level has
   | check  // read the whole store, and report any damage
@@ -80,6 +80,10 @@ fn run(folder: Path, command: Command) -> u8 {
     :ack(id, time) => return apply(folder, :acknowledge(Reminder { id, due: time.seconds }))
     :next(id, time, new) =>
       return apply(folder, :next(Reminder { id, due: time.seconds }, new.seconds))
+    :hold(id, time, tries, until) => {
+      review = Reminder { id, due: time.seconds }
+      return apply(folder, :hold(Hold { review, tries, until: until.seconds }))
+    }
     :batch => return run_batch(folder)
     :advance(time, options) => {
       is_caught_up =

@@ -114,6 +114,95 @@ test "take hands out each due review once, until its hold ends" with scenarios {
   })
 }
 
+test "hold keeps a review longer or gives it back, but only on its latest try" with scenarios {
+  with_three_reminders(() => {
+    (first, wrong_try) = ("1 2027-01-08T08:00:00Z", failure(1, "reminder 1 isn't on that try"))
+    expect run_command("store hold {first} {each(0, 1)} 60") == wrong_try
+    expect run_command("store hold 9 5 1 60") == failure(1, "reminder 9 isn't scheduled")
+    expect run_command("store hold 1 5 1 60")
+      == failure(1, "reminder 1 is scheduled for another time")
+    expect run_command("store hold 3 2027-01-08T09:10:30Z 1 60")
+      == failure(1, "reminder 3 isn't due yet")
+    expect run_command("store batch", "hold {first} -1 60\n")
+      == failure(2, "line 1: expected hold ID TIME TRY UNTIL")
+
+    expect wheel("take 2027-01-08T09:05:00Z") == "{first} 1\n"
+    expect wheel("hold {first} 1 60") == "" and wheel("taken") == "{first} 1 1970-01-01T00:01:00Z\n"
+    expect wheel("take 2027-01-08T09:05:00Z") == "{first} 2\n"
+    expect run_command("store hold {first} 1 60") == wrong_try
+
+    expect wheel("advance 2027-01-08T09:06:00Z") == "caught up\n"
+    expect wheel("hold {first} 2 2027-01-08T09:07:00Z") == ""
+    expect wheel("take 2027-01-08T09:08:00Z") == ""
+  })
+}
+
+test "two senders share the reviews, and a batch reports how each went" with scenarios {
+  scenarios.run(main, autostart: false, () => {
+    expect wheel("init 2027-01-08T09:00:00Z") == ""
+    schedules = """
+      schedule 7 2027-01-08T08:30:00Z
+      schedule 3 2027-01-08T08:30:00Z
+      schedule 9 2027-01-08T08:00:00Z
+      schedule 4 2027-01-08T08:40:00Z
+      schedule 5 2027-01-08T08:45:00Z
+      schedule 6 2027-01-08T08:50:00Z
+      schedule 1 2027-01-08T09:00:00Z
+      schedule 2 2027-01-08T09:05:00Z
+      schedule 8 2027-01-08T09:05:01Z
+
+      """
+    expect wheel("batch", schedules) == ""
+    expect wheel("take 2027-01-08T09:05:00Z --limit 6") == """
+      9 2027-01-08T08:00:00Z 1
+      3 2027-01-08T08:30:00Z 1
+      7 2027-01-08T08:30:00Z 1
+      4 2027-01-08T08:40:00Z 1
+      5 2027-01-08T08:45:00Z 1
+      6 2027-01-08T08:50:00Z 1
+
+      """
+    expect wheel("take 2027-01-08T09:05:01Z") == "1 2027-01-08T09:00:00Z 1\n"
+
+    outcomes = """
+      hold 9 2027-01-08T08:00:00Z 1 2027-01-08T10:00:00Z
+      hold 3 2027-01-08T08:30:00Z 2 2027-01-08T10:00:00Z
+      next 7 2027-01-08T08:30:00Z 2027-01-11T09:00:00Z
+      next 7 2027-01-08T08:30:00Z 2027-01-08T08:00:00Z
+      schedule 4 2027-01-08T08:40:00Z
+      schedule 5 2027-01-08T12:00:00Z
+      schedule 5 2027-01-08T08:45:00Z
+      next 6 2027-01-08T08:50:00Z 2027-01-08T08:50:00Z
+
+      """
+    expect run_command("store batch", outcomes) == CommandResult {
+      exit_code: 1,
+      stderr: "wheel: line 2: reminder 3 isn't on that try\n"
+        + "wheel: line 4: reminder 7 is scheduled for another time\n",
+    }
+
+    expect wheel("advance 2027-01-08T09:05:00Z") == "caught up\n"
+    expect wheel("take 2027-01-08T09:10:00Z") == """
+      3 2027-01-08T08:30:00Z 2
+      4 2027-01-08T08:40:00Z 2
+      5 2027-01-08T08:45:00Z 1
+      6 2027-01-08T08:50:00Z 1
+      2 2027-01-08T09:05:00Z 1
+
+      """
+    expect wheel("taken") == """
+      9 2027-01-08T08:00:00Z 1 2027-01-08T10:00:00Z
+      3 2027-01-08T08:30:00Z 2 2027-01-08T09:10:00Z
+      4 2027-01-08T08:40:00Z 2 2027-01-08T09:10:00Z
+      5 2027-01-08T08:45:00Z 1 2027-01-08T09:10:00Z
+      6 2027-01-08T08:50:00Z 1 2027-01-08T09:10:00Z
+      1 2027-01-08T09:00:00Z 1 2027-01-08T09:05:01Z
+      2 2027-01-08T09:05:00Z 1 2027-01-08T09:10:00Z
+
+      """
+  })
+}
+
 test "a take whose reader has gone has still held its reviews" with scenarios {
   with_three_reminders(() => {
     process = start_command("store take 2027-01-08T09:05:00Z")

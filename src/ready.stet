@@ -114,6 +114,16 @@ pub inline fn Editor.remove(edit self, edit pages: Pager, entry: Entry) -> Bool 
   true
 }
 
+// Puts the cell in place of the one with the same entry, if that's there and `accepts` it.
+pub fn Editor.replace_if(edit self, edit pages: Pager, cell: T, accepts: fn(T) -> Bool) -> Bool {
+  claim if succeeds { @has_entries_of(old self) }
+
+  @seek(edit pages, cell.entry())
+  if not (@is_at(cell.entry()) and accepts(@leaf[@at])) { return false }
+  @leaf[@at] = cell
+  true
+}
+
 inline fn Editor.is_at(self, entry: Entry) -> Bool {
   @at < @leaf.size and @leaf[@at].entry() == entry
 }

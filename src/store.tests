@@ -358,6 +358,13 @@ fn Model.apply(edit self, change: Change) -> Refusal? {
       if @apply(:acknowledge(named)) is some(refusal) { return refusal }
       @times[named.id] = new_time
     }
+    (:hold(wanted), _) => {
+      var trial = copy self
+      if trial.apply(:acknowledge(wanted.review)) is some(refusal) { return refusal }
+      if @holds.get(change.id())?.tries != wanted.tries { return :other_try }
+      @holds[change.id()] = wanted
+      return none
+    }
     (_, none) => return :not_scheduled
     (:acknowledge(named), some(due)) if named.due != due => return :other_time
     (:acknowledge(named), _) if named.due > @clock => return :not_due
@@ -394,6 +401,14 @@ fn random_batch(model: Model, edit rng: random.Rng) -> List<Change> {
     given.insert(rng.below(given.size + 1), change)
   }
 
+  for _ in 0..rng.below(2 * model.holds.size + 1) {
+    held = model.holds.values()[rng.below(model.holds.size)]
+    tries = held.tries - u64(rng.below(5) == 0)
+    wanted = Hold { ..held, tries, until: random_time(edit rng, model.clock) }
+    change: Change = if rng.below(3) == 0 { :schedule(held.review) } else { :hold(wanted) }
+    given.insert(rng.below(given.size + 1), change)
+  }
+
   given
 }
 
@@ -419,6 +434,44 @@ test "every batch of two changes to a reminder agrees with a plain map" {
         expect store.scheduled_time(1) == model.times.get(1) and store.due() == model.due()
         expect store.audit().reminders == model.times.size and store.list_taken() == model.taken()
       }
+    }
+  }
+}
+
+fn changes_to_taken(taken: Reminder) -> List<Change> {
+  moved = Reminder { ..taken, due: 500 }
+  [
+    :hold(Hold { review: taken, tries: 1, until: 5 }),
+    :hold(Hold { review: taken, tries: 1, until: 90 }),
+    :hold(Hold { review: taken, tries: 2, until: 95 }),
+    :hold(Hold { review: moved, tries: 1, until: 600 }),
+    :schedule(taken),
+    :schedule(moved),
+    :acknowledge(taken),
+    :next(taken, taken.due),
+    :cancel(taken.id),
+  ]
+}
+
+test "so does every batch of three changes to a review that's held" {
+  var store = new_store("store", 70), model = Model { clock: 70 }
+  (taken, later) = (review(1, 60), review(2, 70))
+  first = each(changes_to_taken(taken))
+
+  // After an ack for a later review, the held one's can't be matched in the same pass.
+  opening = each(Change.schedule(later), :acknowledge(later))
+  for second in changes_to_taken(taken) {
+    for third in changes_to_taken(taken) {
+      for setup in [Change.cancel(1), :schedule(taken), :schedule(later)] {
+        expect store.apply(setup) == model.apply(setup)
+      }
+
+      expect store.hand_out(80) == model.hand_out(80)
+      given = [opening, first, second, third]
+      expect store.apply_all(batch_of(given)) == apply_in_turn(given, change => model.apply(change))
+      expect store.list_taken() == model.taken() and store.due() == model.due()
+      expect store.hand_out(80) == model.hand_out(80)
+      expect store.audit().reminders == model.times.size
     }
   }
 }
@@ -461,6 +514,11 @@ fn take_random_step(edit store: Store, edit model: Model, edit rng: random.Rng, 
     10 if takes and rng.choice(model.holds.values()) is some(held) => {
       model.clock = max(model.clock, held.until - rng.below(2))
       _ = store.advance(model.clock, max_steps: rng.below(6))
+    }
+    11 if takes => {
+      given =
+        random_batch(model, edit rng).filter(change => change is :hold(_) or rng.below(5) == 0)
+      expect store.apply_all(batch_of(given)) == apply_in_turn(given, change => model.apply(change))
     }
     else => {
       expect store.apply(:schedule(Reminder { id, due: time })) is none
