@@ -338,6 +338,21 @@ test "of several workers who acknowledge one review, exactly one succeeds" with 
   })
 }
 
+// The last release without `take` wrote this store. Its clock is at 1000, and each id below 400 is
+// due at three times that many seconds.
+const pages_before_holds = embed "before_holds_sample/pages"
+
+test "a store from before there were holds opens, with nothing taken" with scenarios {
+  scenarios.run(main, autostart: false, () => {
+    write_file("store/pages", pages_before_holds)
+    expect wheel("taken") == "" and wheel("due").lines().size == 334
+    expect wheel("advance 1200") == "caught up\n"
+    expect wheel("take 2000")
+      == List.filled_by(400, id => "{id} {format_time(3 * id)} 1\n").join("")
+    expect wheel("check").starts_with("reminders: 400, each with one live entry\n")
+  })
+}
+
 // The first release wrote this store. Its clock is at 8000, with a pour under way and some entries
 // dead. It was interrupted halfway through the commit that scheduled reminder 200.
 const old_pages = embed "first_format_sample/pages"
