@@ -1,4 +1,5 @@
 // These tests run the real main on a simulated machine.
+import sim
 import tasks
 import server/scenarios {
   CommandResult, check_all_or_nothing, check_concurrent, read_file_bytes, run_command,
@@ -335,6 +336,71 @@ test "of several workers who acknowledge one review, exactly one succeeds" with 
     exit_codes =
       simulate(only: [], () => tasks.map_index(3, _ => run_command(Action.ack.command).exit_code))
     expect exit_codes.sorted() == [0, 1, 1] and wheel("due") == ""
+  })
+}
+
+// Reviews 1 and 3 have been taken, and the second's hold has ended. Review 2 is due, but hasn't
+// been poured.
+fn with_two_taken(scene: fn()) {
+  with_three_reminders(() => {
+    expect wheel("take 2000000000") != "" and wheel("advance 1800000000") == "caught up\n"
+    expect wheel("take 1900000000") != ""
+      and wheel("advance 1900000000 --steps 1") == "more to pour\n"
+    scene()
+  })
+}
+
+table SenderAction | command: Str  | input: Str = "" {
+  hand_out         | "store take 1900000300"
+  give_back        | "store hold 1 2027-01-08T08:00:00Z 1 0"
+  next             | "store next 1 2027-01-08T08:00:00Z 1950000000"
+  batch            | "store batch" | "hold 3 1799399430 1 1900000001\nnext 1 1799395200 1799395200\n"
+}
+
+const hold_readers: List<Text> = ["store taken", "store due", "store show 1", "store check"]
+
+test "a hold or a next happens completely or not at all, whatever fails" with scenarios {
+  action = each(SenderAction.give_back, :next)
+  with_two_taken(() => check_all_or_nothing(action.command, action.input, hold_readers))
+}
+
+test "so does a take" with scenarios {
+  with_two_taken(() => {
+    expect wheel("advance 1900000000") == "caught up\n"
+    check_all_or_nothing(SenderAction.hand_out.command, reads: hold_readers)
+  })
+}
+
+// These write a page and free it in the same commit. After a failed sync, recovery doesn't write
+// that page again, and this check would call it damage that a power cut could lose its bytes. So
+// the two faults are tried apart here, and together in store.tests.
+test "so do a take that has to pour first, and a batch of holds and nexts" with scenarios {
+  action = each(SenderAction.hand_out, :batch)
+  left_out = each(sim.FaultKind.power_loss, :error)
+  with_two_taken(() => {
+    // Otherwise the reader `due` might pour before the batch or after, and free other pages.
+    if action is :batch { expect wheel("advance 1900000000") == "caught up\n" }
+    check_all_or_nothing(action.command, action.input, hold_readers, except: [left_out])
+  })
+}
+
+test "two senders at once act as if one ran after the other" with scenarios {
+  (first, second) = (each(SenderAction.all), each(SenderAction.all))
+  with_two_taken(
+    () => check_concurrent(
+      first.command,
+      second.command,
+      hold_readers,
+      first_input: first.input,
+      second_input: second.input,
+    )
+  )
+}
+
+test "senders who take at the same time are each handed different reviews" with scenarios {
+  with_two_taken(() => {
+    lists = simulate(only: [], () => tasks.map_index(3, _ => wheel("take 1900000300 --limit 1")))
+    expect lists.sorted() == ["", "2 2029-06-01T12:00:00Z 1\n", "3 2027-01-08T09:10:30Z 2\n"]
   })
 }
 

@@ -304,6 +304,24 @@ test "one large jump gives the same due list as many small ones" (seed: u64, sta
   expect jumper.advance(end) and jumper.due() == stepper.due()
 }
 
+test "holds end alike after one jump or many, and lose no review" (seed: u64) {
+  var rng = random.new(seed), jumper = new_store("a", day), stepper = new_store("b", day)
+  ends = List.filled_by(20, _ => max(day + 1, random_time(edit rng, day)))
+  for id, until in ends {
+    jumper.schedule_all([review(id, id)])
+    stepper.schedule_all([review(id, id)])
+    expect jumper.hand_out(until).size == 1 and stepper.hand_out(until).size == 1
+  }
+
+  now = ends[0] - rng.below(2)
+  for stop in ends.filter(time => time < now).sorted() + [now] { expect stepper.advance(stop) }
+  handed = stepper.hand_out(max_time)
+  expect jumper.advance(now) and jumper.hand_out(max_time) == handed
+  for id, until in ends {
+    expect handed.any(held => held.review.id == id) == (until <= now)
+  }
+}
+
 fn apply_in_turn<E>(given: [Change], apply: fn(Change) -> Refusal? fails E) -> List<Refused> {
   var refusals = List<Refused>()
   for position, change in given {
@@ -646,26 +664,37 @@ fn Store.times(edit self) -> Map<u64, Time> {
 
 fn saved_due_list() -> List<Reminder> { with_store("store", small, (edit store) => store.due()) }
 
-// Runs the batch again and again, each time with a later mishap, until it has taken effect.
-fn push_through_mishaps(given: [Change], edit model: Model, edit rng: random.Rng) {
-  before = copy model.times
-  refusals = apply_in_turn(given, change => model.apply(change))
+fn Model.is_state_of(self, edit store: Store) -> Bool {
+  store.times() == @times and store.list_taken() == @taken()
+}
+
+// Runs the work again and again, each time with a later mishap, until it has taken effect.
+fn push_work_through_mishaps<E>(
+  before: Model,
+  after: Model,
+  edit rng: random.Rng,
+  work: fn(edit Store) fails E | io.Error,
+) {
   var delay = 0
   loop {
-    is_done = with_mishap_after(delay, Mishap.all[rng.below(3)], edit rng, (edit store) => {
-      refused = store.apply_all(batch_of(given))
-      expect refused == refusals
-    })
-
+    is_done = with_mishap_after(delay, Mishap.all[rng.below(3)], edit rng, work)
     _ = with_mishap(edit rng, (edit _) => {})
     var store = open("store", small)
-    found = store.times()
-    expect store.audit().reminders == found.size
-    if found == model.times { return }
+    expect store.audit().reminders == store.times().size
+    if after.is_state_of(edit store) { return }
 
-    expect found == before and not is_done
+    expect before.is_state_of(edit store) and not is_done
     delay += 1 + rng.below(3)
   }
+}
+
+fn push_through_mishaps(given: [Change], edit model: Model, edit rng: random.Rng) {
+  before = copy model
+  refusals = apply_in_turn(given, change => model.apply(change))
+  push_work_through_mishaps(before, model, edit rng, (edit store) => {
+    refused = store.apply_all(batch_of(given))
+    expect refused == refusals
+  })
 }
 
 test "an interrupted batch with acks and cancels is all or nothing, even in a pour" (seed: u64) {
@@ -686,6 +715,66 @@ test "an interrupted batch with acks and cancels is all or nothing, even in a po
   }
 
   expect saved_due_list() == model.due()
+}
+
+test "an interrupted take holds all of its reviews or none, even in a pour" (seed: u64) {
+  set_time_limit(120s)
+  var rng = random.new(seed), model = Model { clock: 0 }
+  create("store", 0)
+  crowd = List.filled_by(30, id => Change.schedule(review(id, rng.below(3 * day))))
+  push_through_mishaps(crowd, edit model, edit rng)
+  for _ in 0..3 {
+    model.clock += rng.below(2 * day)
+    _ = with_store("store", small, (edit store) => store.advance(model.clock, rng.below(8)))
+
+    (before, until, limit) = (copy model, model.clock + 1 + rng.below(2 * day), rng.below(30))
+    expected = model.hand_out(until, limit)
+    push_work_through_mishaps(before, model, edit rng, (edit store) => {
+      handed = store.hand_out(until, limit)
+      expect handed == expected
+    })
+
+    given = random_batch(model, edit rng).filter(_ => rng.below(3) == 0)
+    push_through_mishaps(given, edit model, edit rng)
+  }
+}
+
+test "holds last if they're made again after a disk error, and so do the next ones" {
+  var rng = random.new(each(u64(1), 2, 3)), model = Model { clock: 0 }
+  create("store", 0)
+  crowd = List.filled_by(30, id => Change.schedule(review(id, hour)))
+
+  // The cancellations leave free pages, so that the commits below needn't grow the file.
+  for given in [crowd, crowd[3..].map(change => Change.cancel(change.id()))] {
+    for change in given { _ = model.apply(change) }
+    _ = with_store("store", small, (edit store) => store.apply_all(batch_of(given)))
+  }
+
+  outcomes = [
+    Change.hold(Hold { review: review(0, hour), tries: 1, until: 0 }),
+    :next(review(1, hour), hour),
+  ]
+  model.clock = hour
+  _ = model.hand_out(day)
+  for change in outcomes { _ = model.apply(change) }
+
+  delay = each(0..12)
+  _ = with_store("store", small, (edit store) => store.advance(hour, max_steps: 0))
+  _ = with_mishap_after(delay, :disk_error, edit rng, (edit store) => { _ = store.hand_out(day) })
+  _ = with_store("store", small, (edit store) => store.hand_out(day))
+  Disk.restart(rng.below(1000))
+  _ = with_mishap_after(delay, :disk_error, edit rng, (edit store) => {
+    _ = store.apply_all(batch_of(outcomes))
+  })
+
+  expect with_store("store", small, (edit store) => store.apply_all(batch_of(outcomes))) == []
+  if each(false, true) {
+    expect with_store("store", small, (edit store) => store.hand_out(day)) == model.hand_out(day)
+  }
+
+  Disk.restart(rng.below(1000))
+  var reopened = open("store", small)
+  expect model.is_state_of(edit reopened) and reopened.audit().reminders == 3
 }
 
 const sector_size = 512

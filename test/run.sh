@@ -13,6 +13,12 @@ wheel schedule 17 2027-01-08T09:10:00Z
 wheel schedule 18446744073709551615 9999-12-31T23:59:59Z
 expect "$(wheel advance 2027-01-08T09:09:59Z)" "caught up"
 expect "$(wheel due)" ""
+expect "$(wheel advance 2027-01-08T09:10:00Z)" "caught up"
+
+# A take whose output is lost has still held its review.
+expect "$(wheel take 2027-01-08T09:15:00Z >/dev/full 2>/dev/null || echo $?)" 3
+expect "$(wheel taken)" "17 2027-01-08T09:10:00Z 1 2027-01-08T09:15:00Z"
+
 expect "$(wheel advance 9999-12-31T23:59:59Z)" "caught up"
 expect "$(wheel due --limit 1)" "17 2027-01-08T09:10:00Z"
 wheel ack 17 2027-01-08T09:10:00Z

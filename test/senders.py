@@ -1,0 +1,81 @@
+#!/usr/bin/env python3
+"""Has several senders share the built program's reviews, behind three million that are held."""
+import os
+import resource
+import subprocess
+import time
+from concurrent.futures import ThreadPoolExecutor
+
+WHEEL = [os.environ["PROGRAM"], "senders"]
+HELD, FREE = 3_000_000, 200_000
+CLOCK = 1_799_400_600
+UNTIL = CLOCK + 300
+
+
+def wheel(*arguments, lines=()):
+    command = WHEEL + [str(argument) for argument in arguments]
+    outcome = subprocess.run(
+        command, input="".join(lines), text=True, capture_output=True, timeout=120
+    )
+    assert outcome.returncode == 0, (arguments, outcome.returncode, outcome.stderr[:500])
+    return outcome.stdout.splitlines()
+
+
+def id_of(line):
+    return int(line.partition(" ")[0])
+
+
+def expect_ids(lines, ids, ending):
+    assert [id_of(line) for line in lines] == list(ids)
+    assert all(line.endswith(ending) for line in lines)
+
+
+def cpu_seconds_of_commands():
+    return sum(resource.getrusage(resource.RUSAGE_CHILDREN)[:2])
+
+
+def send_all(_sender):
+    """One review in a hundred can't be sent, and is left held."""
+    handed = []
+    while lines := wheel("take", UNTIL, "--limit", 1000):
+        handed += lines
+        sent = (line.rpartition(" ")[0] for line in lines if id_of(line) % 100)
+        wheel("batch", lines=(f"next {review} {CLOCK + 86_400}\n" for review in sent))
+    return handed
+
+
+# The reviews are due in the order of their ids.
+wheel("init", CLOCK)
+wheel("batch", lines=(f"schedule {id} {CLOCK - 86_400 + id // 50}\n" for id in range(HELD + FREE)))
+
+# A take that's killed as it writes has held all or none.
+os.utime("senders/pages", (0, 0))
+with subprocess.Popen(
+    WHEEL + ["take", str(UNTIL), "--limit", str(HELD)], stdout=subprocess.DEVNULL
+) as process:
+    while os.path.getmtime("senders/pages") == 0 and process.poll() is None:
+        pass
+    time.sleep(0.05)
+    process.kill()
+if not wheel("taken", "--limit", 1):
+    expect_ids(wheel("take", UNTIL, "--limit", HELD), range(HELD), "Z 1")
+expect_ids(wheel("taken"), range(HELD), "Z 1 2027-01-08T09:35:00Z")
+
+began = cpu_seconds_of_commands()
+with ThreadPoolExecutor(4) as senders:
+    handed = [line for lines in senders.map(send_all, range(4)) for line in lines]
+per_thousand = (cpu_seconds_of_commands() - began) / (FREE / 1000)
+expect_ids(sorted(handed, key=id_of), range(HELD, HELD + FREE), "Z 1")
+assert per_thousand < 0.03, f"taking and finishing 1,000 reviews took {per_thousand:.3f} s"
+
+still_due = [*range(HELD), *range(HELD, HELD + FREE, 100)]
+wheel("advance", UNTIL - 1)
+assert wheel("take", UNTIL + 300) == []
+wheel("advance", UNTIL)
+again = wheel("take", UNTIL + 300)
+expect_ids(again, still_due, "Z 2")
+
+wheel("batch", lines=(f"hold {line} {UNTIL}\n" for line in reversed(again[::7])))
+expect_ids(wheel("take", UNTIL + 300), still_due[::7], "Z 3")
+expect_ids(wheel("due"), still_due, "Z")
+assert wheel("check")[0] == f"reminders: {HELD + FREE}, each with one live entry"
