@@ -114,6 +114,8 @@ fn Store.change_holds(edit self, edit section: Section) {
 
   var editors = @start_editing()
   section.match_holds(wanted => {
+    invariant every entry: Entry { editors.changes().count_of(entry) == 0 }
+
     editors.taken.replace_if(edit @pages, wanted, latest => latest.tries == wanted.tries)
   })
 
@@ -312,7 +314,7 @@ inline fn decide_line(
   claim result == line.time_after(section, time, clock)
 
   // It's refused if it cancels nothing, or its ack names another time or one that hasn't come.
-  // So is a hold, and also unless its try was the latest and hasn't been forgotten.
+  // A hold is refused like an ack, and also if its try isn't the latest or has been forgotten.
   claim (old refusals).is_prefix_of(refusals)
   claim refusals.size
     == old refusals.size + Int(
@@ -326,6 +328,12 @@ inline fn decide_line(
         line.cancels() and time == no_time
       }
     )
+
+  // Only a line that moves, removes or acknowledges the review forgets its hold.
+  claim keeps_hold
+    == (old keeps_hold
+      and result == time
+      and not (line.acknowledges() and section.ack_time(line) == time and time <= clock))
 
   var last = time
   section.each_change(line, change => {

@@ -59,8 +59,7 @@ fn Store.survey(edit self, count: fn([Entry], Int)) -> Census {
   @survey_queue<Entry>(@ready, edit uses, entries => count(entries, 1))
   hand = @wheel.hand
   @survey_queue<Hold>(@taken, edit uses, holds => {
-    insist(holds.all(held => held.review.due <= hand), "a review was taken too soon")
-    insist(holds.all(held => held.tries > 0), "a taken review has no count")
+    check_holds(holds, hand)
     count(holds.map(held => Entry.of(held.review)), 1)
   })
 

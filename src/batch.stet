@@ -48,7 +48,7 @@ pub spec fn Line.schedules(self) -> Bool { @details & schedule_flag != 0 }
 // What the line leaves a reminder's time as, if it was `time`.
 pub spec fn Line.time_after(self, section: Section, time: Int, clock: Int) -> Int {
   named = Int(@details & time_mask)
-  if section.next_ack_time(self) is some(due) and (due != time or time > clock) { return time }
+  if section.condition_of(self) is some(due) and (due != time or time > clock) { return time }
   if @schedules() { return named }
   if @cancels() or (@acknowledges() and named == time and time <= clock) { no_time } else { time }
 }
@@ -103,8 +103,10 @@ fn Block.copy_group(self, group: Size, edit into: List<Line>) {
   }
 }
 
+type BlockBits = Int where 0 <= it <= 64 - position_shift
+
 // A section has as many changes as a position can count.
-pub type Section { first_position: Size, block_bits: Size, blocks: List<Block> }
+pub type Section { first_position: Size, block_bits: BlockBits, blocks: List<Block> }
 
 pub type Batch {
   block_size: Size,
@@ -205,21 +207,33 @@ pub fn Batch.into_sections(take self) -> List<Section> {
   take @sections
 }
 
-inline fn Line.position_in_block(self, block_bits: Size) -> Size {
+inline fn Line.position_in_block(self, block_bits: BlockBits) -> Size {
   @position() & ((1 << block_bits) - 1)
 }
 
-inline fn Block.next_ack_time(self, line: Line, block_bits: Size) -> Time? {
+inline fn Block.next_ack_time(self, line: Line, block_bits: BlockBits) -> Time? {
   Time.of(try @next_ack_times.get(line.position_in_block(block_bits)))
+}
+
+// The time that a reminder has to have for a `next` to move it. No other line has one.
+spec fn Section.condition_of(self, line: Line) -> Time? {
+  opaque
+
+  claim result is none or (line.acknowledges() and line.schedules())
+
+  if not (line.acknowledges() and line.schedules()) { return none }
+  (try @blocks.get(line.position() >> @block_bits)).next_ack_time(line, @block_bits)
 }
 
 // Returns none unless the line is a `next`.
 inline fn Section.next_ack_time(self, line: Line) -> Time? {
+  claim result == @condition_of(line)
+
   if line.details & ack_flag == 0 or line.details & schedule_flag == 0 { return none }
   @blocks[line.position() >> @block_bits].next_ack_time(line, @block_bits)
 }
 
-inline fn Block.ack_time(self, line: Line, block_bits: Size) -> Time {
+inline fn Block.ack_time(self, line: Line, block_bits: BlockBits) -> Time {
   if line.details & schedule_flag == 0 { return line.last_time() }
   @next_ack_time(line, block_bits) else @ack_times[line.position_in_block(block_bits) / 2]
 }

@@ -73,6 +73,15 @@ fn run(folder: Path, command: Command) -> u8 {
     command is not :due(_) or (last store.Store.due returned listed and listed == reviews)
   }
 
+  // A sender is only shown the holds that were made for it, with the UNTIL that it gave.
+  claim before print_holds(shown, _) {
+    if command is :hand_out(asked, _) {
+      last store.Store.hand_out(_, end, _) returned handed
+        and end == asked.seconds
+        and handed == shown
+    }
+  }
+
   match command {
     :init(time) => store.create(folder, time.seconds)
     :schedule(id, time) => return apply(folder, :schedule(Reminder { id, due: time.seconds }))

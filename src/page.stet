@@ -73,6 +73,8 @@ pub Hold is Cell {
 pub data Summary { first_end: Time, checksum: u32 }
 
 fn Summary.of(held: Hold) -> Summary {
+  claim every clock: Time { (clock < result.first_end) == held.is_held(clock) }
+
   of_review = mix(mix(held.review.id) +% u64(held.review.due))
   Summary {
     first_end: held.until,
@@ -82,6 +84,13 @@ fn Summary.of(held: Hold) -> Summary {
 
 // Returns none unless every part has a summary.
 pub inline fn join_summaries<T>(parts: [T], summary_of: fn(T) -> Summary?) -> Summary? {
+  // A search that skips these parts never misses a hold that has ended.
+  claim if result is some(whole) {
+    every part in parts {
+      summary_of(part) is some(own) and whole.first_end <= own.first_end
+    }
+  }
+
   var joined = Summary { first_end: max_time, checksum: 0 }
   for part in parts {
     summary = try summary_of(part)

@@ -255,6 +255,25 @@ spec fn has_read_start_of(queue: [Entry]) -> Bool {
 
 // Finishes any pour, and returns the due reviews in order of time and then of id.
 pub fn Store.due(edit self, limit: Size? = none) -> List<Reminder> {
+  // No review is delivered early, whatever the pages hold.
+  claim if succeeds {
+    every review in result { review.due <= old @wheel.clock }
+  }
+
+  claim if succeeds { is_oldest_first(result) }
+  claim if succeeds {
+    @wheel.is_caught_up() and @arrivals.is_empty() and @clock() == old @clock()
+  }
+
+  // A review is listed whether or not it has been taken, and what's listed stays due.
+  claim if succeeds {
+    last Store.list_untaken(_, limit) returned fresh
+      and last Store.list_taken(_, limit, max_time) returned holds
+      and is_oldest_of(result, fresh, reviews_of(holds), limit)
+  }
+
+  claim if succeeds { @has_reminders_of(old self) }
+
   untaken = @list_untaken(limit)
   taken = @list_taken(limit).map(held => held.review)
   if taken.is_empty() { untaken } else { merge_oldest(untaken, taken, limit, review => review) }

@@ -7,20 +7,71 @@ part of store
 
 // Finishes any pour, and holds the oldest due reviews that are free. Returns their new holds.
 pub fn Store.hand_out(edit self, until: Time, limit: Size? = none) -> List<Hold> {
+  claim (fails StoreError) == (until <= old @clock())
+  claim if fails StoreError {
+    Store.catch_up never called and Store.save_holds never called
+  }
+
+  // No review is early or in the list twice, and each one is now held.
+  claim if succeeds {
+    every held in result {
+      held.review.due <= @clock() < held.until and held.until == until
+    }
+  }
+
+  claim if succeeds { is_oldest_first(reviews_of(result)) }
+
+  // Each had never been taken, or else its hold had ended and its count goes up by one.
+  claim if succeeds {
+    last Store.list_untaken returned fresh
+      and last Store.list_taken returned earlier
+      and every held in result {
+        (held.tries == 1 and fresh.has(held.review)) or any previous in earlier {
+          previous.review == held.review
+            and previous.tries + 1 == held.tries
+            and previous.until <= @clock()
+        }
+      }
+  }
+
+  // None that was found to be free is passed over.
+  claim if succeeds {
+    last Store.list_untaken(_, limit) returned fresh
+      and last Store.list_taken(_, limit, free_at) returned earlier
+      and free_at == @clock()
+      and is_oldest_of(reviews_of(result), fresh, reviews_of(earlier), limit)
+  }
+
+  claim if succeeds {
+    @wheel.is_caught_up() and @clock() == old @clock() and @has_reminders_of(old self)
+  }
+
+  // The holds that it returns are the ones that it saves, and no commit has only some of them.
+  claim if succeeds {
+    last Store.save_holds(_, saved) returned _ and saved == result
+  }
+
+  claim before Pager.commit(_, _) { Store.save_holds never called }
+
   if until <= @clock() { fail StoreError.until_has_come(@clock()) }
 
   untaken = @list_untaken(limit).map(review => Hold.untaken(review))
   ended = @list_taken(limit, free_at: @clock())
   var holds = merge_oldest(untaken, ended, limit, held => held.review)
-  @renew_all(edit holds, until)
+  for edit held in holds { held = held.renewed(until) }
+  @save_holds(holds)
   holds
 }
 
-fn Store.renew_all(edit self, edit holds: [Hold], until: Time) {
+// Each takes the place of its review's entry, in whichever tree that is.
+fn Store.save_holds(edit self, holds: [Hold]) {
+  claim if succeeds { @has_reminders_of(old self) }
+
   var editors = @start_editing()
-  for edit held in holds {
+  for held in holds {
+    invariant every entry: Entry { editors.changes().count_of(entry) == 0 }
+
     if not editors.remove(edit @pages, Entry.of(held.review)) { fail tree.out_of_order() }
-    held = held.renewed(until)
     editors.taken.insert_all(edit @pages, [held])
   }
 
@@ -29,6 +80,10 @@ fn Store.renew_all(edit self, edit holds: [Hold], until: Time) {
 
 // The taken reviews that aren't held at that time, which by default is all of them, oldest first.
 pub fn Store.list_taken(edit self, limit: Size? = none, free_at: Time = max_time) -> List<Hold> {
+  claim if succeeds {
+    every held in result { held.until <= free_at and held.review.due <= @clock() }
+  }
+
   most = limit else @taken.size
   var holds = List<Hold>(), leaf = List<Hold>(), walk = @taken.walk()
   while holds.size < most and walk.ahead.pop() is some(node) {
@@ -40,6 +95,7 @@ pub fn Store.list_taken(edit self, limit: Size? = none, free_at: Time = max_time
 
     leaf.clear()
     node.read_leaf(edit @pages, 1, edit leaf)
+    check_holds(leaf, @wheel.hand)
     leaf.retain(held => not held.is_held(free_at))
     holds.extend(leaf.first_items(most - holds.size))
   }
@@ -47,12 +103,55 @@ pub fn Store.list_taken(edit self, limit: Size? = none, free_at: Time = max_time
   holds
 }
 
+fn check_holds(holds: [Hold], hand: Time) {
+  insist(holds.all(held => held.review.due <= hand), "a review was taken too soon")
+  insist(holds.all(held => held.tries > 0), "a taken review has no count")
+}
+
+spec fn reviews_of(holds: [Hold]) -> [Reminder] { holds.map(held => held.review) }
+
+// It has as many of the two lists' reviews as the limit allows, and any others are later ones.
+spec fn is_oldest_of(chosen: [Reminder], a: [Reminder], b: [Reminder], limit: Size?) -> Bool {
+  chosen.size == min(limit else a.size + b.size, a.size + b.size)
+    and every review in chosen { a.has(review) or b.has(review) }
+    and if is_oldest_first(a) and is_oldest_first(b) {
+      every other in a + b {
+        chosen.has(other) or every review in chosen { is_older(review, other) }
+      }
+    }
+}
+
 // Merges two lists that are oldest first, as far as the limit.
-fn merge_oldest<T: Plain>(a: [T], b: [T], limit: Size?, review_of: fn(T) -> Reminder) -> List<T> {
+fn merge_oldest<T: Plain + Equal>(
+  a: [T],
+  b: [T],
+  limit: Size?,
+  review_of: fn(T) -> Reminder,
+) -> List<T> {
+  claim if succeeds { is_oldest_first(result.map(review_of)) }
+  claim if succeeds {
+    every item in result { a.has(item) or b.has(item) }
+  }
+
+  claim if succeeds {
+    is_oldest_of(result.map(review_of), a.map(review_of), b.map(review_of), limit)
+  }
+
   size = min(limit else a.size + b.size, a.size + b.size)
   var merged = List<T>(), i: Size = 0, j: Size = 0
   merged.reserve_exact(size)
   while merged.size < size {
+    invariant merged.size == i + j and merged.size <= size and i <= a.size and j <= b.size
+    invariant is_oldest_first(merged.map(review_of))
+    invariant every item in merged { a.has(item) or b.has(item) }
+    invariant every item in a[..i] + b[..j] { merged.has(item) }
+    invariant if is_oldest_first(a.map(review_of)) and is_oldest_first(b.map(review_of)) {
+      every item in merged {
+        (i == a.size or not is_older(review_of(a[i]), review_of(item)))
+          and (j == b.size or not is_older(review_of(b[j]), review_of(item)))
+      }
+    }
+
     takes_a = j == b.size or (i < a.size and is_older(review_of(a[i]), review_of(b[j])))
     next = if takes_a { a[i] } else { b[j] }
     if merged.last() is some(previous) and not is_older(review_of(previous), review_of(next)) {
