@@ -35,7 +35,8 @@ A failing disk sets two limits on those rules:
 - A reminder may be scheduled in the past, and is then due at once.
 - Scheduling a reminder for the time that it has, or advancing to the clock's own time, succeeds.
 - A second `ack` or `cancel` is refused, so only one of several workers sees its `ack` succeed.
-- A review is held while the clock is before its UNTIL. It's then free, at its old place in the order.
+  So is a second `next`, unless the first one's NEW was its TIME.
+- A review is held while the clock is before its UNTIL. From that second it's free, in its old place.
 - `take` refuses an UNTIL that isn't after the clock, even if it has nothing to hand out.
 - A `take` that's interrupted, or whose output is lost, has held all of its reviews or none.
 - `hold` and `next` are refused whenever `ack` would be, with the same message. Otherwise `hold` is
@@ -55,7 +56,8 @@ A failing disk sets two limits on those rules:
   first. That takes up to 300 KB for the file `recovery`, and every command fails until there's
   room. So it does on a store of the first release until there's room to convert it, or if that
   store's directory is damaged.
-- The counts of entries in `status` include dead ones. Its count of reminders is exact.
+- The counts of entries in `status` include dead ones, and its ready queue includes the taken
+  reviews. Its count of reminders is exact.
   When dead entries are dropped is up to the engine. So those counts, the dead entries and free
   pages in `check`, and the steps that a pour needs may differ between releases.
 - The file `pages` reuses its free space, but never shrinks. To back up a store, copy its whole

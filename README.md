@@ -27,14 +27,27 @@ Build it with `stet build -o tmp/wheel`, and put that file on your PATH.
 | `cancel ID` | Removes a reminder, due or not |
 | `advance TIME [--steps N]` | Moves the clock forward and pours. It prints `caught up`, or `more to pour` if N steps weren't enough |
 | `due [--limit N]` | Finishes any pour, and lists the due reviews, oldest first. They stay due |
+| `take UNTIL [--limit N]` | Finishes any pour, and hands out the due reviews that aren't held, oldest first, as `ID TIME TRY`. Each is then held until UNTIL |
+| `taken [--limit N]` | Lists the due reviews that have been taken, as `ID TIME TRY UNTIL`, even if their holds have run out |
+| `hold ID TIME TRY UNTIL` | Changes a review's UNTIL, if TRY is its latest. An UNTIL that has come gives it back |
 | `ack ID TIME` | Removes a review that `due` listed, unless it has been moved since |
-| `batch` | Runs the `schedule`, `cancel` and `ack` lines on standard input |
+| `next ID TIME NEW` | Acknowledges a review and schedules it for NEW, as one change |
+| `batch` | Runs the `schedule`, `cancel`, `hold`, `ack` and `next` lines on standard input |
 | `show ID` | Prints a reminder's time |
 | `status` | Prints the clock, and how many entries each level has |
 | `check` | Reads the whole store, and reports any damage |
 
 The exit code is 1 for a refusal, 2 for a malformed command or batch, and 3 if the store is missing
 or damaged, or the disk failed. Commands on one store take turns.
+
+Several senders can share the due reviews. Each takes some, sends them, and gives each its next
+time. One that isn't sent is handed out again once the clock reaches its UNTIL, with a higher TRY.
+
+    $ wheel reviews advance 2029-06-01T12:00:00Z
+    caught up
+    $ wheel reviews take 2029-06-01T12:05:00Z --limit 1000
+    42 2029-06-01T12:00:00Z 1
+    $ wheel reviews next 42 2029-06-01T12:00:00Z 2029-09-01T12:00:00Z
 
 ## How it works
 
@@ -45,7 +58,10 @@ or damaged, or the disk failed. Commands on one store take turns.
   committed along the way, after a number of whole steps that have written about 8 MB. If it has
   very many dead entries, one larger commit drops them all.
 - **The ready queue** (src/ready.stet) is a B+ tree in order of time. An entry joins it when its
-  minute comes, and stays until it's acknowledged.
+  minute comes, and stays until it's taken or acknowledged.
+- **Taken reviews** (src/taking.stet) move to a second tree in the same order, with their holds and
+  counts. Each link says when the first hold below it ends, so `take` skips what's held, and nothing
+  is written when holds run out. `due` merges the two trees, and `status` counts both as ready.
 - **The directory** (src/directory.stet) gives each reminder's time. It's a list of sorted runs. A
   batch adds one, and they're merged once there are many.
 - **Rescheduling** (src/applying.stet) never searches a chain. The old entry is dead, and its bucket
@@ -57,7 +73,8 @@ or damaged, or the disk failed. Commands on one store take turns.
 
 A store that the first release wrote is converted by the first command that opens it
 (src/first_format.stet). That takes 0.4 s for five million reminders, and needs room for a second
-copy. The first release can't read it afterwards.
+copy. The first release can't read it afterwards. A later store from before `take` opens with nothing
+taken. Once this release has opened it, the one that wrote it can't read it either.
 
 ## Speed
 
@@ -78,6 +95,10 @@ A small command takes about a millisecond, and most of that is starting the proc
 sync. The program uses one core, because the runtime for threads would add more to the day's 4,320
 commands than it could save on the large ones.
 
+With three million older reviews held, taking 1,000 takes about 3 ms, even just after all those
+holds have run out. It takes about 12 ms if they're scattered among the held ones. Taking all three
+million at once takes 0.5 s and 190 MB.
+
 ## What's proved
 
 The numbers are those of the rules in NOTES.md. The proofs follow entries through memory, as far as
@@ -88,7 +109,9 @@ file, or along the links between pages.
    and the times are the ones that the command was given is only tested.
 2. **A review stays due.** `advance` refuses a time exactly when it's before the clock. `due`
    finishes any pour, removes no live entry, and lists all that's due in the ready queue, up to the
-   limit. That takes the queue to be in order and of the size that it records, which is only tested.
+   limit, merged with the taken reviews that were found. That takes both trees to be in order, and
+   the queue to be of the size that it records. Those, and finding every taken review, are only
+   tested.
    - An entry that has to wait is counted in a bucket that opens no later than it's due. When that
      opens, the entry's new place is a finer bucket or the ready queue.
    - The hand never skips a bucket that has entries, and a skip leaves every other chain in the
@@ -109,9 +132,9 @@ file, or along the links between pages.
    `due` reports damage in place of a list that's out of order.
 6. **Acknowledgements.** The rule accepts one exactly when it names the reminder's time, and that
    time has come. A single `ack` goes no further unless the rule accepts it. A batch only marks one
-   as needing no lookup if its time has come, and the ready queue had that very entry. It refuses
-   any other exactly when the rule does, and exits with 0 only if none was refused. That the queue
-   has only live entries, and the lookup itself, are only tested.
+   as needing no lookup if its time has come, and that very entry was ready or taken. It refuses
+   any other exactly when the rule does, and exits with 0 only if none was refused. That those trees
+   have only live entries, and the lookup itself, are only tested.
 7. **What's done is kept.** A command only succeeds, or prints a list, after its commit, which is
    skipped if nothing changed. A commit leaves no entry only in memory, and its pages and record
    are synced before it succeeds or replaces the previous record. Its pages are synced before its
@@ -122,11 +145,29 @@ file, or along the links between pages.
    - These proofs are about the order of the calls. That this order survives a crash, that the
      checksums tell a whole commit from a torn one, and that new pages and notes never overwrite
      what the latest commit uses, are only tested.
+8. **Nobody is handed a held review.** `take` refuses an UNTIL exactly when it isn't after the
+   clock. Each review that it hands out is due, and either came from the ready queue and is on try 1,
+   or was found with a hold that had ended and is on the next try. It only prints the holds that it
+   passed on to be saved, after their commit, and no commit has just some of them. That a hold is
+   then stored with that UNTIL and count, and found again, is only tested. That no review is in the
+   list twice is checked on every call.
+   - The rule refuses a `hold` whenever it would refuse an `ack`, for the same reason. A batch
+     refuses any other exactly if its try wasn't matched, or an earlier line forgot the hold.
+     Matching the try, changing the UNTIL and removing a forgotten hold are only tested.
+9. **A hold loses no review.** Taking reviews and changing holds lose and double no live entry.
+   `take` finishes any pour, and hands out the oldest of the free reviews that were found, as many
+   as the limit allows. That the search finds every hold that has ended is only tested.
+10. **`next` is one change.** The rule refuses it exactly when it would refuse an `ack`, for the same
+    reason. Its line leaves the reminder as it was or at NEW, with one entry, as far as rule 3's
+    proof of a batch goes.
 
 ## What's only tested
 
 - All the rules from end to end. Random histories, and every batch of two changes to a reminder
-  near the clock, are compared with a plain map.
+  near the clock, are compared with a plain map. So is every batch of three of nine changes to a
+  held review.
+- A `take` holds all of its reviews or none, through simulated kills, disk errors and power cuts.
+  test/senders.py runs four real senders at once, behind three million held reviews.
 - Each reminder keeps exactly one live entry, a batch is all or nothing, and finished commands are
   kept, through simulated kills, disk errors and power cuts, including those that leave garbage in
   the sectors being written. test/large.py kills the real program in a pour and in a batch with
@@ -138,9 +179,11 @@ file, or along the links between pages.
 - Commands that overlap act as if they had run one after the other.
 - Times and batches are read and printed correctly. The quick code is compared with plain versions.
 - A store of the first release keeps its clock and reminders, whatever interrupts its conversion.
+  One from just before `take` opens with nothing taken.
 
 ## What's checked at run time
 
 - Each page's checksum, whenever it's read from the file, and the order of each due list.
+- Each page of holds against a checksum in its link, so older holds or counts are reported as damage.
 - `check` verifies the live entries of any store. It compares sums of 64-bit hashes with a random
   seed, so there's a tiny chance that one run misses a fault.
