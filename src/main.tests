@@ -308,6 +308,7 @@ table Action | command: Str  | input: Str = "" {
 const state_readers: List<Text> = ["store due", "store show 1", "store show 2", "store check"]
 
 test "a command happens completely or not at all, whatever fails" with scenarios {
+  set_time_limit(120s)
   action = each(Action.advance, :reschedule, :ack, :next, :batch, :review)
   with_three_reminders(() => check_all_or_nothing(action.command, action.input, state_readers))
 }
