@@ -36,7 +36,8 @@ A failing disk sets two limits on those rules:
 - Scheduling a reminder for the time that it has, or advancing to the clock's own time, succeeds.
 - A second `ack` or `cancel` is refused, so only one of several workers sees its `ack` succeed.
   So is a second `next`, unless the first one's NEW was its TIME.
-- A review is held while the clock is before its UNTIL. From that second it's free, in its old place.
+- A review is held while the clock is before its UNTIL. From that second it's free, in its old
+  place.
 - `take` refuses an UNTIL that isn't after the clock, even if it has nothing to hand out.
 - A `take` that's interrupted, or whose output is lost, has held all of its reviews or none.
 - `hold` and `next` are refused whenever `ack` would be, with the same message. Otherwise `hold` is

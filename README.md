@@ -73,7 +73,8 @@ time. One that isn't sent is handed out again once the clock reaches its UNTIL, 
 
 A store that the first release wrote is converted by the first command that opens it
 (src/first_format.stet). That takes 0.4 s for five million reminders, and needs room for a second
-copy. The first release can't read it afterwards. A later store from before `take` opens with nothing
+copy. The first release can't read it afterwards. A later store from before `take` opens with
+nothing
 taken. Once this release has opened it, the one that wrote it can't read it either.
 
 ## Speed
@@ -146,9 +147,9 @@ file, or along the links between pages.
      checksums tell a whole commit from a torn one, and that new pages and notes never overwrite
      what the latest commit uses, are only tested.
 8. **Nobody is handed a held review.** `take` refuses an UNTIL exactly when it isn't after the
-   clock. Each review that it hands out is due, and either came from the ready queue and is on try 1,
-   or was found with a hold that had ended and is on the next try. It only prints the holds that it
-   passed on to be saved, after their commit, and no commit has just some of them. That a hold is
+   clock. Each review that it hands out is due, and either came from the ready queue and is on try
+   1, or was found with a hold that had ended and is on the next try. It only prints the holds that
+   it passed on to be saved, after their commit, and no commit has just some of them. That a hold is
    then stored with that UNTIL and count, and found again, is only tested. That no review is in the
    list twice is checked on every call.
    - The rule refuses a `hold` whenever it would refuse an `ack`, for the same reason. A batch
@@ -157,9 +158,9 @@ file, or along the links between pages.
 9. **A hold loses no review.** Taking reviews and changing holds lose and double no live entry.
    `take` finishes any pour, and hands out the oldest of the free reviews that were found, as many
    as the limit allows. That the search finds every hold that has ended is only tested.
-10. **`next` is one change.** The rule refuses it exactly when it would refuse an `ack`, for the same
-    reason. Its line leaves the reminder as it was or at NEW, with one entry, as far as rule 3's
-    proof of a batch goes.
+10. **`next` is one change.** The rule refuses it exactly when it would refuse an `ack`, for the
+    same reason. Its line leaves the reminder as it was or at NEW, with one entry, as far as rule
+    3's proof of a batch goes.
 
 ## What's only tested
 
@@ -184,6 +185,7 @@ file, or along the links between pages.
 ## What's checked at run time
 
 - Each page's checksum, whenever it's read from the file, and the order of each due list.
-- Each page of holds against a checksum in its link, so older holds or counts are reported as damage.
+- Each page of holds against a checksum in its link, so older holds or counts are reported as
+  damage. So is a hold on a review that isn't due.
 - `check` verifies the live entries of any store. It compares sums of 64-bit hashes with a random
   seed, so there's a tiny chance that one run misses a fault.
