@@ -1,7 +1,10 @@
 # Notes
 
 ## Open questions
-None.
+- Should `pick` hand out a review that's still held? Its ticket says "however often it has been
+  taken before" and lists no refusal for a hold, but it doesn't lift rule 8. So `pick` refuses with
+  "is held", and a learner who opens the app again during their own hold is refused too. Handing it
+  out would need an exception to rule 8, and a learner could then get one review twice.
 
 ## Rules that always hold
 1. No review is delivered before its time.
@@ -11,12 +14,14 @@ None.
 5. Due reviews are listed oldest first.
 6. A late acknowledgement never removes a review that has been moved to another time.
 7. What a command reported as done survives a kill or a power cut.
-8. Once `take` has printed a review, nobody is handed it again while it's held, even if commands
-   overlap, are killed or lose power.
+8. Once `take` or `pick` has printed a review, nobody is handed it again while it's held, even if
+   commands overlap, are killed or lose power.
 9. A hold never loses a review. It can be taken again from the second its hold ends, after one jump
    of the clock or many.
 10. `next`, even if killed, leaves the reminder either as it was or at NEW, with exactly one live
     entry.
+11. Picking one review never changes another review's time, place, hold or count.
+12. A `pick` that's interrupted has either set both the UNTIL and the count, or neither.
 
 A failing disk sets two limits on those rules:
 - They needn't outlast a power cut and a failing disk together. A power cut can lose the note that
@@ -40,6 +45,12 @@ A failing disk sets two limits on those rules:
   place.
 - `take` refuses an UNTIL that isn't after the clock, even if it has nothing to hand out.
 - A `take` that's interrupted, or whose output is lost, has held all of its reviews or none.
+- `pick` gives the first refusal that applies: `take`'s for the UNTIL, "isn't scheduled", "isn't due
+  yet" or "is held". It then prints nothing on standard output, and changes no reminder, hold or
+  count. It has still finished any pour, unless the UNTIL was refused.
+- A picked review is just as if `take` had handed it out, even if the output was lost. The two
+  commands share one count.
+- `pick` isn't a line of a batch.
 - `hold` and `next` are refused whenever `ack` would be, with the same message. Otherwise `hold` is
   refused unless the review has been taken and TRY is its latest, so always for a TRY of 0.
 - `hold` takes any UNTIL, works even if the hold has run out, and doesn't change the count.
