@@ -14,6 +14,7 @@ pub table Refusal | message: LogLine {
   other_time      | "is scheduled for another time"
   not_due         | "isn't due yet"
   other_try       | "isn't on that try"
+  held            | "is held"
 }
 
 pub fn Change.id(self) -> u64 {

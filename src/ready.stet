@@ -64,6 +64,25 @@ pub fn sort(edit sorter: Sorter<Entry>, edit entries: List<Entry>) {
   )
 }
 
+// The cell with that entry, if there is one. It reads one page at each height.
+pub fn find<T: Cell>(edit pages: Pager, queue: Tree, entry: Entry) -> T? {
+  var walk = queue.walk(), leaf = List<T>()
+  while leaf.is_empty() and walk.ahead.pop() is some(node) {
+    if is_ahead(walk, entry) { continue }
+    if node.height > 0 {
+      walk.enter(edit pages, node)
+    } else {
+      node.read_leaf(edit pages, 1, edit leaf)
+    }
+  }
+
+  leaf.first_where(cell => cell.entry() == entry)
+}
+
+fn is_ahead(walk: Walk, entry: Entry) -> Bool {
+  walk.ahead.last() is some(next) and not is_before(entry, next.low)
+}
+
 // Goes through the queue once, so the entries that it's given mustn't decrease. Only the pages that
 // they fall in are written again. `leaf[..at]` has been kept or removed.
 pub type Editor<T: Cell> {
@@ -177,19 +196,15 @@ fn Editor.keep_rest(edit self, edit pages: Pager) {
 fn Editor.seek(edit self, edit pages: Pager, entry: Entry) {
   claim if succeeds { @has_entries_of(old self) }
 
-  while @is_ahead(entry) and @walk.ahead.pop() is some(node) {
+  while is_ahead(@walk, entry) and @walk.ahead.pop() is some(node) {
     @keep_until(edit pages, @leaf.size)
-    if @is_ahead(entry) { @pass(edit pages, node) } else { @open(edit pages, node) }
+    if is_ahead(@walk, entry) { @pass(edit pages, node) } else { @open(edit pages, node) }
   }
 
   @keep_until(
     edit pages,
     @at + @leaf[@at..].partition_point(other => is_before(other.entry(), entry)),
   )
-}
-
-fn Editor.is_ahead(self, entry: Entry) -> Bool {
-  @walk.ahead.last() is some(next) and not is_before(entry, next.low)
 }
 
 fn Editor.keep_until(edit self, edit pages: Pager, end: Size) {

@@ -81,6 +81,57 @@ test "taking a review doesn't read or write the pages of those that are held" {
   expect Disk.write_at.calls[writes..].sum(call => call.args.data.size) < 50 * journal.page_size
 }
 
+test "a review can be picked from the second it's due, and again from the second its hold ends" {
+  var store = new_store("store", 0)
+  wanted = review(1, day + 30)
+  store.schedule_all([wanted])
+  expect store.pick(each(1, 2), 0) fails StoreError.until_has_come(0)
+  expect store.pick(2, 2 * day) == :refused(:not_scheduled)
+  expect store.advance(day + 29) and store.pick(1, 2 * day) == :refused(:not_due)
+
+  first = Hold { review: wanted, tries: 1, until: 2 * day }
+  expect store.advance(day + 30) and store.pick(1, 2 * day) == :handed(first)
+  expect store.advance(2 * day - 1) and store.pick(1, max_time) == :refused(:held)
+  expect store.hand_out(max_time) == [] and store.list_taken() == [first]
+  expect store.advance(2 * day)
+  expect store.pick(1, max_time) == :handed(Hold { review: wanted, tries: 2, until: max_time })
+}
+
+test "picking a review leaves all the others alone, wherever it stands" (seed: u64) {
+  var rng = random.new(seed), store = new_store("store", day)
+  var reviews = List.filled_by(40, id => review(id, rng.below(10)))
+  expect store.apply_all(batch_of(reviews.map(wanted => Change.schedule(wanted)))) == []
+  order = store.due()
+  for tries in u64(1)..=2 {
+    rng.shuffle(edit reviews)
+    for wanted in reviews {
+      others = store.list_taken().filter(held => held.review != wanted)
+      picked = Hold { review: wanted, tries, until: store.clock() + 1 + rng.below(hour) }
+      expect store.pick(wanted.id, picked.until) == :handed(picked)
+      expect store.list_taken().filter(held => held != picked) == others and store.due() == order
+    }
+
+    expect store.audit().reminders == 40 and store.advance(store.clock() + hour)
+  }
+}
+
+test "picking a review doesn't read or write the pages of those around it" {
+  var store = new_store("store", day)
+  expect store.apply_all(batch_of(List.filled_by(2000, id => Change.schedule(review(id, id)))))
+    == []
+  expect store.hand_out(2 * day, 1000).size == 1000 and store.advance(2 * day)
+  store.commit()
+
+  // Each of the two trees has over 300 pages.
+  for id in [u64(0), 500, 999, 1999, 1500, 1000] {
+    (reads, writes) = (Disk.read_at_yielding.calls.size, Disk.write_at.calls.size)
+    expect store.pick(id, 3 * day) is :handed(_)
+    store.commit()
+    expect reads < Disk.read_at_yielding.calls.size < reads + 100
+    expect Disk.write_at.calls[writes..].sum(call => call.args.data.size) < 50 * journal.page_size
+  }
+}
+
 test "a late acknowledgement leaves a rescheduled review alone" {
   var store = new_store("store", 100)
   store.schedule_all([review(1, 50), review(1, 90)])
@@ -270,6 +321,13 @@ test "a reminder with no entry is reported when it's withdrawn, or else when its
   }
 }
 
+test "a review with no entry, or a hold with no count, is reported and not picked" {
+  var store = new_store("store", day)
+  store.add_to_directory(2, 5)
+  if each(false, true) { store.add_hold(due: 5, tries: 0) }
+  expect store.pick(2, 2 * day) fails Damaged { .. }
+}
+
 test "a queue that's out of order, or has a review twice, is reported and not listed" {
   var store = new_store("store", 100), builder = Builder.new<Entry>(store.pages)
   second = each(Entry { id: 2, due: 5 }, Entry { id: 1, due: 5 }, Entry { id: 3, due: 4 })
@@ -366,6 +424,16 @@ fn Model.hand_out(edit self, until: Time, limit: Size? = none) -> List<Hold> {
   }
 
   handed
+}
+
+fn Model.pick(edit self, id: u64, until: Time) -> PickOutcome {
+  if not @times.has(id) { return :refused(:not_scheduled) }
+  listed = @due().first_where(other => other.id == id) else return :refused(:not_due)
+  earlier: Hold? = @holds.get(id)
+  if earlier is some(held) and @clock < held.until { return :refused(:held) }
+  latest = Hold { review: listed, tries: (earlier?.tries else 0) + 1, until }
+  @holds[id] = latest
+  :handed(latest)
 }
 
 fn Model.apply(edit self, change: Change) -> Refusal? {
@@ -542,6 +610,11 @@ fn take_random_step(edit store: Store, edit model: Model, edit rng: random.Rng, 
       expect store.apply(:schedule(Reminder { id, due: time })) is none
       _ = model.apply(:schedule(Reminder { id, due: time }))
     }
+  }
+
+  if takes and model.clock < max_time and rng.below(5) == 0 {
+    until = max(time, model.clock + 1)
+    expect store.pick(id, until) == model.pick(id, until)
   }
 
   expect store.scheduled_time(id) == model.times.get(id)

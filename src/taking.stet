@@ -63,6 +63,31 @@ pub fn Store.hand_out(edit self, until: Time, limit: Size? = none) -> List<Hold>
   holds
 }
 
+pub type PickOutcome = handed(Hold) | refused(Refusal)
+
+// Finishes any pour, and holds that reminder's review, if it's due and free.
+pub fn Store.pick(edit self, id: u64, until: Time) -> PickOutcome {
+  if until <= @clock() { fail StoreError.until_has_come(@clock()) }
+
+  @catch_up(none)
+  due = @scheduled_time(id) else return :refused(:not_scheduled)
+  if due > @clock() { return :refused(:not_due) }
+
+  previous = @latest_hold(Reminder { id, due })
+  if previous.is_held(@clock()) { return :refused(:held) }
+
+  held = previous.renewed(until)
+  @save_holds([held])
+  :handed(held)
+}
+
+// It has no tries if the review has never been taken.
+fn Store.latest_hold(edit self, review: Reminder) -> Hold {
+  held = ready.find<Hold>(edit @pages, @taken, Entry.of(review)) else return Hold.untaken(review)
+  check_holds([held], @wheel.hand)
+  held
+}
+
 // Each takes the place of its review's entry, in whichever tree that is.
 fn Store.save_holds(edit self, holds: [Hold]) {
   claim if succeeds { @has_reminders_of(old self) }
