@@ -23,6 +23,7 @@ type Command =
   | advance(time: TimeOperand, AdvanceOptions)  // move the clock forward
   | due(ListOptions)  // list the due reviews, oldest first
   | hand_out(until: TimeOperand, ListOptions)  // list and hold the due reviews that aren't held
+  | pick(id: u64, until: TimeOperand)  // print and hold one due review, unless it's held
   | taken(ListOptions)  // list the due reviews that have been taken, with their holds
   | hold(id: u64, time: TimeOperand, try: u64, until: TimeOperand)  // change when a hold ends
   | ack(id: u64, time: TimeOperand)  // acknowledge a review that `due` listed
@@ -103,6 +104,10 @@ fn run(folder: Path, command: Command) -> u8 {
     :hand_out(until, options) => {
       holds = with_store(folder, (edit opened) => opened.hand_out(until.seconds, options.limit))
       print_holds(holds, shows_until: false)
+    }
+    :pick(id, until) => match with_store(folder, (edit opened) => opened.pick(id, until.seconds)) {
+      :handed(held) => print_holds([held], shows_until: false)
+      :refused(refusal) => return report_refusal(id, refusal)
     }
     :taken(options) => {
       holds = with_store(folder, (edit opened) => opened.list_taken(options.limit))

@@ -204,12 +204,75 @@ test "two senders share the reviews, and a batch reports how each went" with sce
   })
 }
 
-test "a take whose reader has gone has still held its reviews" with scenarios {
+test "a take or a pick whose reader has gone has still held its reviews" with scenarios {
   with_three_reminders(() => {
-    process = start_command("store take 2027-01-08T09:05:00Z")
+    process = start_command("store {each("take", "pick 1")} 2027-01-08T09:05:00Z")
     process.close_output()
     expect process.wait_for_exit(1m) == 141
     expect wheel("taken") == "1 2027-01-08T08:00:00Z 1 2027-01-08T09:05:00Z\n"
+  })
+}
+
+test "pick hands out a review wherever it stands, and it keeps its place" with scenarios {
+  scenarios.run(main, autostart: false, () => {
+    expect wheel("init 2027-01-08T09:00:00Z") == ""
+    schedules = """
+      schedule 9 2027-01-08T08:00:00Z
+      schedule 3 2027-01-08T08:30:00Z
+      schedule 7 2027-01-08T08:30:00Z
+      schedule 1 2027-01-08T09:00:00Z
+      schedule 2 2027-01-08T09:05:01Z
+
+      """
+    expect wheel("batch", schedules) == ""
+    expect wheel("pick 1 2027-01-08T09:05:00Z") == "1 2027-01-08T09:00:00Z 1\n"
+    expect wheel("take 2027-01-08T09:10:00Z --limit 2")
+      == "9 2027-01-08T08:00:00Z 1\n3 2027-01-08T08:30:00Z 1\n"
+    expect wheel("advance 2027-01-08T09:05:00Z") == "caught up\n"
+    expect wheel("pick 1 2027-01-08T09:20:00Z") == "1 2027-01-08T09:00:00Z 2\n"
+    expect run_command("store pick 2 2027-01-08T09:20:00Z")
+      == failure(1, "reminder 2 isn't due yet")
+    expect wheel("taken") == """
+      9 2027-01-08T08:00:00Z 1 2027-01-08T09:10:00Z
+      3 2027-01-08T08:30:00Z 1 2027-01-08T09:10:00Z
+      1 2027-01-08T09:00:00Z 2 2027-01-08T09:20:00Z
+
+      """
+  })
+}
+
+test "a pick that's refused or malformed holds nothing" with scenarios {
+  with_three_reminders(() => {
+    expect wheel("advance 2027-01-09T00:00:00Z --steps 1") == "more to pour\n"
+    expect run_command("store pick {each(1, 2, 9)} 2027-01-09T00:00:00Z")
+      == failure(1, "UNTIL has to be after the clock, which is at 2027-01-09T00:00:00Z")
+    expect wheel("status").contains("entries being poured: 1\n")
+    expect run_command("store pick 9 1900000000") == failure(1, "reminder 9 isn't scheduled")
+    expect wheel("status").contains("entries being poured: 0\n")
+    expect run_command("store pick 2 1900000000") == failure(1, "reminder 2 isn't due yet")
+
+    for operands in ["1", "-1 1900000000", "18446744073709551616 1900000000", "1 soon"] {
+      expect run_command("store pick {operands}").exit_code == 2
+    }
+
+    expect run_command("store batch", "pick 1 1900000000\n")
+      == failure(2, "line 1: expected schedule ID TIME, ack ID TIME or cancel ID")
+    expect wheel("taken") == ""
+  })
+}
+
+test "nobody is handed a held review, whether it was taken or picked" with scenarios {
+  with_three_reminders(() => {
+    first = "1 2027-01-08T08:00:00Z"
+    expect wheel("{each("take", "pick 1")} 2027-01-08T09:05:00Z") == "{first} 1\n"
+    expect wheel("advance 2027-01-08T09:04:59Z") == "caught up\n"
+    expect run_command("store pick 1 1900000000") == failure(1, "reminder 1 is held")
+    expect wheel("take 1900000000") == "" and wheel("taken") == "{first} 1 2027-01-08T09:05:00Z\n"
+
+    expect wheel("hold {first} 1 0") == ""
+    expect wheel("{each("take", "pick 1")} 1900000000") == "{first} 2\n"
+    expect wheel("next {first} 2027-01-08T08:00:00Z") == ""
+    expect wheel("pick 1 1900000000") == "{first} 1\n"
   })
 }
 
@@ -416,6 +479,14 @@ test "a store from before there were holds opens, with nothing taken" with scena
     expect wheel("advance 1200") == "caught up\n"
     expect wheel("take 2000")
       == List.filled_by(400, id => "{id} {format_time(3 * id)} 1\n").join("")
+    expect wheel("check").starts_with("reminders: 400, each with one live entry\n")
+  })
+}
+
+test "its reviews can be picked" with scenarios {
+  scenarios.run(main, autostart: false, () => {
+    write_file("store/pages", pages_before_holds)
+    expect wheel("pick 300 2000") == "300 1970-01-01T00:15:00Z 1\n"
     expect wheel("check").starts_with("reminders: 400, each with one live entry\n")
   })
 }
