@@ -416,6 +416,8 @@ fn with_two_taken(scene: fn()) {
 
 table SenderAction | command: Str  | input: Str = "" {
   hand_out         | "store take 1900000300"
+  pick_new         | "store pick 2 1900000400"
+  pick_again       | "store pick 3 1900000500"
   give_back        | "store hold 1 2027-01-08T08:00:00Z 1 0"
   next             | "store next 1 2027-01-08T08:00:00Z 1950000000"
   batch            | "store batch" | "hold 3 1799399430 1 1900000001\nnext 1 1799395200 1799395200\n"
@@ -435,11 +437,20 @@ test "so does a take" with scenarios {
   })
 }
 
+test "so does a pick" with scenarios {
+  action = each(SenderAction.pick_new, :pick_again)
+  with_two_taken(() => {
+    expect wheel("advance 1900000000") == "caught up\n"
+    check_all_or_nothing(action.command, reads: hold_readers)
+  })
+}
+
 // These write a page and free it in the same commit. After a failed sync, recovery doesn't write
 // that page again, and this check would call it damage that a power cut could lose its bytes. So
 // the two faults are tried apart here, and together in store.tests.
-test "so do a take that has to pour first, and a batch of holds and nexts" with scenarios {
-  action = each(SenderAction.hand_out, :batch)
+test "so do a take or a pick that has to pour first, and a batch of holds and nexts"
+    with scenarios {
+  action = each(SenderAction.hand_out, :pick_new, :batch)
   left_out = each(sim.FaultKind.power_loss, :error)
   with_two_taken(() => {
     // Otherwise the reader `due` might pour before the batch or after, and free other pages.
@@ -465,6 +476,16 @@ test "senders who take at the same time are each handed different reviews" with 
   with_two_taken(() => {
     lists = simulate(only: [], () => tasks.map_index(3, _ => wheel("take 1900000300 --limit 1")))
     expect lists.sorted() == ["", "2 2029-06-01T12:00:00Z 1\n", "3 2027-01-08T09:10:30Z 2\n"]
+  })
+}
+
+test "of two picks and a take at the same time, only one is handed the review" with scenarios {
+  with_two_taken(() => {
+    commands = [SenderAction.pick_again, :hand_out, :pick_again]
+    lists =
+      simulate(only: [], () => tasks.map_index(3, i => run_command(commands[i].command).stdout))
+    expect lists.join("").lines().sorted()
+      == ["2 2029-06-01T12:00:00Z 1", "3 2027-01-08T09:10:30Z 2"]
   })
 }
 

@@ -812,6 +812,29 @@ test "an interrupted take holds all of its reviews or none, even in a pour" (see
   }
 }
 
+test "an interrupted pick sets both its UNTIL and its count, or neither" (seed: u64) {
+  set_time_limit(120s)
+  var rng = random.new(seed), model = Model { clock: 0 }
+  create("store", 0)
+  crowd = List.filled_by(30, id => Change.schedule(review(id, rng.below(3 * day))))
+  push_through_mishaps(crowd + [:schedule(review(0, day))], edit model, edit rng)
+  for _ in 0..3 {
+    model.clock += day
+    _ = with_store("store", small, (edit store) => store.advance(model.clock, rng.below(8)))
+
+    (before, until) = (copy model, model.clock + 1 + rng.below(day))
+    expected = model.pick(0, until)
+    expect expected is :handed(_)
+    push_work_through_mishaps(before, model, edit rng, (edit store) => {
+      outcome = store.pick(0, until)
+      expect outcome == expected
+    })
+
+    expect with_store("store", small, (edit store) => store.hand_out(until))
+      == model.hand_out(until)
+  }
+}
+
 test "holds last if they're made again after a disk error, and so do the next ones" {
   var rng = random.new(each(u64(1), 2, 3)), model = Model { clock: 0 }
   create("store", 0)

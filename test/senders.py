@@ -44,6 +44,13 @@ def send_all(_sender):
     return handed
 
 
+def expect_quick_picks(ids, ending):
+    began = cpu_seconds_of_commands()
+    expect_ids([line for id in ids for line in wheel("pick", id, UNTIL + 600)], ids, ending)
+    per_pick = (cpu_seconds_of_commands() - began) / len(ids)
+    assert per_pick < 0.015, f"a pick took {per_pick:.3f} s"
+
+
 # The reviews are due in the order of their ids.
 wheel("init", CLOCK)
 wheel("batch", lines=(f"schedule {id} {CLOCK - 86_400 + id // 50}\n" for id in range(HELD + FREE)))
@@ -78,4 +85,12 @@ expect_ids(again, still_due, "Z 2")
 wheel("batch", lines=(f"hold {line} {UNTIL}\n" for line in reversed(again[::7])))
 expect_ids(wheel("take", UNTIL + 300), still_due[::7], "Z 3")
 expect_ids(wheel("due"), still_due, "Z")
+assert wheel("check")[0] == f"reminders: {HELD + FREE}, each with one live entry"
+
+# A pick is quick among three million reviews that have been taken, and among as many that haven't.
+picked = range(0, HELD, 7 * 4000)[::-1]
+wheel("advance", UNTIL + 300)
+expect_quick_picks(picked, "Z 4")
+wheel("batch", lines=(f"schedule {id} {CLOCK}\n" for id in range(HELD)))
+expect_quick_picks(picked, "Z 1")
 assert wheel("check")[0] == f"reminders: {HELD + FREE}, each with one live entry"
