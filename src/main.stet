@@ -83,6 +83,20 @@ fn run(folder: Path, command: Command) -> u8 {
     }
   }
 
+  claim before print_holds(shown, _) {
+    if command is :pick(wanted, asked) {
+      last store.Store.pick(_, id, end) returned :handed(held)
+        and id == wanted
+        and end == asked.seconds
+        and shown == [held]
+    }
+  }
+
+  // A pick exits with 0 exactly if it has printed its line.
+  claim if succeeds and command is :pick(_, _) {
+    if result == exit_done { print_holds returned _ } else { print_holds never called }
+  }
+
   match command {
     :init(time) => store.create(folder, time.seconds)
     :schedule(id, time) => return apply(folder, :schedule(Reminder { id, due: time.seconds }))

@@ -66,6 +66,8 @@ pub fn sort(edit sorter: Sorter<Entry>, edit entries: List<Entry>) {
 
 // The cell with that entry, if there is one. It reads one page at each height.
 pub fn find<T: Cell>(edit pages: Pager, queue: Tree, entry: Entry) -> T? {
+  claim if succeeds and result is some(cell) { cell.entry() == entry }
+
   var walk = queue.walk(), leaf = List<T>()
   while leaf.is_empty() and walk.ahead.pop() is some(node) {
     if is_ahead(walk, entry) { continue }

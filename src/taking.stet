@@ -67,6 +67,50 @@ pub type PickOutcome = handed(Hold) | refused(Refusal)
 
 // Finishes any pour, and holds that reminder's review, if it's due and free.
 pub fn Store.pick(edit self, id: u64, until: Time) -> PickOutcome {
+  claim (fails StoreError) == (until <= old @clock())
+  claim if fails StoreError {
+    Store.catch_up never called and Store.save_holds never called
+  }
+
+  // Each refusal has its cause. Without one, the review is handed out on its next try.
+  claim if succeeds {
+    last Store.scheduled_time(_, id) returned time and match time {
+      none => result == :refused(:not_scheduled)
+      some(due) if due > @clock() => result == :refused(:not_due)
+      some(due) => last Store.latest_hold(_, review) returned previous
+        and review == (Reminder { id, due })
+        and if @clock() < previous.until {
+          result == :refused(:held)
+        } else {
+          result is :handed(held) and held.review == review and held.tries == previous.tries + 1
+        }
+    }
+  }
+
+  // Nobody gets a review early, another learner's, or one that was found to be held.
+  claim if succeeds and result is :handed(held) {
+    held.review.id == id
+      and held.review.due <= @clock() < held.until
+      and held.until == until
+      and every Store.latest_hold returned previous { previous.until <= @clock() }
+  }
+
+  claim if succeeds {
+    @wheel.is_caught_up() and @clock() == old @clock() and @has_reminders_of(old self)
+  }
+
+  // It saves no hold but the one that it returns, and no commit has only part of that.
+  claim if succeeds {
+    match result {
+      :handed(held) => Store.save_holds.calls.size == 1
+        and last Store.save_holds(_, saved) returned _
+        and saved == [held]
+      :refused(_) => Store.save_holds never called
+    }
+  }
+
+  claim before Pager.commit(_, _) { Store.save_holds never called }
+
   if until <= @clock() { fail StoreError.until_has_come(@clock()) }
 
   @catch_up(none)
@@ -83,6 +127,8 @@ pub fn Store.pick(edit self, id: u64, until: Time) -> PickOutcome {
 
 // It has no tries if the review has never been taken.
 fn Store.latest_hold(edit self, review: Reminder) -> Hold {
+  claim if succeeds { result.review == review }
+
   held = ready.find<Hold>(edit @pages, @taken, Entry.of(review)) else return Hold.untaken(review)
   check_holds([held], @wheel.hand)
   held
