@@ -28,6 +28,7 @@ Build it with `stet build -o tmp/wheel`, and put that file on your PATH.
 | `advance TIME [--steps N]` | Moves the clock forward and pours. It prints `caught up`, or `more to pour` if N steps weren't enough |
 | `due [--limit N]` | Finishes any pour, and lists the due reviews, oldest first. They stay due |
 | `take UNTIL [--limit N]` | Finishes any pour, and hands out the due reviews that aren't held, oldest first, as `ID TIME TRY`. Each is then held until UNTIL |
+| `pick ID UNTIL` | Finishes any pour, and hands out that one review as `take` would, wherever it stands. It's refused if the review isn't due, or is still held |
 | `taken [--limit N]` | Lists the due reviews that have been taken, as `ID TIME TRY UNTIL`, even if their holds have run out |
 | `hold ID TIME TRY UNTIL` | Changes a review's UNTIL, if TRY is its latest. An UNTIL that has come gives it back |
 | `ack ID TIME` | Removes a review that `due` listed, unless it has been moved since |
@@ -74,8 +75,7 @@ time. One that isn't sent is handed out again once the clock reaches its UNTIL, 
 A store that the first release wrote is converted by the first command that opens it
 (src/first_format.stet). That takes 0.4 s for five million reminders, and needs room for a second
 copy. The first release can't read it afterwards. A later store from before `take` opens with
-nothing
-taken. Once this release has opened it, the one that wrote it can't read it either.
+nothing taken. Once this release has opened it, the one that wrote it can't read it either.
 
 ## Speed
 
@@ -98,7 +98,8 @@ commands than it could save on the large ones.
 
 With three million older reviews held, taking 1,000 takes about 3 ms, even just after all those
 holds have run out. It takes about 12 ms if they're scattered among the held ones. Taking all three
-million at once takes 0.5 s and 190 MB.
+million at once takes 0.5 s and 190 MB. Once any pour is over, picking one of three million takes
+about 3 ms, whether or not they've been taken.
 
 ## What's proved
 
@@ -152,6 +153,10 @@ file, or along the links between pages.
    it passed on to be saved, after their commit, and no commit has just some of them. That a hold is
    then stored with that UNTIL and count, and found again, is only tested. That no review is in the
    list twice is checked on every call.
+   - `pick` refuses an UNTIL as `take` does. Otherwise it's refused exactly if no time was found for
+     the reminder, that time hasn't come, or the hold that was found hasn't ended. If it isn't, it
+     finishes any pour and hands out that review on its next try, and prints it after the commit.
+     Finding the time and the hold is only tested.
    - The rule refuses a `hold` whenever it would refuse an `ack`, for the same reason. A batch
      refuses any other exactly if its try wasn't matched, or an earlier line forgot the hold.
      Matching the try, changing the UNTIL and removing a forgotten hold are only tested.
@@ -161,14 +166,21 @@ file, or along the links between pages.
 10. **`next` is one change.** The rule refuses it exactly when it would refuse an `ack`, for the
     same reason. Its line leaves the reminder as it was or at NEW, with one entry, as far as rule
     3's proof of a batch goes.
+11. **A pick leaves the others alone.** It changes no reminder's time, loses and doubles no live
+    entry, and passes on no hold to be saved but the one that it hands out. That saving it keeps the
+    others' places, holds and counts is only tested.
+12. **A pick is one change.** Its UNTIL and count are passed on to be saved together, and no commit
+    comes until that's over. That they're stored as given is only tested, and the commit is covered
+    as far as rule 7's proof goes.
 
 ## What's only tested
 
 - All the rules from end to end. Random histories, and every batch of two changes to a reminder
   near the clock, are compared with a plain map. So is every batch of three of nine changes to a
   held review.
-- A `take` holds all of its reviews or none, through simulated kills, disk errors and power cuts.
-  test/senders.py runs four real senders at once, behind three million held reviews.
+- A `take` holds all of its reviews or none, and a `pick` sets both its UNTIL and its count or
+  neither, through simulated kills, disk errors and power cuts. test/senders.py runs four real
+  senders at once, behind three million held reviews, and times picks among as many.
 - Each reminder keeps exactly one live entry, a batch is all or nothing, and finished commands are
   kept, through simulated kills, disk errors and power cuts, including those that leave garbage in
   the sectors being written. test/large.py kills the real program in a pour and in a batch with
