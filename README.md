@@ -103,75 +103,81 @@ about 3 ms, whether or not they've been taken.
 
 ## What's proved
 
-The numbers are those of the rules in NOTES.md. The proofs follow entries through memory, as far as
-the pages that they're put in and taken from (src/ledger.stet). They don't follow them through the
-file, or along the links between pages.
+The numbers are those of the rules in NOTES.md. No rule is proved from end to end, so each item says
+which part is. These gaps are shared by all of them, and are only tested:
 
-1. **Nothing is early.** The engine's due list never has a time later than the clock. That the clock
-   and the times are the ones that the command was given is only tested.
-2. **A review stays due.** `advance` refuses a time exactly when it's before the clock. `due`
-   finishes any pour, removes no live entry, and lists all that's due in the ready queue, up to the
-   limit, merged with the taken reviews that were found. That takes both trees to be in order, and
-   the queue to be of the size that it records. Those, and finding every taken review, are only
-   tested.
+- **The file.** The proofs follow entries through memory, as far as the pages that they're put in
+  and taken from (src/ledger.stet). They don't follow the links between pages, or show that the next
+  command finds all that this one saved.
+- **Lookups.** The proofs take a reminder's time, its hold and the list of taken reviews as they
+  were found. They don't show that the search was right.
+- **The command.** Most proofs are about the engine. They don't cover reading a command, passing on
+  its times and limit, or printing its answer, except where an item says so.
+- **Whole batches.** The proofs cover what a batch decides about a line or a reminder. They don't
+  cover packing and grouping the lines, carrying out what was decided, or reporting every refusal.
+
+The parts that are proved:
+
+1. **Nothing is early.** The due list never has a time later than the clock.
+2. **A review stays due.** `due` finishes any pour and removes no live entry. Up to the limit, it
+   lists all that's due in the ready queue, merged with the taken reviews. That assumes that both
+   are in order and that the queue's recorded size is right, which is only tested.
    - An entry that has to wait is counted in a bucket that opens no later than it's due. When that
      opens, the entry's new place is a finer bucket or the ready queue.
-   - The hand never skips a bucket that has entries, and a skip leaves every other chain in the
-     bucket where it belongs. Once the hand has caught up, no due time belongs in a bucket. This
-     goes by the wheel's counts. That the counts go on matching the chains is only tested.
-3. **One live entry.** Pours, sweeps and commits lose, double and change no live entry, and leave
-   the directory alone. That also holds at each commit along the way, which is what a kill leaves.
-   - Given a reminder's lines and its old time, a batch decides on the time that those lines would
-     leave one after another, with one entry for it in place of the old one. Packing and grouping
-     the lines, looking up the old times, and passing on what was decided are only tested.
-   - A page's entries decode as they were encoded. No two ids share a key in the directory, and
-     merging two of its sorted lists keeps just the newer entry for each key.
+   - The hand never skips a bucket that has entries, and a skip leaves the other buckets' entries
+     where they belong. Once the hand has caught up, no due time belongs in a bucket. This goes by
+     each bucket's count of entries. That the counts stay right is only tested.
+   - `advance` refuses a time exactly when it's before the clock.
+3. **One live entry.** Pours, sweeps and commits never lose, double or change a live entry, and
+   leave the directory alone. That also holds at each commit along the way, which is what a kill
+   leaves.
+   - For each reminder, a batch decides on the time that its lines would leave if they ran one by
+     one, and on one entry for that time in place of the old one.
+   - A page's entries are decoded as they were encoded. For taken reviews, that's only tested.
+   - No two ids share a key in the directory, and merging two of its sorted lists keeps just the
+     newer entry for each key.
 4. **One jump or many.** Unless `--steps` stops it, a jump of any length ends with the hand at the
    clock and the same live entries. Two sorted queues with the same due entries give the same list.
-   That both ways really bring those entries to the queue rests on the counts, so it's only tested.
+   That one jump and many really bring the same entries to the queue is only tested.
 5. **Oldest first.** Each group of entries is sorted, with none lost, before it joins the queue.
    That the queue then stays in order isn't proved. The list's order is checked on every call, and
    `due` reports damage in place of a list that's out of order.
-6. **Acknowledgements.** The rule accepts one exactly when it names the reminder's time, and that
-   time has come. A single `ack` goes no further unless the rule accepts it. A batch only marks one
-   as needing no lookup if its time has come, and that very entry was ready or taken. It refuses
-   any other exactly when the rule does, and exits with 0 only if none was refused. That those trees
-   have only live entries, and the lookup itself, are only tested.
+6. **Acknowledgements.** An `ack` is allowed exactly when it names the reminder's time, and that
+   time has come. A single `ack` that isn't allowed changes no reminder.
+   - A batch decides in the same way. It only skips looking up the time if that very review was
+     ready or taken, and is due. That no dead entry is ever ready or taken is only tested.
 7. **What's done is kept.** A command only succeeds, or prints a list, after its commit, which is
-   skipped if nothing changed. A commit leaves no entry only in memory, and its pages and record
-   are synced before it succeeds or replaces the previous record. Its pages are synced before its
-   record is written, or else the record lists them.
-   - Recovery takes the latest commit that's whole, and none before one that's noted as done. It
-     saves a copy before it overwrites anything, and syncs the commit and the erasing of the other
-     slot before it drops the copy or writes its note. A file only opens once no copy is left.
+   skipped if nothing changed. A commit first puts every waiting entry in a page. It syncs its pages
+   and its record before it succeeds or replaces the previous record. Its pages are synced before
+   its record is written, or else the record lists them.
+   - Recovery takes the latest commit that's whole, and never goes back past one that's noted as
+     done. It saves a copy before it overwrites anything. It only drops the copy, and notes the
+     commit as done, once its writes are synced. A store only opens once no copy is left.
    - These proofs are about the order of the calls. That this order survives a crash, that the
-     checksums tell a whole commit from a torn one, and that new pages and notes never overwrite
-     what the latest commit uses, are only tested.
-8. **Nobody is handed a held review.** `take` refuses an UNTIL exactly when it isn't after the
-   clock. Each review that it hands out is due, and either came from the ready queue and is on try
-   1, or was found with a hold that had ended and is on the next try. It only prints the holds that
-   it passed on to be saved, after their commit, and no commit has just some of them. That a hold is
-   then stored with that UNTIL and count, and found again, is only tested. That no review is in the
-   list twice is checked on every call.
-   - `pick` refuses an UNTIL as `take` does. Otherwise it's refused exactly if no time was found for
-     the reminder, that time hasn't come, or the hold that was found hasn't ended. If it isn't, it
-     finishes any pour and hands out that review on its next try, and prints it after the commit.
-     Finding the time and the hold is only tested.
-   - The rule refuses a `hold` whenever it would refuse an `ack`, for the same reason. A batch
-     refuses any other exactly if its try wasn't matched, or an earlier line forgot the hold.
-     Matching the try, changing the UNTIL and removing a forgotten hold are only tested.
-9. **A hold loses no review.** Taking reviews and changing holds lose and double no live entry.
+     checksums tell a whole commit from a torn one, and that nothing overwrites what the latest
+     commit uses, are only tested.
+8. **Nobody is handed a held review.** `take` and `pick` only hand out a review that's due, and that
+   was found untaken or with a hold that had ended. Its TRY is one higher than before. They only
+   print the holds that they passed on to be saved, with the UNTIL that was given, and only after
+   the commit. That a hold is then really saved, so that it stops the next caller, is only tested.
+   - Both refuse an UNTIL exactly when it isn't after the clock.
+   - Otherwise the engine refuses a `pick` exactly when the reminder isn't scheduled, isn't due or
+     is held. `pick` exits with 0 only if it has printed the review that was asked for.
+   - No commit comes partway through saving a `take`'s holds. That no review is in its list twice is
+     checked on every call.
+   - A `hold` is refused whenever an `ack` would be, for the same reason. That it's also refused for
+     a TRY that isn't the latest, or after an earlier line forgot the hold, is only tested. So are
+     changing the UNTIL and removing a forgotten hold.
+9. **A hold loses no review.** Taking reviews and changing holds never lose or double a live entry.
    `take` finishes any pour, and hands out the oldest of the free reviews that were found, as many
-   as the limit allows. That the search finds every hold that has ended is only tested.
-10. **`next` is one change.** The rule refuses it exactly when it would refuse an `ack`, for the
-    same reason. Its line leaves the reminder as it was or at NEW, with one entry, as far as rule
-    3's proof of a batch goes.
-11. **A pick leaves the others alone.** It changes no reminder's time, loses and doubles no live
-    entry, and passes on no hold to be saved but the one that it hands out. That saving it keeps the
-    others' places, holds and counts is only tested.
+   as the limit allows.
+10. **`next` is one change.** It's refused exactly when an `ack` would be, for the same reason. As
+    in rule 3, what's decided leaves the reminder as it was or at NEW, with one entry.
+11. **A pick leaves the others alone.** It changes no reminder's time, never loses or doubles a live
+    entry, and passes on just its own hold to be saved. That saving it keeps the others' places,
+    holds and counts is only tested.
 12. **A pick is one change.** Its UNTIL and count are passed on to be saved together, and no commit
-    comes until that's over. That they're stored as given is only tested, and the commit is covered
-    as far as rule 7's proof goes.
+    comes partway through. That they're saved as given is only tested.
 
 ## What's only tested
 
@@ -198,6 +204,7 @@ file, or along the links between pages.
 
 - Each page's checksum, whenever it's read from the file, and the order of each due list.
 - Each page of holds against a checksum in its link, so older holds or counts are reported as
-  damage. So is a hold on a review that isn't due.
+  damage. So is a hold on a review that isn't due. Other pages have no such check, so if the disk
+  loses a write to the ready queue, `take` can still hand out a held review.
 - `check` verifies the live entries of any store. It compares sums of 64-bit hashes with a random
   seed, so there's a tiny chance that one run misses a fault.
