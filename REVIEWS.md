@@ -52,3 +52,68 @@ NOTES.md allows each of these. T is 2027-01-08T09:30:00Z, and each store's clock
    kept when a review comes back to the same time?
 5. **`pick` refuses a held review,** so a learner who opens the app twice gets "is held". This is
    the open question in NOTES.md.
+
+## 2027-01-08, a second look, at 3e4f234
+
+Two bugs: a pour in steps can be very slow, and one way of naming a folder is refused. I found no
+wrong list, lost reminder or panic. The `init` bug above is still there. I didn't check again what
+README.md calls proved.
+
+### What I tried, with the built program
+- The time taken and the bytes written by a pour, with and without `--steps`, for up to 36 million
+  reminders in one minute.
+- 112 histories of 500 steps against a plain map, with up to 400,000 reminders. They had batches of
+  very mixed sizes, paused pours, and ids whose keys crowd together. I also ran 8.7 million mixed
+  lines in one batch, in mid-pour, with the same held reviews on both sides of line 8,388,608.
+- Six callers at once, in 60,000 commands of which 7,000 were killed. No review was printed twice,
+  and no finished `schedule` was lost. Of five `init`s at once, just one succeeded, in 100 tries.
+- Picks beside 4 to 128 busy senders.
+- 432 commands under a limit on the file's size, in place of a full disk, including conversions.
+  Each left the store as it was before or after.
+- A folder that's replaced, or a link that's changed, while a command waits, and a folder that's
+  removed or replaced in mid-commit. The new store was never harmed.
+- 200 backups made while commands ran, which NOTES.md forbids. 96 were damaged, and both `due` and
+  `check` said so. All 30 made with `flock FOLDER cp -r FOLDER COPY` were good.
+- Four earlier releases on today's store, odd folder names, and more forms of options and times.
+
+### Bugs, worst first
+1. **With `--steps`, pouring one crowded minute takes work that grows with the square of its size.**
+   A school that sends everyone's review at 09:00 has such a minute.
+
+       $ wheel s init 2027-01-08T08:00:00Z
+       $ seq 6000000 | sed 's/.*/schedule & 2027-01-08T09:00:00Z/' | wheel s batch
+       $ until [ "$(wheel s advance 2027-01-08T09:00:00Z --steps 100)" = 'caught up' ]; do :; done
+
+   README.md says "What a pour writes is in proportion to its size", and its test of that includes
+   pours that pause. So twice the reminders should write about twice the bytes. They do if they're
+   spread over a day: three million wrote 0.13 GB in 1.2 s, and six million 0.26 GB in 2.3 s. Here,
+   twice the reminders wrote nearly four times the bytes:
+
+   | Reminders | Store | Without `--steps` | `--steps 100` | `--steps 10` |
+   |-:|-:|-:|-:|-:|
+   | 1.5 million | 38 MB | 0.1 s, 0.05 GB | 1.2 s, 0.9 GB | |
+   | 3 million | 76 MB | 0.3 s, 0.14 GB | 4.2 s, 3.6 GB | 21 s, 12 GB |
+   | 6 million | 151 MB | 0.8 s, 0.42 GB | 18 s, 14 GB | |
+   | 9 million | 226 MB | 1.1 s, 0.75 GB | 35 s, 24 GB | 89 s, 37 GB |
+
+   The bytes are `wchar` in /proc/PID/io. Random ids do the same, and so do times that are spread
+   over the minute. No entry was dead, `check` passed, and the list of nine million was right.
+2. **A folder whose name ends in `/.` is refused as if the disk had failed.** With a good store in
+   `s`, `wheel s/. due` should list its reviews, as `wheel s/./ due` does, or `wheel . due` from
+   inside it. It exited with 3, and printed `wheel: "(an invalid path, such as one with a name
+   that's empty, . or .., or contains a slash)": the path or the operation is invalid`. `init`
+   fails in the same way. Nothing is lost.
+
+### More gaps that could hurt, for the owner to decide
+1. **A pick can wait for seconds while later commands go first.** I had three million reviews due,
+   no pour, and 16 senders on four cores, each looping on `take --limit 10000` and a batch of
+   `next`. The median pick took about 25 ms, but the slowest of each of three runs took 0.8, 1.2 and
+   2.5 s. Alone it takes 2 ms. Commands take turns, but in no order. Does the ticket's "must take
+   milliseconds" apply to a store that's this busy?
+2. **Just looking at a store locks out the release from before `take`.** After one `show` by today's
+   program, that release's `due` exits with 3 and says "the store is damaged: the root is
+   unreadable". README.md warns that it can't read the store. But during an upgrade, that message
+   could lead someone to put an old backup over a good store. Should README.md quote it?
+3. **After a kill, a full disk stops even `due`.** I killed a `schedule` at its last sync, and then
+   allowed no writes. `due` exited with 3, and worked once writes were allowed again. NOTES.md says
+   so. Should the room for recovery be set aside beforehand?
