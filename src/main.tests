@@ -2,7 +2,7 @@
 import sim
 import tasks
 import server/scenarios {
-  CommandResult, check_all_or_nothing, check_concurrent, read_file_bytes, run_command,
+  CommandResult, check_all_or_nothing, check_concurrent, read_file, read_file_bytes, run_command,
   start_command, write_file,
 }
 
@@ -576,5 +576,17 @@ test "the empty file that an interrupted init used to leave isn't a store" with 
     write_file("store/pages", "")
     expect run_command("store due") == failure(3, "that folder has no store; `init` creates one")
     expect wheel("init 0") == "" and wheel("due") == ""
+  })
+}
+
+test "init refuses a folder that has a `recovery`, and leaves a `pages.new` alone" with scenarios {
+  scenarios.run(main, autostart: false, () => {
+    write_file("d/recovery", "mine\n")
+    expect run_command("d init 2027-01-08T09:00:00Z")
+      == failure(1, "that folder has something named `recovery`, and a store needs that name")
+    expect read_file("d/recovery") == "mine\n" and read_file("d/pages") is none
+
+    write_file("store/pages.new", "mine\n")
+    expect wheel("init 2027-01-08T09:00:00Z") == "" and read_file("store/pages.new") == "mine\n"
   })
 }
