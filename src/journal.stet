@@ -65,6 +65,9 @@ pub type JournaledFile {
   // The list has to fit in a slot.
   claim @written.size <= max_small_commit
 
+// Each new file is written under this name first. Whatever has it was left by an interruption.
+pub fn scratch_path(folder: Path) -> Path { "{folder}/.wheel-scratch~" }
+
 // The file appears with its first commit, and replaces any that's there.
 pub fn create(folder: Path) -> JournaledFile {
   naming = Naming { draft: "{folder}/pages.new", final: "{folder}/pages" }

@@ -9,6 +9,7 @@ import ./buckets { Level }
 import ./changes { Change, Refusal }
 import ./damage { Damaged }
 import ./hold { Hold }
+import ./journal
 import ./lines { BadLine, Printer }
 import ./reminder { Reminder, Time, format_time }
 import ./store { StoreError, with_store }
@@ -60,6 +61,32 @@ const exit_storage_failed: u8 = 3
 
 // There's no way to a store but these two, which lock its folder and commit before they succeed.
 claim never uses store.Store.new except [store.create, with_store]
+
+// The only files that are removed are the scratch file, one that this command has put there, and
+// one that it has read and found to have the program's checksum.
+claim before io.remove(removed, _) {
+  (any journal.scratch_path returned scratch { removed == scratch })
+    or io.rename(to: removed) returned _
+    or any io.read(path, _) returned saved {
+      path == removed and damage.unseal(saved, 0) is not none
+    }
+}
+
+// Nothing else removes a file, and no library writes one under a name of its own.
+claim never uses files except [
+  files.read,
+  io.lock,
+  io.make_folders,
+  io.create_new,
+  io.stage,
+  io.open_to_write,
+  io.File.write_at,
+  io.File.resize,
+  io.File.sync,
+  io.sync_parent,
+  io.rename,
+  io.remove,
+]
 
 fn run(folder: Path, command: Command) -> u8 {
   // Nothing is reported as done, and nothing is listed, until it has been committed.

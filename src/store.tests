@@ -1,3 +1,4 @@
+import file_details
 import random
 import system { FakeDisk }
 import ./reminder { max_time }
@@ -935,4 +936,50 @@ test "whatever has happened to a page, a store that passes the audit goes on wor
   }
 
   expect passes > 0
+}
+
+type FolderState = no_store | good_store | interrupted_store | first_format_store
+
+fn prepare(state: FolderState) {
+  io.make_folders("store")
+  if state is :good_store | :interrupted_store { create("store", 0) }
+
+  // This spoils the note that the commit is done.
+  if state is :interrupted_store { io.open_to_write("store/pages").write_at(1, "?") }
+  if state is :first_format_store {
+    io.save("store/pages", old_pages)
+    io.save("store/journal", old_journal)
+  }
+}
+
+const old_pages = embed "first_format_sample/pages"
+const old_journal = embed "first_format_sample/journal"
+
+type Belonging = file | empty_file | empty_folder | link | broken_link
+
+test "nobody else's file is removed or changed, whatever it's named and whatever the store needs" {
+  prepare(each(FolderState.all))
+  io.save("store/notes", "my notes")
+  path: Path = "store/{each("pages.new", "recovery", "journal", "recovery.new")}"
+  kind = each(Belonging.all)
+  if io.exists(path) { return }
+
+  match kind {
+    :file => io.save(path, "mine")
+    :empty_file => io.save(path, "")
+    :empty_folder => io.make_folders(path)
+    :link => file_details.make_symlink("notes", path)
+    :broken_link => file_details.make_symlink("nothing", path)
+  }
+
+  before = io.stat_no_follow(path)
+  for _ in 0..2 {
+    _ = with_store("store", small, (edit store) => store.apply(:schedule(review(1, 5)))) catch _ {
+      none
+    }
+
+    create("store", 0) catch _ {}
+    expect io.stat_no_follow(path) == before and io.read("store/notes") == "my notes".bytes
+    expect not io.exists("store/nothing")
+  }
 }
