@@ -22,6 +22,7 @@
     entry.
 11. Picking one review never changes another review's time, place, hold or count.
 12. A `pick` that's interrupted has either set both the UNTIL and the count, or neither.
+13. No command deletes or changes a file that the program didn't write, apart from its scratch name.
 
 A failing disk sets two limits on those rules:
 - They needn't outlast a power cut and a failing disk together. A power cut can lose the note that
@@ -58,6 +59,8 @@ A failing disk sets two limits on those rules:
   and the count are forgotten, even if the reminder returns to that time in the same batch. Only a
   `schedule` for the time that it already has keeps them.
 - Only `init` creates a store, so a mistyped folder never looks like one with nothing due.
+- Beside a store, a `recovery` that isn't the program's own file, even a link, is reported as
+  damage until it's moved away. A `pages.new` that an earlier release left is never removed.
 - A batch with a malformed or blank line, or without its last newline, changes nothing.
 - A refused line of a batch is reported, the other lines still take effect, and the exit code is 1.
 - A batch that's interrupted has been done completely or not at all. If it was done, running it

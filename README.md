@@ -41,6 +41,15 @@ Build it with `stet build -o tmp/wheel`, and put that file on your PATH.
 The exit code is 1 for a refusal, 2 for a malformed command or batch, and 3 if the store is missing
 or damaged, or the disk failed. Commands on one store take turns.
 
+The folder may have other files too. The program uses these names in it:
+
+| Name | What it is |
+|-|-|
+| `pages` | The store |
+| `recovery` | A copy of an interrupted commit, while that's being finished. If there's no store but anything has this name, `init` refuses |
+| `journal` | The first release's interrupted commit. It's only read if `pages` has no commit of today's format, and only removed once it's finished |
+| `.wheel-scratch~` | A new `pages` or `recovery`, while it's being written. Anything else with this name may be removed |
+
 Several senders can share the due reviews. Each takes some, sends them, and gives each its next
 time. One that isn't sent is handed out again once the clock reaches its UNTIL, with a higher TRY.
 

@@ -66,13 +66,13 @@ pub type JournaledFile {
   claim @written.size <= max_small_commit
 
 // Each new file is written under this name first. Whatever has it was left by an interruption.
-pub fn scratch_path(folder: Path) -> Path { "{folder}/.wheel-scratch~" }
+fn scratch_path(folder: Path) -> Path { "{folder}/.wheel-scratch~" }
 
-// The file appears with its first commit, and replaces any that's there.
+// The file appears with its first commit, and replaces any that's there. The folder mustn't have a
+// copy, which would be taken for this file's.
 pub fn create(folder: Path) -> JournaledFile {
-  naming = Naming { draft: "{folder}/pages.new", final: "{folder}/pages" }
+  naming = Naming { draft: scratch_path(folder), final: "{folder}/pages" }
   io.remove(naming.draft, durable: false)
-  io.remove(copy_path(folder))
   file = io.create_new(naming.draft, replacing: naming.final)
   file.write_at(0, List.filled(2 * slot_size, u8(0)))
 
@@ -159,19 +159,30 @@ data WholeCommit { commit: CommitRecord, pages: List<List<u8>> }
 
 WholeCommit is Bytes { is_saved = true }
 
-fn copy_path(folder: Path) -> Path { "{folder}/recovery" }
+pub fn copy_path(folder: Path) -> Path { "{folder}/recovery" }
 
 fn save_copy(folder: Path, whole: WholeCommit) {
-  claim if succeeds { io.save(path: copy_path(folder), durable: true) returned _ }
+  claim if succeeds {
+    last io.stage(_, _, draft, _) returned _
+      and io.rename(draft, copy_path(folder), true) returned _
+  }
 
-  io.save(copy_path(folder), damage.seal(bytes.encode(whole), 0))
+  scratch = scratch_path(folder)
+  io.remove(scratch, durable: false)
+  io.stage(copy_path(folder), damage.seal(bytes.encode(whole), 0), at: scratch, durable: false)
+  io.rename(scratch, copy_path(folder))
 }
 
-// Returns none unless a recovery was interrupted.
+// Returns none if nothing has the copy's name, as is so unless a recovery was interrupted. It fails
+// if something else has it, even a link, since recovery would replace that.
 fn read_copy(folder: Path) -> WholeCommit? {
-  saved = io.read(copy_path(folder)) catch io.Error { reason: :missing, .. } { return none }
-  damage.decode_sealed<WholeCommit>(saved, 0)
-    else fail Damaged { problem: "the recovery file is unreadable" }
+  found = try io.stat_no_follow(copy_path(folder))
+  if found.kind is :file
+      and damage.decode_sealed<WholeCommit>(io.read(copy_path(folder)), 0) is some(whole) {
+    return whole
+  }
+
+  fail Damaged { problem: "the recovery file is unreadable" }
 }
 
 fn recover(folder: Path, file: io.File, slots: [Slot?]) -> CommitRecord? {
@@ -227,7 +238,9 @@ fn finish(folder: Path, file: io.File, whole: WholeCommit) {
 
   // The copy is there from before anything is overwritten until all of it has been synced.
   claim before io.File.write_at(_, _, _) { save_copy(folder, whole) returned _ }
-  claim before io.remove(_, _) { erase_slot returned _ and is_synced() }
+  claim before io.remove(removed, _) {
+    removed == scratch_path(folder) or (erase_slot returned _ and is_synced())
+  }
 
   claim before save_commit(_, commit) {
     commit == whole.commit and every i, written in commit.unsynced {

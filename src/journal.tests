@@ -215,14 +215,6 @@ test "a damaged copy is reported" {
   expect contents() fails Damaged { .. }
 }
 
-test "a new file isn't recovered from the copy of an old one" {
-  leave_copy()
-  var file = create("store")
-  file.commit_letter('n', [16])
-  erase_slot(file.file, file.latest.number + 1)
-  expect contents() == "n"
-}
-
 test "the copy of an interrupted commit never replaces a later one that was finished" {
   first_commits()
   io.sync("store/pages")
@@ -240,6 +232,7 @@ test "the copy of an interrupted commit never replaces a later one that was fini
 test "nor does one that an earlier release left behind" {
   leave_copy()
   stale = io.read("store/recovery")
+  io.remove("store/recovery")
   first_commits()
   expect try_commit('c', Next.small.pages)
   io.save("store/recovery", stale)

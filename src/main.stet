@@ -250,6 +250,10 @@ fn report_store_error(error: StoreError) -> u8 {
     :missing =>
       io.report(exit_storage_failed, "wheel: that folder has no store; `init` creates one")
     :exists => io.report(exit_refused, "wheel: that folder already has a store")
+    :recovery_name_taken => io.report(
+      exit_refused,
+      "wheel: that folder has something named `recovery`, and a store needs that name",
+    )
     :clock_is_later(clock) =>
       io.report(exit_refused, "wheel: the clock is at {format_time(clock)}, and can't go back")
     :until_has_come(clock) => io.report(

@@ -32,7 +32,12 @@ import ./sorter { Sorter }
 import ./tree { Builder, Tree }
 import ./wheel { Chain, TimingWheel }
 
-pub type StoreError = missing | exists | clock_is_later(clock: Time) | until_has_come(clock: Time)
+pub type StoreError =
+  | missing
+  | exists
+  | recovery_name_taken
+  | clock_is_later(clock: Time)
+  | until_has_come(clock: Time)
 
 data RootRecord {
   wheel: TimingWheel,
@@ -108,11 +113,13 @@ fn empty_store(folder: Path, take lock: io.Lock, tuning: Tuning, clock: Time) ->
 
 pub fn create(folder: Path, clock: Time) {
   claim before journal.create(_) { io.lock returned _ and has_store returned false }
+  claim before journal.create(_) { io.exists(journal.copy_path(folder)) returned false }
   claim if succeeds { Store.commit returned _ }
 
   io.make_folders(folder)
   lock = io.lock("{folder}/")
   if has_store(folder) { fail StoreError.exists }
+  if io.exists(journal.copy_path(folder)) { fail StoreError.recovery_name_taken }
 
   var store = empty_store(folder, lock, Tuning {}, clock)
   store.commit()

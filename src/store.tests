@@ -983,3 +983,17 @@ test "nobody else's file is removed or changed, whatever it's named and whatever
     expect not io.exists("store/nothing")
   }
 }
+
+test "a new store is never put beside the recovery copy of an old one" {
+  prepare(:interrupted_store)
+  var rng = random.new(1), delay = 0
+  while not io.exists("store/recovery") {
+    expect not with_mishap_after(delay, :kill, edit rng, (edit _) => {})
+    delay += 1
+  }
+
+  io.remove("store/pages")
+  saved = io.read("store/recovery")
+  expect create("store", 0) fails StoreError.recovery_name_taken
+  expect io.list_names("store") == ["recovery"] and io.read("store/recovery") == saved
+}
