@@ -571,10 +571,16 @@ test "damage to it is reported, every time" with scenarios {
   })
 }
 
-test "the empty file that an interrupted init used to leave isn't a store" with scenarios {
-  scenarios.run(main, autostart: false, () => {
+test "an emptied store is damaged, until its file is removed" with scenarios {
+  with_three_reminders(() => {
     write_file("store/pages", "")
-    expect run_command("store due") == failure(3, "that folder has no store; `init` creates one")
+    for command in ["due", "init 2027-01-08T09:00:00Z"] {
+      expect run_command("store {command}")
+        == failure(3, "the store is damaged: the header is unreadable")
+    }
+
+    expect read_file("store/pages") == ""
+    scenarios.remove_file("store/pages")
     expect wheel("init 0") == "" and wheel("due") == ""
   })
 }
