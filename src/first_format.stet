@@ -37,7 +37,7 @@ pub data Times { clock: Time, hand: Time }
 // Finishes any interrupted commit, and passes on each reminder. Returns none if there has been no
 // commit. The caller has to have the folder's lock.
 pub fn read_store(folder: Path, visit: fn(Reminder)) -> Times? {
-  file = io.open_to_write("{folder}/pages", create: false)
+  file = io.open_to_write(journal.pages_path(folder), create: false)
   recover(file, "{folder}/journal")
   if file.size() == 0 { return none }
 

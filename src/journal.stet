@@ -65,13 +65,15 @@ pub type JournaledFile {
   // The list has to fit in a slot.
   claim @written.size <= max_small_commit
 
+pub fn pages_path(folder: Path) -> Path { "{folder}/pages" }
+
 // Each new file is written under this name first. Whatever has it was left by an interruption.
 fn scratch_path(folder: Path) -> Path { "{folder}/.wheel-scratch~" }
 
 // The file appears with its first commit, and replaces any that's there. The folder mustn't have a
 // copy, which would be taken for this file's.
 pub fn create(folder: Path) -> JournaledFile {
-  naming = Naming { draft: scratch_path(folder), final: "{folder}/pages" }
+  naming = Naming { draft: scratch_path(folder), final: pages_path(folder) }
   io.remove(naming.draft, durable: false)
   file = io.create_new(naming.draft, replacing: naming.final)
   file.write_at(0, List.filled(2 * slot_size, u8(0)))
@@ -92,7 +94,7 @@ pub fn open(folder: Path) -> JournaledFile? {
     read_copy(folder) returned none or io.remove(copy_path(folder), true) returned _
   }
 
-  file = io.open_to_write("{folder}/pages", create: false)
+  file = io.open_to_write(pages_path(folder), create: false)
   latest = match (read_slot(file, 0), read_slot(file, 1)) {
     (some(:commit(commit)), some(:done(number))) | (some(:done(number)), some(:commit(commit)))
       if commit.number == number and read_copy(folder) is none => commit
@@ -260,7 +262,7 @@ fn finish(folder: Path, file: io.File, whole: WholeCommit) {
 
   claim if succeeds { mark_done returned _ }
 
-  io.sync_parent("{folder}/pages")
+  io.sync_parent(pages_path(folder))
   save_copy(folder, whole)
 
   // What a failed sync has lost still reads back, and is only saved if it's written again.

@@ -585,6 +585,51 @@ test "an emptied store is damaged, until its file is removed" with scenarios {
   })
 }
 
+const every_command: List<Text> = [
+  "init 0",
+  "schedule 1 5",
+  "cancel 1",
+  "advance 1900000000",
+  "due",
+  "take 1900000000",
+  "pick 1 1900000000",
+  "taken",
+  "hold 1 1799395200 1 0",
+  "ack 1 1799395200",
+  "next 1 1799395200 5",
+  "batch",
+  "show 1",
+  "status",
+  "check",
+]
+
+test "every command answers an emptied store as it does one with a byte left" with scenarios {
+  scenarios.run(main, autostart: false, () => {
+    write_file("emptied/pages", "")
+    write_file("cut/pages", pages_before_holds[..1])
+    for command in every_command {
+      outcome = run_command("emptied {command}")
+      expect outcome.exit_code == 3 and outcome == run_command("cut {command}")
+      expect read_file("emptied/pages") == ""
+    }
+  })
+}
+
+// The first release's `init 60` was killed once it had saved this, with `pages` still empty.
+const old_init_journal = embed "first_format_sample/init_journal"
+
+test "an empty file isn't damage if the first release left a commit to finish" with scenarios {
+  scenarios.run(main, autostart: false, () => {
+    write_file("store/pages", "")
+    write_file("store/journal", old_init_journal)
+    if each(true, false) {
+      expect run_command("store init 0") == failure(1, "that folder already has a store")
+    }
+
+    expect wheel("status").starts_with("clock: 1970-01-01T00:01:00Z\n")
+  })
+}
+
 test "init refuses a folder that has a `recovery`, and leaves a `pages.new` alone" with scenarios {
   scenarios.run(main, autostart: false, () => {
     write_file("d/recovery", "mine\n")

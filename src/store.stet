@@ -113,7 +113,13 @@ fn empty_store(folder: Path, take lock: io.Lock, tuning: Tuning, clock: Time) ->
 
 pub fn create(folder: Path, clock: Time) {
   claim before journal.create(_) { io.lock returned _ and has_store returned false }
-  claim before journal.create(_) { io.exists(journal.copy_path(folder)) returned false }
+
+  // It never takes the place of a file, however little is left of that.
+  claim before journal.create(_) {
+    io.exists(journal.pages_path(folder)) returned false
+      and io.exists(journal.copy_path(folder)) returned false
+  }
+
   claim if succeeds { Store.commit returned _ }
 
   io.make_folders(folder)
@@ -126,7 +132,7 @@ pub fn create(folder: Path, clock: Time) {
 }
 
 fn has_store(folder: Path) -> Bool {
-  if not io.exists("{folder}/pages") { return false }
+  if not io.exists(journal.pages_path(folder)) { return false }
   journal.open(folder) is not none or first_format.read_store(folder, _ => {}) is not none
 }
 
