@@ -23,6 +23,7 @@
 11. Picking one review never changes another review's time, place, hold or count.
 12. A `pick` that's interrupted has either set both the UNTIL and the count, or neither.
 13. No command deletes or changes a file that the program didn't write, apart from its scratch name.
+14. An emptied store is never taken for a missing one.
 
 A failing disk sets two limits on those rules:
 - They needn't outlast a power cut and a failing disk together. A power cut can lose the note that

@@ -41,6 +41,10 @@ Build it with `stet build -o tmp/wheel`, and put that file on your PATH.
 The exit code is 1 for a refusal, 2 for a malformed command or batch, and 3 if the store is missing
 or damaged, or the disk failed. Commands on one store take turns.
 
+An empty `pages` is a damaged store, even to `init`. It may have been emptied by a failed restore,
+or left by the first release's interrupted `init`. To start again, with no reminders, remove it,
+along with any `recovery` or `journal` that the program left.
+
 The folder may have other files too. The program uses these names in it:
 
 | Name | What it is |

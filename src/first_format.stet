@@ -34,17 +34,16 @@ Wheel is Bytes
 
 pub data Times { clock: Time, hand: Time }
 
-// Finishes any interrupted commit, and passes on each reminder. Returns none if there has been no
-// commit. The caller has to have the folder's lock.
-pub fn read_store(folder: Path, visit: fn(Reminder)) -> Times? {
+// Finishes any interrupted commit, and passes on each reminder. The caller has to have the folder's
+// lock.
+pub fn read_store(folder: Path, visit: fn(Reminder)) -> Times {
   file = io.open_to_write(journal.pages_path(folder), create: false)
   recover(file, "{folder}/journal")
-  if file.size() == 0 { return none }
 
   header = damage.decode_sealed<Header>(read_bytes(file, 0, header_size), 0)
     else fail Damaged { problem: "the header is unreadable" }
-  root = bytes.try_decode<Root>(try header.root)
-    else fail Damaged { problem: "the root is unreadable" }
+  saved = header.root else fail Damaged { problem: "the root is missing" }
+  root = bytes.try_decode<Root>(saved) else fail Damaged { problem: "the root is unreadable" }
   read_directory(file, root.directory, visit)
   Times { clock: root.wheel.clock, hand: root.wheel.hand }
 }

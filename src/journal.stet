@@ -230,6 +230,9 @@ fn recover(folder: Path, file: io.File, slots: [Slot?]) -> CommitRecord? {
     fail Damaged { problem: "the latest commit is missing" }
   }
 
+  // The copy outlives a file that's emptied, but can't bring it back.
+  if file.size() < offset_of(first_page) { fail cut_short() }
+
   finish(folder, file, whole)
   whole.commit
 }
@@ -362,9 +365,10 @@ fn JournaledFile.has_changes(self) -> Bool { @is_large_commit or not @written.is
 
 // Fails if the file has been cut short. Returns how many bytes it has beyond the latest commit.
 pub fn JournaledFile.check_size(self) -> Size {
-  Size.of(@file.size() - offset_of(@latest.page_count))
-    else fail Damaged { problem: "the file has been cut short" }
+  Size.of(@file.size() - offset_of(@latest.page_count)) else fail cut_short()
 }
+
+fn cut_short() -> Damaged { Damaged { problem: "the file has been cut short" } }
 
 // After a failed sync, the blocks that a commit added can't be saved until they're cut off.
 fn JournaledFile.trim(self) {

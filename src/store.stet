@@ -131,9 +131,14 @@ pub fn create(folder: Path, clock: Time) {
   store.commit()
 }
 
+// Fails if it has a damaged one.
 fn has_store(folder: Path) -> Bool {
   if not io.exists(journal.pages_path(folder)) { return false }
-  journal.open(folder) is not none or first_format.read_store(folder, _ => {}) is not none
+  if journal.open(folder) is none {
+    _ = first_format.read_store(folder, _ => {})
+  }
+
+  true
 }
 
 // Runs `work` with the store locked, and makes its changes durable. Long work is also committed
@@ -180,7 +185,6 @@ fn open_locked(folder: Path, take lock: io.Lock, tuning: Tuning) -> Store {
 fn convert(folder: Path, take lock: io.Lock, tuning: Tuning) -> Store {
   var all = Batch()
   times = first_format.read_store(folder, review => all.add(:schedule(review)))
-    else fail StoreError.missing
 
   var store = empty_store(folder, lock, tuning, times.hand)
   _ = store.advance(times.clock, max_steps: 0)
