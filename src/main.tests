@@ -641,3 +641,23 @@ test "init refuses a folder that has a `recovery`, and leaves a `pages.new` alon
     expect wheel("init 2027-01-08T09:00:00Z") == "" and read_file("store/pages.new") == "mine\n"
   })
 }
+
+test "a folder's name can end in /." with scenarios {
+  scenarios.run(main, autostart: false, () => {
+    write_file("store/pages.new", "mine\n")
+    expect run_command("store/. init 2027-01-08T08:00:00Z") == CommandResult {}
+    schedules = """
+      schedule 9 2027-01-08T09:00:00Z
+      schedule 5 2027-01-08T09:00:01Z
+      schedule 3 2027-01-08T09:00:00Z
+      schedule 7 2027-01-08T08:59:59Z
+
+      """
+    expect wheel("batch", schedules) == ""
+    expect run_command("store/. advance 2027-01-08T09:00:00Z")
+      == CommandResult { stdout: "caught up\n" }
+    expect run_command("store/. due") == CommandResult {
+      stdout: "7 2027-01-08T08:59:59Z\n3 2027-01-08T09:00:00Z\n9 2027-01-08T09:00:00Z\n",
+    }
+  })
+}
