@@ -661,3 +661,22 @@ test "a folder's name can end in /." with scenarios {
     }
   })
 }
+
+test "every command acts alike however its folder is spelled, whether or not it's there"
+    with scenarios {
+  (plain, spelled) = each(
+    ("a", "b/."),
+    ("a", "./b/./."),
+    ("a", "b//."),
+    ("a", "b/"),
+    ("a/deeper", "b/./deeper/."),
+    ("a", "./."),
+    ("a", "../here/."),
+  )
+
+  scenarios.run(main, autostart: false, () => {
+    for command in every_command[1..] + every_command + every_command {
+      expect run_command("{spelled} {command}") == run_command("{plain} {command}")
+    }
+  })
+}
