@@ -263,9 +263,14 @@ fn report_store_error(error: StoreError) -> u8 {
   }
 }
 
+// Nothing can be joined to a Path that ends in "/.", but one more slash makes it drop the dot.
+fn folder_path(named: cli.File) -> Path {
+  if named.text().ends_with("/.") { "{named.setting()}/" } else { named.path() }
+}
+
 fn main() -> u8 {
   options = cli.read<Options>("wheel") catch e { return cli.report(e) }
-  run(options.folder.path(), options.command) catch failure {
+  run(folder_path(options.folder), options.command) catch failure {
     match failure {
       BadLine(bad) => io.report(exit_bad_input, "wheel: line {bad.number}: {bad.problem}")
       StoreError(error) => report_store_error(error)

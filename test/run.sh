@@ -15,6 +15,12 @@ expect "$(wheel advance 2027-01-08T09:09:59Z)" "caught up"
 expect "$(wheel due)" ""
 expect "$(wheel advance 2027-01-08T09:10:00Z)" "caught up"
 
+# The program's limits allow the folder, however it's spelled.
+expect "$(cd reviews && "$PROGRAM" ./. due)" "17 2027-01-08T09:10:00Z"
+expect "$(mkdir reviews/below && cd reviews/below && "$PROGRAM" ../. due)" "17 2027-01-08T09:10:00Z"
+"$PROGRAM" new/. init 0
+expect "$(ls -A new)" pages
+
 # A take whose output is lost has still held its review.
 expect "$(wheel take 2027-01-08T09:15:00Z >/dev/full 2>/dev/null || echo $?)" 3
 expect "$(wheel taken)" "17 2027-01-08T09:10:00Z 1 2027-01-08T09:15:00Z"
