@@ -17,6 +17,9 @@ fn failure(exit_code: Int, message: Str) -> CommandResult {
   CommandResult { exit_code, stderr: "wheel: {message}\n" }
 }
 
+const expected_any_line =
+  "expected schedule ID TIME, ack ID TIME, cancel ID, hold ID TIME TRY UNTIL or next ID TIME NEW"
+
 // The store has one review that's due, and two that aren't.
 fn with_three_reminders(scene: fn()) {
   scenarios.run(main, autostart: false, () => {
@@ -256,7 +259,7 @@ test "a pick that's refused or malformed holds nothing" with scenarios {
     }
 
     expect run_command("store batch", "pick 1 1900000000\n")
-      == failure(2, "line 1: expected schedule ID TIME, ack ID TIME or cancel ID")
+      == failure(2, "line 1: {expected_any_line}")
     expect wheel("taken") == ""
   })
 }
@@ -280,7 +283,9 @@ test "a batch that's empty, malformed or cut short changes nothing" with scenari
   with_three_reminders(() => {
     expect wheel("batch", "") == ""
     expect run_command("store batch", "cancel 1\nschedule 5 soon\n")
-      == failure(2, "line 2: expected schedule ID TIME, ack ID TIME or cancel ID")
+      == failure(2, "line 2: {expected_any_line}")
+    expect run_command("store batch", "cancel 9\nnxt 1 2 3\n")
+      == failure(2, "line 2: {expected_any_line}")
     expect run_command("store batch", "cancel 1\nschedule 5 17994")
       == failure(2, "line 2: expected a newline at the end")
     expect wheel("due") == "1 2027-01-08T08:00:00Z\n"
