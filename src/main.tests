@@ -685,3 +685,13 @@ test "every command acts alike however its folder is spelled, whether or not it'
     }
   })
 }
+
+test "the message for an unknown line names just the commands that a batch allows" with scenarios {
+  with_three_reminders(() => {
+    named = run_command("store batch", "what\n").stderr
+    for command in every_command {
+      is_allowed = run_command("store batch", "{command}\n").exit_code != 2
+      expect named.contains(" {command.cut(' ').0} ") == is_allowed
+    }
+  })
+}
