@@ -95,7 +95,7 @@ fn problem_with(malformed: [u8]) -> LogLine {
   match malformed.words().first() {
     some("next") => "expected next ID TIME NEW"
     some("hold") => "expected hold ID TIME TRY UNTIL"
-    else => "expected schedule ID TIME, ack ID TIME or cancel ID"
+    else => "expected schedule ID TIME, ack ID TIME, cancel ID, hold ID TIME TRY UNTIL or next ID TIME NEW"
   }
 }
 
