@@ -203,6 +203,29 @@ test "what a pour writes is in proportion to its size, however much is dead or i
   expect many < 6 * few
 }
 
+// The reminders come due within `span` seconds of `start`, and are filed in no order.
+fn bytes_to_make_due(count: Size, start: Time, span: Int, max_steps: Size?) -> Int {
+  var store = new_store("./{count}", 0), rng = random.new(1), added = Batch()
+  for id in 0..count { added.add(:schedule(review(id, start + rng.below(span)))) }
+  expect store.apply_all(added) == []
+  store.commit()
+
+  earlier = Disk.write_at.calls.size
+  while not store.advance(start + span, max_steps) { store.commit() }
+  expect store.audit().reminders == count and store.due().size == count
+  Disk.write_at.calls[earlier..].sum(call => call.args.data.size)
+}
+
+test "so is what it writes to make them due, however their times are crowded" {
+  (start, span) = (each(60, hour, day + hour), each(1, 60, 200, hour))
+  max_steps: Size? = each(none, 1, 15)
+  (few, many) = (
+    bytes_to_make_due(400, start, span, max_steps),
+    bytes_to_make_due(1600, start, span, max_steps),
+  )
+  expect many < 6 * few
+}
+
 test "endless rescheduling doesn't grow the file" {
   var store = new_store("store", 0)
   for round in 0..100 {
