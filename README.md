@@ -73,6 +73,10 @@ time. One that isn't sent is handed out again once the clock reaches its UNTIL, 
   very many dead entries, one larger commit drops them all.
 - **The ready queue** (src/ready.stet) is a B+ tree in order of time. An entry joins it when its
   minute comes, and stays until it's taken or acknowledged.
+- **A crowded minute** (src/crowd.stet) has more than 8,192 entries. The rest of those wait in up to
+  100 sorted runs, and a step then takes up to a hundredth of the bucket, if that's more than 170
+  entries. The runs are merged into the ready queue at 170 entries a step. So each entry is written
+  twice, however often the pour pauses. Until it's merged, `status` counts it as being poured.
 - **Taken reviews** (src/taking.stet) move to a second tree in the same order, with their holds and
   counts. Each link says when the first hold below it ends, so `take` skips what's held, and nothing
   is written when holds run out. `due` merges the two trees, and `status` counts both as ready.

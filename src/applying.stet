@@ -379,7 +379,7 @@ fn Store.leave_dead(edit self, entry: Entry) {
   @withdrawals.push(edit @pages, @wheel.count_withdrawal(entry.due), entry)
 }
 
-// An entry that's neither ready nor taken is in the chain that's being poured.
+// An entry that isn't in the crowd, ready or taken is in the chain that's being poured.
 fn Store.dequeue(edit self, edit departures: List<Entry>) {
   claim if succeeds {
     every entry: Entry {
@@ -390,15 +390,20 @@ fn Store.dequeue(edit self, edit departures: List<Entry>) {
   if departures.is_empty() { return }
 
   ready.sort(edit @sorter, edit departures)
+  unpoured = @unpoured()
+  @crowd.cancel_out(edit @pages, edit departures, edit @queued)
+  @wheel.pouring.size = unpoured + @crowd.size
+
+  spec start = self
   var editors = @start_editing()
   for done, entry in departures {
     invariant every other: Entry {
       @live_count(other) + editors.changes().count_of(other)
-        == (old self).live_count(other) - departures[..done].count_of(other)
+        == start.live_count(other) - departures[..done].count_of(other)
     }
 
     if editors.remove(edit @pages, entry) { continue }
-    if @wheel.pouring.is_empty() { fail no_live_entry() }
+    if unpoured == 0 { fail no_live_entry() }
     @leave_dead(entry)
   }
 

@@ -57,6 +57,7 @@ fn Store.survey(edit self, count: fn([Entry], Int)) -> Census {
   var uses = PageUses { is_used: List.filled_by(@pages.page_count(), i => i < journal.first_page) }
   @survey_directory(edit uses, entries => count(entries, -1))
   @survey_queue<Entry>(@ready, edit uses, entries => count(entries, 1))
+  @survey_crowd(edit uses, entries => count(entries, 1))
   hand = @wheel.hand
   @survey_queue<Hold>(@taken, edit uses, holds => {
     check_holds(holds, hand)
@@ -87,7 +88,7 @@ fn Store.survey(edit self, count: fn([Entry], Int)) -> Census {
   })
 
   insist(unmatched.size == 0, "a dead entry is ready")
-  for i, chain in @wheel.chains.list() + [@wheel.pouring] {
+  for i, chain in @wheel.chains.list() + [Chain { ..@wheel.pouring, size: @unpoured() }] {
     if chain != (Chain { size: sizes[i], withdrawals: withdrawals[i] }) { fail chains.wrong_size() }
   }
 
@@ -114,6 +115,20 @@ fn Store.survey_directory(edit self, edit uses: PageUses, visit: fn([Entry])) {
 
   for number in visited { uses.add(number) }
   if size != @directory.size { fail tree.wrong_size() }
+}
+
+fn Store.survey_crowd(edit self, edit uses: PageUses, visit: fn([Entry])) {
+  crowd = copy @crowd
+  var size = 0
+  for run in crowd.runs {
+    @survey_queue<Entry>(run, edit uses, entries => {
+      waiting = entries.filter(entry => crowd.is_waiting(entry))
+      size += waiting.size
+      visit(waiting)
+    })
+  }
+
+  if size != crowd.size or size > @wheel.pouring.size { fail tree.wrong_size() }
 }
 
 fn Store.survey_queue<T: page.Cell>(

@@ -15,6 +15,8 @@ pub data Tuning {
   extents_in_header: Size = 128,
   unmerged_runs: Size = 32,
   dead_in_paused_pour: Size = 8192,
+  uncrowded_minute: Size = 8192,
+  runs_in_crowd: Size = 100,
 } where 4 <= cells_per_page <= page.max_entries
 
 // The largest free extent comes last. If there are many, the small ones go in a list of pages.

@@ -85,6 +85,7 @@ fn Store.limit_dead(edit self, most: Size) {
 fn Store.start_pouring(edit self, bucket: Bucket, hand: Time) {
   claim if succeeds { @has_reminders_of(old self) }
 
+  @crowd.arrived = 0
   @entries.start_pouring(edit @pages, bucket, hand)
   if @wheel.pouring.withdrawals > 0 { @withdrawals.start_pouring(edit @pages, bucket, hand) }
 }
@@ -92,21 +93,46 @@ fn Store.start_pouring(edit self, bucket: Bucket, hand: Time) {
 // The ready queue takes several minutes at once, up to about this many pages.
 const arrival_pages = 48
 
-// Takes as many steps as belong in one commit, and returns their number. The first step of a chain
-// has its odd entries.
+// How many entries are left in the chain that's being poured.
+fn Store.unpoured(self) -> Size { @wheel.pouring.size - @crowd.size }
+
+fn Store.is_crowded(self) -> Bool { @crowd.arrived > @pages.tuning.uncrowded_minute }
+
+// Takes as many steps as belong in one commit, and returns their number. They empty the chain, and
+// then any crowd's runs. The first step of a chain has its odd entries.
 fn Store.pour(edit self, max_steps: Int?) -> Size {
   claim if succeeds { @has_reminders_of(old self) }
   claim before Store.commit(saved) { saved.has_reminders_of(old self) }
 
-  Tuning { entries_per_step, cells_per_page, pages_per_commit, .. } = @pages.tuning
-  steps_left = @wheel.pouring.size.ceil_div(entries_per_step)
+  Tuning { entries_per_step, cells_per_page, pages_per_commit, runs_in_crowd, .. } = @pages.tuning
+  is_merging = @unpoured() == 0
+  steps_left = (if is_merging { @crowd.size } else { @unpoured() }).ceil_div(entries_per_step)
   steps = min(min(steps_left, pages_per_commit), max_steps else steps_left)
-  size_left = (steps_left - steps) * entries_per_step
+  if is_merging {
+    @merge_crowd(min(steps * entries_per_step, @crowd.size))
+  } else {
+    // A crowd's runs are all merged at once, so each has to take its share of the chain.
+    share = if @is_crowded() { steps_left.ceil_div(runs_in_crowd - @crowd.runs.size) } else { 0 }
+    @pour_chain(size_left: (steps_left - max(steps, share)) * entries_per_step)
+  }
+
+  if @unpoured() == 0 and @arrivals.size >= arrival_pages * cells_per_page { @queue_arrivals() }
+  if @pages.should_commit() {
+    @limit_dead(pages_per_commit * cells_per_page / 2)
+    @commit()
+  }
+
+  steps
+}
+
+fn Store.pour_chain(edit self, size_left: Size) {
+  claim if succeeds { @has_reminders_of(old self) }
 
   @load_dead()
+  earlier_arrivals = @arrivals.size
   var poured = @poured.take()
-  while @wheel.pouring.size > size_left {
-    @entries.pop(edit @pages, @wheel.pouring.size - size_left, edit poured)
+  while @unpoured() > size_left {
+    @entries.pop(edit @pages, @unpoured() - size_left, edit poured)
     @wheel.pouring.size -= poured.size
     @dead.cancel_out(edit poured)
     @file_all(poured)
@@ -116,14 +142,26 @@ fn Store.pour(edit self, max_steps: Int?) -> Size {
   @wheel.pouring.withdrawals = @dead.size
   if size_left == 0 and @dead.size > 0 { fail no_live_entry() }
 
-  if size_left == 0 and @arrivals.size >= arrival_pages * cells_per_page { @queue_arrivals() }
-  entries_per_commit = pages_per_commit * cells_per_page
-  if @pages.should_commit() or @arrivals.size >= entries_per_commit {
-    @limit_dead(entries_per_commit / 2)
-    @commit()
-  }
+  @crowd.arrived += @arrivals.size - earlier_arrivals
+  if @is_crowded() { @set_arrivals_aside() }
+}
 
-  steps
+fn Store.set_arrivals_aside(edit self) {
+  claim if succeeds { @has_reminders_of(old self) }
+
+  if @arrivals.is_empty() { return }
+
+  ready.sort(edit @sorter, edit @arrivals)
+  @crowd.add_run(edit @pages, @arrivals, edit @queued)
+  @wheel.pouring.size += @arrivals.size
+  @arrivals.clear()
+}
+
+fn Store.merge_crowd(edit self, count: Size) {
+  claim if succeeds { @has_reminders_of(old self) }
+
+  @crowd.pop(edit @pages, count, edit @arrivals, edit @queued)
+  @wheel.pouring.size -= count
 }
 
 fn no_live_entry() -> Damaged { Damaged { problem: "a reminder has no live entry" } }

@@ -69,6 +69,12 @@ pub fn find<T: Cell>(edit pages: Pager, queue: Tree, entry: Entry) -> T? {
   claim if succeeds and result is some(cell) { cell.entry() == entry }
 
   var walk = queue.walk(), leaf = List<T>()
+  read_leaf_for(edit pages, edit walk, entry, edit leaf)
+  leaf.first_where(cell => cell.entry() == entry)
+}
+
+// Fills the empty list from the next leaf, after skipping those that are too early for the entry.
+fn read_leaf_for<T: Cell>(edit pages: Pager, edit walk: Walk, entry: Entry, edit leaf: List<T>) {
   while leaf.is_empty() and walk.ahead.pop() is some(node) {
     if is_ahead(walk, entry) { continue }
     if node.height > 0 {
@@ -77,12 +83,37 @@ pub fn find<T: Cell>(edit pages: Pager, queue: Tree, entry: Entry) -> T? {
       node.read_leaf(edit pages, 1, edit leaf)
     }
   }
-
-  leaf.first_where(cell => cell.entry() == entry)
 }
 
 fn is_ahead(walk: Walk, entry: Entry) -> Bool {
   walk.ahead.last() is some(next) and not is_before(entry, next.low)
+}
+
+// Reads a tree from left to right, and skips the pages that aren't needed. It stands at `leaf[at]`.
+pub type Reader { walk: Walk, leaf: List<Entry> = [], at: Size = 0 }
+
+pub fn Reader.new(queue: Tree) -> Reader { Reader { walk: queue.walk() } }
+
+// Moves on to the first entry that isn't before the given one, and returns it.
+pub inline fn Reader.seek(edit self, edit pages: Pager, wanted: Entry) -> Entry? {
+  loop {
+    while @at < @leaf.size and is_before(@leaf[@at], wanted) { @at += 1 }
+    if @at < @leaf.size { return @leaf[@at] }
+    if not @read_next_leaf(edit pages, wanted) { return none }
+  }
+}
+
+pub inline fn Reader.next(edit self, edit pages: Pager) -> Entry? {
+  @at += 1
+  @seek(edit pages, Entry { id: 0, due: 0 })
+}
+
+// Returns false at the end of the tree.
+fn Reader.read_next_leaf(edit self, edit pages: Pager, wanted: Entry) -> Bool {
+  @leaf.clear()
+  @at = 0
+  read_leaf_for(edit pages, edit @walk, wanted, edit @leaf)
+  not @leaf.is_empty()
 }
 
 // Goes through the queue once, so the entries that it's given mustn't decrease. Only the pages that

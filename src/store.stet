@@ -18,6 +18,7 @@ import ./batch { Batch, Line, Section }
 import ./buckets { Bucket, bucket_for }
 import ./chains { Chains, Heads }
 import ./changes { Change, Refusal }
+import ./crowd { Crowd }
 import ./damage { Damaged, mix }
 import ./directory { Directory, id_of, key_of }
 import ./first_format
@@ -50,8 +51,14 @@ data RootRecord {
 
 RootRecord is Bytes { is_saved = true }
 
+// Earlier releases can't read this, so it's only saved during a pour that needs it.
+data RootWithCrowd { root: RootRecord, crowd: Crowd }
+
+RootWithCrowd is Bytes { is_saved = true }
+
 // `arrivals` are on their way to the ready queue, and every public method leaves it empty. `dead`
 // has withdrawals of the chain that's being poured, which have been taken out of their own chain.
+// The wheel counts the entries in `crowd` as still being poured.
 pub type Store {
   pages: Pager,
   lock: io.Lock,
@@ -61,6 +68,7 @@ pub type Store {
   directory: Directory,
   ready: Tree,
   taken: Tree,
+  crowd: Crowd,
   arrivals: List<Entry> = [],
   dead: Bag = Bag(0),
   sorter: Sorter<Entry> = Sorter.new<Entry>(),
@@ -82,7 +90,12 @@ spec fn Store.has_reminders_of(self, other: Store) -> Bool {
 
 pub data Status { wheel: TimingWheel, reminders: Size, ready: Size }
 
-fn Store.new(take pages: Pager, take lock: io.Lock, take root: RootRecord) -> Store {
+fn Store.new(
+  take pages: Pager,
+  take lock: io.Lock,
+  take root: RootRecord,
+  take crowd: Crowd = Crowd {},
+) -> Store {
   entries = Chains(pages, take root.entries)
   withdrawals = Chains(pages, take root.withdrawals)
   directory = take root.directory
@@ -95,6 +108,7 @@ fn Store.new(take pages: Pager, take lock: io.Lock, take root: RootRecord) -> St
     directory,
     ready: root.ready,
     taken: root.taken,
+    crowd,
   }
 }
 
@@ -176,9 +190,11 @@ fn open(folder: Path, tuning: Tuning) -> Store {
 
 fn open_locked(folder: Path, take lock: io.Lock, tuning: Tuning) -> Store {
   pages = pager.open(folder, tuning) else return convert(folder, lock, tuning)
-  root = bytes.try_decode<RootRecord>(pages.root())
+  if bytes.try_decode<RootRecord>(pages.root()) is some(root) { return Store(pages, lock, root) }
+
+  saved = bytes.try_decode<RootWithCrowd>(pages.root())
     else fail Damaged { problem: "the root is unreadable" }
-  Store(pages, lock, root)
+  Store(pages, lock, saved.root, saved.crowd)
 }
 
 // Replaces a store of the first format, in one commit.
@@ -202,7 +218,7 @@ fn Store.commit(edit self) {
   }
 
   claim if succeeds {
-    last Pager.commit(_, root) returned _ and root == bytes.encode(@root_record())
+    last Pager.commit(_, root) returned _ and root == @encode_root()
   }
 
   @queue_arrivals()
@@ -212,7 +228,13 @@ fn Store.commit(edit self) {
 
   @entries.save(edit @pages, @wheel.hand)
   @withdrawals.save(edit @pages, @wheel.hand)
-  @pages.commit(bytes.encode(@root_record()))
+  @pages.commit(@encode_root())
+}
+
+fn Store.encode_root(self) -> List<u8> {
+  root = @root_record()
+  if @wheel.pouring.is_empty() or @crowd == (Crowd {}) { return bytes.encode(root) }
+  bytes.encode(RootWithCrowd { root, crowd: @crowd })
 }
 
 fn Store.root_record(self) -> RootRecord {

@@ -12,6 +12,8 @@ const small = Tuning {
   extents_in_header: 4,
   unmerged_runs: 3,
   dead_in_paused_pour: 1,
+  uncrowded_minute: 4,
+  runs_in_crowd: 5,
 }
 
 const hour = 3600
@@ -154,13 +156,67 @@ test "a review that's moved at any step of a pour is delivered once, at its new 
 }
 
 test "a long chain is poured a few entries at a step" {
-  var store = new_store("store", 0)
+  create("store", 0)
+  var store = open("store", Tuning { ..small, uncrowded_minute: 10 })
   store.schedule_all(List.filled_by(10, id => review(id, hour + id)))
   for size in [10, 8, 4] {
     expect not store.advance(hour, max_steps: 1) and store.wheel.pouring.size == size
   }
 
   expect store.advance(hour, max_steps: 1) and store.ready.size == 10
+}
+
+test "a crowded minute is set aside in a few runs, and then made ready a few entries at a step" {
+  var store = new_store("store", 0)
+  store.schedule_all(List.filled_by(100, id => review(id * 37 % 100, hour)))
+  expect not store.advance(hour, max_steps: 1)
+  for unpoured in [96, 92, 68, 44, 20, 0] {
+    expect not store.advance(hour, max_steps: 1) and store.unpoured() == unpoured
+    expect store.ready.size == 4 and store.status().wheel.pouring.size == 96
+  }
+
+  for ready in 8..=100 by 4 {
+    expect store.advance(hour, max_steps: 1) == (ready == 100) and store.ready.size == ready
+    expect store.audit().reminders == 100
+  }
+
+  expect store.due() == List.filled_by(100, id => review(id, hour))
+}
+
+test "a review that's changed at any step of a crowded minute's pour keeps one live entry" {
+  var store = new_store("store", 0), model = Model { clock: 2 * hour }
+  crowd = List.filled_by(24, id => Change.schedule(review(id, hour + id % 2)))
+  expect store.apply_all(batch_of(crowd)) == apply_in_turn(crowd, change => model.apply(change))
+  _ = store.advance(model.clock, max_steps: each(0..13))
+
+  named = model.due()[each(0, 11, 23)]
+  given = each(
+    [Change.cancel(named.id)],
+    [:next(named, hour + 1)],
+    [:schedule(Reminder { ..named, due: day })],
+    model.due()[1..].map(listed => Change.acknowledge(listed)),
+    model.due().map(listed => Change.cancel(listed.id)),
+  )
+
+  expect store.apply_all(batch_of(given)) == apply_in_turn(given, change => model.apply(change))
+  expect store.audit().reminders == model.times.size and store.due() == model.due()
+  expect store.audit().reminders == model.times.size
+}
+
+test "a crowded minute that an earlier release began to pour is finished" {
+  create("store", 0)
+  reviews = List.filled_by(40, id => review(id, hour))
+  with_store("store", Tuning { ..small, uncrowded_minute: 40 }, (edit store) => {
+    store.schedule_all(reviews)
+    expect not store.advance(hour, max_steps: 5)
+    store.crowd = Crowd {}
+  })
+
+  while not with_store("store", small, (edit store) => store.advance(hour, max_steps: 1)) {}
+  expect saved_due_list() == reviews
+
+  // Once the pour is over, that release can read the root again.
+  expect bytes.try_decode<RootRecord>(open("store", small).pages.root()) is not none
 }
 
 test "a pour that pauses with many dead entries drops them first" {
@@ -269,7 +325,14 @@ test "a slot has room for the largest counts in every bucket" {
   counts = bytes.encode((most, most)).size * (buckets.bucket_count + 1)
   listed_pages = Tuning {}.extents_in_header + journal.max_small_commit
   lists = bytes.encode((last_page, last_page)).size * listed_pages
-  expect bytes.encode(root).size + counts + lists + 500 < journal.slot_size
+  crowd = Crowd {
+    arrived: most,
+    runs: List.filled(Tuning {}.runs_in_crowd, full),
+    start: low,
+    size: most,
+  }
+
+  expect bytes.encode(RootWithCrowd { root, crowd }).size + counts + lists + 500 < journal.slot_size
 }
 
 table Slip   | problem: Str {
@@ -330,6 +393,16 @@ test "the audit notices each kind of slip" {
 
   problem = "{store.audit()}" catch Damaged(found) { found.problem.unquoted() }
   expect problem == slip.problem
+}
+
+test "a crowd whose count is wrong is reported, by the audit and by the merge" {
+  var store = new_store("store", 0)
+  store.schedule_all(List.filled_by(20, id => review(id, hour)))
+  expect not store.advance(hour, max_steps: 6) and store.unpoured() == 0
+  store.crowd.size += each(-1, 1)
+  store.wheel.pouring.size = store.crowd.size
+  expect store.audit() fails Damaged { .. }
+  expect store.due() fails Damaged { .. }
 }
 
 test "a reminder with no entry is reported when it's withdrawn, or else when its bucket is poured" {
@@ -809,6 +882,42 @@ test "an interrupted batch with acks and cancels is all or nothing, even in a po
 
     Disk.restart(rng.below(1000))
     expect with_store("store", small, (edit store) => store.times()) == model.times
+  }
+
+  expect saved_due_list() == model.due()
+}
+
+test "however a crowded minute is paused, killed or changed, it ends as one jump would" (
+  seed: u64,
+) {
+  set_time_limit(120s)
+  var rng = random.new(seed), model = Model { clock: 0 }
+  create("store", 0)
+  start = [60, hour, day][rng.below(3)]
+  near = List.filled_by(30, _ => start + rng.below([1, 60, 60, 120][rng.below(4)]))
+  push_through_mishaps(
+    List.filled_by(30, id => Change.schedule(review(id, near[id]))),
+    edit model,
+    edit rng,
+  )
+
+  model.clock = start + rng.below(120)
+  _ = with_store("store", small, (edit store) => store.advance(model.clock, max_steps: 0))
+  var is_caught_up = false
+  while not is_caught_up {
+    max_steps = 1 + rng.below(2)
+    _ = with_mishap(edit rng, (edit store) => { _ = store.advance(model.clock, max_steps) })
+    if rng.below(3) == 0 {
+      id = rng.below(30)
+      (named, moved) =
+        (review(id, model.times.get(u64(id)) else 0), review(id, near[rng.below(30)]))
+      options = [Change.schedule(moved), :acknowledge(named), :cancel(named.id)]
+      push_through_mishaps([options[rng.below(3)]], edit model, edit rng)
+    }
+
+    var store = open("store", small)
+    expect store.audit().reminders == model.times.size
+    is_caught_up = store.wheel.is_caught_up()
   }
 
   expect saved_due_list() == model.due()

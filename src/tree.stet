@@ -47,6 +47,15 @@ pub fn Tree.walk(self) -> Walk {
   if @root is some(root) { Walk { ahead: [root] } } else { Walk { ahead: [] } }
 }
 
+// It only has to read the branches.
+pub fn Tree.free(self, edit pages: Pager) {
+  var walk = @walk()
+  while walk.ahead.pop() is some(node) {
+    if node.height > 0 { walk.enter(edit pages, node) }
+    pages.free(node.page)
+  }
+}
+
 pub fn Walk.enter(edit self, edit pages: Pager, branch: Node) {
   children = branch.children(edit pages)
   if link_to_branch(branch.page, children) != branch.link() { fail pager.wrong_page(branch.page) }
