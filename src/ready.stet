@@ -44,12 +44,24 @@ pub proof fn arrival_order_is_ignored(a: [Entry], b: [Entry], clock: Int) {
   permutation_sorted(due_part(a, clock), due_part(b, clock), (x, y) => is_before(x, y))
 }
 
+fn is_sorted(entries: [Entry]) -> Bool {
+  claim if result { is_in_order(entries) }
+
+  for i in 1..entries.size {
+    invariant is_in_order(entries.first_items(i))
+
+    if is_before(entries[i], entries[i - 1]) { return false }
+  }
+
+  true
+}
+
 // An entry's rank has its time's distance from the earliest, and below that the top of its id.
 pub fn sort(edit sorter: Sorter<Entry>, edit entries: List<Entry>) {
   claim is_in_order(entries)
   claim every entry: Entry { entries.count_of(entry) == (old entries).count_of(entry) }
 
-  if entries.is_empty() { return }
+  if is_sorted(entries) { return }
 
   var id_bits: u64 = 1
   for entry in entries { id_bits |= entry.id }
