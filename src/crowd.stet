@@ -5,6 +5,7 @@
 // pieces wait as sorted runs until the chain is empty. Those are then merged, which only reads
 // them, and the queue gets its entries in order. Like the queue, a run has no dead entries.
 import ./bag { Bag }
+import ./damage { Damaged }
 import ./ledger { Ledger }
 import ./page { Entry }
 import ./pager { Pager }
@@ -101,9 +102,18 @@ pub fn Crowd.cancel_out(
   wanted = entries.filter(entry => @is_waiting(entry))
   var removed = Bag(wanted.size)
   for edit run in @runs {
+    invariant every other: Entry {
+      kept.count_of(other) + removed.count_of(other) == (old kept).count_of(other)
+    }
+
     // An editor writes a page again even if the entry isn't there, so a reader looks first.
     var reader = Reader(run), editor = Editor.new<Entry>(pages, run)
     for entry in wanted {
+      invariant every other: Entry {
+        kept.count_of(other) + editor.changes().count_of(other) + removed.count_of(other)
+          == (old kept).count_of(other)
+      }
+
       if reader.seek(edit pages, entry) == entry and editor.remove(edit pages, entry) {
         removed.add(entry)
       }
@@ -115,6 +125,7 @@ pub fn Crowd.cancel_out(
 
   @shrink(edit pages, removed.size)
   removed.cancel_out(edit entries)
+  if removed.size > 0 { fail Damaged { problem: "a reminder has two live entries" } }
 }
 
 // The runs keep their pages until the last entry has gone.
