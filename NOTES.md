@@ -1,10 +1,9 @@
 # Notes
 
 ## Open questions
-- Should `pick` hand out a review that's still held? Its ticket says "however often it has been
-  taken before" and lists no refusal for a hold, but it doesn't lift rule 8. So `pick` refuses with
-  "is held", and a learner who opens the app again during their own hold is refused too. Handing it
-  out would need an exception to rule 8, and a learner could then get one review twice.
+- Must small pours also meet "twice the reminders write at most 2.5 times the bytes"? A minute meets
+  it once it has more than 8,192. Below that, entries go straight to the ready queue, so that
+  ordinary minutes keep their speed. So 8,000 write 0.12 MB, and 16,000 write 0.45 MB.
 
 ## Rules that always hold
 1. No review is delivered before its time.
@@ -15,7 +14,7 @@
 6. A late acknowledgement never removes a review that has been moved to another time.
 7. What a command reported as done survives a kill or a power cut.
 8. Once `take` or `pick` has printed a review, nobody is handed it again while it's held, even if
-   commands overlap, are killed or lose power.
+   commands overlap, are killed or lose power. That includes whoever holds it.
 9. A hold never loses a review. It can be taken again from the second its hold ends, after one jump
    of the clock or many.
 10. `next`, even if killed, leaves the reminder either as it was or at NEW, with exactly one live
@@ -24,6 +23,8 @@
 12. A `pick` that's interrupted has either set both the UNTIL and the count, or neither.
 13. No command deletes or changes a file that the program didn't write, apart from its scratch name.
 14. An emptied store is never taken for a missing one.
+15. However a crowded minute's pour is paused, killed or mixed with changes, each reminder keeps
+    exactly one live entry, and the due list is what one jump gives.
 
 A failing disk sets two limits on those rules:
 - They needn't outlast a power cut and a failing disk together. A power cut can lose the note that
@@ -62,6 +63,9 @@ A failing disk sets two limits on those rules:
 - Only `init` creates a store, so a mistyped folder never looks like one with nothing due.
 - Beside a store, a `recovery` that isn't the program's own file, even a link, is reported as
   damage until it's moved away. A `pages.new` that an earlier release left is never removed.
+- Beside the program's own `recovery` or `journal`, whatever is named `pages` is taken to be the
+  store, since an interrupted write can leave it unrecognizable.
+- A folder's name may end in `/.`, which changes nothing.
 - A batch with a malformed or blank line, or without its last newline, changes nothing.
 - A refused line of a batch is reported, the other lines still take effect, and the exit code is 1.
 - A batch that's interrupted has been done completely or not at all. If it was done, running it

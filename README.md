@@ -63,6 +63,9 @@ time. One that isn't sent is handed out again once the clock reaches its UNTIL, 
     42 2029-06-01T12:00:00Z 1
     $ wheel reviews next 42 2029-06-01T12:00:00Z 2029-09-01T12:00:00Z
 
+A count starts again if a review is acknowledged or moved, and then comes back to the same time. An
+earlier sender's TRY can then pass for the new one's, so its `hold` can change or end the new hold.
+
 ## How it works
 
 - **Buckets** (src/buckets.stet) cover minutes, hours, days, months, years and centuries. Each is a
@@ -74,7 +77,7 @@ time. One that isn't sent is handed out again once the clock reaches its UNTIL, 
 - **The ready queue** (src/ready.stet) is a B+ tree in order of time. An entry joins it when its
   minute comes, and stays until it's taken or acknowledged.
 - **A crowded minute** (src/crowd.stet) has more than 8,192 entries. The rest of those wait in up to
-  100 sorted runs, and a step then takes up to a hundredth of the bucket, if that's more than 170
+  100 sorted runs, and a step then takes about a hundredth of the bucket, if that's more than 170
   entries. The runs are merged into the ready queue at 170 entries a step. So each entry is written
   twice, however often the pour pauses. Until it's merged, `status` counts it as being poured.
 - **Taken reviews** (src/taking.stet) move to a second tree in the same order, with their holds and
@@ -92,7 +95,10 @@ time. One that isn't sent is handed out again once the clock reaches its UNTIL, 
 A store that the first release wrote is converted by the first command that opens it
 (src/first_format.stet). That takes 0.4 s for five million reminders, and needs room for a second
 copy. The first release can't read it afterwards. A later store from before `take` opens with
-nothing taken. Once this release has opened it, the one that wrote it can't read it either.
+nothing taken. Once this release has opened it, the one that wrote it can't read it either, and
+calls the good store "damaged". Don't restore a backup because of that message. The releases since
+`take` can read today's stores, but may say the same while a pour is unfinished. Today's `due`
+finishes it.
 
 ## Speed
 
@@ -116,7 +122,12 @@ commands than it could save on the large ones.
 With three million older reviews held, taking 1,000 takes about 3 ms, even just after all those
 holds have run out. It takes about 12 ms if they're scattered among the held ones. Taking all three
 million at once takes 0.5 s and 190 MB. Once any pour is over, picking one of three million takes
-about 3 ms, whether or not they've been taken.
+about 3 ms, whether or not they've been taken. That doesn't include waiting for its turn. Commands
+take turns in no order, so beside many busy senders a pick can wait for seconds.
+
+Pouring six million reminders that share a minute takes 0.8 s and writes 0.17 GB. With `--steps 100`
+it takes 2 s and 0.25 GB, and with `--steps 10`, 12 s and 0.31 GB. None of those commands in steps
+writes more than 2 MB.
 
 ## What's proved
 
@@ -150,6 +161,8 @@ The parts that are proved:
    leaves.
    - For each reminder, a batch decides on the time that its lines would leave if they ran one by
      one, and on one entry for that time in place of the old one.
+   - A crowded minute's entries are followed into its runs, and on from the merge. That the merge
+     finds each of them once, and that the pour only ends when it has, is only tested.
    - A page's entries are decoded as they were encoded. For taken reviews, that's only tested.
    - No two ids share a key in the directory, and merging two of its sorted lists keeps just the
      newer entry for each key.
@@ -195,6 +208,13 @@ The parts that are proved:
     holds and counts is only tested.
 12. **A pick is one change.** Its UNTIL and count are passed on to be saved together, and no commit
     comes partway through. That they're saved as given is only tested.
+13. **Others' files are safe.** A file is only removed if it has the scratch name, if that command
+    put it there, or if it was read and had the program's checksum. That no other file is written
+    over, or replaced by a rename, is only tested.
+14. **An emptied store isn't replaced.** `init` only creates a store where it has found nothing
+    named `pages` or `recovery`. That every command reports an empty `pages` as damage is only
+    tested.
+15. **A crowded minute** has just the proofs of rules 3 and 4.
 
 ## What's only tested
 
@@ -211,7 +231,10 @@ The parts that are proved:
 - Garbage in any one sector of a store that was left cleanly gives the right list or a report of
   damage. If a page has garbage or older bytes, or the file is cut short, either `check` reports it
   or the store goes on working. NOTES.md has two kinds of damage that can go unnoticed.
-- What a pour writes is in proportion to its size, however many of its entries are dead.
+- What a pour writes is in proportion to its size, however many of its entries are dead or share a
+  minute. test/crowd.py measures the real program, with 12,500 to six million in one minute.
+- A crowded minute's pour agrees with the plain map, when it's paused, interrupted and mixed with
+  changes.
 - Commands that overlap act as if they had run one after the other.
 - Times and batches are read and printed correctly. The quick code is compared with plain versions.
 - A store of the first release keeps its clock and reminders, whatever interrupts its conversion.
@@ -220,6 +243,7 @@ The parts that are proved:
 ## What's checked at run time
 
 - Each page's checksum, whenever it's read from the file, and the order of each due list.
+- That the merge of a crowded minute gives as many entries as were set aside.
 - Each page of holds against a checksum in its link, so older holds or counts are reported as
   damage. So is a hold on a review that isn't due. Other pages have no such check, so if the disk
   loses a write to the ready queue, `take` can still hand out a held review.
