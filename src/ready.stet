@@ -48,8 +48,6 @@ fn is_sorted(entries: [Entry]) -> Bool {
   claim if result { is_in_order(entries) }
 
   for i in 1..entries.size {
-    invariant is_in_order(entries.first_items(i))
-
     if is_before(entries[i], entries[i - 1]) { return false }
   }
 
