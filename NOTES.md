@@ -1,10 +1,5 @@
 # Notes
 
-## Open questions
-- Must small pours also meet "twice the reminders write at most 2.5 times the bytes"? A minute meets
-  it once it has more than 8,192. Below that, entries go straight to the ready queue, so that
-  ordinary minutes keep their speed. So 8,000 write 0.12 MB, and 16,000 write 0.45 MB.
-
 ## Rules that always hold
 1. No review is delivered before its time.
 2. Once its time has come, a review is listed until it's acknowledged, rescheduled or canceled.

@@ -127,7 +127,8 @@ take turns in no order, so beside many busy senders a pick can wait for seconds.
 
 Pouring six million reminders that share a minute takes 0.8 s and writes 0.17 GB. With `--steps 100`
 it takes 2 s and 0.25 GB, and with `--steps 10`, 12 s and 0.31 GB. None of those commands in steps
-writes more than 2 MB.
+writes more than 2 MB. Twice as many reminders in one minute write at most 2.5 times the bytes, but
+a minute of up to 8,192 needn't meet that bound: 8,000 write 0.12 MB, and 16,000 write 0.45 MB.
 
 ## What's proved
 
