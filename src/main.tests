@@ -292,6 +292,43 @@ test "a batch that's empty, malformed or cut short changes nothing" with scenari
   })
 }
 
+test "due finishes a pour that took no steps, and a refused ack leaves a hold" with scenarios {
+  scenarios.run(main, autostart: false, () => {
+    expect wheel("init 1799398800") == ""
+    lines = """
+      schedule 18446744073709551615 2027-01-08T09:30:00+01:00
+      schedule 4 1799399400\r
+      schedule 2 2027-01-08T09:10:00Z
+      schedule 6 9999-12-31T23:59:59Z
+      cancel 5
+
+      """
+    expect run_command("store batch", lines) == failure(1, "line 5: reminder 5 isn't scheduled")
+    expect wheel("advance 2027-01-08T09:10:00Z --steps 0") == "more to pour\n"
+    expect wheel("due --limit 2")
+      == "18446744073709551615 2027-01-08T08:30:00Z\n2 2027-01-08T09:10:00Z\n"
+
+    expect wheel("pick 4 2027-01-08T09:15:00Z") == "4 2027-01-08T09:10:00Z 1\n"
+    expect run_command("store ack 4 2027-01-08T09:09:59Z")
+      == failure(1, "reminder 4 is scheduled for another time")
+    expect run_command("store pick 4 2027-01-08T09:20:00Z") == failure(1, "reminder 4 is held")
+    expect wheel("status") == """
+      clock: 2027-01-08T09:10:00Z
+      hand: 2027-01-08T09:10:00Z
+      reminders: 4
+      entries in the ready queue: 3
+      entries being poured: 0
+      entries in minute buckets: 0
+      entries in hour buckets: 0
+      entries in day buckets: 0
+      entries in month buckets: 0
+      entries in year buckets: 0
+      entries in century buckets: 1
+
+      """
+  })
+}
+
 test "status shows a pour that's under way" with scenarios {
   with_three_reminders(() => {
     expect wheel("advance 2027-01-09T00:00:00Z --steps 1") == "more to pour\n"

@@ -219,6 +219,33 @@ test "a crowded minute that an earlier release began to pour is finished" {
   expect bytes.try_decode<RootRecord>(open("store", small).pages.root()) is not none
 }
 
+test "a paused pour is saved with the counts that the last release goes by" {
+  create("store", 0)
+  with_store("store", small, (edit store) => {
+    store.schedule_all(List.filled_by(12, id => review(id, hour)))
+    expect not store.advance(hour, max_steps: 1)
+  })
+
+  for (left, in_crowd) in [(8, 0), (8, 4), (8, 8), (4, 4)] {
+    expect not with_store("store", small, (edit store) => store.advance(hour, max_steps: 1))
+    saved = try bytes.try_decode<RootWithCrowd>(open("store", small).pages.root())
+    expect saved.root.wheel.pouring.size == left and saved.crowd.size == in_crowd
+    if in_crowd == 0 { expect saved.crowd.arrived == 4 } else { expect saved.crowd.arrived > 4 }
+  }
+}
+
+test "once a whole crowd has been canceled, entries go straight to the ready queue again" {
+  create("store", 0)
+  var store = open("store", Tuning { ..small, entries_per_step: 1 })
+  store.schedule_all(List.filled_by(20, id => review(id, hour)))
+  expect not store.advance(hour, max_steps: 5) and not store.advance(hour, max_steps: 1)
+  expect store.ready.size == 4 and store.crowd.size == 1
+
+  // The change pays for one more step.
+  expect store.apply(:cancel((try store.crowd.runs[0].root).low.id)) is none
+  expect store.ready.size == 5 and store.crowd.size == 0 and store.audit().reminders == 19
+}
+
 test "a pour that pauses with many dead entries drops them first" {
   var store = new_store("store", 0)
   reviews = List.filled_by(20, id => review(id, hour))
