@@ -137,7 +137,7 @@ fn Store.dequeue_acknowledged(edit self, edit section: Section) {
 
   claim before Editors.remove(_, _, entry) { entry.due <= old @wheel.clock }
 
-  var editors = @start_editing(), latest = Entry { id: 0, due: 0 }
+  var editors = @start_editing(), latest = lowest_entry
   section.prepare(review => {
     entry = Entry.of(review)
     refusal_if_queued = Change.acknowledge(review).refusal(review.due, @wheel.clock)
@@ -389,7 +389,7 @@ fn Store.dequeue(edit self, edit departures: List<Entry>) {
 
   if departures.is_empty() { return }
 
-  ready.sort(edit @sorter, edit departures)
+  order.sort(edit @sorter, edit departures)
   unpoured = @unpoured()
   @crowd.cancel_out(edit @pages, edit departures, edit @queued)
   @wheel.pouring.size = unpoured + @crowd.size

@@ -2,8 +2,8 @@
 import ./changes { Change }
 import ./directory { id_of, key_of }
 import ./hold { Hold }
+import ./order { is_before }
 import ./page { Entry, TimeOrNone, no_time }
-import ./ready { is_before }
 import ./reminder { Reminder, Time }
 import ./sorter { Sorter }
 

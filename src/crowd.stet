@@ -7,24 +7,26 @@
 import ./bag { Bag }
 import ./damage { Damaged }
 import ./ledger { Ledger }
+import ./order { is_before, lowest_entry }
 import ./page { Entry }
 import ./pager { Pager }
-import ./ready { Editor, Reader, is_before }
 import ./tree { Tree }
+import ./tree_editor { Editor }
+import ./tree_reader { Reader }
 
 // `arrived` counts the entries of the hand's minute that have left the chain. What the runs have
 // before `start` has gone to the queue, and `size` counts the rest.
 pub data Crowd {
   arrived: Size = 0,
   runs: List<Tree> = [],
-  start: Entry = Entry { id: 0, due: 0 },
+  start: Entry = lowest_entry,
   size: Size = 0,
 }
 
 pub fn Crowd.is_waiting(self, entry: Entry) -> Bool { not is_before(entry, @start) }
 
 pub fn Crowd.add_run(edit self, edit pages: Pager, entries: [Entry], edit kept: ProofOnly<Ledger>) {
-  proved require ready.is_in_order(entries)
+  proved require order.is_in_order(entries)
 
   claim if succeeds {
     every entry: Entry {

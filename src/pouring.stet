@@ -151,7 +151,7 @@ fn Store.set_arrivals_aside(edit self) {
 
   if @arrivals.is_empty() { return }
 
-  ready.sort(edit @sorter, edit @arrivals)
+  order.sort(edit @sorter, edit @arrivals)
   @crowd.add_run(edit @pages, @arrivals, edit @queued)
   @wheel.pouring.size += @arrivals.size
   @arrivals.clear()
@@ -204,11 +204,11 @@ simd fn Store.file_all(edit self, entries: [Entry]) {
 
 fn Store.queue_arrivals(edit self) {
   claim if succeeds { @has_reminders_of(old self) and @arrivals.is_empty() }
-  claim before Editor<Entry>.insert_all(_, _, entries) { ready.is_in_order(entries) }
+  claim before Editor<Entry>.insert_all(_, _, entries) { order.is_in_order(entries) }
 
   if @arrivals.is_empty() { return }
 
-  ready.sort(edit @sorter, edit @arrivals)
+  order.sort(edit @sorter, edit @arrivals)
   var editors = @start_editing()
   editors.ready.insert_all(edit @pages, @arrivals)
   @finish_editing(editors)

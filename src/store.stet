@@ -25,12 +25,14 @@ import ./first_format
 import ./hold { Hold }
 import ./journal { PageNumber }
 import ./ledger { Ledger }
+import ./order { is_before, lowest_entry }
 import ./page { Entry, Extent, TimeOrNone, no_time }
 import ./pager { Pager, Tuning, wrong_page }
-import ./ready { Editor, Editors, is_before }
 import ./reminder { Reminder, Time, max_time }
 import ./sorter { Sorter }
 import ./tree { Builder, Tree }
+import ./tree_editor { Editor }
+import ./tree_reader
 import ./wheel { Chain, TimingWheel }
 
 pub type StoreError =
@@ -248,6 +250,16 @@ fn Store.root_record(self) -> RootRecord {
   }
 }
 
+// An entry whose minute has come may be in either tree.
+data Editors { ready: Editor<Entry>, taken: Editor<Hold> }
+
+spec fn Editors.changes(self) -> Ledger { @ready.changes().joined(@taken.changes()) }
+
+// Returns false if the entry is in neither.
+inline fn Editors.remove(edit self, edit pages: Pager, entry: Entry) -> Bool {
+  @ready.remove(edit pages, entry) or @taken.remove(edit pages, entry)
+}
+
 fn Store.start_editing(self) -> Editors {
   Editors { ready: Editor.new<Entry>(@pages, @ready), taken: Editor.new<Hold>(@pages, @taken) }
 }
@@ -336,11 +348,11 @@ fn Store.list_untaken(edit self, limit: Size?) -> List<Reminder> {
 
   claim every queue: List<Entry> {
     if succeeds
-        and ready.is_in_order(queue)
+        and order.is_in_order(queue)
         and queue.size == @ready.size
         and has_read_start_of(queue) {
       result.map(review => Entry.of(review))
-        == ready.due_part(queue, @clock()).first_items(limit else @ready.size)
+        == order.due_part(queue, @clock()).first_items(limit else @ready.size)
     }
   }
 

@@ -129,7 +129,8 @@ pub fn Store.pick(edit self, id: u64, until: Time) -> PickOutcome {
 fn Store.latest_hold(edit self, review: Reminder) -> Hold {
   claim if succeeds { result.review == review }
 
-  held = ready.find<Hold>(edit @pages, @taken, Entry.of(review)) else return Hold.untaken(review)
+  held =
+    tree_reader.find<Hold>(edit @pages, @taken, Entry.of(review)) else return Hold.untaken(review)
   check_holds([held], @wheel.hand)
   held
 }

@@ -2,6 +2,7 @@
 // an older tree. An entry here may be any kind of cell, and the tree's owner knows which.
 import ./damage { Damaged }
 import ./journal { PageNumber }
+import ./order { is_before }
 import ./page { Cell, Child, Entry, Summary, entries_of }
 import ./pager { Pager }
 
@@ -60,6 +61,12 @@ pub fn Walk.enter(edit self, edit pages: Pager, branch: Node) {
   children = branch.children(edit pages)
   if link_to_branch(branch.page, children) != branch.link() { fail pager.wrong_page(branch.page) }
   for child in reverse children { @ahead.push(branch.below(child)) }
+}
+
+// Whether the entry's place is in a subtree that the walk hasn't reached. The tree has to be in the
+// order of the due list.
+pub fn Walk.is_short_of(self, entry: Entry) -> Bool {
+  @ahead.last() is some(next) and not is_before(entry, next.low)
 }
 
 // Adds whole leaves to `entries`, until it has `size` of them or the tree ends. The pages that were

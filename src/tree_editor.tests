@@ -9,7 +9,7 @@ import ./reminder { Reminder }
 
 with Fs, Disk, FileInfo, FileControl = FakeDisk.new()
 
-fn small_pages() -> Pager { pager.create(".", Tuning { cells_per_page: 4 }) }
+pub fn small_pages() -> Pager { pager.create(".", Tuning { cells_per_page: 4 }) }
 
 // Also checks that the queue has every page that isn't free.
 fn entries_of(edit pages: Pager, queue: Tree) -> List<Entry> {
@@ -24,7 +24,7 @@ fn pages_in_use(edit pages: Pager) -> Int {
   pages.page_count() - journal.first_page - free
 }
 
-fn inserted(edit pages: Pager, queue: Tree, entries: [Entry]) -> Tree {
+pub fn inserted(edit pages: Pager, queue: Tree, entries: [Entry]) -> Tree {
   var editor = Editor.new<Entry>(pages, queue)
   editor.insert_all(edit pages, entries)
   editor.finish(edit pages)
@@ -57,22 +57,6 @@ test "a queue agrees with a set as it grows and shrinks" (seed: u64) {
 
     pages.commit([])
   }
-}
-
-test "a reader finds the first entry from any place, and then the ones after it" {
-  var pages = small_pages()
-  entries = List.filled_by(70, i => Entry { id: 5, due: 2 * i })
-  queue = inserted(edit pages, Tree {}, entries)
-  var reader = Reader(queue)
-  for due in 0..=141 by each(1, 7, 47) {
-    wanted = Entry { id: 5, due }
-    expect reader.seek(edit pages, wanted) == entries.first_where(entry => entry.due >= due)
-  }
-
-  reader = Reader(queue)
-  first = each(0, 33, 69)
-  expect reader.seek(edit pages, entries[first]) == entries[first]
-  for i in first + 1..=70 { expect reader.next(edit pages) == entries.get(i) }
 }
 
 test "entries in order fill their pages, and an emptied queue gives them all back" {
