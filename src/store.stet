@@ -9,7 +9,7 @@
 // never needs the directory.
 //
 // The state is whole after each batch and each step of a pour, so a commit can follow any of them.
-part applying, audit, pouring, taking
+part applying, audit, listing, pouring, taking
 
 import bytes { Bytes }
 import io
@@ -290,112 +290,3 @@ pub fn Store.scheduled_time(edit self, id: u64) -> Time? {
 
 // A long list is read this many entries at a time.
 const entries_per_read = 4096
-
-spec fn is_oldest_first(reviews: [Reminder]) -> Bool {
-  every j in 0..reviews.size {
-    every i in 0..j {
-      (reviews[i].due, reviews[i].id) < (reviews[j].due, reviews[j].id)
-    }
-  }
-}
-
-spec fn has_read_start_of(queue: [Entry]) -> Bool {
-  tree.Walk.fill never called
-    or (last tree.Walk.fill(walk, _, _, _, _) returned _ and walk.given.is_prefix_of(queue))
-}
-
-// Finishes any pour, and returns the due reviews in order of time and then of id.
-pub fn Store.due(edit self, limit: Size? = none) -> List<Reminder> {
-  // No review is delivered early, whatever the pages hold.
-  claim if succeeds {
-    every review in result { review.due <= old @wheel.clock }
-  }
-
-  claim if succeeds { is_oldest_first(result) }
-  claim if succeeds {
-    @wheel.is_caught_up() and @arrivals.is_empty() and @clock() == old @clock()
-  }
-
-  // A review is listed whether or not it has been taken, and what's listed stays due.
-  claim if succeeds {
-    last Store.list_untaken(_, limit) returned fresh
-      and last Store.list_taken(_, limit, max_time) returned holds
-      and is_oldest_of(result, fresh, reviews_of(holds), limit)
-  }
-
-  claim if succeeds { @has_reminders_of(old self) }
-
-  untaken = @list_untaken(limit)
-  taken = @list_taken(limit).map(held => held.review)
-  if taken.is_empty() { untaken } else { merge_oldest(untaken, taken, limit, review => review) }
-}
-
-// Like `due`, but only for the reviews that have never been taken.
-fn Store.list_untaken(edit self, limit: Size?) -> List<Reminder> {
-  // No review is delivered early, whatever the pages hold.
-  claim if succeeds {
-    every review in result { review.due <= old @wheel.clock }
-  }
-
-  // The oldest comes first, and none comes twice. This is checked as the list is read.
-  claim if succeeds { is_oldest_first(result) }
-
-  // Nothing is left out. The pour is over, and the list is all that's due in the ready queue, up
-  // to the limit. `queue` is whatever that holds, including the pages that needn't be read.
-  claim if succeeds {
-    @wheel.is_caught_up() and @arrivals.is_empty() and @clock() == old @clock()
-  }
-
-  claim every queue: List<Entry> {
-    if succeeds
-        and order.is_in_order(queue)
-        and queue.size == @ready.size
-        and has_read_start_of(queue) {
-      result.map(review => Entry.of(review))
-        == order.due_part(queue, @clock()).first_items(limit else @ready.size)
-    }
-  }
-
-  claim if succeeds { last Tree.walk(walked) returned _ and walked == @ready }
-
-  // What's listed stays due.
-  claim if succeeds { @has_reminders_of(old self) }
-
-  @catch_up(none)
-  clock = @clock()
-  most = min(limit else @ready.size, @ready.size)
-  var reviews = List<Reminder>(), entries = List<Entry>(), visited = List<PageNumber>()
-  var walk = @ready.walk()
-  reviews.reserve_exact(most)
-  while reviews.size < most {
-    invariant is_oldest_first(reviews) and reviews.size == min(most, walk.given.size)
-    invariant every i, review in reviews {
-      review.due <= clock and Entry.of(review) == walk.given[i]
-    }
-
-    invariant (walk.given.is_empty() and tree.Walk.fill never called)
-      or (last tree.Walk.fill(latest, _, _, _, _) returned _ and latest.given == walk.given)
-
-    spec start = reviews.size
-    wanted = min(most - reviews.size, min(1 + reviews.size / 4, entries_per_read))
-    entries.clear()
-    walk.fill(edit @pages, edit entries, wanted, edit visited)
-    if entries.is_empty() { fail tree.wrong_size() }
-
-    for at, entry in entries.first_items(most - reviews.size) {
-      invariant is_oldest_first(reviews) and reviews.size == start + at
-      invariant every i, review in reviews {
-        review.due <= clock and Entry.of(review) == walk.given[i]
-      }
-
-      if entry.due > clock { return reviews }
-      if reviews.last() is some(previous) and not is_before(Entry.of(previous), entry) {
-        fail tree.out_of_order()
-      }
-
-      reviews.push(Reminder { id: entry.id, due: entry.due })
-    }
-  }
-
-  reviews
-}

@@ -150,91 +150,7 @@ fn Store.save_holds(edit self, holds: [Hold]) {
   @finish_editing(editors)
 }
 
-// The taken reviews that aren't held at that time, which by default is all of them, oldest first.
-pub fn Store.list_taken(edit self, limit: Size? = none, free_at: Time = max_time) -> List<Hold> {
-  claim if succeeds {
-    every held in result { held.until <= free_at and held.review.due <= @clock() }
-  }
-
-  most = limit else @taken.size
-  var holds = List<Hold>(), leaf = List<Hold>(), walk = @taken.walk()
-  while holds.size < most and walk.ahead.pop() is some(node) {
-    if node.summary is some(summary) and free_at < summary.first_end { continue }
-    if node.height > 0 {
-      walk.enter(edit @pages, node)
-      continue
-    }
-
-    leaf.clear()
-    node.read_leaf(edit @pages, 1, edit leaf)
-    check_holds(leaf, @wheel.hand)
-    leaf.retain(held => not held.is_held(free_at))
-    holds.extend(leaf.first_items(most - holds.size))
-  }
-
-  holds
-}
-
 fn check_holds(holds: [Hold], hand: Time) {
   insist(holds.all(held => held.review.due <= hand), "a review was taken too soon")
   insist(holds.all(held => held.tries > 0), "a taken review has no count")
 }
-
-spec fn reviews_of(holds: [Hold]) -> [Reminder] { holds.map(held => held.review) }
-
-// It has as many of the two lists' reviews as the limit allows, and any others are later ones.
-spec fn is_oldest_of(chosen: [Reminder], a: [Reminder], b: [Reminder], limit: Size?) -> Bool {
-  chosen.size == min(limit else a.size + b.size, a.size + b.size)
-    and every review in chosen { a.has(review) or b.has(review) }
-    and if is_oldest_first(a) and is_oldest_first(b) {
-      every other in a + b {
-        chosen.has(other) or every review in chosen { is_older(review, other) }
-      }
-    }
-}
-
-// Merges two lists that are oldest first, as far as the limit.
-fn merge_oldest<T: Plain + Equal>(
-  a: [T],
-  b: [T],
-  limit: Size?,
-  review_of: fn(T) -> Reminder,
-) -> List<T> {
-  claim if succeeds { is_oldest_first(result.map(review_of)) }
-  claim if succeeds {
-    every item in result { a.has(item) or b.has(item) }
-  }
-
-  claim if succeeds {
-    is_oldest_of(result.map(review_of), a.map(review_of), b.map(review_of), limit)
-  }
-
-  size = min(limit else a.size + b.size, a.size + b.size)
-  var merged = List<T>(), i: Size = 0, j: Size = 0
-  merged.reserve_exact(size)
-  while merged.size < size {
-    invariant merged.size == i + j and merged.size <= size and i <= a.size and j <= b.size
-    invariant is_oldest_first(merged.map(review_of))
-    invariant every item in merged { a.has(item) or b.has(item) }
-    invariant every item in a[..i] + b[..j] { merged.has(item) }
-    invariant if is_oldest_first(a.map(review_of)) and is_oldest_first(b.map(review_of)) {
-      every item in merged {
-        (i == a.size or not is_older(review_of(a[i]), review_of(item)))
-          and (j == b.size or not is_older(review_of(b[j]), review_of(item)))
-      }
-    }
-
-    takes_a = j == b.size or (i < a.size and is_older(review_of(a[i]), review_of(b[j])))
-    next = if takes_a { a[i] } else { b[j] }
-    if merged.last() is some(previous) and not is_older(review_of(previous), review_of(next)) {
-      fail tree.out_of_order()
-    }
-
-    merged.push(next)
-    if takes_a { i += 1 } else { j += 1 }
-  }
-
-  merged
-}
-
-inline fn is_older(a: Reminder, b: Reminder) -> Bool { is_before(Entry.of(a), Entry.of(b)) }
