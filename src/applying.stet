@@ -391,7 +391,7 @@ fn Store.dequeue(edit self, edit departures: List<Entry>) {
 
   order.sort(edit @sorter, edit departures)
   unpoured = @unpoured()
-  @crowd.cancel_out(edit @pages, edit departures, edit @queued)
+  @crowd.cancel_out(edit @pages, edit departures, edit @in_trees)
   @wheel.pouring.size = unpoured + @crowd.size
 
   spec start = self

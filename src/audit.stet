@@ -37,10 +37,6 @@ fn Store.compare_exactly(edit self) {
   }
 }
 
-fn insist(holds: Bool, problem: Literal) {
-  if not holds { fail Damaged { problem: "{problem}" } }
-}
-
 type PageUses { is_used: List<Bool> }
 
 fn PageUses.add(edit self, number: PageNumber) {
@@ -194,5 +190,3 @@ fn survey_chains(
 
   sizes
 }
-
-fn home_of(due: TimeOrNone, hand: Time) -> Bucket? { bucket_for(try Time.of(due), hand) }

@@ -51,6 +51,9 @@ pub fn bucket_for(due: Time, hand: Time) -> Bucket? {
   level.first_bucket + due % level.turn / level.span
 }
 
+// Like `bucket_for`, for a number from a page. One that isn't a time belongs in no bucket.
+pub fn home_of(due: Int, hand: Time) -> Bucket? { bucket_for(try Time.of(due), hand) }
+
 fn level_for(due: Time, hand: Time) -> Level {
   if is_same_turn(:minute, due, hand) { return :minute }
   if is_same_turn(:hour, due, hand) { return :hour }

@@ -4,6 +4,11 @@ import crc
 
 pub data Damaged { problem: LogLine }
 
+// Reports the problem as damage, unless the condition is true.
+pub fn insist(condition: Bool, problem: Literal) {
+  if not condition { fail Damaged { problem: "{problem}" } }
+}
+
 // A checksum and a length come before the payload.
 pub const seal_size = 8
 

@@ -152,7 +152,7 @@ fn Store.set_arrivals_aside(edit self) {
   if @arrivals.is_empty() { return }
 
   order.sort(edit @sorter, edit @arrivals)
-  @crowd.add_run(edit @pages, @arrivals, edit @queued)
+  @crowd.add_run(edit @pages, @arrivals, edit @in_trees)
   @wheel.pouring.size += @arrivals.size
   @arrivals.clear()
 }
@@ -160,11 +160,9 @@ fn Store.set_arrivals_aside(edit self) {
 fn Store.merge_crowd(edit self, count: Size) {
   claim if succeeds { @has_reminders_of(old self) }
 
-  @crowd.pop(edit @pages, count, edit @arrivals, edit @queued)
+  @crowd.pop(edit @pages, count, edit @arrivals, edit @in_trees)
   @wheel.pouring.size -= count
 }
-
-fn no_live_entry() -> Damaged { Damaged { problem: "a reminder has no live entry" } }
 
 fn Store.load_dead(edit self) {
   claim if succeeds { @has_reminders_of(old self) }

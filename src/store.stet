@@ -15,14 +15,14 @@ import bytes { Bytes }
 import io
 import ./bag { Bag }
 import ./batch { Batch, Line, Section }
-import ./buckets { Bucket, bucket_for }
+import ./buckets { Bucket, bucket_for, home_of }
 import ./chains { Chains, Heads }
 import ./changes { Change, Refusal }
 import ./crowd { Crowd }
-import ./damage { Damaged, mix }
+import ./damage { Damaged, insist, mix }
 import ./directory { Directory, id_of, key_of }
 import ./first_format
-import ./hold { Hold }
+import ./hold { Hold, check_holds }
 import ./journal { PageNumber }
 import ./ledger { Ledger }
 import ./order { is_before, lowest_entry }
@@ -42,6 +42,11 @@ pub type StoreError =
   | clock_is_later(clock: Time)
   | until_has_come(clock: Time)
 
+fn no_live_entry() -> Damaged { Damaged { problem: "a reminder has no live entry" } }
+
+// A long list is read this many entries at a time.
+const entries_per_read = 4096
+
 data RootRecord {
   wheel: TimingWheel,
   entries: Heads,
@@ -58,9 +63,6 @@ data RootWithCrowd { root: RootRecord, crowd: Crowd }
 
 RootWithCrowd is Bytes { is_saved = true }
 
-// `arrivals` are on their way to the ready queue, and every public method leaves it empty. `dead`
-// has withdrawals of the chain that's being poured, which have been taken out of their own chain.
-// The wheel counts the entries in `crowd` as still being poured.
 pub type Store {
   pages: Pager,
   lock: io.Lock,
@@ -70,17 +72,27 @@ pub type Store {
   directory: Directory,
   ready: Tree,
   taken: Tree,
+
+  // The wheel counts these entries as still being poured.
   crowd: Crowd,
+
+  // These are on their way to the ready queue. Every public method leaves none.
   arrivals: List<Entry> = [],
+
+  // Withdrawals of the chain that's being poured, which have been taken out of their own chain.
   dead: Bag = Bag(0),
+
+  // These two are working space.
   sorter: Sorter<Entry> = Sorter.new<Entry>(),
   poured: List<Entry> = [],
-  queued: ProofOnly<Ledger> = proof_only(Ledger {}),
+
+  // The proofs' count of the entries in `ready`, in `taken` and in the runs of `crowd`.
+  in_trees: ProofOnly<Ledger> = proof_only(Ledger {}),
 }
 
 // How many live copies of the entry there are, wherever they're kept. Each withdrawal cancels one.
 spec fn Store.live_count(self, entry: Entry) -> Int {
-  filed = @entries.count_of(entry) + @arrivals.count_of(entry) + @queued.count_of(entry)
+  filed = @entries.count_of(entry) + @arrivals.count_of(entry) + @in_trees.count_of(entry)
   filed - @withdrawals.count_of(entry) - @dead.count_of(entry)
 }
 
@@ -271,7 +283,7 @@ fn Store.finish_editing(edit self, take editors: Editors) {
     }
   }
 
-  @queued = proof_only(@queued.joined(editors.changes()))
+  @in_trees = proof_only(@in_trees.joined(editors.changes()))
   @ready = (take editors.ready).finish(edit @pages)
   @taken = (take editors.taken).finish(edit @pages)
 }
@@ -287,6 +299,3 @@ pub fn Store.scheduled_time(edit self, id: u64) -> Time? {
   @directory.look_up(edit @pages, edit query)
   Time.of(query[0].due)
 }
-
-// A long list is read this many entries at a time.
-const entries_per_read = 4096

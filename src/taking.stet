@@ -149,8 +149,3 @@ fn Store.save_holds(edit self, holds: [Hold]) {
 
   @finish_editing(editors)
 }
-
-fn check_holds(holds: [Hold], hand: Time) {
-  insist(holds.all(held => held.review.due <= hand), "a review was taken too soon")
-  insist(holds.all(held => held.tries > 0), "a taken review has no count")
-}
