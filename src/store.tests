@@ -1,11 +1,13 @@
 import file_details
 import random
 import system { FakeDisk }
+import ./generators { random_batch, random_time }
+import ./model { Model, apply_in_turn, apply_to_both }
 import ./reminder { max_time }
 
 with Fs, Disk, FileInfo, FileControl = FakeDisk.new()
 
-const small = Tuning {
+pub const small = Tuning {
   cells_per_page: 4,
   entries_per_step: 4,
   pages_per_commit: 6,
@@ -16,20 +18,24 @@ const small = Tuning {
   runs_in_crowd: 5,
 }
 
-const hour = 3600
-const day = 24 * hour
+pub const hour = 3600
+pub const day = 24 * hour
 
-fn review(id: Int, due: Time) -> Reminder { Reminder { id: u64(id), due } }
+pub fn review(id: Int, due: Time) -> Reminder { Reminder { id: u64(id), due } }
 
-fn new_store(folder: Path, clock: Time) -> Store {
+pub fn new_store(folder: Path, clock: Time) -> Store {
   create(folder, clock)
   open(folder, small)
 }
 
-fn batch_of(given: [Change]) -> Batch {
+pub fn batch_of(given: [Change]) -> Batch {
   var packed = Batch(block_size: 8, section_size: 32)
   for change in given { packed.add(change) }
   packed
+}
+
+pub fn schedules(reviews: [Reminder]) -> List<Change> {
+  reviews.map(wanted => Change.schedule(wanted))
 }
 
 fn Store.schedule_all(edit self, reviews: [Reminder]) {
@@ -103,7 +109,7 @@ test "a review can be picked from the second it's due, and again from the second
 test "picking a review leaves all the others alone, wherever it stands" (seed: u64) {
   var rng = random.new(seed), store = new_store("store", day)
   var reviews = List.filled_by(40, id => review(id, rng.below(10)))
-  expect store.apply_all(batch_of(reviews.map(wanted => Change.schedule(wanted)))) == []
+  expect store.apply_all(batch_of(schedules(reviews))) == []
   order = store.due()
   for tries in u64(1)..=2 {
     rng.shuffle(edit reviews)
@@ -185,8 +191,8 @@ test "a crowded minute is set aside in a few runs, and then made ready a few ent
 
 test "a review that's changed at any step of a crowded minute's pour keeps one live entry" {
   var store = new_store("store", 0), model = Model { clock: 2 * hour }
-  crowd = List.filled_by(24, id => Change.schedule(review(id, hour + id % 2)))
-  expect store.apply_all(batch_of(crowd)) == apply_in_turn(crowd, change => model.apply(change))
+  reviews = List.filled_by(24, id => review(id, hour + id % 2))
+  apply_to_both(edit store, edit model, schedules(reviews))
   _ = store.advance(model.clock, max_steps: each(0..13))
 
   named = model.due()[each(0, 11, 23)]
@@ -198,7 +204,7 @@ test "a review that's changed at any step of a crowded minute's pour keeps one l
     model.due().map(listed => Change.cancel(listed.id)),
   )
 
-  expect store.apply_all(batch_of(given)) == apply_in_turn(given, change => model.apply(change))
+  apply_to_both(edit store, edit model, given)
   expect store.audit().reminders == model.times.size and store.due() == model.due()
   expect store.audit().reminders == model.times.size
 }
@@ -460,20 +466,6 @@ test "a queue that's out of order, or has a review twice, is reported and not li
   expect store.due() fails Damaged { .. }
 }
 
-// Up to two seconds, minutes, hours, days, months, years or centuries.
-fn random_span(edit rng: random.Rng) -> Int {
-  scales = [1, 60, hour, day, 30 * day, 365 * day, 36_500 * day]
-  rng.below(2 * scales[rng.below(scales.size)])
-}
-
-// Mostly ahead of the clock, and often at the very start or end of a bucket.
-fn random_time(edit rng: random.Rng, clock: Time) -> Time {
-  span = random_span(edit rng)
-  time = if rng.below(6) == 0 { clock - span } else { clock + span }
-  rounding = [1, 1, 60, hour, day][rng.below(5)]
-  (time / rounding * rounding - rng.below(2)).clamp(0, max_time)
-}
-
 test "one large jump gives the same due list as many small ones" (seed: u64, start: Time) {
   var rng = random.new(seed), jumper = new_store("a", start), stepper = new_store("b", start)
   reviews = List.filled_by(60, _ => review(rng.below(45), random_time(edit rng, start)))
@@ -504,17 +496,6 @@ test "holds end alike after one jump or many, and lose no review" (seed: u64) {
   }
 }
 
-fn apply_in_turn<E>(given: [Change], apply: fn(Change) -> Refusal? fails E) -> List<Refused> {
-  var refusals = List<Refused>()
-  for position, change in given {
-    if apply(change) is some(reason) {
-      refusals.push(Refused { position, id: change.id(), reason })
-    }
-  }
-
-  refusals
-}
-
 test "a batch acts as its changes would, one at a time" (seed: u64) {
   var rng = random.new(seed), batched = new_store("a", day), single = new_store("b", day)
   given = List.filled_by(60, _ => {
@@ -525,101 +506,6 @@ test "a batch acts as its changes would, one at a time" (seed: u64) {
   refusals = apply_in_turn(given, change => single.apply(change))
   expect batched.apply_all(batch_of(given)) == refusals
   expect batched.advance(max_time) and single.advance(max_time) and batched.due() == single.due()
-}
-
-// The spec, with no wheel.
-type Model { clock: Time, times: Map<u64, Time> = Map(), holds: Map<u64, Hold> = Map() }
-
-fn Model.due(self) -> List<Reminder> {
-  all = @times.map((id, due) => Reminder { id, due })
-  all.filter(listed => listed.due <= @clock).sorted_by(listed => (listed.due, listed.id))
-}
-
-fn Model.taken(self) -> List<Hold> { @due().filter_map(listed => @holds.get(listed.id)) }
-
-fn Model.hand_out(edit self, until: Time, limit: Size? = none) -> List<Hold> {
-  var handed = List<Hold>()
-  for listed in @due() {
-    earlier: Hold? = @holds.get(listed.id)
-    if handed.size == limit or (earlier is some(held) and @clock < held.until) { continue }
-    latest = Hold { review: listed, tries: (earlier?.tries else 0) + 1, until }
-    @holds[listed.id] = latest
-    handed.push(latest)
-  }
-
-  handed
-}
-
-fn Model.pick(edit self, id: u64, until: Time) -> PickOutcome {
-  if not @times.has(id) { return :refused(:not_scheduled) }
-  listed = @due().first_where(other => other.id == id) else return :refused(:not_due)
-  earlier: Hold? = @holds.get(id)
-  if earlier is some(held) and @clock < held.until { return :refused(:held) }
-  latest = Hold { review: listed, tries: (earlier?.tries else 0) + 1, until }
-  @holds[id] = latest
-  :handed(latest)
-}
-
-fn Model.apply(edit self, change: Change) -> Refusal? {
-  match (change, @times.get(change.id())) {
-    (:schedule(wanted), some(due)) if wanted.due == due => return none
-    (:schedule(wanted), _) => @times[wanted.id] = wanted.due
-    (:next(named, new_time), _) => {
-      if @apply(:acknowledge(named)) is some(refusal) { return refusal }
-      @times[named.id] = new_time
-    }
-    (:hold(wanted), _) => {
-      var trial = copy self
-      if trial.apply(:acknowledge(wanted.review)) is some(refusal) { return refusal }
-      if @holds.get(change.id())?.tries != wanted.tries { return :other_try }
-      @holds[change.id()] = wanted
-      return none
-    }
-    (_, none) => return :not_scheduled
-    (:acknowledge(named), some(due)) if named.due != due => return :other_time
-    (:acknowledge(named), _) if named.due > @clock => return :not_due
-    else => _ = @times.swap_remove(change.id())
-  }
-
-  _ = @holds.swap_remove(change.id())
-  none
-}
-
-// Acknowledges most of the due list in order, and some reviews that are nearly due. Many get their
-// next time at once, as they usually would, and there are other changes in among those.
-fn random_batch(model: Model, edit rng: random.Rng) -> List<Change> {
-  var given = List<Change>()
-  for listed in (Model { ..model, clock: min(model.clock + 60, max_time) }).due() {
-    if rng.below(4) == 0 { continue }
-    next = Reminder { ..listed, due: random_time(edit rng, model.clock) }
-    given.push(if rng.below(3) == 0 { :next(listed, next.due) } else { :acknowledge(listed) })
-    if rng.below(2) == 0 { given.push(:schedule(next)) }
-  }
-
-  for _ in 0..rng.below(40) {
-    id = u64(rng.below(30))
-    time = random_time(edit rng, model.clock)
-    named = Reminder { id, due: if rng.below(3) == 0 { model.times.get(id) else 0 } else { time } }
-    options = [
-      Change.schedule(named),
-      :schedule(named),
-      :acknowledge(named),
-      :cancel(id),
-      :next(named, time),
-    ]
-    change = options[rng.below(options.size)]
-    given.insert(rng.below(given.size + 1), change)
-  }
-
-  for _ in 0..rng.below(2 * model.holds.size + 1) {
-    held = model.holds.values()[rng.below(model.holds.size)]
-    tries = held.tries - u64(rng.below(5) == 0)
-    wanted = Hold { ..held, tries, until: random_time(edit rng, model.clock) }
-    change: Change = if rng.below(3) == 0 { :schedule(held.review) } else { :hold(wanted) }
-    given.insert(rng.below(given.size + 1), change)
-  }
-
-  given
 }
 
 // With the clock at 70, these are past, now, later in the same minute, and in a bucket.
@@ -639,8 +525,7 @@ test "every batch of two changes to a reminder agrees with a plain map" {
       for second in changes_around_70() {
         expect store.apply(setup) == model.apply(setup)
         if is_taken { expect store.hand_out(80) == model.hand_out(80) }
-        expected = apply_in_turn([first, second], change => model.apply(change))
-        expect store.apply_all(batch_of([first, second])) == expected
+        apply_to_both(edit store, edit model, [first, second])
         expect store.scheduled_time(1) == model.times.get(1) and store.due() == model.due()
         expect store.audit().reminders == model.times.size and store.list_taken() == model.taken()
       }
@@ -678,7 +563,7 @@ test "so does every batch of three changes to a review that's held" {
 
       expect store.hand_out(80) == model.hand_out(80)
       given = [opening, first, second, third]
-      expect store.apply_all(batch_of(given)) == apply_in_turn(given, change => model.apply(change))
+      apply_to_both(edit store, edit model, given)
       expect store.list_taken() == model.taken() and store.due() == model.due()
       expect store.hand_out(80) == model.hand_out(80)
       expect store.audit().reminders == model.times.size
@@ -712,11 +597,7 @@ fn take_random_step(edit store: Store, edit model: Model, edit rng: random.Rng, 
       limit = rng.below(40)
       expect store.due(limit) == model.due().first_items(limit)
     }
-    6 | 7 => {
-      given = random_batch(model, edit rng)
-      expected = apply_in_turn(given, change => model.apply(change))
-      expect store.apply_all(batch_of(given)) == expected
-    }
+    6 | 7 => apply_to_both(edit store, edit model, random_batch(model, edit rng))
     8 | 9 if takes and model.clock < max_time => {
       (until, limit) = (max(time, model.clock + 1), rng.below(12))
       expect store.hand_out(until, limit) == model.hand_out(until, limit)
@@ -728,7 +609,7 @@ fn take_random_step(edit store: Store, edit model: Model, edit rng: random.Rng, 
     11 if takes => {
       given =
         random_batch(model, edit rng).filter(change => change is :hold(_) or rng.below(5) == 0)
-      expect store.apply_all(batch_of(given)) == apply_in_turn(given, change => model.apply(change))
+      apply_to_both(edit store, edit model, given)
     }
     else => {
       expect store.apply(:schedule(Reminder { id, due: time })) is none
@@ -815,7 +696,7 @@ fn expect_mishaps_to_lose_nothing(seed: u64) {
     is_done = with_mishap(edit rng, (edit store) => {
       _ = store.advance(now, max_steps)
       if is_batch {
-        _ = store.apply_all(batch_of(moves.map(moved => Change.schedule(moved))))
+        _ = store.apply_all(batch_of(schedules(moves)))
       } else {
         store.schedule_all(moves)
       }
@@ -887,7 +768,7 @@ fn push_work_through_mishaps<E>(
 
 fn push_through_mishaps(given: [Change], edit model: Model, edit rng: random.Rng) {
   before = copy model
-  refusals = apply_in_turn(given, change => model.apply(change))
+  refusals = model.apply_all(given)
   push_work_through_mishaps(before, model, edit rng, (edit store) => {
     refused = store.apply_all(batch_of(given))
     expect refused == refusals
@@ -899,8 +780,8 @@ test "an interrupted batch with acks and cancels is all or nothing, even in a po
   var rng = random.new(seed), model = Model { clock: 0 }
   create("store", 0)
   for _ in 0..4 {
-    crowd = List.filled_by(20, _ => review(rng.below(30), model.clock + rng.below(2 * day)))
-    push_through_mishaps(crowd.map(wanted => Change.schedule(wanted)), edit model, edit rng)
+    reviews = List.filled_by(20, _ => review(rng.below(30), model.clock + rng.below(2 * day)))
+    push_through_mishaps(schedules(reviews), edit model, edit rng)
 
     // The batch carries on with the pour that this leaves, which can take several commits.
     model.clock += rng.below(2 * day)
@@ -954,8 +835,8 @@ test "an interrupted take holds all of its reviews or none, even in a pour" (see
   set_time_limit(120s)
   var rng = random.new(seed), model = Model { clock: 0 }
   create("store", 0)
-  crowd = List.filled_by(30, id => Change.schedule(review(id, rng.below(3 * day))))
-  push_through_mishaps(crowd, edit model, edit rng)
+  reviews = List.filled_by(30, id => review(id, rng.below(3 * day)))
+  push_through_mishaps(schedules(reviews), edit model, edit rng)
   for _ in 0..3 {
     model.clock += rng.below(2 * day)
     _ = with_store("store", small, (edit store) => store.advance(model.clock, rng.below(8)))
@@ -976,8 +857,8 @@ test "an interrupted pick sets both its UNTIL and its count, or neither" (seed: 
   set_time_limit(120s)
   var rng = random.new(seed), model = Model { clock: 0 }
   create("store", 0)
-  crowd = List.filled_by(30, id => Change.schedule(review(id, rng.below(3 * day))))
-  push_through_mishaps(crowd + [:schedule(review(0, day))], edit model, edit rng)
+  reviews = List.filled_by(30, id => review(id, rng.below(3 * day)))
+  push_through_mishaps(schedules(reviews + [review(0, day)]), edit model, edit rng)
   for _ in 0..3 {
     model.clock += day
     _ = with_store("store", small, (edit store) => store.advance(model.clock, rng.below(8)))
@@ -998,12 +879,11 @@ test "an interrupted pick sets both its UNTIL and its count, or neither" (seed: 
 test "holds last if they're made again after a disk error, and so do the next ones" {
   var rng = random.new(each(u64(1), 2, 3)), model = Model { clock: 0 }
   create("store", 0)
-  crowd = List.filled_by(30, id => Change.schedule(review(id, hour)))
+  reviews = List.filled_by(30, id => review(id, hour))
 
   // The cancellations leave free pages, so that the commits below needn't grow the file.
-  for given in [crowd, crowd[3..].map(change => Change.cancel(change.id()))] {
-    for change in given { _ = model.apply(change) }
-    _ = with_store("store", small, (edit store) => store.apply_all(batch_of(given)))
+  for given in [schedules(reviews), reviews[3..].map(last => Change.cancel(last.id))] {
+    with_store("store", small, (edit store) => apply_to_both(edit store, edit model, given))
   }
 
   outcomes = [
@@ -1012,7 +892,7 @@ test "holds last if they're made again after a disk error, and so do the next on
   ]
   model.clock = hour
   _ = model.hand_out(day)
-  for change in outcomes { _ = model.apply(change) }
+  _ = model.apply_all(outcomes)
 
   delay = each(0..12)
   _ = with_store("store", small, (edit store) => store.advance(hour, max_steps: 0))
