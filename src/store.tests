@@ -38,17 +38,21 @@ pub fn schedules(reviews: [Reminder]) -> List<Change> {
   reviews.map(wanted => Change.schedule(wanted))
 }
 
-fn Store.schedule_all(edit self, reviews: [Reminder]) {
+// Schedules them one at a time, and commits along the way.
+pub fn schedule_all(edit store: Store, reviews: [Reminder]) {
   for wanted in reviews {
-    refusal = @apply(:schedule(wanted))
+    refusal = store.apply(:schedule(wanted))
     expect refusal is none
-    if @pages.should_commit() { @commit() }
+    if store.pages.should_commit() { store.commit() }
   }
 }
 
+// Test files that aren't part of this module can't call the method.
+pub fn commit(edit store: Store) { store.commit() }
+
 test "a review is due from its exact second until it's acknowledged" {
   var store = new_store("store", 0)
-  store.schedule_all([review(1, day + 30)])
+  schedule_all(edit store, [review(1, day + 30)])
   expect store.advance(day + 29) and store.due() == []
   expect store.apply(:acknowledge(review(1, day + 30))) == :not_due
   expect store.advance(day + 30) and store.due() == [review(1, day + 30)]
@@ -59,41 +63,22 @@ test "a review is due from its exact second until it's acknowledged" {
 
 test "a review is held until its exact second, and then has its old place" {
   var store = new_store("store", 100)
-  store.schedule_all([review(1, 50), review(2, 60)])
+  schedule_all(edit store, [review(1, 50), review(2, 60)])
   expect store.hand_out(100, limit: each(0, 1)) fails StoreError.until_has_come(100)
   expect store.hand_out(day, limit: 1) == [Hold { review: review(1, 50), tries: 1, until: day }]
   expect store.advance(day - 1) and store.hand_out(2 * day).map(held => held.review.id) == [2]
 
-  store.schedule_all([review(3, 55), review(4, 45)])
+  schedule_all(edit store, [review(3, 55), review(4, 45)])
   expect store.advance(day)
   expect store.hand_out(2 * day).map(held => (held.review.id, held.tries))
     == [(4, 1), (1, 2), (3, 1)]
   expect store.due().map(listed => listed.id) == [4, 1, 3, 2] and store.status().ready == 4
 }
 
-test "taking a review doesn't read or write the pages of those that are held" {
-  var store = new_store("store", day)
-  expect store.apply_all(batch_of(List.filled_by(2000, id => Change.schedule(review(id, id)))))
-    == []
-  for (until, limit) in [(3 * day, 900), (2 * day, 1), (3 * day, 900)] {
-    expect store.hand_out(until, limit).size == limit
-  }
-
-  expect store.advance(2 * day)
-  store.commit()
-  (reads, writes) = (Disk.read_at_yielding.calls.size, Disk.write_at.calls.size)
-  expect store.hand_out(3 * day, 2).map(held => held.review.id) == [900, 1801]
-  store.commit()
-
-  // The holds have 600 pages.
-  expect reads < Disk.read_at_yielding.calls.size < reads + 50
-  expect Disk.write_at.calls[writes..].sum(call => call.args.data.size) < 50 * journal.page_size
-}
-
 test "a review can be picked from the second it's due, and again from the second its hold ends" {
   var store = new_store("store", 0)
   wanted = review(1, day + 30)
-  store.schedule_all([wanted])
+  schedule_all(edit store, [wanted])
   expect store.pick(each(1, 2), 0) fails StoreError.until_has_come(0)
   expect store.pick(2, 2 * day) == :refused(:not_scheduled)
   expect store.advance(day + 29) and store.pick(1, 2 * day) == :refused(:not_due)
@@ -124,37 +109,20 @@ test "picking a review leaves all the others alone, wherever it stands" (seed: u
   }
 }
 
-test "picking a review doesn't read or write the pages of those around it" {
-  var store = new_store("store", day)
-  expect store.apply_all(batch_of(List.filled_by(2000, id => Change.schedule(review(id, id)))))
-    == []
-  expect store.hand_out(2 * day, 1000).size == 1000 and store.advance(2 * day)
-  store.commit()
-
-  // Each of the two trees has over 300 pages.
-  for id in [u64(0), 500, 999, 1999, 1500, 1000] {
-    (reads, writes) = (Disk.read_at_yielding.calls.size, Disk.write_at.calls.size)
-    expect store.pick(id, 3 * day) is :handed(_)
-    store.commit()
-    expect reads < Disk.read_at_yielding.calls.size < reads + 100
-    expect Disk.write_at.calls[writes..].sum(call => call.args.data.size) < 50 * journal.page_size
-  }
-}
-
 test "a late acknowledgement leaves a rescheduled review alone" {
   var store = new_store("store", 100)
-  store.schedule_all([review(1, 50), review(1, 90)])
+  schedule_all(edit store, [review(1, 50), review(1, 90)])
   expect store.apply(:acknowledge(review(1, 50))) == :other_time
   expect store.due() == [review(1, 90)]
 }
 
 test "a review that's moved at any step of a pour is delivered once, at its new time" {
   var store = new_store("store", 0)
-  store.schedule_all(List.filled_by(9, id => review(id, day + hour + 60)))
+  schedule_all(edit store, List.filled_by(9, id => review(id, day + hour + 60)))
   _ = store.advance(2 * day, max_steps: each(0..14))
 
   moved = review(each(0, 8), each(5, day + hour + 60, day + 2 * hour, 3 * day))
-  store.schedule_all([review(Int(moved.id), 9 * day), moved])
+  schedule_all(edit store, [review(Int(moved.id), 9 * day), moved])
   expect store.audit().reminders == 9
   expected: List<Reminder> = if moved.due <= 2 * day { [moved] } else { [] }
   expect store.due().filter(listed => listed.id == moved.id) == expected
@@ -164,7 +132,7 @@ test "a review that's moved at any step of a pour is delivered once, at its new 
 test "a long chain is poured a few entries at a step" {
   create("store", 0)
   var store = open("store", Tuning { ..small, uncrowded_minute: 10 })
-  store.schedule_all(List.filled_by(10, id => review(id, hour + id)))
+  schedule_all(edit store, List.filled_by(10, id => review(id, hour + id)))
   for size in [10, 8, 4] {
     expect not store.advance(hour, max_steps: 1) and store.wheel.pouring.size == size
   }
@@ -174,7 +142,7 @@ test "a long chain is poured a few entries at a step" {
 
 test "a crowded minute is set aside in a few runs, and then made ready a few entries at a step" {
   var store = new_store("store", 0)
-  store.schedule_all(List.filled_by(100, id => review(id * 37 % 100, hour)))
+  schedule_all(edit store, List.filled_by(100, id => review(id * 37 % 100, hour)))
   expect not store.advance(hour, max_steps: 1)
   for unpoured in [96, 92, 68, 44, 20, 0] {
     expect not store.advance(hour, max_steps: 1) and store.unpoured() == unpoured
@@ -213,7 +181,7 @@ test "a crowded minute that an earlier release began to pour is finished" {
   create("store", 0)
   reviews = List.filled_by(40, id => review(id, hour))
   with_store("store", Tuning { ..small, uncrowded_minute: 40 }, (edit store) => {
-    store.schedule_all(reviews)
+    schedule_all(edit store, reviews)
     expect not store.advance(hour, max_steps: 5)
     store.crowd = Crowd {}
   })
@@ -228,7 +196,7 @@ test "a crowded minute that an earlier release began to pour is finished" {
 test "a paused pour is saved with the counts that the last release goes by" {
   create("store", 0)
   with_store("store", small, (edit store) => {
-    store.schedule_all(List.filled_by(12, id => review(id, hour)))
+    schedule_all(edit store, List.filled_by(12, id => review(id, hour)))
     expect not store.advance(hour, max_steps: 1)
   })
 
@@ -243,7 +211,7 @@ test "a paused pour is saved with the counts that the last release goes by" {
 test "once a whole crowd has been canceled, entries go straight to the ready queue again" {
   create("store", 0)
   var store = open("store", Tuning { ..small, entries_per_step: 1 })
-  store.schedule_all(List.filled_by(20, id => review(id, hour)))
+  schedule_all(edit store, List.filled_by(20, id => review(id, hour)))
   expect not store.advance(hour, max_steps: 5) and not store.advance(hour, max_steps: 1)
   expect store.ready.size == 4 and store.crowd.size == 1
 
@@ -255,70 +223,17 @@ test "once a whole crowd has been canceled, entries go straight to the ready que
 test "a pour that pauses with many dead entries drops them first" {
   var store = new_store("store", 0)
   reviews = List.filled_by(20, id => review(id, hour))
-  store.schedule_all(reviews)
+  schedule_all(edit store, reviews)
   for id in 0..8 { expect store.apply(:cancel(u64(id))) is none }
 
   expect not store.advance(hour, max_steps: 2)
   expect store.audit().dead_entries == 0 and store.due() == reviews[8..]
 }
 
-// The reminders share a day's bucket, and `dead_percent` of them are canceled before it's poured.
-fn bytes_to_pour(count: Size, dead_percent: Size, max_steps: Size? = none) -> Int {
-  folder: Path = "./{count}"
-  var store = new_store(folder, 0), added = Batch(), canceled = Batch()
-  for id in 0..count {
-    added.add(:schedule(review(id, day + hour + id)))
-    if id * 37 % 100 < dead_percent { canceled.add(:cancel(u64(id))) }
-  }
-
-  expect store.apply_all(added) == [] and store.apply_all(canceled) == []
-  store.commit()
-
-  earlier = Disk.write_at.calls.size
-  while not store.advance(day, max_steps) { store.commit() }
-  expect store.audit().dead_entries == 0
-  Disk.write_at.calls[earlier..].sum(call => call.args.data.size)
-}
-
-test "a pour's many dead entries aren't written again at each of its commits" {
-  expect bytes_to_pour(3200, dead_percent: 40) < 12 * bytes_to_pour(400, dead_percent: 40)
-}
-
-test "what a pour writes is in proportion to its size, however much is dead or it pauses" {
-  dead_percent = each(0, 5, 20, 35, 50, 80)
-  max_steps: Size? = each(none, 1, 15)
-  (few, many) =
-    (bytes_to_pour(400, dead_percent, max_steps), bytes_to_pour(1600, dead_percent, max_steps))
-  expect many < 6 * few
-}
-
-// The reminders come due within `span` seconds of `start`, and are filed in no order.
-fn bytes_to_make_due(count: Size, start: Time, span: Int, max_steps: Size?) -> Int {
-  var store = new_store("./{count}", 0), rng = random.new(1), added = Batch()
-  for id in 0..count { added.add(:schedule(review(id, start + rng.below(span)))) }
-  expect store.apply_all(added) == []
-  store.commit()
-
-  earlier = Disk.write_at.calls.size
-  while not store.advance(start + span, max_steps) { store.commit() }
-  expect store.audit().reminders == count and store.due().size == count
-  Disk.write_at.calls[earlier..].sum(call => call.args.data.size)
-}
-
-test "so is what it writes to make them due, however their times are crowded" {
-  (start, span) = (each(60, hour, day + hour), each(1, 60, 200, hour))
-  max_steps: Size? = each(none, 1, 15)
-  (few, many) = (
-    bytes_to_make_due(400, start, span, max_steps),
-    bytes_to_make_due(1600, start, span, max_steps),
-  )
-  expect many < 6 * few
-}
-
 test "endless rescheduling doesn't grow the file" {
   var store = new_store("store", 0)
   for round in 0..100 {
-    store.schedule_all(List.filled_by(20, id => review(id, (1000 + round % 3 * 400) * day)))
+    schedule_all(edit store, List.filled_by(20, id => review(id, (1000 + round % 3 * 400) * day)))
   }
 
   expect store.audit().reminders == 20 and store.pages.page_count() < 70
@@ -327,7 +242,7 @@ test "endless rescheduling doesn't grow the file" {
 test "eight thousand years pass in a few steps" {
   var store = new_store("store", 0)
   last = Reminder { id: u64.max_value(), due: max_time }
-  store.schedule_all([last, review(0, 0)])
+  schedule_all(edit store, [last, review(0, 0)])
   expect store.advance(max_time, max_steps: 13) and store.due() == [review(0, 0), last]
 }
 
@@ -401,7 +316,7 @@ fn Store.add_hold(edit self, due: Time, tries: u64) {
 
 test "the audit notices each kind of slip" {
   var store = new_store("store", 0)
-  store.schedule_all([review(1, day)])
+  schedule_all(edit store, [review(1, day)])
   entry = Entry { id: 1, due: day }
   slip = each(Slip.all)
   match slip {
@@ -416,7 +331,7 @@ test "the audit notices each kind of slip" {
     :uncounted => store.add_to_directory(1, no_time)
     :leak => _ = store.pages.add_page((edit _) => 0)
     :held_twice => {
-      store.schedule_all([review(2, 0)])
+      schedule_all(edit store, [review(2, 0)])
       store.add_hold(due: 0, tries: 1)
     }
     :held_stale => store.add_hold(due: 0, tries: 1)
@@ -430,7 +345,7 @@ test "the audit notices each kind of slip" {
 
 test "a crowd whose count is wrong is reported, by the audit and by the merge" {
   var store = new_store("store", 0)
-  store.schedule_all(List.filled_by(20, id => review(id, hour)))
+  schedule_all(edit store, List.filled_by(20, id => review(id, hour)))
   expect not store.advance(hour, max_steps: 6) and store.unpoured() == 0
   store.crowd.size += each(-1, 1)
   store.wheel.pouring.size = store.crowd.size
@@ -441,7 +356,7 @@ test "a crowd whose count is wrong is reported, by the audit and by the merge" {
 test "a reminder with no entry is reported when it's withdrawn, or else when its bucket is poured" {
   var store = new_store("store", 100)
   due = each(5, day)
-  store.schedule_all([review(1, due), review(2, due)])
+  schedule_all(edit store, [review(1, due), review(2, due)])
   store.add_to_directory(3, due)
   if due == day {
     expect store.apply(:cancel(3)) is none
@@ -469,8 +384,8 @@ test "a queue that's out of order, or has a review twice, is reported and not li
 test "one large jump gives the same due list as many small ones" (seed: u64, start: Time) {
   var rng = random.new(seed), jumper = new_store("a", start), stepper = new_store("b", start)
   reviews = List.filled_by(60, _ => review(rng.below(45), random_time(edit rng, start)))
-  jumper.schedule_all(reviews)
-  stepper.schedule_all(reviews)
+  schedule_all(edit jumper, reviews)
+  schedule_all(edit stepper, reviews)
 
   end = max(start, random_time(edit rng, start))
   stops = reviews.map(listed => listed.due + rng.below(3) - 1).filter(time => start <= time < end)
@@ -482,8 +397,8 @@ test "holds end alike after one jump or many, and lose no review" (seed: u64) {
   var rng = random.new(seed), jumper = new_store("a", day), stepper = new_store("b", day)
   ends = List.filled_by(20, _ => max(day + 1, random_time(edit rng, day)))
   for id, until in ends {
-    jumper.schedule_all([review(id, id)])
-    stepper.schedule_all([review(id, id)])
+    schedule_all(edit jumper, [review(id, id)])
+    schedule_all(edit stepper, [review(id, id)])
     expect jumper.hand_out(until).size == 1 and stepper.hand_out(until).size == 1
   }
 
@@ -698,7 +613,7 @@ fn expect_mishaps_to_lose_nothing(seed: u64) {
       if is_batch {
         _ = store.apply_all(batch_of(schedules(moves)))
       } else {
-        store.schedule_all(moves)
+        schedule_all(edit store, moves)
       }
     })
 
@@ -918,7 +833,7 @@ const sector_size = 512
 test "garbage in any one sector gives the right list, or a report of damage" {
   var rng = random.new(1), store = new_store("store", 0)
   reviews = List.filled_by(12, id => review(id, id * id * hour))
-  store.schedule_all(reviews)
+  schedule_all(edit store, reviews)
   expect store.apply(:cancel(11)) is none and not store.advance(9 * day, max_steps: 3)
   store.commit()
   _ = take store
@@ -944,13 +859,13 @@ type Harm = garbage | older_bytes | cut_off
 test "whatever has happened to a page, a store that passes the audit goes on working" {
   var store = new_store("store", 0)
   reviews = List.filled_by(24, id => review(id, id * id * hour))
-  store.schedule_all(reviews)
+  schedule_all(edit store, reviews)
   store.commit()
   older = io.read("store/pages")
   expect store.apply_all(batch_of(reviews[3..].map(last => Change.cancel(last.id)))) == []
   store.commit()
   for due in [day, 0] {
-    store.schedule_all([review(0, due)])
+    schedule_all(edit store, [review(0, due)])
     store.commit()
   }
 
@@ -969,7 +884,7 @@ test "whatever has happened to a page, a store that passes the audit goes on wor
 
     _ = with_store("store", small, (edit opened) => opened.audit()) catch _ { continue }
     passes += 1
-    with_store("store", small, (edit opened) => opened.schedule_all(reviews[3..]))
+    with_store("store", small, (edit opened) => schedule_all(edit opened, reviews[3..]))
     expect with_store("store", small, (edit opened) => opened.advance(max_time))
     expect saved_due_list() == reviews
   }
