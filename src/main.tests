@@ -5,6 +5,7 @@ import server/scenarios {
   CommandResult, check_all_or_nothing, check_concurrent, read_file, read_file_bytes, run_command,
   start_command, write_file,
 }
+import ./samples { old_init_journal, old_journal, old_pages, pages_before_holds }
 
 // Runs a command that has to succeed, and returns what it printed.
 fn wheel(command: Str, input: Str = "") -> Text {
@@ -531,10 +532,6 @@ test "of two picks and a take at the same time, only one is handed the review" w
   })
 }
 
-// The last release without `take` wrote this store. Its clock is at 1000, and each id below 400 is
-// due at three times that many seconds.
-const pages_before_holds = embed "before_holds_sample/pages"
-
 test "a store from before there were holds opens, with nothing taken" with scenarios {
   scenarios.run(main, autostart: false, () => {
     write_file("store/pages", pages_before_holds)
@@ -553,11 +550,6 @@ test "its reviews can be picked" with scenarios {
     expect wheel("check").starts_with("reminders: 400, each with one live entry\n")
   })
 }
-
-// The first release wrote this store. Its clock is at 8000, with a pour under way and some entries
-// dead. It was interrupted halfway through the commit that scheduled reminder 200.
-const old_pages = embed "first_format_sample/pages"
-const old_journal = embed "first_format_sample/journal"
 
 fn with_old_store(scene: fn()) {
   scenarios.run(main, autostart: false, () => {
@@ -656,9 +648,6 @@ test "every command answers an emptied store as it does one with a byte left" wi
     }
   })
 }
-
-// The first release's `init 60` was killed once it had saved this, with `pages` still empty.
-const old_init_journal = embed "first_format_sample/init_journal"
 
 test "an empty file isn't damage if the first release left a commit to finish" with scenarios {
   scenarios.run(main, autostart: false, () => {
