@@ -72,7 +72,7 @@ fn changes_to_taken(taken: Reminder) -> List<Change> {
   ]
 }
 
-test "so does every batch of three changes to a review that's held" {
+test "every batch of three changes to a review that's held agrees with a plain map" {
   var store = new_store("store", 70), model = Model { clock: 70 }
   (taken, later) = (review(1, 60), review(2, 70))
   first = each(changes_to_taken(taken))

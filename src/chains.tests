@@ -1,7 +1,7 @@
 import random
 import system { FakeDisk }
 import ./buckets { bucket_for }
-import ./pager { Tuning }
+import ./pager { Tuning, pages_in_use }
 
 with Fs, Disk, FileInfo, FileControl = FakeDisk.new()
 
@@ -12,11 +12,6 @@ fn Chains.file(edit self, edit pages: Pager, entry: Entry) {
 fn Chains.save_and_reopen(edit self, edit pages: Pager) {
   @save(edit pages, 0)
   self = Chains(pages, @heads)
-}
-
-fn pages_in_use(edit pages: Pager) -> Int {
-  free = pages.free_space().sum(extent => Int(extent.count))
-  pages.page_count() - journal.first_page - free
 }
 
 test "each bucket gives back just what it was given, and then its pages" (seed: u64) {

@@ -11,7 +11,7 @@ test "numbers of any length are written and read as plain ones are" (bits: u64, 
   expect_plain_digits((bits *% 0x9e37_79b9_7f4a_7c15) >> (shift % 64))
 }
 
-test "so are those at the edges of each length" {
+test "numbers at the edges of each length are written and read as plain ones are" {
   expect_plain_digits(u64(10).pow(each(0..20)) - u64(each(0, 1)))
   expect_plain_digits(u64.max_value())
 }

@@ -1,7 +1,7 @@
 import random
 import system { FakeDisk }
 import ./page { TimeOrNone }
-import ./pager { Tuning }
+import ./pager { Tuning, pages_in_use }
 
 with Fs, Disk, FileInfo, FileControl = FakeDisk.new()
 
@@ -34,8 +34,7 @@ test "the directory agrees with a map as its runs are added and merged" (seed: u
     visited = scan(edit pages, directory.runs, (edit _, edit found) => scanned.extend(found))
     expect scanned.filter(entry => entry.due != no_time)
       == expected.filter(entry => entry.due != no_time)
-    free = pages.free_space().sum(extent => Int(extent.count))
-    expect journal.first_page + visited.size + free == pages.page_count()
+    expect visited.size == pages_in_use(edit pages)
   }
 }
 

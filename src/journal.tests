@@ -229,7 +229,7 @@ test "the copy of an interrupted commit never replaces a later one that was fini
   expect contents() == "cc"
 }
 
-test "nor does one that an earlier release left behind" {
+test "a recovery file that an earlier release left behind never replaces a finished commit" {
   leave_copy()
   stale = io.read("store/recovery")
   io.remove("store/recovery")

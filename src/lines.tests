@@ -72,7 +72,7 @@ test "a batch is read as the plain parser reads it, however it arrives" (seed: u
   expect_plain_parse(input[..rng.below(input.size)], 1 + rng.below(200))
 }
 
-test "so is a line with any one byte wrong or missing" {
+test "a line with any one byte wrong or missing is read as the plain parser reads it" {
   line = each(
     "schedule 18446744073709551615 253402300799\n",
     "ack 7 2028-02-28T23:59:59Z\r\n",
@@ -92,7 +92,7 @@ test "so is a line with any one byte wrong or missing" {
   }
 }
 
-test "so are rare dates, and lines that are longer than the buffer" {
+test "rare dates, and lines longer than the buffer, are read as the plain parser reads them" {
   time = each(
     "2000-02-29T00:00:00Z",
     "2000-03-01T00:00:00Z",
@@ -133,7 +133,10 @@ test "a list is printed as plain formatting would print it" (seed: u64) {
   expect printed == expected.bytes
 }
 
-test "so are holds, even the longest" (holds: List<Hold>, shows_until: Bool) {
+test "holds of any length are printed as plain formatting would print them" (
+  holds: List<Hold>,
+  shows_until: Bool,
+) {
   last = Reminder { id: u64.max_value(), due: max_time }
   longest = Hold { review: last, tries: u64.max_value(), until: max_time }
   var printer = Printer(), printed = List<u8>(), expected = ""

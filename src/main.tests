@@ -473,14 +473,14 @@ test "a hold or a next happens completely or not at all, whatever fails" with sc
   with_two_taken(() => check_all_or_nothing(action.command, action.input, hold_readers))
 }
 
-test "so does a take" with scenarios {
+test "a take happens completely or not at all, whatever fails" with scenarios {
   with_two_taken(() => {
     expect wheel("advance 1900000000") == "caught up\n"
     check_all_or_nothing(SenderAction.hand_out.command, reads: hold_readers)
   })
 }
 
-test "so does a pick" with scenarios {
+test "a pick happens completely or not at all, whatever fails" with scenarios {
   action = each(SenderAction.pick_new, :pick_again)
   with_two_taken(() => {
     expect wheel("advance 1900000000") == "caught up\n"
@@ -491,7 +491,7 @@ test "so does a pick" with scenarios {
 // These write a page and free it in the same commit. After a failed sync, recovery doesn't write
 // that page again, and this check would call it damage that a power cut could lose its bytes. So
 // the two faults are tried apart here, and together in store.tests.
-test "so do a take or a pick that has to pour first, and a batch of holds and nexts"
+test "a take or a pick that pours first, or a batch of holds and nexts, is all or nothing"
     with scenarios {
   action = each(SenderAction.hand_out, :pick_new, :batch)
   left_out = each(sim.FaultKind.power_loss, :error)
@@ -543,7 +543,7 @@ test "a store from before there were holds opens, with nothing taken" with scena
   })
 }
 
-test "its reviews can be picked" with scenarios {
+test "a review can be picked in a store from before there were holds" with scenarios {
   scenarios.run(main, autostart: false, () => {
     write_file("store/pages", pages_before_holds)
     expect wheel("pick 300 2000") == "300 1970-01-01T00:15:00Z 1\n"
@@ -579,7 +579,7 @@ test "a store of the first format opens, with its clock and all its reminders" w
   })
 }
 
-test "converting it loses nothing, whatever fails" with scenarios {
+test "converting a store of the first format loses nothing, whatever fails" with scenarios {
   with_old_store(() => check_all_or_nothing("store schedule 1 5", reads: ["store due"]))
 }
 
@@ -589,7 +589,7 @@ table OldDamage | problem: Str {
   directory     | "page 4 is unreadable"
 }
 
-test "damage to it is reported, every time" with scenarios {
+test "damage to a store of the first format is reported, every time" with scenarios {
   with_old_store(() => {
     kind = each(OldDamage.all)
     match kind {

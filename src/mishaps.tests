@@ -87,7 +87,7 @@ test "no reminder is lost or doubled by kills, power cuts or disk errors" (seed:
   expect_mishaps_to_lose_nothing(seed)
 }
 
-test "nor by a history in which a power cut leaves recovery's copy behind" {
+test "no reminder is lost or doubled when a power cut leaves the recovery file behind" {
   expect_mishaps_to_lose_nothing(17_790_434_061_790_455_018)
 }
 

@@ -24,7 +24,7 @@ test "a branch reads back" (children: List<Child>) {
   if 0 < children.size <= max_children { expect_branch_reads_back(plain) }
 }
 
-test "so does one with summaries" (children: List<(Child, Summary)>) {
+test "a branch with summaries reads back" (children: List<(Child, Summary)>) {
   summarized = children.map(((child, summary)) => Child { ..child, summary })
   if 0 < children.size <= max_holds { expect_branch_reads_back(summarized) }
 }

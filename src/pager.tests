@@ -8,6 +8,11 @@ const small = Tuning { cells_per_page: 4, extents_in_header: 4 }
 
 fn opened() -> Pager { open(".", small) else panic("there has been a commit") }
 
+pub fn pages_in_use(edit pages: Pager) -> Int {
+  free = pages.free_space().sum(extent => Int(extent.count))
+  pages.page_count() - journal.first_page - free
+}
+
 fn Pager.add_number(edit self, contents: u32) -> PageNumber {
   @add_page((edit payload) => {
     payload.store_le32(0, contents)

@@ -164,7 +164,7 @@ test "the store agrees with a plain map" (seed: u64, start: Time) {
   expect_agreement(seed, start, takes: false)
 }
 
-test "so does one whose reviews are taken" (seed: u64, start: Time) {
+test "a store whose reviews are taken and picked agrees with a plain map" (seed: u64, start: Time) {
   expect_agreement(seed, start, takes: true)
 }
 

@@ -4,7 +4,7 @@ import ./damage { Damaged }
 import ./hold { Hold }
 import ./journal { PageNumber }
 import ./page { Child }
-import ./pager { Tuning }
+import ./pager { Tuning, pages_in_use }
 import ./reminder { Reminder }
 
 with Fs, Disk, FileInfo, FileControl = FakeDisk.new()
@@ -17,11 +17,6 @@ fn entries_of(edit pages: Pager, queue: Tree) -> List<Entry> {
   walk.fill(edit pages, edit entries, queue.size + 1, edit visited)
   expect entries.size == queue.size and visited.size == pages_in_use(edit pages)
   entries
-}
-
-fn pages_in_use(edit pages: Pager) -> Int {
-  free = pages.free_space().sum(extent => Int(extent.count))
-  pages.page_count() - journal.first_page - free
 }
 
 pub fn inserted(edit pages: Pager, queue: Tree, entries: [Entry]) -> Tree {
