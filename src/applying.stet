@@ -390,9 +390,7 @@ fn Store.dequeue(edit self, edit departures: List<Entry>) {
   if departures.is_empty() { return }
 
   order.sort(edit @sorter, edit departures)
-  unpoured = @unpoured()
   @crowd.cancel_out(edit @pages, edit departures, edit @in_trees)
-  @wheel.pouring.size = unpoured + @crowd.size
 
   spec start = self
   var editors = @start_editing()
@@ -403,7 +401,7 @@ fn Store.dequeue(edit self, edit departures: List<Entry>) {
     }
 
     if editors.remove(edit @pages, entry) { continue }
-    if unpoured == 0 { fail no_live_entry() }
+    if @wheel.pouring.is_empty() { fail no_live_entry() }
     @leave_dead(entry)
   }
 

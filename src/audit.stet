@@ -84,7 +84,7 @@ fn Store.survey(edit self, count: fn([Entry], Int)) -> Census {
   })
 
   insist(unmatched.size == 0, "a dead entry is ready")
-  for i, chain in @wheel.chains.list() + [Chain { ..@wheel.pouring, size: @unpoured() }] {
+  for i, chain in @wheel.chains.list() + [@wheel.pouring] {
     if chain != (Chain { size: sizes[i], withdrawals: withdrawals[i] }) { fail chains.wrong_size() }
   }
 
@@ -124,7 +124,7 @@ fn Store.survey_crowd(edit self, edit uses: PageUses, visit: fn([Entry])) {
     })
   }
 
-  if size != crowd.size or size > @wheel.pouring.size { fail tree.wrong_size() }
+  if size != crowd.size { fail tree.wrong_size() }
 }
 
 fn Store.survey_queue<T: page.Cell>(

@@ -67,9 +67,8 @@ test "the audit notices each kind of slip" {
 test "a crowd whose count is wrong is reported, by the audit and by the merge" {
   var store = new_store("store", 0)
   schedule_all(edit store, List.filled_by(20, id => review(id, hour)))
-  expect not store.advance(hour, max_steps: 6) and store.unpoured() == 0
+  expect not store.advance(hour, max_steps: 6) and store.wheel.pouring.is_empty()
   store.crowd.size += each(-1, 1)
-  store.wheel.pouring.size = store.crowd.size
   expect store.audit() fails Damaged { .. }
   expect store.due() fails Damaged { .. }
 }

@@ -14,14 +14,10 @@ import ./tree { Tree }
 import ./tree_editor { Editor }
 import ./tree_reader { Reader }
 
-// `arrived` counts the entries of the hand's minute that have left the chain. What the runs have
-// before `start` has gone to the queue, and `size` counts the rest.
-pub data Crowd {
-  arrived: Size = 0,
-  runs: List<Tree> = [],
-  start: Entry = lowest_entry,
-  size: Size = 0,
-}
+// What the runs have before `start` has gone to the queue, and `size` counts the rest.
+pub data Crowd { runs: List<Tree> = [], start: Entry = lowest_entry, size: Size = 0 }
+
+pub fn Crowd.is_empty(self) -> Bool { @size == 0 }
 
 pub fn Crowd.is_waiting(self, entry: Entry) -> Bool { not is_before(entry, @start) }
 

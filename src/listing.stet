@@ -31,7 +31,7 @@ pub fn Store.due(edit self, limit: Size? = none) -> List<Reminder> {
 
   claim if succeeds { is_oldest_first(result) }
   claim if succeeds {
-    @wheel.is_caught_up() and @arrivals.is_empty() and @clock() == old @clock()
+    @is_caught_up() and @arrivals.is_empty() and @clock() == old @clock()
   }
 
   // A review is listed whether or not it has been taken, and what's listed stays due.
@@ -66,7 +66,7 @@ fn Store.list_untaken(edit self, limit: Size?) -> List<Reminder> {
   // Nothing is left out. The pour is over, and the list is all that's due in the ready queue, up
   // to the limit. `queue` is whatever that holds, including the pages that needn't be read.
   claim if succeeds {
-    @wheel.is_caught_up() and @arrivals.is_empty() and @clock() == old @clock()
+    @is_caught_up() and @arrivals.is_empty() and @clock() == old @clock()
   }
 
   claim every queue: List<Entry> {

@@ -223,7 +223,7 @@ fn print_status(status: store.Status) {
     "hand: {format_time(status.wheel.hand)}",
     "reminders: {status.reminders}",
     "entries in the ready queue: {status.ready}",
-    "entries being poured: {status.wheel.pouring.size}",
+    "entries being poured: {status.left_to_pour}",
   ]
 
   for level in Level.all {

@@ -184,7 +184,7 @@ test "however a crowded minute is paused, killed or changed, it ends as one jump
 
     var store = reopen()
     expect store.audit().reminders == model.times.size
-    is_caught_up = store.status().wheel.is_caught_up()
+    is_caught_up = store.status().wheel.hand == model.clock and store.status().left_to_pour == 0
   }
 
   expect saved_due_list() == model.due()

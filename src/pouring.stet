@@ -1,6 +1,16 @@
 // Moves the hand, and pours the buckets that it opens.
 part of store
 
+fn Store.left_to_pour(self) -> Size { @wheel.pouring.size + @crowd.size }
+
+fn Store.is_pouring(self) -> Bool { not (@wheel.pouring.is_empty() and @crowd.is_empty()) }
+
+fn Store.is_caught_up(self) -> Bool {
+  claim result == (@wheel.hand == @clock() and @wheel.pouring.size == 0 and @crowd.size == 0)
+
+  @wheel.is_caught_up() and not @is_pouring()
+}
+
 // Sets the clock, and pours the buckets that it has reached. Returns false if it stopped at
 // `max_steps` with more to pour.
 pub fn Store.advance(edit self, now: Time, max_steps: Size? = none) -> Bool {
@@ -9,7 +19,10 @@ pub fn Store.advance(edit self, now: Time, max_steps: Size? = none) -> Bool {
   claim if succeeds { @clock() == now and @arrivals.is_empty() }
 
   // Unless it's told to stop, a jump of any length ends with the hand at the clock.
-  claim if succeeds { result == (@wheel.hand == now and @wheel.pouring.is_empty()) }
+  claim if succeeds {
+    result == (@wheel.hand == now and @wheel.pouring.is_empty() and @crowd.is_empty())
+  }
+
   claim if succeeds and max_steps is none { result }
 
   // Pouring loses and doubles nothing, by the end or at any commit that a kill could leave.
@@ -18,24 +31,24 @@ pub fn Store.advance(edit self, now: Time, max_steps: Size? = none) -> Bool {
 
   if not @wheel.set_clock(now) { fail StoreError.clock_is_later(@clock()) }
   @catch_up(max_steps)
-  @wheel.is_caught_up()
+  @is_caught_up()
 }
 
 // Each step moves the hand once, or pours a few entries.
 fn Store.catch_up(edit self, max_steps: Size?) {
   claim @wheel.clock == old @wheel.clock
-  claim if succeeds and max_steps is none { @wheel.is_caught_up() }
+  claim if succeeds and max_steps is none { @is_caught_up() }
   claim if succeeds { @has_reminders_of(old self) }
   claim before Store.commit(saved) { saved.has_reminders_of(old self) }
 
   var steps: Size = 0
-  while not @wheel.is_caught_up() and max_steps != steps {
-    if @wheel.pouring.is_empty() {
+  while not @is_caught_up() and max_steps != steps {
+    if @is_pouring() {
+      steps += @pour(max_steps.map(most => most - steps))
+    } else {
       hand = @wheel.hand
       if @wheel.turn() is some(bucket) { @start_pouring(bucket, hand) }
       steps += 1
-    } else {
-      steps += @pour(max_steps.map(most => most - steps))
     }
   }
 
@@ -49,13 +62,11 @@ fn Store.tidy(edit self, changes_made: Size) {
   claim before Store.commit(saved) { saved.has_reminders_of(old self) }
 
   var steps: Size = 0
-  while steps < changes_made and not @wheel.pouring.is_empty() {
-    steps += @pour(changes_made - steps)
-  }
+  while steps < changes_made and @is_pouring() { steps += @pour(changes_made - steps) }
 
-  while @wheel.pouring.is_empty() and @wheel.start_sweep() is some(bucket) {
+  while not @is_pouring() and @wheel.start_sweep() is some(bucket) {
     @start_pouring(bucket, @wheel.hand)
-    while not @wheel.pouring.is_empty() { _ = @pour(none) }
+    while @is_pouring() { _ = @pour(none) }
   }
 
   @stop_pouring()
@@ -83,20 +94,17 @@ fn Store.limit_dead(edit self, most: Size) {
 }
 
 fn Store.start_pouring(edit self, bucket: Bucket, hand: Time) {
+  require @crowd.is_empty()
+
   claim if succeeds { @has_reminders_of(old self) }
 
-  @crowd.arrived = 0
+  @direct_arrivals = 0
   @entries.start_pouring(edit @pages, bucket, hand)
   if @wheel.pouring.withdrawals > 0 { @withdrawals.start_pouring(edit @pages, bucket, hand) }
 }
 
 // The ready queue takes several minutes at once, up to about this many pages.
 const arrival_pages = 48
-
-// How many entries are left in the chain that's being poured.
-fn Store.unpoured(self) -> Size { @wheel.pouring.size - @crowd.size }
-
-fn Store.is_crowded(self) -> Bool { @crowd.arrived > @pages.tuning.uncrowded_minute }
 
 // Takes as many steps as belong in one commit, and returns their number. They empty the chain, and
 // then any crowd's runs. The first step of a chain has its odd entries.
@@ -105,18 +113,27 @@ fn Store.pour(edit self, max_steps: Int?) -> Size {
   claim before Store.commit(saved) { saved.has_reminders_of(old self) }
 
   Tuning { entries_per_step, cells_per_page, pages_per_commit, runs_in_crowd, .. } = @pages.tuning
-  is_merging = @unpoured() == 0
-  steps_left = (if is_merging { @crowd.size } else { @unpoured() }).ceil_div(entries_per_step)
+  is_merging = @wheel.pouring.size == 0
+  steps_left =
+    (if is_merging { @crowd.size } else { @wheel.pouring.size }).ceil_div(entries_per_step)
   steps = min(min(steps_left, pages_per_commit), max_steps else steps_left)
   if is_merging {
     @merge_crowd(min(steps * entries_per_step, @crowd.size))
   } else {
     // A crowd's runs are all merged at once, so each has to take its share of the chain.
-    share = if @is_crowded() { steps_left.ceil_div(runs_in_crowd - @crowd.runs.size) } else { 0 }
+    share = if @crowd.is_empty() {
+      0
+    } else {
+      steps_left.ceil_div(runs_in_crowd - @crowd.runs.size)
+    }
+
     @pour_chain(size_left: (steps_left - max(steps, share)) * entries_per_step)
   }
 
-  if @unpoured() == 0 and @arrivals.size >= arrival_pages * cells_per_page { @queue_arrivals() }
+  if @wheel.pouring.size == 0 and @arrivals.size >= arrival_pages * cells_per_page {
+    @queue_arrivals()
+  }
+
   if @pages.should_commit() {
     @limit_dead(pages_per_commit * cells_per_page / 2)
     @commit()
@@ -131,8 +148,8 @@ fn Store.pour_chain(edit self, size_left: Size) {
   @load_dead()
   earlier_arrivals = @arrivals.size
   var poured = @poured.take()
-  while @unpoured() > size_left {
-    @entries.pop(edit @pages, @unpoured() - size_left, edit poured)
+  while @wheel.pouring.size > size_left {
+    @entries.pop(edit @pages, @wheel.pouring.size - size_left, edit poured)
     @wheel.pouring.size -= poured.size
     @dead.cancel_out(edit poured)
     @file_all(poured)
@@ -142,8 +159,11 @@ fn Store.pour_chain(edit self, size_left: Size) {
   @wheel.pouring.withdrawals = @dead.size
   if size_left == 0 and @dead.size > 0 { fail no_live_entry() }
 
-  @crowd.arrived += @arrivals.size - earlier_arrivals
-  if @is_crowded() { @set_arrivals_aside() }
+  @direct_arrivals += @arrivals.size - earlier_arrivals
+  if not @crowd.is_empty() or @direct_arrivals > @pages.tuning.uncrowded_minute {
+    @direct_arrivals = 0
+    @set_arrivals_aside()
+  }
 }
 
 fn Store.set_arrivals_aside(edit self) {
@@ -153,7 +173,6 @@ fn Store.set_arrivals_aside(edit self) {
 
   order.sort(edit @sorter, edit @arrivals)
   @crowd.add_run(edit @pages, @arrivals, edit @in_trees)
-  @wheel.pouring.size += @arrivals.size
   @arrivals.clear()
 }
 
@@ -161,7 +180,6 @@ fn Store.merge_crowd(edit self, count: Size) {
   claim if succeeds { @has_reminders_of(old self) }
 
   @crowd.pop(edit @pages, count, edit @arrivals, edit @in_trees)
-  @wheel.pouring.size -= count
 }
 
 fn Store.load_dead(edit self) {

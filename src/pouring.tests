@@ -33,9 +33,9 @@ test "a crowded minute is set aside in a few runs, and then made ready a few ent
   var store = new_store("store", 0)
   schedule_all(edit store, List.filled_by(100, id => review(id * 37 % 100, hour)))
   expect not store.advance(hour, max_steps: 1)
-  for unpoured in [96, 92, 68, 44, 20, 0] {
-    expect not store.advance(hour, max_steps: 1) and store.unpoured() == unpoured
-    expect store.ready.size == 4 and store.status().wheel.pouring.size == 96
+  for in_chain in [96, 92, 68, 44, 20, 0] {
+    expect not store.advance(hour, max_steps: 1) and store.wheel.pouring.size == in_chain
+    expect store.ready.size == 4 and store.status().left_to_pour == 96
   }
 
   for ready in 8..=100 by 4 {
@@ -64,37 +64,6 @@ test "a review that's changed at any step of a crowded minute's pour keeps one l
   apply_to_both(edit store, edit model, given)
   expect store.audit().reminders == model.times.size and store.due() == model.due()
   expect store.audit().reminders == model.times.size
-}
-
-test "a crowded minute that an earlier release began to pour is finished" {
-  create("store", 0)
-  reviews = List.filled_by(40, id => review(id, hour))
-  with_store("store", Tuning { ..small, uncrowded_minute: 40 }, (edit store) => {
-    schedule_all(edit store, reviews)
-    expect not store.advance(hour, max_steps: 5)
-    store.crowd = Crowd {}
-  })
-
-  while not with_store("store", small, (edit store) => store.advance(hour, max_steps: 1)) {}
-  expect saved_due_list() == reviews
-
-  // Once the pour is over, that release can read the root again.
-  expect bytes.try_decode<RootRecord>(reopen().pages.root()) is not none
-}
-
-test "a paused pour is saved with the counts that the last release goes by" {
-  create("store", 0)
-  with_store("store", small, (edit store) => {
-    schedule_all(edit store, List.filled_by(12, id => review(id, hour)))
-    expect not store.advance(hour, max_steps: 1)
-  })
-
-  for (left, in_crowd) in [(8, 0), (8, 4), (8, 8), (4, 4)] {
-    expect not with_store("store", small, (edit store) => store.advance(hour, max_steps: 1))
-    saved = try bytes.try_decode<RootWithCrowd>(reopen().pages.root())
-    expect saved.root.wheel.pouring.size == left and saved.crowd.size == in_crowd
-    if in_crowd == 0 { expect saved.crowd.arrived == 4 } else { expect saved.crowd.arrived > 4 }
-  }
 }
 
 test "once a whole crowd has been canceled, entries go straight to the ready queue again" {

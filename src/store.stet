@@ -9,7 +9,7 @@
 // never needs the directory.
 //
 // The state is whole after each batch and each step of a pour, so a commit can follow any of them.
-part applying, audit, listing, pouring, taking
+part applying, audit, listing, pouring, root, taking
 
 import bytes { Bytes }
 import io
@@ -47,22 +47,6 @@ fn no_live_entry() -> Damaged { Damaged { problem: "a reminder has no live entry
 // A long list is read this many entries at a time.
 const entries_per_read = 4096
 
-data RootRecord {
-  wheel: TimingWheel,
-  entries: Heads,
-  withdrawals: Heads,
-  directory: Directory,
-  ready: Tree,
-  taken: Tree = Tree {},
-}
-
-RootRecord is Bytes { is_saved = true }
-
-// Earlier releases can't read this, so it's only saved during a pour that needs it.
-data RootWithCrowd { root: RootRecord, crowd: Crowd }
-
-RootWithCrowd is Bytes { is_saved = true }
-
 pub type Store {
   pages: Pager,
   lock: io.Lock,
@@ -72,9 +56,10 @@ pub type Store {
   directory: Directory,
   ready: Tree,
   taken: Tree,
+  crowd: Crowd = Crowd {},
 
-  // The wheel counts these entries as still being poured.
-  crowd: Crowd,
+  // How many entries the pour has sent straight to the ready queue. It's 0 while there's a crowd.
+  direct_arrivals: Size = 0,
 
   // These are on their way to the ready queue. Every public method leaves none.
   arrivals: List<Entry> = [],
@@ -102,14 +87,9 @@ spec fn Store.has_reminders_of(self, other: Store) -> Bool {
     and every entry: Entry { @live_count(entry) == other.live_count(entry) }
 }
 
-pub data Status { wheel: TimingWheel, reminders: Size, ready: Size }
+pub data Status { wheel: TimingWheel, reminders: Size, ready: Size, left_to_pour: Size }
 
-fn Store.new(
-  take pages: Pager,
-  take lock: io.Lock,
-  take root: RootRecord,
-  take crowd: Crowd = Crowd {},
-) -> Store {
+fn Store.new(take pages: Pager, take lock: io.Lock, take root: RootRecord) -> Store {
   entries = Chains(pages, take root.entries)
   withdrawals = Chains(pages, take root.withdrawals)
   directory = take root.directory
@@ -122,7 +102,6 @@ fn Store.new(
     directory,
     ready: root.ready,
     taken: root.taken,
-    crowd,
   }
 }
 
@@ -204,11 +183,7 @@ fn open(folder: Path, tuning: Tuning) -> Store {
 
 fn open_locked(folder: Path, take lock: io.Lock, tuning: Tuning) -> Store {
   pages = pager.open(folder, tuning) else return convert(folder, lock, tuning)
-  if bytes.try_decode<RootRecord>(pages.root()) is some(root) { return Store(pages, lock, root) }
-
-  saved = bytes.try_decode<RootWithCrowd>(pages.root())
-    else fail Damaged { problem: "the root is unreadable" }
-  Store(pages, lock, saved.root, saved.crowd)
+  store_from_root(pages, lock)
 }
 
 // Replaces a store of the first format, in one commit.
@@ -245,23 +220,6 @@ fn Store.commit(edit self) {
   @pages.commit(@encode_root())
 }
 
-fn Store.encode_root(self) -> List<u8> {
-  root = @root_record()
-  if @wheel.pouring.is_empty() or @crowd == (Crowd {}) { return bytes.encode(root) }
-  bytes.encode(RootWithCrowd { root, crowd: @crowd })
-}
-
-fn Store.root_record(self) -> RootRecord {
-  RootRecord {
-    wheel: @wheel,
-    entries: @entries.heads,
-    withdrawals: @withdrawals.heads,
-    directory: @directory,
-    ready: @ready,
-    taken: @taken,
-  }
-}
-
 // An entry whose minute has come may be in either tree.
 data Editors { ready: Editor<Entry>, taken: Editor<Hold> }
 
@@ -291,7 +249,12 @@ fn Store.finish_editing(edit self, take editors: Editors) {
 pub fn Store.clock(self) -> Time { @wheel.clock }
 
 pub fn Store.status(self) -> Status {
-  Status { wheel: @wheel, reminders: @directory.size, ready: @ready.size + @taken.size }
+  Status {
+    wheel: @wheel,
+    reminders: @directory.size,
+    ready: @ready.size + @taken.size,
+    left_to_pour: @left_to_pour(),
+  }
 }
 
 pub fn Store.scheduled_time(edit self, id: u64) -> Time? {

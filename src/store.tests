@@ -74,36 +74,6 @@ test "the clock never goes back, and a store is only created once" {
   expect with_store("store", (edit store) => store.advance(99)) fails StoreError.clock_is_later(100)
 }
 
-test "a slot has room for the largest counts in every bucket" {
-  (most, last_page) = (Size.largest(), u32.max_value())
-  extent = Extent { first: last_page, count: last_page }
-  heads = Heads { extents: List.filled(buckets.bucket_count + 3, extent), inbox_sizes: [most; 2] }
-  low = Entry { id: u64.max_value(), due: no_time }
-  full = Tree { root: tree.Node { low, page: last_page, height: 255 }, size: most }
-  summary = page.Summary { first_end: max_time, checksum: last_page }
-  runs = Directory { runs: List.filled(220, full), size: most }
-  root = RootRecord {
-    wheel: TimingWheel(max_time),
-    entries: heads,
-    withdrawals: heads,
-    directory: runs,
-    ready: full,
-    taken: Tree { ..full, root: tree.Node { low, page: last_page, height: 255, summary } },
-  }
-
-  counts = bytes.encode((most, most)).size * (buckets.bucket_count + 1)
-  listed_pages = Tuning {}.extents_in_header + journal.max_small_commit
-  lists = bytes.encode((last_page, last_page)).size * listed_pages
-  crowd = Crowd {
-    arrived: most,
-    runs: List.filled(Tuning {}.runs_in_crowd, full),
-    start: low,
-    size: most,
-  }
-
-  expect bytes.encode(RootWithCrowd { root, crowd }).size + counts + lists + 500 < journal.slot_size
-}
-
 fn take_random_step(edit store: Store, edit model: Model, edit rng: random.Rng, takes: Bool) {
   id = u64(rng.below(30))
   var time = random_time(edit rng, model.clock)

@@ -43,7 +43,7 @@ pub fn Store.hand_out(edit self, until: Time, limit: Size? = none) -> List<Hold>
   }
 
   claim if succeeds {
-    @wheel.is_caught_up() and @clock() == old @clock() and @has_reminders_of(old self)
+    @is_caught_up() and @clock() == old @clock() and @has_reminders_of(old self)
   }
 
   // The holds that it returns are the ones that it saves, and no commit has only some of them.
@@ -96,7 +96,7 @@ pub fn Store.pick(edit self, id: u64, until: Time) -> PickOutcome {
   }
 
   claim if succeeds {
-    @wheel.is_caught_up() and @clock() == old @clock() and @has_reminders_of(old self)
+    @is_caught_up() and @clock() == old @clock() and @has_reminders_of(old self)
   }
 
   // It saves no hold but the one that it returns, and no commit has only part of that.
