@@ -67,7 +67,7 @@ test "the audit notices each kind of slip" {
 test "a crowd whose count is wrong is reported, by the audit and by the merge" {
   var store = new_store("store", 0)
   schedule_all(edit store, List.filled_by(20, id => review(id, hour)))
-  expect not store.advance(hour, max_steps: 6) and store.wheel.pouring.is_empty()
+  expect not store.advance(hour, max_steps: 6) and store.phase() is :merging(_)
   store.crowd.size += each(-1, 1)
   expect store.audit() fails Damaged { .. }
   expect store.due() fails Damaged { .. }

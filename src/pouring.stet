@@ -1,9 +1,26 @@
 // Moves the hand, and pours the buckets that it opens.
 part of store
 
+// A pour empties a bucket's chain. Each entry goes to a finer bucket, unless its minute has come.
+// It's then an arrival, and the phase says where it goes. Most pours only have the first phase.
+type Phase =
+  | direct(in_chain: Size)  // Arrivals join the ready queue, until there have been too many.
+  | gathering(in_chain: Size, in_crowd: Size)  // They wait in the crowd instead.
+  | merging(in_crowd: Size)  // The chain is empty, and the crowd joins the queue in order.
+  | finished
+
+fn Store.phase(self) -> Phase {
+  match (@wheel.pouring.size, @crowd.size) {
+    (0, 0) => :finished
+    (in_chain, 0) => :direct(in_chain)
+    (0, in_crowd) => :merging(in_crowd)
+    (in_chain, in_crowd) => :gathering(in_chain, in_crowd)
+  }
+}
+
 fn Store.left_to_pour(self) -> Size { @wheel.pouring.size + @crowd.size }
 
-fn Store.is_pouring(self) -> Bool { not (@wheel.pouring.is_empty() and @crowd.is_empty()) }
+fn Store.is_pouring(self) -> Bool { @phase() is not :finished }
 
 fn Store.is_caught_up(self) -> Bool {
   claim result == (@wheel.hand == @clock() and @wheel.pouring.size == 0 and @crowd.size == 0)
@@ -103,34 +120,77 @@ fn Store.start_pouring(edit self, bucket: Bucket, hand: Time) {
   if @wheel.pouring.withdrawals > 0 { @withdrawals.start_pouring(edit @pages, bucket, hand) }
 }
 
-// The ready queue takes several minutes at once, up to about this many pages.
-const arrival_pages = 48
-
-// Takes as many steps as belong in one commit, and returns their number. They empty the chain, and
-// then any crowd's runs. The first step of a chain has its odd entries.
+// Takes as many steps of one phase as belong in a commit, and returns their number.
 fn Store.pour(edit self, max_steps: Int?) -> Size {
   claim if succeeds { @has_reminders_of(old self) }
   claim before Store.commit(saved) { saved.has_reminders_of(old self) }
 
-  Tuning { entries_per_step, cells_per_page, pages_per_commit, runs_in_crowd, .. } = @pages.tuning
-  is_merging = @wheel.pouring.size == 0
-  steps_left =
-    (if is_merging { @crowd.size } else { @wheel.pouring.size }).ceil_div(entries_per_step)
-  steps = min(min(steps_left, pages_per_commit), max_steps else steps_left)
-  if is_merging {
-    @merge_crowd(min(steps * entries_per_step, @crowd.size))
-  } else {
-    // A crowd's runs are all merged at once, so each has to take its share of the chain.
-    share = if @crowd.is_empty() {
-      0
-    } else {
-      steps_left.ceil_div(runs_in_crowd - @crowd.runs.size)
-    }
-
-    @pour_chain(size_left: (steps_left - max(steps, share)) * entries_per_step)
+  steps = match @phase() {
+    :direct(in_chain) => @pour_directly(in_chain, max_steps)
+    :gathering(in_chain, _) => @gather_crowd(in_chain, max_steps)
+    :merging(in_crowd) => @merge_crowd(in_crowd, max_steps)
+    :finished => panic("a pour is under way")
   }
 
-  if @wheel.pouring.size == 0 and @arrivals.size >= arrival_pages * cells_per_page {
+  @save_progress()
+  steps
+}
+
+fn Store.steps_for(self, entries: Size) -> Size { entries.ceil_div(@pages.tuning.entries_per_step) }
+
+// How many of the steps for those entries to take at once.
+fn Store.steps_to_take(self, entries: Size, max_steps: Int?) -> Size {
+  steps = min(@steps_for(entries), @pages.tuning.pages_per_commit)
+  min(steps, max_steps else steps)
+}
+
+// If these steps bring too many arrivals, those start a crowd.
+fn Store.pour_directly(edit self, in_chain: Size, max_steps: Int?) -> Size {
+  claim if succeeds { @has_reminders_of(old self) }
+
+  steps = @steps_to_take(in_chain, max_steps)
+  earlier_arrivals = @arrivals.size
+  @pour_chain(steps)
+  @direct_arrivals += @arrivals.size - earlier_arrivals
+  if @direct_arrivals > @pages.tuning.uncrowded_minute {
+    @direct_arrivals = 0
+    @set_arrivals_aside()
+  }
+
+  steps
+}
+
+// Adds at most one run. A crowd's runs are all merged at once, so there can't be many, and each has
+// to take its share of the chain, however few steps it counts as.
+fn Store.gather_crowd(edit self, in_chain: Size, max_steps: Int?) -> Size {
+  claim if succeeds { @has_reminders_of(old self) }
+
+  steps = @steps_to_take(in_chain, max_steps)
+  share = @steps_for(in_chain).ceil_div(@pages.tuning.runs_in_crowd - @crowd.runs.size)
+  @pour_chain(max(steps, share))
+  @set_arrivals_aside()
+  steps
+}
+
+fn Store.merge_crowd(edit self, in_crowd: Size, max_steps: Int?) -> Size {
+  claim if succeeds { @has_reminders_of(old self) }
+
+  steps = @steps_to_take(in_crowd, max_steps)
+  count = min(steps * @pages.tuning.entries_per_step, in_crowd)
+  @crowd.pop(edit @pages, count, edit @arrivals, edit @in_trees)
+  steps
+}
+
+// The ready queue takes several minutes at once, up to about this many pages.
+const arrival_pages = 48
+
+// Queues the arrivals and commits, if enough has built up for each.
+fn Store.save_progress(edit self) {
+  claim if succeeds { @has_reminders_of(old self) }
+  claim before Store.commit(saved) { saved.has_reminders_of(old self) }
+
+  Tuning { cells_per_page, pages_per_commit, .. } = @pages.tuning
+  if @wheel.pouring.is_empty() and @arrivals.size >= arrival_pages * cells_per_page {
     @queue_arrivals()
   }
 
@@ -138,15 +198,14 @@ fn Store.pour(edit self, max_steps: Int?) -> Size {
     @limit_dead(pages_per_commit * cells_per_page / 2)
     @commit()
   }
-
-  steps
 }
 
-fn Store.pour_chain(edit self, size_left: Size) {
+// The first step of a chain has its odd entries, so what's left is a whole number of steps.
+fn Store.pour_chain(edit self, steps: Size) {
   claim if succeeds { @has_reminders_of(old self) }
 
   @load_dead()
-  earlier_arrivals = @arrivals.size
+  size_left = (@steps_for(@wheel.pouring.size) - steps) * @pages.tuning.entries_per_step
   var poured = @poured.take()
   while @wheel.pouring.size > size_left {
     @entries.pop(edit @pages, @wheel.pouring.size - size_left, edit poured)
@@ -158,12 +217,6 @@ fn Store.pour_chain(edit self, size_left: Size) {
   @poured = poured
   @wheel.pouring.withdrawals = @dead.size
   if size_left == 0 and @dead.size > 0 { fail no_live_entry() }
-
-  @direct_arrivals += @arrivals.size - earlier_arrivals
-  if not @crowd.is_empty() or @direct_arrivals > @pages.tuning.uncrowded_minute {
-    @direct_arrivals = 0
-    @set_arrivals_aside()
-  }
 }
 
 fn Store.set_arrivals_aside(edit self) {
@@ -174,12 +227,6 @@ fn Store.set_arrivals_aside(edit self) {
   order.sort(edit @sorter, edit @arrivals)
   @crowd.add_run(edit @pages, @arrivals, edit @in_trees)
   @arrivals.clear()
-}
-
-fn Store.merge_crowd(edit self, count: Size) {
-  claim if succeeds { @has_reminders_of(old self) }
-
-  @crowd.pop(edit @pages, count, edit @arrivals, edit @in_trees)
 }
 
 fn Store.load_dead(edit self) {

@@ -32,9 +32,10 @@ test "a long chain is poured a few entries at a step" {
 test "a crowded minute is set aside in a few runs, and then made ready a few entries at a step" {
   var store = new_store("store", 0)
   schedule_all(edit store, List.filled_by(100, id => review(id * 37 % 100, hour)))
-  expect not store.advance(hour, max_steps: 1)
-  for in_chain in [96, 92, 68, 44, 20, 0] {
-    expect not store.advance(hour, max_steps: 1) and store.wheel.pouring.size == in_chain
+  expect not store.advance(hour, max_steps: 1) and store.phase() == :direct(100)
+  gathering = [92, 68, 44, 20].map(in_chain => Phase.gathering(in_chain, 96 - in_chain))
+  for phase in [Phase.direct(96)] + gathering + [:merging(96)] {
+    expect not store.advance(hour, max_steps: 1) and store.phase() == phase
     expect store.ready.size == 4 and store.status().left_to_pour == 96
   }
 
