@@ -89,6 +89,7 @@ fn Store.apply_section(edit self, take section: Section) -> List<Refused> {
 
   @change_holds(edit section)
   @dequeue_acknowledged(edit section)
+  section.arrange_by_key()
 
   var progress = Progress { run: Builder.new<Entry>(@pages) }
   section.each_range(lines => {
@@ -138,7 +139,7 @@ fn Store.dequeue_acknowledged(edit self, edit section: Section) {
   claim before Editors.remove(_, _, entry) { entry.due <= old @wheel.clock }
 
   var editors = @start_editing(), latest = lowest_entry
-  section.prepare(review => {
+  section.match_acks(review => {
     entry = Entry.of(review)
     refusal_if_queued = Change.acknowledge(review).refusal(review.due, @wheel.clock)
     if is_before(entry, latest) or refusal_if_queued is not none { return false }

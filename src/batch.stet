@@ -288,11 +288,9 @@ pub fn Section.match_holds<E>(edit self, matches: fn(Hold) -> Bool fails E) {
   }
 }
 
-// Asks about each acknowledgement in turn, and marks those that match. It then gets the lines ready
-// for `each_range`.
-pub fn Section.prepare<E>(edit self, matches: fn(Reminder) -> Bool fails E) {
-  var sorter = Sorter.new<Line>()
-  is_small = @is_small()
+// Asks about each acknowledgement in the order of the lines, and marks those that match. So it has
+// to come before `arrange_by_key`.
+pub fn Section.match_acks<E>(edit self, matches: fn(Reminder) -> Bool fails E) {
   for edit block in @blocks {
     for i in 0..block.lines.size {
       line = block.lines[i]
@@ -301,12 +299,16 @@ pub fn Section.prepare<E>(edit self, matches: fn(Reminder) -> Bool fails E) {
         block.lines[i].mark_matched()
       }
     }
+  }
+}
 
-    if is_small {
-      sort_lines(edit sorter, edit block.lines, 0)
-    } else if block.short_lines.is_empty() {
-      block.group(edit sorter)
-    }
+// Gets the lines ready for `each_range`. Short lines have been grouped already.
+pub fn Section.arrange_by_key(edit self) {
+  var sorter = Sorter.new<Line>()
+  if @is_small() { return sort_lines(edit sorter, edit @blocks[0].lines, 0) }
+
+  for edit block in @blocks {
+    if block.short_lines.is_empty() { block.group(edit sorter) }
   }
 }
 

@@ -6,7 +6,8 @@ fn visit_all(take batch: Batch, given: [Change]) -> List<Change> {
   var visited = List<Change>(), sections = batch.into_sections()
   for edit section in sections {
     section.match_holds(wanted => wanted.tries == 1)
-    section.prepare(review => review.due == 1)
+    section.match_acks(review => review.due == 1)
+    section.arrange_by_key()
     section.each_range(
       lines => for line in lines {
         var has_match = false
