@@ -224,7 +224,7 @@ fn decide_usual(
   for i, line in lines {
     if i + 1 < lines.size and lines[i + 1].key == line.key { return (i, added) }
     if not line.schedules_after_match() {
-      if not line.only_schedules() or looked_up[added].due != no_time { return (i, added) }
+      if line.kind() is not :schedule or looked_up[added].due != no_time { return (i, added) }
       added += 1
     }
 
@@ -237,7 +237,7 @@ fn decide_usual(
 
 spec fn time_after(section: Section, lines: [Line], first: Int, clock: Int) -> Int {
   line = lines.last() else return first
-  line.time_after(section, time_after(section, lines[..lines.size - 1], first, clock), clock)
+  section.time_after(line, time_after(section, lines[..lines.size - 1], first, clock), clock)
 }
 
 // How many live copies of the entry there will be, once what has been decided is done.
@@ -312,7 +312,7 @@ inline fn decide_line(
   edit keeps_hold: Bool,
   edit refusals: List<Refused>,
 ) -> TimeOrNone {
-  claim result == line.time_after(section, time, clock)
+  claim result == section.time_after(line, time, clock)
 
   // It's refused if it cancels nothing, or its ack names another time or one that hasn't come.
   // A hold is refused like an ack, and also if its try isn't the latest or has been forgotten.
@@ -321,12 +321,12 @@ inline fn decide_line(
     == old refusals.size + Int(
       if line.acknowledges() {
         section.ack_time(line) != time or time > clock
-      } else if line.holds() {
+      } else if line.kind() is :hold {
         section.hold_line(line).wanted.review.due != time
           or time > clock
           or not (old keeps_hold and section.hold_line(line).is_matched)
       } else {
-        line.cancels() and time == no_time
+        line.kind() is :cancel and time == no_time
       }
     )
 

@@ -1,93 +1,58 @@
 // A batch of changes, packed tightly, and the order in which they're made.
+import ./batch_line { Line, group_bits, position_bits, short_line_size }
 import ./changes { Change }
 import ./directory { id_of, key_of }
 import ./hold { Hold }
 import ./order { is_before }
-import ./page { Entry, TimeOrNone, no_time }
+import ./page { Entry, no_time }
 import ./reminder { Reminder, Time }
 import ./sorter { Sorter }
 
-// One change, or an acknowledgement and the `schedule` for the same reminder that comes right after
-// it. From the top, `details` has its position in its section, its flags, and the last time that it
-// names. A `next` has the same flags as those two changes. With no flags it has a number in place
-// of the time, which is 0 for a cancellation, and otherwise counts the holds in its block.
-pub data Line { key: u64, details: u64 }
+const changes_per_section = 1 << position_bits
 
-const time_mask: u64 = (1 << 38) - 1
-const ack_flag: u64 = 1 << 38
-const matched_flag: u64 = 1 << 39
-const schedule_flag: u64 = 1 << 40
-const all_flags = ack_flag | matched_flag | schedule_flag
-const position_shift = 41
-const changes_per_section = 1 << (64 - position_shift)
-
-inline fn Line.flags(self) -> u64 { @details & all_flags }
-
-inline fn Line.position(self) -> Size { Int(@details >> position_shift) }
-
-pub inline fn Line.last_time(self) -> Time { Int(@details & time_mask) }
-
-pub inline fn Line.has_matched_ack(self) -> Bool { @details & matched_flag != 0 }
-
-inline fn Line.mark_matched(edit self) { @details |= matched_flag }
-
-pub inline fn Line.only_schedules(self) -> Bool { @flags() == schedule_flag }
-
-pub inline fn Line.schedules_after_match(self) -> Bool { @flags() == all_flags }
-
-inline fn Line.hold_number(self) -> Size { Int(@details & time_mask) }
-
-pub spec fn Line.cancels(self) -> Bool { @flags() == 0 and @hold_number() == 0 }
-
-pub spec fn Line.holds(self) -> Bool { @flags() == 0 and @hold_number() > 0 }
-
-pub spec fn Line.acknowledges(self) -> Bool { @details & ack_flag != 0 }
-
-pub spec fn Line.schedules(self) -> Bool { @details & schedule_flag != 0 }
-
-// What the line leaves a reminder's time as, if it was `time`.
-pub spec fn Line.time_after(self, section: Section, time: Int, clock: Int) -> Int {
-  named = Int(@details & time_mask)
-  if section.condition_of(self) is some(due) and (due != time or time > clock) { return time }
-  if @schedules() { return named }
-  if @cancels() or (@acknowledges() and named == time and time <= clock) { no_time } else { time }
-}
-
-// A large batch's lines are grouped by the top byte of their keys, a block at a time.
-const group_count = 256
-const group_shift = 56
-
-// A line that only schedules is never refused, so it needs no position. Nor does it need the byte
-// that its group gives, so the top of its time goes there.
-const short_line_size = 12
+// A large batch's lines are put in groups, a block at a time.
+const group_count = 1 << group_bits
 
 pub data HoldLine { wanted: Hold, is_matched: Bool = false }
 
-// A block that only schedules has `short_lines`, and any other has `lines`. A line that both
-// acknowledges and schedules has its first time in `ack_times`, at half its position in the block.
-// But a `next` has it in `next_ack_times`, at its position, and that's what tells the two apart.
+// A time for any of a block's positions. There can be millions, so each takes just five bytes.
+type PackedTimes { bytes: List<u8> = [] }
+
+const time_size = 5
+
+// It writes a whole word, so the positions have to come in order.
+inline fn PackedTimes.put(edit self, position: Size, time: Time) {
+  claim @get(position) == time
+
+  // To grow by just one time at each call would be slow.
+  end = position * time_size + 8
+  if @bytes.size < end { @bytes.grow_to(end.round_up(1024), 0) }
+  @bytes.store_le64(position * time_size, u64(time))
+}
+
+inline fn PackedTimes.get(self, position: Size) -> Int? {
+  Int((try @bytes.le64(position * time_size)) & 0xff_ffff_ffff)
+}
+
+// A block that only schedules has `short_lines`, and any other has `lines`. A line only has room
+// for one time, so if it has two, the acknowledged one is in `ack_times`, at the line's position in
+// the block.
 type Block {
   lines: List<Line> = [],
-  ack_times: List<Time> = [],
-  next_ack_times: List<TimeOrNone> = [],
+  ack_times: PackedTimes = PackedTimes {},
   holds: List<HoldLine> = [],
   short_lines: List<u8> = [],
   group_ends: List<u32> = [],
 }
 
 fn Block.group(edit self, edit sorter: Sorter<Line>) {
-  _ = sorter.group(edit @lines, group_count, line => Int(line.key >> group_shift))
+  _ = sorter.group(edit @lines, group_count, line => line.group())
   @group_ends = copy sorter.group_ends()
 }
 
 fn shorten(lines: [Line]) -> List<u8> {
   var short_lines = List.filled(lines.size * short_line_size, u8(0))
-  for i, line in lines {
-    edit short = short_lines.chunk(i, short_line_size)
-    short.store_le64(0, (line.key <<% 8) | ((line.details & time_mask) >> 32))
-    short.store_le32(8, u32.wrap(line.details))
-  }
-
+  for i, line in lines { line.store_short(edit short_lines.chunk(i, short_line_size)) }
   short_lines
 }
 
@@ -95,15 +60,13 @@ fn Block.copy_group(self, group: Size, edit into: List<Line>) {
   (start, end) = (Int(@group_ends.get(group - 1) else 0), Int(@group_ends[group]))
   if @short_lines.is_empty() { return into.extend(@lines[start..end]) }
 
-  into.grow_by(end - start, Line { key: 0, details: 0 })
+  into.grow_by(end - start, Line(0, :cancel, 0))
   for i, edit line in into.last_items(end - start) {
-    short = @short_lines.chunk(start + i, short_line_size)
-    line.key = (u64(group) << group_shift) | (short.load_le64(0) >> 8)
-    line.details = schedule_flag | (u64(short[0]) << 32) | short.load_le32(8)
+    line = Line.load_short(group, @short_lines.chunk(start + i, short_line_size))
   }
 }
 
-type BlockBits = Int where 0 <= it <= 64 - position_shift
+type BlockBits = Int where 0 <= it <= position_bits
 
 // A section has as many changes as a position can count.
 pub type Section { first_position: Size, block_bits: BlockBits, blocks: List<Block> }
@@ -132,42 +95,40 @@ pub inline fn Batch.add(edit self, change: Change) {
     and line.key == key_of(change.id())
     and not line.has_matched_ack()
     and match change {
-      :cancel(_) => line.cancels()
+      :cancel(_) => line.kind() is :cancel
       :hold(wanted) =>
-        line.holds() and @newest.holds.get(line.hold_number() - 1) == (HoldLine { wanted })
-      :acknowledge(review) => line.flags() == ack_flag and line.last_time() == review.due
-      :schedule(review) => line.schedules() and line.last_time() == review.due
-      :next(review, new_time) => line.flags() == ack_flag | schedule_flag
+        line.kind() is :hold and @newest.holds.get(line.hold_index()) == (HoldLine { wanted })
+      :acknowledge(review) => line.kind() is :ack and line.last_time() == review.due
+      :schedule(review) =>
+        line.kind() is :schedule | :ack_then_schedule and line.last_time() == review.due
+      :next(review, new_time) => line.kind() is :next
         and line.last_time() == new_time
-        and @newest.next_ack_times.last() == review.due
+        and @newest.ack_times.get(@size - 1 - @newest_start) == review.due
     }
 
   if @size - @newest_start == @block_size { @end_block() }
 
   key = key_of(change.id())
-  position = u64(@size & (@section_size - 1)) << position_shift
+  position = @size & (@section_size - 1)
   edit lines = @newest.lines
   match change {
-    :cancel(_) => lines.push(Line { key, details: position })
-    :acknowledge(review) => lines.push(Line { key, details: position | ack_flag | u64(review.due) })
+    :cancel(_) => lines.push(Line(key, :cancel, position))
+    :acknowledge(review) => lines.push(Line(key, :ack, position, review.due))
     :schedule(review) => {
-      details = schedule_flag | u64(review.due)
-      if edit lines.last() is some(last) and last.key == key and last.flags() == ack_flag {
-        @newest.ack_times.grow_to((@size - 1 - @newest_start) / 2, 0)
-        @newest.ack_times.push(last.last_time())
-        last.details = (last.details & ~time_mask) | details
+      if edit lines.last() is some(last) and last.key == key and last.kind() is :ack {
+        @newest.ack_times.put(@size - 1 - @newest_start, last.last_time())
+        last = Line(key, :ack_then_schedule, last.position(), review.due)
       } else {
-        lines.push(Line { key, details: position | details })
+        lines.push(Line(key, :schedule, position, review.due))
       }
     }
     :next(review, new_time) => {
-      lines.push(Line { key, details: position | ack_flag | schedule_flag | u64(new_time) })
-      @newest.next_ack_times.grow_to(@size - @newest_start, no_time)
-      @newest.next_ack_times.push(review.due)
+      @newest.ack_times.put(@size - @newest_start, review.due)
+      lines.push(Line(key, :next, position, new_time))
     }
     :hold(wanted) => {
+      lines.push(Line(key, :hold, position, u32(@newest.holds.size)))
       @newest.holds.push(HoldLine { wanted })
-      lines.push(Line { key, details: position | u32(@newest.holds.size) })
     }
   }
 
@@ -176,7 +137,7 @@ pub inline fn Batch.add(edit self, change: Change) {
 
 // The newest block keeps its lists, and the section gets copies that have no room to spare.
 fn Batch.end_block(edit self) {
-  if @newest.lines.all(line => line.only_schedules()) {
+  if @newest.lines.all(line => line.kind() is :schedule) {
     @newest.group(edit @sorter)
     @push_block(Block {
       short_lines: shorten(@newest.lines),
@@ -187,8 +148,7 @@ fn Batch.end_block(edit self) {
   }
 
   @newest.lines.clear()
-  @newest.ack_times.clear()
-  @newest.next_ack_times.clear()
+  @newest.ack_times.bytes.clear()
   @newest.holds.clear()
 }
 
@@ -207,45 +167,25 @@ pub fn Batch.into_sections(take self) -> List<Section> {
   take @sections
 }
 
-inline fn Line.position_in_block(self, block_bits: BlockBits) -> Size {
-  @position() & ((1 << block_bits) - 1)
-}
-
-inline fn Block.next_ack_time(self, line: Line, block_bits: BlockBits) -> Time? {
-  Time.of(try @next_ack_times.get(line.position_in_block(block_bits)))
-}
-
-// The time that a reminder has to have for a `next` to move it. No other line has one.
-spec fn Section.condition_of(self, line: Line) -> Time? {
-  opaque
-
-  claim result is none or (line.acknowledges() and line.schedules())
-
-  if not (line.acknowledges() and line.schedules()) { return none }
-  (try @blocks.get(line.position() >> @block_bits)).next_ack_time(line, @block_bits)
-}
-
-// Returns none unless the line is a `next`.
-inline fn Section.next_ack_time(self, line: Line) -> Time? {
-  claim result == @condition_of(line)
-
-  if line.details & ack_flag == 0 or line.details & schedule_flag == 0 { return none }
-  @blocks[line.position() >> @block_bits].next_ack_time(line, @block_bits)
+inline fn position_in_block(line: Line, block_bits: BlockBits) -> Size {
+  line.position() & ((1 << block_bits) - 1)
 }
 
 inline fn Block.ack_time(self, line: Line, block_bits: BlockBits) -> Time {
-  if line.details & schedule_flag == 0 { return line.last_time() }
-  @next_ack_time(line, block_bits) else @ack_times[line.position_in_block(block_bits) / 2]
+  if not line.has_two_times() { return line.last_time() }
+  @ack_times.get(position_in_block(line, block_bits)) else panic("the line has two times")
 }
 
 // The line has to have an acknowledgement.
 pub fn Section.ack_time(self, line: Line) -> Time {
+  claim @condition_of(line) == if line.kind() is :next { some(Int(result)) } else { none }
+
   @blocks[line.position() >> @block_bits].ack_time(line, @block_bits)
 }
 
 // The line has to be a hold.
 pub fn Section.hold_line(self, line: Line) -> HoldLine {
-  @blocks[line.position() >> @block_bits].holds[line.hold_number() - 1]
+  @blocks[line.position() >> @block_bits].holds[line.hold_index()]
 }
 
 // The position in the batch of the line's first change, unless that's a `schedule`.
@@ -253,16 +193,40 @@ pub fn Section.position(self, line: Line) -> Size { @first_position + line.posit
 
 pub inline fn Section.each_change(self, line: Line, visit: fn(Change)) {
   id = id_of(line.key)
-  if @next_ack_time(line) is some(due) {
-    return visit(:next(Reminder { id, due }, line.last_time()))
+  match line.kind() {
+    :cancel => visit(:cancel(id))
+    :hold => visit(:hold(@hold_line(line).wanted))
+    :schedule => visit(:schedule(Reminder { id, due: line.last_time() }))
+    :ack => visit(:acknowledge(Reminder { id, due: line.last_time() }))
+    :ack_then_schedule => {
+      visit(:acknowledge(Reminder { id, due: @ack_time(line) }))
+      visit(:schedule(Reminder { id, due: line.last_time() }))
+    }
+    :next => visit(:next(Reminder { id, due: @ack_time(line) }, line.last_time()))
   }
+}
 
-  if line.flags() == 0 {
-    visit(if line.hold_number() == 0 { :cancel(id) } else { :hold(@hold_line(line).wanted) })
+// What the line leaves a reminder's time as, if it was `time`.
+pub spec fn Section.time_after(self, line: Line, time: Int, clock: Int) -> Int {
+  named = line.named_time()
+  if @condition_of(line) is some(due) and (due != time or time > clock) { return time }
+  if line.schedules() { return named }
+  if line.kind() is :cancel or (line.acknowledges() and named == time and time <= clock) {
+    no_time
+  } else {
+    time
   }
+}
 
-  if line.details & ack_flag != 0 { visit(:acknowledge(Reminder { id, due: @ack_time(line) })) }
-  if line.details & schedule_flag != 0 { visit(:schedule(Reminder { id, due: line.last_time() })) }
+// The time that a reminder has to have for a `next` to move it. No other line has one.
+spec fn Section.condition_of(self, line: Line) -> Int? {
+  opaque
+
+  claim result is none or line.kind() is :next
+
+  if line.kind() is not :next { return none }
+  block = try @blocks.get(line.position() >> @block_bits)
+  block.ack_times.get(position_in_block(line, @block_bits))
 }
 
 data HoldPlace { entry: Entry, block: u32, index: u32 }
@@ -294,7 +258,7 @@ pub fn Section.match_acks<E>(edit self, matches: fn(Reminder) -> Bool fails E) {
   for edit block in @blocks {
     for i in 0..block.lines.size {
       line = block.lines[i]
-      if line.details & ack_flag == 0 { continue }
+      if not line.has_ack() { continue }
       if matches(Reminder { id: id_of(line.key), due: block.ack_time(line, @block_bits) }) {
         block.lines[i].mark_matched()
       }
@@ -315,10 +279,10 @@ pub fn Section.arrange_by_key(edit self) {
 fn Section.is_small(self) -> Bool { @blocks is [only] and only.short_lines.is_empty() }
 
 // Passes on the lines a range of keys at a time, in order of key and then of position.
-pub fn Section.each_range<E>(self, visit: fn([Line]) fails E) {
+pub simd fn Section.each_range<E>(self, visit: fn([Line]) fails E) {
   if @is_small() { return visit(@blocks[0].lines) }
 
-  range_bits = min(u64(@blocks.size).bit_width(), 64 - group_shift)
+  range_bits = min(u64(@blocks.size).bit_width(), group_bits)
   var sorter = Sorter.new<Line>(), lines = List<Line>()
   for group in 0..group_count {
     for block in @blocks { block.copy_group(group, edit lines) }

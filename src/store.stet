@@ -14,7 +14,8 @@ part applying, audit, listing, pouring, root, taking
 import bytes { Bytes }
 import io
 import ./bag { Bag }
-import ./batch { Batch, Line, Section }
+import ./batch { Batch, Section }
+import ./batch_line { Line }
 import ./buckets { Bucket, bucket_for, home_of }
 import ./chains { Chains, Heads }
 import ./changes { Change, Refusal }
