@@ -6,6 +6,7 @@ import bytes { Bytes }
 import io
 import ./buckets { bucket_count }
 import ./damage { Damaged }
+import ./folder_files
 import ./journal { unreadable_page }
 import ./pager { wrong_page }
 import ./reminder { Reminder, Time }
@@ -37,8 +38,8 @@ pub data Times { clock: Time, hand: Time }
 // Finishes any interrupted commit, and passes on each reminder. The caller has to have the folder's
 // lock.
 pub fn read_store(folder: Path, visit: fn(Reminder)) -> Times {
-  file = io.open_to_write(journal.pages_path(folder), create: false)
-  recover(file, "{folder}/journal")
+  file = folder_files.open_pages(folder)
+  recover(file, folder_files.first_journal_path(folder))
 
   header = damage.decode_sealed<Header>(read_bytes(file, 0, header_size), 0)
     else fail Damaged { problem: "the header is unreadable" }

@@ -1,9 +1,7 @@
 // Tests of a store among the other files in its folder.
 import file_details
-import io
 import random
 import system { FakeDisk }
-import ./damage { Damaged }
 import ./mishaps { with_mishap_after }
 import ./samples { old_journal, old_pages }
 import ./store { StoreError, create, review, small, with_store }
@@ -71,7 +69,7 @@ test "nobody else's file is removed or changed, whatever it's named and whatever
   }
 }
 
-test "a new store is never put beside the recovery copy of an old one" {
+test "a new store is never put beside the recovery file of an old one" {
   prepare(:interrupted_recovery)
   io.remove("store/pages")
   saved = io.read("store/recovery")

@@ -7,11 +7,14 @@
 // done. Whoever finds no such note finishes the latest commit that's whole.
 //
 // A power cut may leave garbage in any sector that was being written. That can't harm a commit,
-// except while recovery writes it again, so recovery first saves a copy in a file of its own. The
-// cut may also bring back the previous commit's note, so whoever finds a copy recovers too.
+// except while recovery writes it again, so recovery first saves it in the recovery file. The cut
+// may also bring back the previous commit's note, so whoever finds that file recovers too.
 import bytes { Bytes }
 import io
 import ./damage { Damaged, seal_size }
+import ./folder_files {
+  pages_path, read_recovery_file, recovery_path, remove_recovery_file, save_recovery_file,
+}
 
 pub const page_size = 4096
 pub const payload_size = page_size - seal_size
@@ -29,10 +32,10 @@ pub const max_small_commit = 64
 
 pub type PageNumber = u32
 
-data WrittenPage { number: PageNumber, checksum: u32 }
+pub data WrittenPage { number: PageNumber, checksum: u32 }
 
 // The commit only counts if its `unsynced` pages reached the disk too.
-data CommitRecord {
+pub data CommitRecord {
   number: Size,
   page_count: PageNumber,
   unsynced: List<WrittenPage>,
@@ -43,20 +46,18 @@ type Slot = commit(CommitRecord) | done(number: Size)
 
 Slot is Bytes { is_saved = true }
 
-// Copies of `count` pages that are next to each other in the file.
+// The bytes of `count` pages that are next to each other in the file.
 type Buffer { first: PageNumber = 0, count: Size = 0, contents: List<u8> = [] }
 
 fn Buffer.has(self, number: PageNumber) -> Bool { @first <= number < @first + @count }
 
-// A new file has the name `draft` until its first commit.
-type Naming { draft: Path, final: Path }
-
 // The caller has to keep other processes away. After a failure, the file has to be opened again.
+// A new file is the scratch file of the folder `new_in`, until its first commit.
 pub type JournaledFile {
   file: io.File,
   latest: CommitRecord,
   pub readonly page_count: PageNumber,
-  naming: Naming? = none,
+  new_in: Path? = none,
   written: List<WrittenPage> = [],
   is_large_commit: Bool = false,
   incoming: Buffer = Buffer {},
@@ -65,21 +66,14 @@ pub type JournaledFile {
   // The list has to fit in a slot.
   claim @written.size <= max_small_commit
 
-pub fn pages_path(folder: Path) -> Path { "{folder}/pages" }
-
-// Each new file is written under this name first. Whatever has it was left by an interruption.
-fn scratch_path(folder: Path) -> Path { "{folder}/.wheel-scratch~" }
-
 // The file appears with its first commit, and replaces any that's there. The folder mustn't have a
-// copy, which would be taken for this file's.
+// recovery file, which would be taken for this file's.
 pub fn create(folder: Path) -> JournaledFile {
-  naming = Naming { draft: scratch_path(folder), final: pages_path(folder) }
-  io.remove(naming.draft, durable: false)
-  file = io.create_new(naming.draft, replacing: naming.final)
+  file = folder_files.start_pages(folder)
   file.write_at(0, List.filled(2 * slot_size, u8(0)))
 
   latest = CommitRecord { number: 0, page_count: first_page, unsynced: [], root: [] }
-  JournaledFile { file, latest, page_count: first_page, naming }
+  JournaledFile { file, latest, page_count: first_page, new_in: folder }
 }
 
 // Returns none if the file has no commit that can be read.
@@ -89,15 +83,15 @@ pub fn open(folder: Path) -> JournaledFile? {
     recover returned some(opened.latest) or read_slot returned some(Slot.done(opened.latest.number))
   }
 
-  // No copy is left behind, to be taken for a later commit that has the same number.
+  // No recovery file is left behind, to be taken for a later commit that has the same number.
   claim if succeeds and result is not none {
-    read_copy(folder) returned none or io.remove(copy_path(folder), true) returned _
+    read_recovery_file(folder) returned none or io.remove(recovery_path(folder), true) returned _
   }
 
-  file = io.open_to_write(pages_path(folder), create: false)
+  file = folder_files.open_pages(folder)
   latest = match (read_slot(file, 0), read_slot(file, 1)) {
     (some(:commit(commit)), some(:done(number))) | (some(:done(number)), some(:commit(commit)))
-      if commit.number == number and read_copy(folder) is none => commit
+      if commit.number == number and read_recovery_file(folder) is none => commit
     (first, second) => try recover(folder, file, [first, second])
   }
 
@@ -156,48 +150,22 @@ fn mark_done(file: io.File, commit: CommitRecord) {
 }
 
 // A commit, and the contents of each of its `unsynced` pages.
-data WholeCommit { commit: CommitRecord, pages: List<List<u8>> }
+pub data WholeCommit { commit: CommitRecord, pages: List<List<u8>> }
   where pages.size == commit.unsynced.size
 
-WholeCommit is Bytes { is_saved = true }
-
-pub fn copy_path(folder: Path) -> Path { "{folder}/recovery" }
-
-fn save_copy(folder: Path, whole: WholeCommit) {
-  claim if succeeds {
-    last io.stage(_, _, draft, _) returned _
-      and io.rename(draft, copy_path(folder), true) returned _
-  }
-
-  scratch = scratch_path(folder)
-  io.remove(scratch, durable: false)
-  io.stage(copy_path(folder), damage.seal(bytes.encode(whole), 0), at: scratch, durable: false)
-  io.rename(scratch, copy_path(folder))
-}
-
-// Returns none if nothing has the copy's name, as is so unless a recovery was interrupted. It fails
-// if something else has it, even a link, since recovery would replace that.
-fn read_copy(folder: Path) -> WholeCommit? {
-  found = try io.stat_no_follow(copy_path(folder))
-  if found.kind is :file
-      and damage.decode_sealed<WholeCommit>(io.read(copy_path(folder)), 0) is some(whole) {
-    return whole
-  }
-
-  fail Damaged { problem: "the recovery file is unreadable" }
-}
+pub WholeCommit is Bytes { is_saved = true }
 
 fn recover(folder: Path, file: io.File, slots: [Slot?]) -> CommitRecord? {
   // It only finishes a commit that's whole, and only returns one that it has finished.
   claim before finish(_, _, whole) {
-    read_whole returned some(whole) or read_copy returned some(whole)
+    read_whole returned some(whole) or read_recovery_file returned some(whole)
   }
 
   claim if succeeds and result is some(commit) {
     last finish(_, _, whole) returned _ and whole.commit == commit
   }
 
-  // It only passes over a later commit if that one is torn, and never over the copy.
+  // It only passes over a later commit if that one is torn, and never over the recovery file.
   claim if succeeds {
     every slot in slots {
       if slot is some(:commit(other)) and other.number > (result?.number else -1) {
@@ -207,7 +175,8 @@ fn recover(folder: Path, file: io.File, slots: [Slot?]) -> CommitRecord? {
   }
 
   claim if succeeds {
-    last read_copy returned copied and (copied?.commit.number else -1) <= (result?.number else -1)
+    last read_recovery_file returned saved
+      and (saved?.commit.number else -1) <= (result?.number else -1)
   }
 
   // A note shows that a commit was finished, so to go back before that one would lose it.
@@ -217,8 +186,9 @@ fn recover(folder: Path, file: io.File, slots: [Slot?]) -> CommitRecord? {
     }
   }
 
-  // A whole commit wins a tie, since an earlier release could leave another's copy with its number.
-  var latest = read_copy(folder)
+  // A slot wins a tie, since an earlier release could leave a recovery file for another commit
+  // that had the same number.
+  var latest = read_recovery_file(folder)
   for slot in slots {
     some(:commit(commit)) = slot else continue
     if latest is some(found) and found.commit.number > commit.number { continue }
@@ -230,7 +200,7 @@ fn recover(folder: Path, file: io.File, slots: [Slot?]) -> CommitRecord? {
     fail Damaged { problem: "the latest commit is missing" }
   }
 
-  // The copy outlives a file that's emptied, but can't bring it back.
+  // The recovery file outlives a store that's emptied, but can't bring it back.
   if file.size() < offset_of(first_page) { fail cut_short() }
 
   finish(folder, file, whole)
@@ -238,13 +208,14 @@ fn recover(folder: Path, file: io.File, slots: [Slot?]) -> CommitRecord? {
 }
 
 fn finish(folder: Path, file: io.File, whole: WholeCommit) {
-  // The file's name comes first, or the copy could be left beside the file that this one replaced.
-  claim before save_copy(_, _) { io.sync_parent returned _ }
+  // The store's name is synced first, or the recovery file could be left beside the store that
+  // this one replaced.
+  claim before save_recovery_file(_, _) { io.sync_parent returned _ }
 
-  // The copy is there from before anything is overwritten until all of it has been synced.
-  claim before io.File.write_at(_, _, _) { save_copy(folder, whole) returned _ }
+  // The recovery file is there from before anything is overwritten until it has all been synced.
+  claim before io.File.write_at(_, _, _) { save_recovery_file(folder, whole) returned _ }
   claim before io.remove(removed, _) {
-    removed == scratch_path(folder) or (erase_slot returned _ and is_synced())
+    removed == folder_files.scratch_path(folder) or (erase_slot returned _ and is_synced())
   }
 
   claim before save_commit(_, commit) {
@@ -260,13 +231,13 @@ fn finish(folder: Path, file: io.File, whole: WholeCommit) {
 
   // Whoever finds the note skips recovery, so it comes after all else is durable.
   claim before mark_done(_, _) {
-    io.remove(copy_path(folder), true) returned _ and is_synced()
+    io.remove(recovery_path(folder), true) returned _ and is_synced()
   }
 
   claim if succeeds { mark_done returned _ }
 
   io.sync_parent(pages_path(folder))
-  save_copy(folder, whole)
+  save_recovery_file(folder, whole)
 
   // What a failed sync has lost still reads back, and is only saved if it's written again.
   commit = whole.commit
@@ -276,7 +247,7 @@ fn finish(folder: Path, file: io.File, whole: WholeCommit) {
   // This wipes out any torn commit, which a later one's writes might otherwise complete.
   erase_slot(file, commit.number + 1)
   file.sync()
-  io.remove(copy_path(folder))
+  remove_recovery_file(folder)
   mark_done(file, commit)
 }
 
@@ -427,7 +398,7 @@ pub fn JournaledFile.commit(edit self, take root: List<u8>) {
     @outgoing.count == 0 and after JournaledFile.flush(_) returned _ { io.File.sync returned _ }
   }
 
-  claim if succeeds and old @naming is not none { io.rename(durable: true) returned _ }
+  claim if succeeds and old @new_in is not none { io.rename(durable: true) returned _ }
 
   @flush()
   if @is_large_commit {
@@ -439,10 +410,6 @@ pub fn JournaledFile.commit(edit self, take root: List<u8>) {
   unsynced = @written.take()
   @latest = CommitRecord { number: @latest.number + 1, page_count: @page_count, unsynced, root }
   save_commit(@file, @latest)
-  if @naming.take() is some(naming) {
-    io.rename(naming.draft, naming.final)
-    @file = io.open_to_write(naming.final, create: false)
-  }
-
+  if @new_in.take() is some(folder) { @file = folder_files.install_pages(folder) }
   mark_done(@file, @latest)
 }

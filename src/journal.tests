@@ -191,7 +191,7 @@ test "a finished commit survives the garbage that power cuts leave during its re
   expect contents() == "bb" and io.list_names("store") == ["pages"]
 }
 
-test "recovery waits until there's room for its copy" {
+test "recovery waits until there's room for the recovery file" {
   lose_note(:small)
   room = Fs.free_bytes
   Fs.free_bytes = 0
@@ -200,7 +200,7 @@ test "recovery waits until there's room for its copy" {
   expect contents() == "bb"
 }
 
-fn leave_copy() {
+fn leave_recovery_file() {
   lose_note(:small)
   for changes in 0..recovery_changes {
     if not io.exists("store/recovery") { cut_power_in_recovery(changes, 0) }
@@ -209,13 +209,13 @@ fn leave_copy() {
   expect io.exists("store/recovery")
 }
 
-test "a damaged copy is reported" {
-  leave_copy()
+test "a damaged recovery file is reported" {
+  leave_recovery_file()
   io.open_to_write("store/recovery").write_at(100, "?")
   expect contents() fails Damaged { .. }
 }
 
-test "the copy of an interrupted commit never replaces a later one that was finished" {
+test "the recovery file of an interrupted commit never replaces a later one that was finished" {
   first_commits()
   io.sync("store/pages")
 
@@ -230,7 +230,7 @@ test "the copy of an interrupted commit never replaces a later one that was fini
 }
 
 test "a recovery file that an earlier release left behind never replaces a finished commit" {
-  leave_copy()
+  leave_recovery_file()
   stale = io.read("store/recovery")
   io.remove("store/recovery")
   first_commits()

@@ -8,8 +8,8 @@ import ./batch { Batch }
 import ./buckets { Level }
 import ./changes { Change, Refusal }
 import ./damage { Damaged }
+import ./folder_files
 import ./hold { Hold }
-import ./journal
 import ./lines { BadLine, Printer }
 import ./reminder { Reminder, Time, format_time }
 import ./store { StoreError, with_store }
@@ -65,7 +65,7 @@ claim never uses store.Store.new except [store.create, with_store]
 // The only files that are removed are the scratch file, one that this command has put there, and
 // one that it has read and found to have the program's checksum.
 claim before io.remove(removed, _) {
-  (any journal.scratch_path returned scratch { removed == scratch })
+  (any folder_files.scratch_path returned scratch { removed == scratch })
     or io.rename(to: removed) returned _
     or any io.read(path, _) returned saved {
       path == removed and damage.unseal(saved, 0) is not none

@@ -23,6 +23,7 @@ import ./crowd { Crowd }
 import ./damage { Damaged, insist, mix }
 import ./directory { Directory, id_of, key_of }
 import ./first_format
+import ./folder_files { pages_path, recovery_path }
 import ./hold { Hold, check_holds }
 import ./journal { PageNumber }
 import ./ledger { Ledger }
@@ -124,8 +125,7 @@ pub fn create(folder: Path, clock: Time) {
 
   // It never takes the place of a file, however little is left of that.
   claim before journal.create(_) {
-    io.exists(journal.pages_path(folder)) returned false
-      and io.exists(journal.copy_path(folder)) returned false
+    io.exists(pages_path(folder)) returned false and io.exists(recovery_path(folder)) returned false
   }
 
   claim if succeeds { Store.commit returned _ }
@@ -133,7 +133,7 @@ pub fn create(folder: Path, clock: Time) {
   io.make_folders(folder)
   lock = io.lock("{folder}/")
   if has_store(folder) { fail StoreError.exists }
-  if io.exists(journal.copy_path(folder)) { fail StoreError.recovery_name_taken }
+  if io.exists(recovery_path(folder)) { fail StoreError.recovery_name_taken }
 
   var store = empty_store(folder, lock, Tuning {}, clock)
   store.commit()
@@ -141,7 +141,7 @@ pub fn create(folder: Path, clock: Time) {
 
 // Fails if it has a damaged one.
 fn has_store(folder: Path) -> Bool {
-  if not io.exists(journal.pages_path(folder)) { return false }
+  if not io.exists(pages_path(folder)) { return false }
   if journal.open(folder) is none {
     _ = first_format.read_store(folder, _ => {})
   }
