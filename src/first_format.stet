@@ -49,6 +49,11 @@ pub fn read_store(folder: Path, visit: fn(Reminder)) -> Times {
   Times { clock: root.wheel.clock, hand: root.wheel.hand }
 }
 
+// Fails just as a conversion would. Any page of the directory could stop one, so it reads them all.
+pub fn recover_and_check(folder: Path) {
+  _ = read_store(folder, _ => {})
+}
+
 fn recover(file: io.File, path: Path) {
   claim before io.remove(_, _) { io.File.sync returned _ }
   claim before io.File.write_at(_, _, _) { io.File.sync never called }

@@ -121,7 +121,7 @@ fn empty_store(folder: Path, take lock: io.Lock, tuning: Tuning, clock: Time) ->
 }
 
 pub fn create(folder: Path, clock: Time) {
-  claim before journal.create(_) { io.lock returned _ and has_store returned false }
+  claim before journal.create(_) { io.lock returned _ }
 
   // It never takes the place of a file, however little is left of that.
   claim before journal.create(_) {
@@ -132,21 +132,21 @@ pub fn create(folder: Path, clock: Time) {
 
   io.make_folders(folder)
   lock = io.lock("{folder}/")
-  if has_store(folder) { fail StoreError.exists }
+  if io.exists(pages_path(folder)) {
+    recover_or_report_damage(folder)
+    fail StoreError.exists
+  }
+
   if io.exists(recovery_path(folder)) { fail StoreError.recovery_name_taken }
 
   var store = empty_store(folder, lock, Tuning {}, clock)
   store.commit()
 }
 
-// Fails if it has a damaged one.
-fn has_store(folder: Path) -> Bool {
-  if not io.exists(pages_path(folder)) { return false }
-  if journal.open(folder) is none {
-    _ = first_format.read_store(folder, _ => {})
-  }
-
-  true
+// Finishes any interrupted commit of the folder's store, and fails if neither format can read it.
+// Unlike `open`, it doesn't convert a store of the first format.
+fn recover_or_report_damage(folder: Path) {
+  if journal.open(folder) is none { first_format.recover_and_check(folder) }
 }
 
 // Runs `work` with the store locked, and makes its changes durable. Long work is also committed
