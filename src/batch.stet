@@ -197,7 +197,7 @@ pub inline fn Section.each_change(self, line: Line, visit: fn(Change)) {
     :cancel => visit(:cancel(id))
     :hold => visit(:hold(@hold_line(line).wanted))
     :schedule => visit(:schedule(Reminder { id, due: line.last_time() }))
-    :ack => visit(:acknowledge(Reminder { id, due: line.last_time() }))
+    :ack => visit(:acknowledge(Reminder { id, due: @ack_time(line) }))
     :ack_then_schedule => {
       visit(:acknowledge(Reminder { id, due: @ack_time(line) }))
       visit(:schedule(Reminder { id, due: line.last_time() }))

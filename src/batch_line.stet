@@ -27,6 +27,13 @@ const index_mask = time_mask >> 1
 // The value is the last time that the line names. A hold has its index among its block's holds
 // instead, and a cancel has none.
 pub inline fn Line.new(key: u64, kind: Kind, position: Size, value: Size = 0) -> Line {
+  claim result.key == key
+  claim if kind is :cancel | :hold {
+    if value <= index_mask { result.kind() == kind and result.hold_index() == value }
+  } else if value <= reminder.max_time {
+    result.kind() == kind and result.named_time() == value and not result.has_matched_ack()
+  }
+
   Line { key, details: (u64(position) << position_shift) | (kind.code << code_shift) | u64(value) }
 }
 
@@ -63,8 +70,11 @@ pub inline fn Line.has_two_times(self) -> Bool {
 
 pub inline fn Line.has_matched_ack(self) -> Bool { @has_ack() and @details & matched_bit != 0 }
 
-// The line has to have an acknowledgement.
-pub inline fn Line.mark_matched(edit self) { @details |= matched_bit }
+pub inline fn Line.mark_matched(edit self) {
+  proved require @acknowledges()
+
+  @details |= matched_bit
+}
 
 pub inline fn Line.schedules_after_match(self) -> Bool {
   @has_two_times() and @details & matched_bit != 0
