@@ -2,18 +2,10 @@
 """Measures what the built program writes to pour millions of reminders that share a minute."""
 import os
 import shutil
-import subprocess
+
+from commands import FOLDER, PAGES, checked_count, wheel
 
 MINUTE = 1_799_398_800
-
-
-def wheel(*arguments, lines=()):
-    command = [os.environ["PROGRAM"], "crowd", *map(str, arguments)]
-    outcome = subprocess.run(
-        command, input="".join(lines), text=True, capture_output=True, timeout=120
-    )
-    assert outcome.returncode == 0, (arguments, outcome.returncode, outcome.stderr[:500])
-    return outcome.stdout
 
 
 def bytes_written():
@@ -33,20 +25,20 @@ def pour(*options):
 
 
 def measure(count, all_options):
-    shutil.rmtree("crowd", ignore_errors=True)
+    shutil.rmtree(FOLDER, ignore_errors=True)
     wheel("init", MINUTE - 3600)
     wheel("batch", lines=(f"schedule {id} {MINUTE}\n" for id in range(1, count + 1)))
-    os.rename("crowd/pages", "unpoured")
+    os.rename(PAGES, "unpoured")
     expected = "".join(f"{id} 2027-01-08T09:00:00Z\n" for id in range(1, count + 1))
 
     totals = []
     for options in all_options:
-        shutil.copyfile("unpoured", "crowd/pages")
+        shutil.copyfile("unpoured", PAGES)
         sizes = pour(*options)
         assert sum(sizes) < 2 * 10**9, (count, options, sum(sizes))
         assert not options or max(sizes) < 2 * 10**6, (count, options, max(sizes))
         assert wheel("due") == expected
-        assert wheel("check").startswith(f"reminders: {count}, each with one live entry\n")
+        assert checked_count() == count
         totals.append(sum(sizes))
     return totals
 

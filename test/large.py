@@ -1,45 +1,17 @@
 #!/usr/bin/env python3
 """Runs two million reminders through the built program, killing it during pours and batches."""
-import os
 import random
-import re
 import shutil
-import signal
 import subprocess
 import time
 
-WHEEL = [os.environ["PROGRAM"], "store"]
+from commands import PAGES, checked_count, command_line, kill_while_writing, wheel
+
 COUNT = 2_000_000
 START = 1_799_400_600
 DAY = 86_400
 SPANS = [3600, DAY, 30 * DAY, 365 * DAY, 1000 * DAY]
 rng = random.Random(1)
-
-
-def command_line(arguments):
-    return WHEEL + [str(argument) for argument in arguments]
-
-
-def wheel(*arguments, lines="", exit_code=0):
-    outcome = subprocess.run(
-        command_line(arguments), input=lines, text=True, capture_output=True, timeout=120
-    )
-    assert outcome.returncode == exit_code, (arguments, outcome.returncode, outcome.stderr[:500])
-    return outcome.stdout
-
-
-def kill_while_writing(seconds, *arguments, input_path=os.devnull):
-    """Sends SIGKILL that long after the command's first write. Returns False if it ended first."""
-    os.utime("store/pages", (0, 0))
-    with open(input_path) as lines, subprocess.Popen(
-        command_line(arguments), stdin=lines, stdout=subprocess.DEVNULL
-    ) as process:
-        while os.path.getmtime("store/pages") == 0 and process.poll() is None:
-            pass
-        time.sleep(seconds)
-        process.kill()
-    assert process.returncode in (0, -signal.SIGKILL)
-    return process.returncode != 0
 
 
 def longer_and_longer():
@@ -48,11 +20,11 @@ def longer_and_longer():
 
 def until_kills_land(attempt):
     """On a busy machine the kills can come too late, so this starts again from a copy."""
-    shutil.copyfile("store/pages", "backup")
+    shutil.copyfile(PAGES, "backup")
     for _ in range(10):
         if attempt() >= 2:
             return
-        shutil.copyfile("backup", "store/pages")
+        shutil.copyfile("backup", PAGES)
     raise AssertionError(f"too few kills landed in {attempt.__name__}")
 
 
@@ -61,7 +33,7 @@ def random_times(ids):
 
 
 def schedule_lines(times):
-    return "".join(f"schedule {id} {due}\n" for id, due in times.items())
+    return (f"schedule {id} {due}\n" for id, due in times.items())
 
 
 def format_time(seconds):
@@ -71,10 +43,6 @@ def format_time(seconds):
 def due_list(times, clock):
     reviews = sorted((due, id) for id, due in times.items() if due <= clock)
     return "".join(f"{id} {format_time(due)}\n" for due, id in reviews)
-
-
-def checked_count():
-    return int(re.match(r"reminders: (\d+), each with one live entry\n", wheel("check"))[1])
 
 
 def expect_time(id, due):
@@ -138,9 +106,9 @@ expected = due_list(changed, clock)
 assert wheel("due") == expected
 
 # A listing that nobody has finished reading doesn't keep its reader from acknowledging.
-with subprocess.Popen(WHEEL + ["due"], stdout=subprocess.PIPE, text=True) as listing:
+with subprocess.Popen(command_line("due"), stdout=subprocess.PIPE, text=True) as listing:
     first = [listing.stdout.readline() for _ in range(50_000)]
-    assert wheel("batch", lines="".join(f"ack {line}" for line in first)) == ""
+    assert wheel("batch", lines=(f"ack {line}" for line in first)) == ""
     rest = listing.stdout.read()
 assert listing.returncode == 0 and "".join(first) + rest == expected
 assert wheel("due") == rest
