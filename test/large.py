@@ -11,29 +11,24 @@ COUNT = 2_000_000
 START = 1_799_400_600
 DAY = 86_400
 SPANS = [3600, DAY, 30 * DAY, 365 * DAY, 1000 * DAY]
-rng = random.Random(1)
 
 
 def longer_and_longer():
     return (0.001 * (1.5**step - 1) for step in range(30))
 
 
-def until_kills_land(attempt):
+def until_kills_land(attempt, *arguments):
     """On a busy machine the kills can come too late, so this starts again from a copy."""
     shutil.copyfile(PAGES, "backup")
     for _ in range(10):
-        if attempt() >= 2:
+        if attempt(*arguments) >= 2:
             return
         shutil.copyfile("backup", PAGES)
     raise AssertionError(f"too few kills landed in {attempt.__name__}")
 
 
-def random_times(ids):
+def random_times(rng, ids):
     return {id: START + rng.randrange(rng.choice(SPANS)) for id in ids}
-
-
-def schedule_lines(times):
-    return (f"schedule {id} {due}\n" for id, due in times.items())
 
 
 def format_time(seconds):
@@ -52,14 +47,15 @@ def expect_time(id, due):
         assert wheel("show", id) == f"{id} {format_time(due)}\n"
 
 
-times = random_times(rng.getrandbits(64) for _ in range(COUNT))
-wheel("init", START)
-wheel("batch", lines=schedule_lines(times))
+def load(rng):
+    """Creates the store, and returns each reminder's time."""
+    times = random_times(rng, (rng.getrandbits(64) for _ in range(COUNT)))
+    wheel("init", START)
+    wheel("batch", lines=(f"schedule {id} {due}\n" for id, due in times.items()))
+    return times
 
-clock = START + 400 * DAY
 
-
-def kill_catch_up():
+def kill_catch_up(clock):
     """Returns how many kills came between two commits of the pour, which it leaves unfinished."""
     landed = 0
     for seconds in longer_and_longer():
@@ -71,29 +67,28 @@ def kill_catch_up():
     return landed
 
 
-until_kills_land(kill_catch_up)
+def write_mixed_batch(path, rng, chosen, times, clock):
+    """It moves some reminders, acknowledges some and cancels some. Returns the times it leaves."""
+    moves = random_times(rng, chosen[::2])
+    changed = dict(times)
+    with open(path, "w") as batch:
+        for id in chosen:
+            if times[id] <= clock and rng.random() < 0.5:
+                batch.write(f"ack {id} {changed.pop(id)}\n")
+            if id in moves:
+                batch.write(f"schedule {id} {moves[id]}\n")
+                changed[id] = moves[id]
+            elif changed.pop(id, None):
+                batch.write(f"cancel {id}\n")
+    return changed
 
-# In the middle of that pour, a batch moves some reminders, acknowledges some and cancels some.
-chosen = rng.sample(list(times), COUNT // 5)
-moves = random_times(chosen[::2])
-changed = dict(times)
-with open("batch", "w") as batch:
-    for id in chosen:
-        if times[id] <= clock and rng.random() < 0.5:
-            batch.write(f"ack {id} {changed.pop(id)}\n")
-        if id in moves:
-            batch.write(f"schedule {id} {moves[id]}\n")
-            changed[id] = moves[id]
-        elif changed.pop(id, None):
-            batch.write(f"cancel {id}\n")
 
-
-def kill_batch():
+def kill_batch(path, times, changed, watched_ids):
     """Runs the batch until it has taken effect, and returns how many kills came before that."""
     for landed, seconds in enumerate(longer_and_longer()):
-        was_killed = kill_while_writing(seconds, "batch", input_path="batch")
+        was_killed = kill_while_writing(seconds, "batch", input_path=path)
         expected = {COUNT: times, len(changed): changed}[checked_count()]
-        for id in chosen[::5001]:
+        for id in watched_ids:
             expect_time(id, expected.get(id))
         if expected is changed:
             return landed
@@ -101,15 +96,29 @@ def kill_batch():
     raise AssertionError("the batch never finished")
 
 
-until_kills_land(kill_batch)
-expected = due_list(changed, clock)
-assert wheel("due") == expected
+def acknowledge_while_listing(times, clock):
+    """A listing that nobody has finished reading doesn't keep its reader from acknowledging."""
+    expected = due_list(times, clock)
+    assert wheel("due") == expected
+    with subprocess.Popen(command_line("due"), stdout=subprocess.PIPE, text=True) as listing:
+        first = [listing.stdout.readline() for _ in range(50_000)]
+        assert wheel("batch", lines=(f"ack {line}" for line in first)) == ""
+        rest = listing.stdout.read()
+    assert listing.returncode == 0 and "".join(first) + rest == expected
+    assert wheel("due") == rest
+    assert checked_count() == len(times) - len(first)
 
-# A listing that nobody has finished reading doesn't keep its reader from acknowledging.
-with subprocess.Popen(command_line("due"), stdout=subprocess.PIPE, text=True) as listing:
-    first = [listing.stdout.readline() for _ in range(50_000)]
-    assert wheel("batch", lines=(f"ack {line}" for line in first)) == ""
-    rest = listing.stdout.read()
-assert listing.returncode == 0 and "".join(first) + rest == expected
-assert wheel("due") == rest
-assert checked_count() == len(changed) - len(first)
+
+def main():
+    rng, clock = random.Random(1), START + 400 * DAY
+    times = load(rng)
+    until_kills_land(kill_catch_up, clock)
+
+    # The batch runs in the middle of that pour.
+    chosen = rng.sample(list(times), COUNT // 5)
+    changed = write_mixed_batch("batch", rng, chosen, times, clock)
+    until_kills_land(kill_batch, "batch", times, changed, chosen[::5001])
+    acknowledge_while_listing(changed, clock)
+
+
+main()
