@@ -96,6 +96,7 @@ fn Store.list_untaken(edit self, limit: Size?) -> List<Reminder> {
       review.due <= clock and Entry.of(review) == walk.given[i]
     }
 
+    // This ties the walk to `has_read_start_of`, in the claim that nothing is left out.
     invariant (walk.given.is_empty() and tree.Walk.fill never called)
       or (last tree.Walk.fill(latest, _, _, _, _) returned _ and latest.given == walk.given)
 

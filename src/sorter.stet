@@ -138,6 +138,7 @@ fn insertion_sort<T: Plain>(edit items: [T], is_before: fn(T, T) -> Bool) {
   claim is_permutation(items, old items) and is_in_order(items, is_before)
 
   for i in 1..items.size {
+    // The items before `i` have been sorted.
     invariant is_permutation(items, old items) and is_in_order(items.first_items(i), is_before)
 
     if not is_before(items[i], items[i - 1]) { continue }
@@ -152,6 +153,7 @@ fn insertion_sort<T: Plain>(edit items: [T], is_before: fn(T, T) -> Bool) {
         }
       }
 
+      // Filling the gap would lose nothing, and the item is before all that it has passed.
       invariant is_permutation(items.with_item_at(at, item), old items)
       invariant every later in at + 1..=i { is_before(item, items[later]) }
 
